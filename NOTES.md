@@ -1,0 +1,27 @@
+# Notes
+
+## Open questions
+SPEC.md is a brief, and the printing house's own files weren't supplied. Each question has the
+answer that the program gives today.
+
+- **What do the house's files look like?** The formats of the letter table, the rules and the
+  markup are ours. The files in samples/ are illustrations, which no braille authority has checked.
+- **Is a span of exactly the threshold a passage?** Yes. The threshold is the fewest words that
+  make a passage.
+- **What counts as a word?** Whatever stands between spaces, if the span covers at least one of its
+  letters or digits. So a hyphenated compound counts once, a partly covered word counts, and a danda
+  that stands alone doesn't.
+- **Do spans merge across plain punctuation?** No, only across spaces and paragraph breaks.
+  `*a*, *b*` is two spans, since merging them would read back with an italic comma.
+- **What if the house's letters spell one of its indicators?** The book is refused, and the place
+  is reported. With English indicators, for example, भँ is the same two cells as the end of bold.
+
+## Rules that must always hold
+1. Reading the indicators back gives every letter the emphasis that it had in print.
+2. A span gets passage signs if it covers at least the threshold's number of words, and never
+   otherwise, even if it was marked in pieces or runs over several paragraphs.
+3. An opening indicator never ends a line.
+4. A character that the table doesn't know is always reported, and no braille is written without it.
+5. Every letter is written once and in order, on a line that's no wider than the page.
+6. The proof copy explains every sign that's in the braille.
+7. The book, the table and the rules are never overwritten.
