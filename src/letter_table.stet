@@ -1,0 +1,91 @@
+// The printing house's letter table, which gives the cells for each piece of print.
+import ./cells { Cell, Cells }
+import ./settings_file { Row }
+
+pub table Kind | label: Str {
+  letter       | "letter"
+  consonant    | "consonant"
+  vowel        | "vowel"
+  halant       | "halant, written before its consonant"
+  digit        | "digit"
+  punctuation  | "punctuation"
+}
+
+// The signs that braille adds, which have no character in print.
+pub table Helper | key: Str         | label: Str {
+  number         | "number"         | "number sign"
+  after_number   | "after-number"   | "the number ends, so the next cell isn't a digit"
+  inherent_vowel | "inherent-vowel" | "inherent vowel, between a consonant and a full vowel"
+}
+
+pub type Meaning = printed(Kind, Text) | helper(Helper)
+pub data Symbol { meaning: Meaning, cells: Cells }
+pub type Entry = written(Frozen<Symbol>) | ignored
+
+pub type LetterTable {
+  pub readonly entries: Map<List<Char>, Entry> = Map(),
+  pub readonly longest_entry: Size = 0,
+  helpers: Map<Helper, Frozen<Symbol>> = Map(),
+  digit_starts: Set<Cell> = Set(),
+}
+
+pub fn parse(text: Str) -> LetterTable {
+  var letters = LetterTable {}
+  for row in settings_file.rows(text) {
+    match row.fields[..] {
+      ["ignore", print] => letters.add(row, parse_print(row, print), :ignored)
+      ["sign", key, dots] => letters.add_helper(row, key, row.cells(dots))
+      [kind, print, dots] if kind != "ignore" => letters.add_symbol(row, kind, print, dots)
+      else => fail row.mistake("expected KIND PRINT DOTS, sign NAME DOTS or ignore PRINT")
+    }
+  }
+
+  letters
+}
+
+pub fn LetterTable.helper(self, helper: Helper) -> Frozen<Symbol>? { copy @helpers.get(helper) }
+
+pub fn LetterTable.looks_like_digit(self, symbol: Symbol) -> Bool {
+  @digit_starts.has(symbol.cells[0])
+}
+
+pub fn Symbol.is_a(self, kind: Kind) -> Bool { @meaning is :printed(own, _) and own == kind }
+
+fn LetterTable.add_symbol(edit self, row: Row, kind_name: Str, print: Str, dots: Str) {
+  kinds = Kind.all.map(kind => kind.name).join(", ")
+  kind = Kind.from_name(kind_name)
+    else fail row.mistake("{kind_name} isn't one of {kinds}, sign or ignore")
+  chars = parse_print(row, print)
+  symbol = Symbol { meaning: :printed(kind, text_of(chars)), cells: row.cells(dots) }
+  if kind == :digit { @digit_starts.add(symbol.cells[0]) }
+  @add(row, chars, :written(Frozen.of(symbol)))
+}
+
+fn LetterTable.add(edit self, row: Row, print: [Char], take entry: Entry) {
+  if @entries.has(print) { fail row.mistake("{text_of(print)} is already in the table") }
+  @entries[copy print] = entry
+  @longest_entry = max(@longest_entry, print.size)
+}
+
+fn LetterTable.add_helper(edit self, row: Row, key: Str, take cells: Cells) {
+  keys = Helper.all.map(helper => helper.key).join(", ")
+  helper = Helper.all.first_where(helper => helper.key == key)
+    else fail row.mistake("{key} isn't one of {keys}")
+  if @helpers.has(helper) { fail row.mistake("sign {key} is already in the table") }
+  @helpers[helper] = Frozen.of(Symbol { meaning: :helper(helper), cells })
+}
+
+// Print is written as itself, or as a code such as U+200D for a character that can't be seen.
+fn parse_print(row: Row, print: Str) -> List<Char> {
+  digits = print.strip_prefix("U+") else return print.char_list()
+  char = parse_code(digits) else fail row.mistake("{print} isn't a character's code")
+  [char]
+}
+
+fn parse_code(digits: Str) -> Char? { Char.of(try u32.of(try digits.parse_digits(16))) }
+
+fn text_of(chars: [Char]) -> Text {
+  var text = ""
+  for char in chars { text.push_char(char) }
+  text
+}
