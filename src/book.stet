@@ -1,0 +1,16 @@
+// Places in a book, and what can be wrong there.
+
+// Both count from 1, and a column is one character.
+pub data Position { line: Int, column: Int }
+
+pub fn Position.text(self) -> Text { "{@line}:{@column}" }
+
+// What separates a character from the one before it. A book's first character has `paragraph`.
+pub type Gap = joined | space | paragraph
+
+// The gap that's left when two of them meet with nothing in between.
+pub fn Gap.widest(self, other: Gap) -> Gap {
+  if Int(self) >= Int(other) { self } else { other }
+}
+
+pub data Problem { position: Position, message: Text }

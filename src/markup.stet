@@ -1,0 +1,127 @@
+// Reads a book's markup: **bold**, *italic* or _italic_, with blank lines between paragraphs.
+//
+// A span may run over any number of paragraphs, so a forgotten marker could turn the rest of the
+// book inside out. To catch that, a marker has to touch the text that it opens or closes.
+import unicode
+import ./book { Gap, Position, Problem }
+import ./emphasis { Emphasis, Style }
+
+// A character of the book that's neither markup nor a space.
+pub data Printed { char: Char, gap: Gap, emphasis: Emphasis, position: Position }
+
+table Marker | text: Str | style: Style {
+  two_stars  | "**"      | :bold
+  star       | "*"       | :italic
+  underscore | "_"       | :italic
+}
+
+// `start` is the number of characters that were printed before the span.
+data OpenSpan { marker: Marker, position: Position, start: Size }
+
+type Reader {
+  printed: List<Printed> = [],
+  problems: List<Problem> = [],
+  open: Map<Style, OpenSpan> = Map(),
+  gap: Gap = :paragraph,
+}
+
+// Carries on after a problem, so that one run can report them all.
+pub fn parse(text: Str) -> (List<Printed>, List<Problem>) {
+  var reader = Reader {}
+  for index, line in text.lines() { reader.read_line(line.char_list(), index + 1) }
+  for _, span in copy reader.open {
+    reader.report(span.position, "this {span.marker.text} is never closed")
+  }
+
+  (take reader.printed, take reader.problems)
+}
+
+// Other invisible characters, such as a form feed, are left for the letter table to know or not.
+fn is_space(char: Char) -> Bool { char == '\t' or unicode.category(char) == :space_separator }
+
+fn is_marker(char: Char) -> Bool { char is '*' | '_' }
+
+fn Reader.read_line(edit self, chars: [Char], line: Int) {
+  @gap = @gap.widest(if chars.all(is_space) { :paragraph } else { :space })
+  var at = 0
+  while at < chars.size {
+    char = chars[at]
+    position = Position { line, column: at + 1 }
+    if is_marker(char) {
+      at = @read_markers(chars, at, line)
+    } else if char == '\\'
+        and chars.get(at + 1) is some(next)
+        and (is_marker(next) or next == '\\') {
+      @print(next, position)
+      at += 2
+    } else {
+      if is_space(char) { @gap = @gap.widest(:space) } else { @print(char, position) }
+      at += 1
+    }
+  }
+}
+
+// Reads the run of markers that begins at `start`, and returns where it ends.
+fn Reader.read_markers(edit self, chars: [Char], start: Size, line: Int) -> Int {
+  end = start + (chars[start..].find_where(char => not is_marker(char)) else chars.size - start)
+  follows_text = start > 0 and not is_space(chars[start - 1])
+  precedes_text = end < chars.size and not is_space(chars[end])
+  if not follows_text and not precedes_text {
+    for at in start..end { @print(chars[at], Position { line, column: at + 1 }) }
+    return end
+  }
+
+  var at = start
+  while at < end {
+    marker = first_marker(chars[at..end])
+    position = Position { line, column: at + 1 }
+    if @open.swap_remove(marker.style) is some(span) {
+      @close(span, marker, position, follows_text)
+    } else if precedes_text {
+      @open[marker.style] = OpenSpan { marker, position, start: @printed.size }
+    } else {
+      @report(position, "this {marker.text} has no span to close")
+    }
+
+    at += marker.text.size
+  }
+
+  end
+}
+
+fn first_marker(run: [Char]) -> Marker {
+  match run {
+    ['*', '*', ..] => :two_stars
+    ['*', ..] => :star
+    else => :underscore
+  }
+}
+
+fn Reader.close(edit self, span: OpenSpan, marker: Marker, position: Position, follows_text: Bool) {
+  opener = "the {span.marker.text} at {span.position.text()}"
+  if span.start == @printed.size {
+    @report(span.position, "this span is empty; write **bold** or _italic_")
+  } else if not follows_text {
+    @report(position, "this {marker.text} follows a space, but {opener} is still open")
+
+    // It was most likely meant to open the next span.
+    @open[marker.style] = OpenSpan { marker, position, start: @printed.size }
+  } else if marker != span.marker {
+    @report(position, "this {marker.text} doesn't match {opener}")
+  } else if marker == :star
+      and @open.get(:bold) is some(bold)
+      and span.start < bold.start < @printed.size {
+    // *a**b* looks like two italic spans, but its middle opens bold.
+    @report(bold.position, "this ** opens bold that outlasts {opener}; write italics with _ here")
+  }
+}
+
+fn Reader.print(edit self, char: Char, position: Position) {
+  emphasis = Emphasis { bold: @open.has(:bold), italic: @open.has(:italic) }
+  @printed.push(Printed { char, gap: @gap, emphasis, position })
+  @gap = :joined
+}
+
+fn Reader.report(edit self, position: Position, message: Str) {
+  @problems.push(Problem { position, message })
+}
