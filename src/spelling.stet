@@ -1,0 +1,113 @@
+// Turns print characters into braille letters, with no indicators yet.
+import unicode
+import ./book { Gap, Position, Problem }
+import ./emphasis { Emphasis }
+import ./letter_table { Entry, Helper, Kind, LetterTable, Symbol }
+import ./markup { Printed }
+
+// One entry of the table, such as a consonant, a vowel sign or a comma, along with any halant or
+// helper sign that goes with it. Neither an indicator nor a line break ever falls inside a letter.
+pub data Letter {
+  symbols: List<Frozen<Symbol>>,
+  gap: Gap,
+  emphasis: Emphasis,
+  position: Position,
+  is_punctuation: Bool,
+}
+
+pub data Spelling { letters: List<Letter>, problems: List<Problem> }
+
+data Match { size: Size, entry: Entry }
+
+pub fn spell(table: LetterTable, printed: [Printed]) -> Spelling {
+  var letters = List<Letter>(), problems = List<Problem>()
+  var at = 0, gap = Gap.joined
+  while at < printed.size {
+    first = printed[at]
+    gap = gap.widest(first.gap)  // An ignored character passes its gap on to the next letter.
+    found = longest_match(table, printed[at..]) else {
+      problems.push(Problem { position: first.position, message: unknown_message(first.char) })
+      at += 1
+      continue
+    }
+
+    if found.entry is :written(symbol) {
+      if add_symbol(edit letters, symbol, Printed { ..first, gap }) is some(problem) {
+        problems.push(problem)
+      }
+
+      gap = :joined
+    }
+
+    at += found.size
+  }
+
+  add_helpers(table, edit letters)
+  Spelling { letters, problems }
+}
+
+// An entry can't reach across a space or a change of emphasis, since a letter has just one.
+fn longest_match(table: LetterTable, rest: [Printed]) -> Match? {
+  var print = List<Char>(), found: Match? = none
+  for at, next in rest.first_items(table.longest_entry) {
+    if at > 0 and (next.gap != :joined or next.emphasis != rest[0].emphasis) { break }
+    print.push(next.char)
+    if table.entries.get(print) is some(entry) { found = Match { size: at + 1, entry } }
+  }
+
+  found
+}
+
+fn unknown_message(char: Char) -> Text {
+  code = "U+{Int(char).hex(4).upper_ascii()}"
+  "unknown character " + if unicode.is_printable(char) { "{char} ({code})" } else { code }
+}
+
+fn add_symbol(edit letters: List<Letter>, symbol: Frozen<Symbol>, printed: Printed) -> Problem? {
+  Printed { gap, emphasis, position, .. } = printed
+  if not symbol.is_a(:halant) {
+    is_punctuation = symbol.is_a(:punctuation)
+    letters.push(Letter { symbols: [symbol], gap, emphasis, position, is_punctuation })
+    return none
+  }
+
+  if gap == :joined and edit letters.last() is some(last) and last.is_bare_consonant() {
+    if last.emphasis != emphasis {
+      return Problem { position, message: "emphasis changes between a consonant and its halant" }
+    }
+
+    last.symbols.insert(0, symbol)
+    return none
+  }
+
+  Problem { position, message: "this halant doesn't follow a consonant" }
+}
+
+fn add_helpers(table: LetterTable, edit letters: [Letter]) {
+  for at in 0..letters.size {
+    previous = if at > 0 and letters[at].gap == :joined { some(letters[at - 1]) } else { none }
+    helper = helper_between(table, previous, letters[at]) else continue
+    symbol = table.helper(helper) else continue  // A table needn't use every helper.
+    match helper {
+      :inherent_vowel => letters[at - 1].symbols.push(symbol)
+      :number | :after_number => letters[at].symbols.insert(0, symbol)
+    }
+  }
+}
+
+// `previous` is none at the start of a word.
+fn helper_between(table: LetterTable, previous: Letter?, next: Letter) -> Helper? {
+  before = previous else return if next.has(:digit) { :number } else { none }
+  if next.has(:digit) {
+    // An indicator may come wherever the emphasis changes, and it would end the number.
+    return if before.has(:digit) and before.emphasis == next.emphasis { none } else { :number }
+  }
+
+  if before.has(:digit) and table.looks_like_digit(next.symbols[0]) { return :after_number }
+  if before.is_bare_consonant() and next.has(:vowel) { return :inherent_vowel }
+  none
+}
+
+fn Letter.has(self, kind: Kind) -> Bool { @symbols.any(symbol => symbol.is_a(kind)) }
+
+fn Letter.is_bare_consonant(self) -> Bool { @has(:consonant) and not @has(:halant) }

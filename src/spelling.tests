@@ -1,0 +1,55 @@
+import ./cells
+
+const nepali: Str = embed "../samples/nepali.letters"
+
+fn spelled(text: Str) -> Spelling { spell(letter_table.parse(nepali), markup.parse(text).0) }
+
+// Shows each letter's cells after its gap, which is . inside a word.
+fn braille(text: Str) -> Text {
+  spelling = spelled(text)
+  expect spelling.problems.is_empty()
+  var shown = ""
+  for letter in spelling.letters {
+    shown.add(match letter.gap {
+      :joined => "."
+      :space => " "
+      :paragraph => "¶"
+    })
+
+    for symbol in letter.symbols { shown.add(cells.as_braille(symbol.cells)) }
+  }
+
+  shown
+}
+
+test braille {
+  "नेपाल ।"                                => "¶⠝.⠑.⠏.⠜.⠇ ⠲"
+  "नमस्ते"                                  => "¶⠝.⠍.⠈⠎.⠞.⠑"
+  "लक्ष्मी"                                 => "¶⠇.⠈⠟.⠍.⠔"
+  "*क्*ष"                                  => "¶⠈⠅.⠯"
+  "भएको भ ए"                              => "¶⠘⠁.⠑.⠅.⠕ ⠘ ⠑"
+  "क्ए"                                    => "¶⠈⠅.⠑"
+  "२०८३ ५जना ५मा"                         => "¶⠼⠃.⠚.⠓.⠉ ⠼⠑.⠰⠚.⠝.⠜ ⠼⠑.⠍.⠜"
+  "१*२३*४ क५"                             => "¶⠼⠁.⠼⠃.⠉.⠼⠙ ⠅.⠼⠑"
+  "गर्\u{200d}यो"                          => "¶⠛.⠈⠗.⠽.⠕"
+  "\u{200d} क \u{200d}ख\n\n\u{200c}\n\nग" => "¶⠅ ⠨¶⠛"
+}
+
+fn problems_in(text: Str) -> Text {
+  spelled(text).problems.map(problem => "{problem.position.text()} {problem.message}").join("|")
+}
+
+test problems_in {
+  "क@ख\n*@*"    => "1:2 unknown character @ (U+0040)|2:2 unknown character @ (U+0040)"
+  "क\u{c}😀"    => "1:2 unknown character U+000C|1:3 unknown character 😀 (U+1F600)"
+  "*क*\u{094d}" => "1:4 emphasis changes between a consonant and its halant"
+  "क \u{094d}"  => "1:3 this halant doesn't follow a consonant"
+  "क््"           => "1:3 this halant doesn't follow a consonant"
+  "\u{094d}"    => "1:1 this halant doesn't follow a consonant"
+}
+
+test "a character that's only known inside a longer entry is unknown elsewhere" {
+  table = letter_table.parse("letter a 1\nletter ab 2")
+  expect spell(table, markup.parse("ab").0).problems.is_empty()
+  expect spell(table, markup.parse(each("b", "a b", "a*b*", "abb")).0).problems.size == 1
+}
