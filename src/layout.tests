@@ -1,0 +1,32 @@
+// Each digit of `text` is a piece of that width, and / is a paragraph break. The result has the
+// digits of each line.
+fn broken(text: Str, width: Size) -> Text {
+  var pieces = List<Piece>(), gap = Gap.paragraph
+  for char in text.chars {
+    if char.to_digit(10) is some(digit) { pieces.push(Piece { gap, width: digit }) }
+    gap = match char {
+      '/' => :paragraph
+      ' ' => :space
+      else => :joined
+    }
+  }
+
+  lines = break_lines(pieces, Page { width, continuation: 1 })
+  lines.map(line => pieces[line.start..line.end].map(piece => "{piece.width}").join("")).join("|")
+}
+
+test broken {
+  "", 10          => ""
+  "12 4 55 1", 10 => "124|55|1"
+  "12 5 4 1", 10  => "12|54|1"
+  "1/2/3 1", 10   => "1|2|31"
+  "1 3333 1", 10  => "1|333|31"
+  "1 551", 10     => "1|5|51"
+  "45", 10        => "4|5"
+}
+
+test "a letter that can't fit beside an indent or a continuation sign is refused" {
+  expect broken("1/9", 10) fails TooWide { piece: 1 }
+  expect broken("1 91", 9) fails TooWide { piece: 1 }
+  expect broken("1 9", 9) == "1|9"
+}
