@@ -1,0 +1,144 @@
+// A book in braille: its letters, their indicators, and the signs on each line.
+import ./book { Problem }
+import ./cells { Cell }
+import ./emphasis { Style }
+import ./indicator_rules { Form, Indicator, Rules }
+import ./indicators { Choice, Marks, Slot }
+import ./layout { Line, Page, Piece }
+import ./letter_table { LetterTable, Symbol }
+import ./markup
+import ./spelling { Letter }
+
+pub type Sign = blank | symbol(Frozen<Symbol>) | indicator(Indicator) | continuation
+
+// A sign, and the index of the letter that it goes with.
+pub data Placed { sign: Sign, letter: Size }
+
+pub type Transcript {
+  pub readonly rules: Rules,
+  pub readonly letters: List<Letter>,
+  pub readonly lines: List<Line>,
+  bold: Choice,
+  italic: Choice,
+}
+
+// The problems are in the book's order.
+pub data Refused { problems: List<Problem> }
+
+pub fn transcribe(text: Str, table: LetterTable, take rules: Rules, width: Size) -> Transcript {
+  letters = read_letters(text, table)
+  bold = indicators.choose(slots_of(letters, :bold), rules.policy(:bold))
+  italic = indicators.choose(slots_of(letters, :italic), rules.policy(:italic))
+  var transcript = Transcript { rules, letters, lines: [], bold, italic }
+  transcript.lines = transcript.break_lines(width)
+  transcript
+}
+
+fn read_letters(text: Str, table: LetterTable) -> List<Letter> {
+  (printed, markup_problems) = markup.parse(text)
+  spelled = spelling.spell(table, printed)
+  problems = markup_problems + spelled.problems
+  if not problems.is_empty() {
+    fail Refused {
+      problems: problems.sorted_by(problem => (problem.position.line, problem.position.column)),
+    }
+  }
+
+  take spelled.letters
+}
+
+fn slots_of(letters: [Letter], style: Style) -> List<Slot> {
+  letters.map(letter => Slot {
+    gap: letter.gap,
+    is_emphasized: letter.emphasis.has(style),
+    is_punctuation: letter.is_punctuation,
+  })
+}
+
+fn Transcript.break_lines(self, width: Size) -> List<Line> {
+  var pieces = List<Piece>()
+  for at, letter in @letters {
+    pieces.push(Piece { gap: letter.gap, width: @signs_of(at).sum(sign => @cells_of(sign).size) })
+  }
+
+  page = Page { width, continuation: @rules.continuation.size }
+  layout.break_lines(pieces, page) catch layout.TooWide { piece } {
+    message = "this letter and its signs don't fit on a line of {width.with_noun("cell", "cells")}"
+    fail Refused { problems: [Problem { position: @letters[piece].position, message }] }
+  }
+}
+
+// A letter with its indicators. Bold opens first and ends last.
+fn Transcript.signs_of(self, letter: Size) -> List<Sign> {
+  bold = @bold.marks[letter]
+  italic = @italic.marks[letter]
+  var signs = List<Sign>()
+  add_openings(edit signs, :bold, bold)
+  add_openings(edit signs, :italic, italic)
+  for symbol in @letters[letter].symbols { signs.push(:symbol(symbol)) }
+  add_ending(edit signs, :italic, italic)
+  add_ending(edit signs, :bold, bold)
+  signs
+}
+
+fn add_openings(edit signs: List<Sign>, style: Style, marks: Marks) {
+  if marks.opening is some(opening) {
+    form: Form = match opening {
+      :letter => :letter
+      :word => :word
+      :passage => :passage
+    }
+
+    signs.push(:indicator(Indicator { style, form }))
+  }
+
+  if marks.is_last_word {
+    signs.push(:indicator(Indicator { style, form: :last_word }))
+  }
+}
+
+fn add_ending(edit signs: List<Sign>, style: Style, marks: Marks) {
+  if marks.ending is some(ending) {
+    form: Form = match ending {
+      :word => :word_end
+      :passage => :passage_end
+    }
+
+    signs.push(:indicator(Indicator { style, form }))
+  }
+}
+
+pub fn Transcript.signs_on(self, line: Line) -> List<Placed> {
+  var placed = List<Placed>()
+  for letter in line.start..line.end {
+    blanks = layout.blanks_before(@letters[letter].gap, letter == line.start)
+    placed.grow_by(blanks, Placed { sign: :blank, letter })
+    for sign in @signs_of(letter) { placed.push(Placed { sign, letter }) }
+  }
+
+  if @letters.get(line.end) is some(next) and next.gap == :joined {
+    placed.push(Placed { sign: :continuation, letter: line.end })
+  }
+
+  placed
+}
+
+pub fn Transcript.cells_of(self, sign: Sign) -> List<Cell> {
+  match sign {
+    :blank => [cells.blank]
+    :symbol(symbol) => symbol.cells
+    :indicator(indicator) => @rules.signs.get(indicator)
+      else panic("the rules have every sign that their policy calls for")
+    :continuation => @rules.continuation
+  }
+}
+
+pub fn Transcript.cells_on(self, line: Line) -> List<Cell> {
+  @signs_on(line).flat_map(placed => @cells_of(placed.sign))
+}
+
+pub fn Transcript.braille(self) -> Text {
+  var text = ""
+  for line in @lines { text.add(cells.as_braille(@cells_on(line)) + "\n") }
+  text
+}

@@ -1,0 +1,45 @@
+import ./indicator_rules
+import ./letter_table
+
+const nepali: Str = embed "../samples/nepali.letters"
+const house: Str = embed "../samples/house.rules"
+
+// Blank cells are shown as spaces.
+fn braille(text: Str, width: Size = 40, rules: Str = house) -> Text {
+  transcript = transcribe(text, letter_table.parse(nepali), indicator_rules.parse(rules), width)
+  transcript.braille().replace("\u{2800}", " ")
+}
+
+fn refusal(text: Str, width: Size = 40, rules: Str = house) -> Text {
+  _ = braille(text, width, rules) catch e {
+    Refused(refused) = e else panic("the table and the rules are valid")
+    return refused.problems.map(problem => "{problem.position.text()} {problem.message}").join("|")
+  }
+
+  "none"
+}
+
+test "writes each form with the house's cells" {
+  expect braille("") == ""
+  expect braille("*म* **घर** *कल*म") == "  ⠸⠆⠍ ⠸⠘⠂⠣⠗ ⠸⠂⠅⠇⠸⠄⠍\n"
+  expect braille("***म घर गए***।") == "  ⠸⠘⠶⠸⠶⠍ ⠣⠗ ⠛⠁⠑⠸⠄⠸⠘⠄⠲\n"
+}
+
+test "neighboring spans merge, even across paragraphs" {
+  expect braille(each("*म घर\n\nवन*", "*म* _घ_*र*\n\n\n*वन*")) == "  ⠸⠶⠍ ⠣⠗\n  ⠸⠶⠧⠝⠸⠄\n"
+}
+
+test "an opening indicator moves to the next line with its letter" {
+  expect braille("कलम *घर*", 9) == "  ⠅⠇⠍\n⠸⠂⠣⠗\n"
+  expect braille("कलम *घर*", 10) == "  ⠅⠇⠍ ⠸⠂⠣⠗\n"
+  expect braille("कलम*घर*", 8) == "  ⠅⠇⠍⠐\n⠸⠂⠣⠗\n"
+}
+
+test "broken markup doesn't hide an unknown character" {
+  expect refusal("@ *क\n%")
+    == "1:1 unknown character @ (U+0040)|1:3 this * is never closed|2:1 unknown character % (U+0025)"
+}
+
+test "a page that's too narrow is reported" {
+  expect refusal("क ***म***", 5) == "1:6 this letter and its signs don't fit on a line of 5 cells"
+}
