@@ -6,6 +6,7 @@ import ./indicator_rules { Form, Indicator, Rules }
 import ./indicators { Choice, Marks, Slot }
 import ./layout { Line, Page, Piece }
 import ./letter_table { LetterTable, Symbol }
+import ./lookalikes
 import ./markup
 import ./spelling { Letter }
 
@@ -31,6 +32,9 @@ pub fn transcribe(text: Str, table: LetterTable, take rules: Rules, width: Size)
   italic = indicators.choose(slots_of(letters, :italic), rules.policy(:italic))
   var transcript = Transcript { rules, letters, lines: [], bold, italic }
   transcript.lines = transcript.break_lines(width)
+
+  problems = transcript.lines.flat_map(line => lookalikes.problems_on(transcript, line))
+  if not problems.is_empty() { fail Refused { problems } }
   transcript
 }
 

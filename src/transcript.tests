@@ -43,3 +43,26 @@ test "broken markup doesn't hide an unknown character" {
 test "a page that's too narrow is reported" {
   expect refusal("क ***म***", 5) == "1:6 this letter and its signs don't fit on a line of 5 cells"
 }
+
+test "letters that spell an indicator are refused" {
+  english = house.replace("456-45-", "45-")
+  expect braille("**भात** भ ।", rules: english) == "  ⠘⠂⠘⠜⠞ ⠘ ⠲\n"
+  expect refusal("म **भँगेरा**", rules: english)
+    == "1:5 the cells 45-3 here would be read as the bold word-end sign"
+  expect refusal("कऋ", rules: house.replace("456-23\n", "1235\n"))
+    == "1:2 the cells 1235 here would be read as the italic letter sign"
+}
+
+test "one indicator may begin another, unless the next letter completes it" {
+  doubled = house.replace("456-2\n", "46\n").replace("456-2356", "46-46")
+  expect braille("*म म म* वा *घर*", rules: doubled) == "  ⠨⠨⠍ ⠍ ⠍⠸⠄ ⠧⠜ ⠨⠣⠗\n"
+  expect refusal("*खर*", rules: doubled)
+    .starts_with("1:2 the cells 46-46 here would be read as the italic passage sign")
+}
+
+test "an emphasized word can't seem to go on to the next line" {
+  hyphen = house.replace("continuation 5", "continuation 36")
+  expect braille("घर- कलम", 7, hyphen) == "  ⠣⠗⠤\n⠅⠇⠍\n"
+  expect braille("*घरघरघ*", 7, hyphen) == "  ⠸⠂⠣⠗⠤\n⠣⠗⠣\n"
+  expect refusal("*घर-* कलम", 7, hyphen).starts_with("1:4 this emphasized word ends a line with")
+}
