@@ -3,6 +3,7 @@ import cli
 import io
 import ./indicator_rules
 import ./letter_table
+import ./proof_copy
 import ./settings_file { Mistake }
 import ./transcript { Refused }
 
@@ -13,6 +14,7 @@ data Options {
   rules: cli.File,    // the indicator rules
   width: Width = 40,  // cells on a line
   out: cli.File?,     // where to write the braille, in place of standard output
+  proof: cli.File?,   // where to write a proof copy, which explains each sign
 }
 
 Options is cli.Cli {
@@ -67,7 +69,12 @@ fn write(file: cli.File?, fill: fn(fn([u8]) fails io.Error) fails io.Error) {
 }
 
 fn run(options: Options) {
-  for input in [options.book, options.letters, options.rules] { check_distinct(options.out, input) }
+  for input in [options.book, options.letters, options.rules] {
+    check_distinct(options.out, input)
+    check_distinct(options.proof, input)
+  }
+
+  check_distinct(options.proof, options.out)
 
   letters_text = read(options.letters)
   table = letter_table.parse(letters_text) catch e { fail mistake_in(options.letters, e) }
@@ -79,6 +86,13 @@ fn run(options: Options) {
   }
 
   write(options.out, add => add(done.braille()))
+  if options.proof is none { return }
+
+  // Two names for one new file can only be noticed now that it exists.
+  check_distinct(options.proof, options.out)
+  write(options.proof, add => {
+    for index in 0..done.lines.size { add(proof_copy.explain_line(done, index)) }
+  })
 }
 
 fn main() -> u8 {

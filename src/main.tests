@@ -24,6 +24,21 @@ test "prints the braille, or saves it" with scenarios {
   })
 }
 
+test "saves a proof copy beside the braille" with scenarios {
+  with_book("म", () => {
+    expect run_command("{command} --proof proof") == CommandResult { stdout: with_blanks("  ⠍\n") }
+    expect read_file("proof") is some(proof) and proof.contains("134   1:1   म consonant")
+  })
+}
+
+test "the proof copy never takes the braille's place" with scenarios {
+  with_book("म", () => {
+    expect run_command("{command} --out new --proof ./new")
+      == failure(2, "./new would overwrite new")
+    expect read_file("new") == with_blanks("  ⠍\n")
+  })
+}
+
 test "reports every unknown character, and leaves the old braille alone" with scenarios {
   with_book("म@\n\u{1b}@", () => {
     write_file("out", "old")
@@ -61,7 +76,7 @@ test "never overwrites an input" with scenarios {
   with_book("म", () => {
     input = each("book", "letters", "rules")
     before = read_file(input)
-    expect run_command("{command} --out ./{input}")
+    expect run_command("{command} {each("--out", "--proof")} ./{input}")
       == failure(2, "./{input} would overwrite {input}")
     expect read_file(input) == before
   })

@@ -3,7 +3,7 @@ import ./book { Problem }
 import ./cells { Cell }
 import ./emphasis { Style }
 import ./indicator_rules { Form, Indicator, Rules }
-import ./indicators { Choice, Marks, Slot }
+import ./indicators { Choice, Marks, Slot, Span }
 import ./layout { Line, Page, Piece }
 import ./letter_table { LetterTable, Symbol }
 import ./lookalikes
@@ -110,6 +110,12 @@ fn add_ending(edit signs: List<Sign>, style: Style, marks: Marks) {
 
     signs.push(:indicator(Indicator { style, form }))
   }
+}
+
+// The merged span that an emphasized letter is in.
+pub fn Transcript.span_at(self, style: Style, letter: Size) -> Span {
+  spans = if style == :bold { @bold.spans } else { @italic.spans }
+  spans[spans.partition_point(span => span.end <= letter)]
 }
 
 pub fn Transcript.signs_on(self, line: Line) -> List<Placed> {

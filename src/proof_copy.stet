@@ -1,0 +1,82 @@
+// The proof copy, which lets someone who doesn't read braille check it sign by sign.
+import unicode
+import ./cells
+import ./indicator_rules { Indicator }
+import ./letter_table { Symbol }
+import ./spelling { Letter }
+import ./transcript { Placed, Transcript }
+
+// A line of braille, and then a row for each of its signs. The meaning comes last, since
+// Devanagari has no fixed width and would push later columns out of line.
+pub fn explain_line(transcript: Transcript, index: Size) -> Text {
+  line = transcript.lines[index]
+  var rows: List<List<Text>> = [["cell", "sign", "dots", "book", "meaning"]], cell = 1
+  for placed in transcript.signs_on(line) {
+    sign = transcript.cells_of(placed.sign)
+    position = transcript.letters[placed.letter].position
+    rows.push([
+      "{cell}",
+      cells.as_braille(sign),
+      cells.as_dots(sign),
+      if placed.sign is :blank { "" } else { position.text() },
+      meaning(transcript, placed),
+    ])
+    cell += sign.size
+  }
+
+  braille = cells.as_braille(transcript.cells_on(line))
+  "Line {index + 1}: {braille}\n{unicode.format_table(rows, [:right])}\n"
+}
+
+fn meaning(transcript: Transcript, placed: Placed) -> Text {
+  letter = transcript.letters[placed.letter]
+  match placed.sign {
+    :blank => if letter.gap == :paragraph { "paragraph indent" } else { "space" }
+    :symbol(symbol) => symbol_meaning(symbol, letter)
+    :indicator(indicator) => indicator_meaning(transcript, indicator, placed.letter)
+    :continuation => "the word goes on in the next line"
+  }
+}
+
+fn symbol_meaning(symbol: Symbol, letter: Letter) -> Text {
+  match symbol.meaning {
+    :helper(helper) => helper.label
+    :printed(kind, print) => "{visible(print)} {kind.label}{styles_of(letter)}"
+  }
+}
+
+// A vowel sign is shown on a dotted circle, or it would attach to whatever came before it.
+fn visible(print: Str) -> Text {
+  is_mark = print.chars.first() is some(first)
+    and unicode.category(first) is :nonspacing_mark | :spacing_mark
+  if is_mark { "◌{print}" } else { print }
+}
+
+fn styles_of(letter: Letter) -> Str {
+  match (letter.emphasis.bold, letter.emphasis.italic) {
+    (false, false) => ""
+    (true, false) => " (bold)"
+    (false, true) => " (italic)"
+    (true, true) => " (bold italic)"
+  }
+}
+
+// Says what the indicator does and, for one that opens, why its form was chosen.
+fn indicator_meaning(transcript: Transcript, indicator: Indicator, letter: Size) -> Text {
+  style = indicator.style.name
+  span = transcript.span_at(indicator.style, letter)
+  first = transcript.letters[span.start].position.text()
+  last = transcript.letters[span.end - 1].position.text()
+  threshold = transcript.rules.policy(indicator.style).threshold
+  reason = "{span.words.with_noun("word", "words")} in {first}-{last}, threshold {threshold}"
+
+  match indicator.form {
+    :letter => "{style} for one letter: {reason}"
+    :word => "{style} word begins: {reason}"
+    :passage if letter == span.start => "{style} passage begins: {reason}"
+    :passage => "{style} passage goes on in this paragraph: {reason}"
+    :last_word => "{style} passage has this as its last word"
+    :word_end => "{style} ends before the word does"
+    :passage_end => "{style} passage ends"
+  }
+}
