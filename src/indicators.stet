@@ -1,7 +1,12 @@
 // Chooses the indicators for one style. Spans aren't taken from the markup: a span is any longest
 // run of emphasized letters, so neighbors with only spaces or paragraph breaks between them merge.
+part proofs/indicators
+
 import ./book { Gap }
 import ./indicator_rules { Policy }
+import ./reading {
+  ends_span, ends_with_word, is_in_passage, mode_at, span_end, span_start, word_count,
+}
 
 // What the choice needs to know about a letter.
 pub data Slot { gap: Gap, is_emphasized: Bool, is_punctuation: Bool }
@@ -18,23 +23,94 @@ pub data Marks { opening: Opening? = none, is_last_word: Bool = false, ending: E
 pub data Choice { marks: List<Marks>, spans: List<Span> }
 
 pub fn choose(slots: [Slot], policy: Policy) -> Choice {
+  claim result.marks.size == slots.size
+
+  // Reading the indicators back gives every letter the emphasis that it had.
+  claim every at, slot in slots {
+    (mode_at(slots, result.marks, policy, at) != :plain) == slot.is_emphasized
+  }
+
+  // A passage sign begins each span that reaches the threshold, and each later paragraph of it if
+  // the house asks for that. There are no others.
+  claim every at, slot in slots {
+    (result.marks[at].opening == :passage)
+      == (is_in_passage(slots, policy, at)
+        and (at == span_start(slots, at)
+          or (policy.repeats_each_paragraph and slot.gap == :paragraph)))
+  }
+
+  // A passage has no letter or word signs.
+  claim every at in 0..slots.size {
+    if is_in_passage(slots, policy, at) { result.marks[at].opening is none | some(:passage) }
+  }
+
+  // A passage is always closed by its last letter, even at the end of a paragraph or the book.
+  claim every at in 0..slots.size {
+    if ends_span(slots, at) and mode_at(slots, result.marks, policy, at) == :passage {
+      result.marks[at].ending == :passage
+    }
+  }
+
+  // An ending comes nowhere but at the end of a span.
+  claim every at in 0..slots.size {
+    if result.marks[at].ending is not none { ends_span(slots, at) }
+  }
+
   var marks = List<Marks>(), spans = List<Span>()
+  spec var owners = List<Span>()
   var span = Span { start: 0, end: 0, words: 0, last_word: 0 }
   for at, slot in slots {
+    invariant marks.size == at and owners.size == at
+    invariant if at < span.end { span.start < at and is_span(slots, span) }
+    invariant if at >= span.end and 0 < at < slots.size {
+      not (slots[at - 1].is_emphasized and slots[at].is_emphasized)
+    }
+
+    invariant if at > 0 and slots[at - 1].is_emphasized { owners[at - 1] == span }
+    invariant every i in 0..at { follows_span(slots, policy, owners[i], marks[i], i) }
+    invariant every i in 1..at {
+      if slots[i - 1].is_emphasized and slots[i].is_emphasized { owners[i - 1] == owners[i] }
+    }
+
     if slot.is_emphasized and at >= span.end {
       span = span_from(slots, at)
       spans.push(span)
     }
 
     marks.push(if slot.is_emphasized { marks_at(slots, policy, span, at) } else { Marks {} })
+    spec owners = owners + [span]
+  }
+
+  prove every at in 0..slots.size {
+    mode_at(slots, marks, policy, at) == expected_mode(slots, policy, owners[at], at)
+  } by {
+    reads_as_expected(slots, policy, owners, marks, at)
+  }
+
+  prove every at in 0..slots.size {
+    if slots[at].is_emphasized {
+      span_start(slots, at) == owners[at].start and span_end(slots, at) == owners[at].end
+    }
+  } by {
+    if slots[at].is_emphasized { finds_bounds(slots, owners[at], at) }
   }
 
   Choice { marks, spans }
 }
 
 fn span_from(slots: [Slot], start: Size) -> Span {
+  proved require start < slots.size and slots[start].is_emphasized
+  proved require start == 0 or not slots[start - 1].is_emphasized
+  claim result.start == start and is_span(slots, result)
+
   var end = start, words = 0, last_word = start, is_counted = false
   while end < slots.size and slots[end].is_emphasized {
+    invariant start <= end <= slots.size and every i in start..end { slots[i].is_emphasized }
+    invariant words == word_count(slots, start, end)
+    invariant is_counted == ends_with_word(slots, start, end)
+    invariant last_word == start or (start < last_word < end and slots[last_word].gap != :joined)
+    invariant every i in last_word + 1..end { slots[i].gap == :joined }
+
     if slots[end].gap != :joined {
       last_word = end
       is_counted = false
