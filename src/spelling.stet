@@ -5,10 +5,12 @@ import ./emphasis { Emphasis }
 import ./letter_table { Entry, Helper, Kind, LetterTable, Symbol }
 import ./markup { Printed }
 
+pub type Symbols = List<Frozen<Symbol>> where it.size > 0
+
 // One entry of the table, such as a consonant, a vowel sign or a comma, along with any halant or
 // helper sign that goes with it. Neither an indicator nor a line break ever falls inside a letter.
 pub data Letter {
-  symbols: List<Frozen<Symbol>>,
+  symbols: Symbols,
   gap: Gap,
   emphasis: Emphasis,
   position: Position,

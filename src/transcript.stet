@@ -72,8 +72,18 @@ fn Transcript.break_lines(self, width: Size) -> List<Line> {
   }
 }
 
+spec fn is_opening(sign: Sign) -> Bool {
+  sign is :indicator(indicator) and indicator.form is not :word_end | :passage_end
+}
+
+spec fn leads_to_letter(sign: Sign) -> Bool { sign is :symbol(_) or is_opening(sign) }
+
 // A letter with its indicators. Bold opens first and ends last.
 fn Transcript.signs_of(self, letter: Size) -> List<Sign> {
+  claim every at, sign in result {
+    if is_opening(sign) { at + 1 < result.size and leads_to_letter(result[at + 1]) }
+  }
+
   bold = @bold.marks[letter]
   italic = @italic.marks[letter]
   var signs = List<Sign>()
@@ -119,6 +129,13 @@ pub fn Transcript.span_at(self, style: Style, letter: Size) -> Span {
 }
 
 pub fn Transcript.signs_on(self, line: Line) -> List<Placed> {
+  // An opening indicator never ends a line, or comes before a blank or a continuation sign.
+  claim every at, one in result {
+    if is_opening(one.sign) {
+      at + 1 < result.size and leads_to_letter(result[at + 1].sign)
+    }
+  }
+
   var placed = List<Placed>()
   for letter in line.start..line.end {
     blanks = layout.blanks_before(@letters[letter].gap, letter == line.start)
