@@ -69,6 +69,10 @@ fn write(file: cli.File?, fill: fn(fn([u8]) fails io.Error) fails io.Error) {
 }
 
 fn run(options: Options) {
+  // Nothing is written for a book that was refused.
+  claim before io.save_or_print(_, _) { transcript.transcribe returned _ }
+  claim never uses files except [files.read, io.save_or_print]
+
   for input in [options.book, options.letters, options.rules] {
     check_distinct(options.out, input)
     check_distinct(options.proof, input)

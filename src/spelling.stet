@@ -21,10 +21,25 @@ pub data Spelling { letters: List<Letter>, problems: List<Problem> }
 
 data Match { size: Size, entry: Entry }
 
+pub spec fn is_known(table: LetterTable, char: Char) -> Bool {
+  any print, _ in table.entries { print.has(char) }
+}
+
 pub fn spell(table: LetterTable, printed: [Printed]) -> Spelling {
+  // Each character that's in none of the table's entries is reported where it stands.
+  claim every one in printed {
+    is_known(table, one.char) or any problem in result.problems { problem.position == one.position }
+  }
+
   var letters = List<Letter>(), problems = List<Problem>()
   var at = 0, gap = Gap.joined
   while at < printed.size {
+    invariant 0 <= at <= printed.size
+    invariant every i in 0..at {
+      is_known(table, printed[i].char)
+        or any problem in problems { problem.position == printed[i].position }
+    }
+
     first = printed[at]
     gap = gap.widest(first.gap)  // An ignored character passes its gap on to the next letter.
     found = longest_match(table, printed[at..]) else {
@@ -50,8 +65,17 @@ pub fn spell(table: LetterTable, printed: [Printed]) -> Spelling {
 
 // An entry can't reach across a space or a change of emphasis, since a letter has just one.
 fn longest_match(table: LetterTable, rest: [Printed]) -> Match? {
+  claim if result is some(found) {
+    0 < found.size <= rest.size and every i in 0..found.size { is_known(table, rest[i].char) }
+  }
+
   var print = List<Char>(), found: Match? = none
   for at, next in rest.first_items(table.longest_entry) {
+    invariant print.size == at and every i in 0..at { print[i] == rest[i].char }
+    invariant if found is some(best) {
+      0 < best.size <= rest.size and every i in 0..best.size { is_known(table, rest[i].char) }
+    }
+
     if at > 0 and (next.gap != :joined or next.emphasis != rest[0].emphasis) { break }
     print.push(next.char)
     if table.entries.get(print) is some(entry) { found = Match { size: at + 1, entry } }

@@ -27,6 +27,11 @@ pub type Transcript {
 pub data Refused { problems: List<Problem> }
 
 pub fn transcribe(text: Str, table: LetterTable, take rules: Rules, width: Size) -> Transcript {
+  // A book with an unknown character is never transcribed.
+  claim if succeeds {
+    every one in markup.parse(text).0 { spelling.is_known(table, one.char) }
+  }
+
   letters = read_letters(text, table)
   bold = indicators.choose(slots_of(letters, :bold), rules.policy(:bold))
   italic = indicators.choose(slots_of(letters, :italic), rules.policy(:italic))
@@ -39,6 +44,10 @@ pub fn transcribe(text: Str, table: LetterTable, take rules: Rules, width: Size)
 }
 
 fn read_letters(text: Str, table: LetterTable) -> List<Letter> {
+  claim if succeeds {
+    every one in markup.parse(text).0 { spelling.is_known(table, one.char) }
+  }
+
   (printed, markup_problems) = markup.parse(text)
   spelled = spelling.spell(table, printed)
   problems = markup_problems + spelled.problems
