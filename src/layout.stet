@@ -2,7 +2,7 @@
 import ./book { Gap }
 
 // A letter with all of its indicators, which always stay on its line. `width` is in cells.
-pub data Piece { gap: Gap, width: Size }
+pub data Piece { gap: Gap, width: Size, is_punctuation: Bool = false }
 
 // `continuation` is the width of the sign that ends a line in the middle of a word.
 pub data Page { width: Size, continuation: Size }
@@ -67,13 +67,14 @@ fn line_end(pieces: [Piece], page: Page, start: Size) -> Size? {
   claim if result is some(end) { is_good_line(pieces, page, start, end) }
   claim if result is none { 2 + pieces[start].width + page.continuation > page.width }
 
-  var used = 0, after_word: Size? = none, inside_word: Size? = none
+  var used = 0, after_word: Size? = none, before_mark: Size? = none, inside_word: Size? = none
   for at in start..pieces.size {
     invariant used == filled_width(pieces, start, at)
     invariant every i in start + 1..at { pieces[i].gap != :paragraph }
     invariant if after_word is some(end) { is_good_line(pieces, page, start, end) }
+    invariant if before_mark is some(end) { is_good_line(pieces, page, start, end) }
     invariant if inside_word is some(end) { is_good_line(pieces, page, start, end) }
-    invariant if at > start and after_word is none and inside_word is none {
+    invariant if at > start and after_word is none and before_mark is none and inside_word is none {
       2 + pieces[start].width + page.continuation > page.width
     }
 
@@ -81,12 +82,26 @@ fn line_end(pieces: [Piece], page: Page, start: Size) -> Size? {
     if at > start and piece.gap == :paragraph { break }
     used += blanks_before(piece.gap, at == start) + piece.width
     if used > page.width { break }
-    if at + 1 == pieces.size or pieces[at + 1].gap != :joined {
+    if is_lone_mark(pieces, at + 1) {
+      before_mark = at + 1
+    } else if ends_word(pieces, at) {
       after_word = at + 1
     } else if used + page.continuation <= page.width {
       inside_word = at + 1
     }
   }
 
-  after_word else inside_word
+  after_word else before_mark else inside_word
+}
+
+fn ends_word(pieces: [Piece], at: Size) -> Bool {
+  at + 1 == pieces.size or pieces[at + 1].gap != :joined
+}
+
+// Nepali often has a space before its danda, which still shouldn't begin a line.
+fn is_lone_mark(pieces: [Piece], at: Size) -> Bool {
+  pieces.get(at) is some(piece)
+    and piece.is_punctuation
+    and piece.gap == :space
+    and ends_word(pieces, at)
 }

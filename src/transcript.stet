@@ -71,7 +71,8 @@ fn slots_of(letters: [Letter], style: Style) -> List<Slot> {
 fn Transcript.break_lines(self, width: Size) -> List<Line> {
   var pieces = List<Piece>()
   for at, letter in @letters {
-    pieces.push(Piece { gap: letter.gap, width: @signs_of(at).sum(sign => @cells_of(sign).size) })
+    size = @signs_of(at).sum(sign => @cells_of(sign).size)
+    pieces.push(Piece { gap: letter.gap, width: size, is_punctuation: letter.is_punctuation })
   }
 
   page = Page { width, continuation: @rules.continuation.size }

@@ -66,3 +66,9 @@ test "an emphasized word can't seem to go on to the next line" {
   expect braille("*घरघरघ*", 7, hyphen) == "  ⠸⠂⠣⠗⠤\n⠣⠗⠣\n"
   expect refusal("*घर-* कलम", 7, hyphen).starts_with("1:4 this emphasized word ends a line with")
 }
+
+test "a danda that stands alone only begins a line if its word has no room for it" {
+  expect braille("म घर ।", 6) == "  ⠍\n⠣⠗ ⠲\n"
+  expect braille("कलमा ।", 6) == "  ⠅⠇⠍⠜\n⠲\n"
+  expect braille("म घर (म)", 6) == "  ⠍ ⠣⠗\n⠶⠍⠶\n"
+}
