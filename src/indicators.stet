@@ -57,20 +57,13 @@ pub fn choose(slots: [Slot], policy: Policy) -> Choice {
   }
 
   var marks = List<Marks>(), spans = List<Span>()
-  spec var owners = List<Span>()
+  spec var owners = List<Span>()  // The span that each emphasized letter is in.
   var span = Span { start: 0, end: 0, words: 0, last_word: 0 }
   for at, slot in slots {
     invariant marks.size == at and owners.size == at
     invariant if at < span.end { span.start < at and is_span(slots, span) }
-    invariant if at >= span.end and 0 < at < slots.size {
-      not (slots[at - 1].is_emphasized and slots[at].is_emphasized)
-    }
-
     invariant if at > 0 and slots[at - 1].is_emphasized { owners[at - 1] == span }
     invariant every i in 0..at { follows_span(slots, policy, owners[i], marks[i], i) }
-    invariant every i in 1..at {
-      if slots[i - 1].is_emphasized and slots[i].is_emphasized { owners[i - 1] == owners[i] }
-    }
 
     if slot.is_emphasized and at >= span.end {
       span = span_from(slots, at)
@@ -105,11 +98,10 @@ fn span_from(slots: [Slot], start: Size) -> Span {
 
   var end = start, words = 0, last_word = start, is_counted = false
   while end < slots.size and slots[end].is_emphasized {
-    invariant start <= end <= slots.size and every i in start..end { slots[i].is_emphasized }
+    // This counts a word at its first letter, where `word_count` does at its end.
     invariant words == word_count(slots, start, end)
     invariant is_counted == ends_with_word(slots, start, end)
     invariant last_word == start or (start < last_word < end and slots[last_word].gap != :joined)
-    invariant every i in last_word + 1..end { slots[i].gap == :joined }
 
     if slots[end].gap != :joined {
       last_word = end

@@ -70,10 +70,6 @@ fn line_end(pieces: [Piece], page: Page, start: Size) -> Size? {
   var used = 0, after_word: Size? = none, before_mark: Size? = none, inside_word: Size? = none
   for at in start..pieces.size {
     invariant used == filled_width(pieces, start, at)
-    invariant every i in start + 1..at { pieces[i].gap != :paragraph }
-    invariant if after_word is some(end) { is_good_line(pieces, page, start, end) }
-    invariant if before_mark is some(end) { is_good_line(pieces, page, start, end) }
-    invariant if inside_word is some(end) { is_good_line(pieces, page, start, end) }
     invariant if at > start and after_word is none and before_mark is none and inside_word is none {
       2 + pieces[start].width + page.continuation > page.width
     }

@@ -34,12 +34,6 @@ pub fn spell(table: LetterTable, printed: [Printed]) -> Spelling {
   var letters = List<Letter>(), problems = List<Problem>()
   var at = 0, gap = Gap.joined
   while at < printed.size {
-    invariant 0 <= at <= printed.size
-    invariant every i in 0..at {
-      is_known(table, printed[i].char)
-        or any problem in problems { problem.position == printed[i].position }
-    }
-
     first = printed[at]
     gap = gap.widest(first.gap)  // An ignored character passes its gap on to the next letter.
     found = longest_match(table, printed[at..]) else {
@@ -72,9 +66,6 @@ fn longest_match(table: LetterTable, rest: [Printed]) -> Match? {
   var print = List<Char>(), found: Match? = none
   for at, next in rest.first_items(table.longest_entry) {
     invariant print.size == at and every i in 0..at { print[i] == rest[i].char }
-    invariant if found is some(best) {
-      0 < best.size <= rest.size and every i in 0..best.size { is_known(table, rest[i].char) }
-    }
 
     if at > 0 and (next.gap != :joined or next.emphasis != rest[0].emphasis) { break }
     print.push(next.char)

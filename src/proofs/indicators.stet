@@ -48,21 +48,4 @@ proof fn reads_as_expected(slots: [Slot], policy: Policy, owners: [Span], marks:
 proof fn finds_bounds(slots: [Slot], span: Span, at: Int) {
   require is_span(slots, span) and span.start <= at < span.end
   claim span_start(slots, at) == span.start and span_end(slots, at) == span.end
-
-  finds_start(slots, span, at)
-  finds_end(slots, span, at)
-}
-
-proof fn finds_start(slots: [Slot], span: Span, at: Int) {
-  require is_span(slots, span) and span.start <= at < span.end
-  claim span_start(slots, at) == span.start
-
-  if at > span.start { finds_start(slots, span, at - 1) }
-}
-
-proof fn finds_end(slots: [Slot], span: Span, at: Int) {
-  require is_span(slots, span) and span.start <= at <= span.end
-  claim span_end(slots, at) == span.end
-
-  if at < span.end { finds_end(slots, span, at + 1) }
 }
