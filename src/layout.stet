@@ -5,7 +5,7 @@ import ./book { Gap }
 pub data Piece { gap: Gap, width: Size, is_punctuation: Bool = false }
 
 // `continuation` is the width of the sign that ends a line in the middle of a word.
-pub data Page { width: Size, continuation: Size }
+pub data Page { width: Int, continuation: Size }
 
 // The pieces from `start` up to, but not including, `end`.
 pub data Line { start: Size, end: Size }

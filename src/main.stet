@@ -22,10 +22,11 @@ Options is cli.Cli {
   letters as "-l --letters",
   rules as "-r --rules",
   width as "-w --width",
-  out as "-o --out"
+  out as "-o --out",
+  proof as "-p --proof"
 }
 
-type Width = Size where it >= 1
+type Width = Int where it >= 1
 
 table Trouble | exit_code: u8 {
   book        | 1

@@ -26,7 +26,8 @@ test "prints the braille, or saves it" with scenarios {
 
 test "saves a proof copy beside the braille" with scenarios {
   with_book("म", () => {
-    expect run_command("{command} --proof proof") == CommandResult { stdout: with_blanks("  ⠍\n") }
+    expect run_command("{command} {each("-p", "--proof")} proof")
+      == CommandResult { stdout: with_blanks("  ⠍\n") }
     expect read_file("proof") is some(proof) and proof.contains("134   1:1   म consonant")
   })
 }

@@ -26,7 +26,7 @@ pub type Transcript {
 // The problems are in the book's order.
 pub data Refused { problems: List<Problem> }
 
-pub fn transcribe(text: Str, table: LetterTable, take rules: Rules, width: Size) -> Transcript {
+pub fn transcribe(text: Str, table: LetterTable, take rules: Rules, width: Int) -> Transcript {
   // A book with an unknown character is never transcribed.
   claim if succeeds {
     every one in markup.parse(text).0 { spelling.is_known(table, one.char) }
@@ -68,7 +68,7 @@ fn slots_of(letters: [Letter], style: Style) -> List<Slot> {
   })
 }
 
-fn Transcript.break_lines(self, width: Size) -> List<Line> {
+fn Transcript.break_lines(self, width: Int) -> List<Line> {
   var pieces = List<Piece>()
   for at, letter in @letters {
     size = @signs_of(at).sum(sign => @cells_of(sign).size)
