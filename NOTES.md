@@ -25,3 +25,25 @@ answer that the program gives today.
 5. Every letter is written once and in order, on a line that's no wider than the page.
 6. The proof copy explains every sign that's in the braille.
 7. The book, the table and the rules are never overwritten.
+
+## Other rules
+- A paragraph begins with two blank cells, and the blank cell is U+2800. There are no page breaks.
+- Any run of spaces, tabs and single line breaks is one space. A no-break space is a plain one.
+- The markup has no headings or lists, so a # is a character like any other.
+- A marker that's never closed, closes nothing, or makes an empty span such as `__a__` is a problem.
+  So is `*a**b*`, whose middle opens bold.
+- Print is matched exactly, with no Unicode normalization, so a table lists each spelling it wants.
+- An entry of several characters isn't used across a change of emphasis.
+- A consonant and its halant are one letter, and can't differ in emphasis. A vowel sign is a letter
+  of its own.
+- The number sign is written again after punctuation, and where emphasis changes inside a number.
+- Where both styles meet at a letter, bold opens first and ends last.
+- A `last-word` sign goes before the last stretch without a space, even if that's a lone danda.
+- Two indicators may share cells only if they're of one style and read alike: the two endings, or
+  `word` and `last-word`.
+- A word is divided only if it can't fit on a line by itself. A punctuation mark that stands alone
+  stays on the line of the word before it, if the two can fit on one.
+- A book is refused if one letter with its signs is wider than the line, or if an emphasized word
+  ends a line with the cells of the continuation sign.
+- The braille is saved before the proof copy, each whole or not at all. If the proof copy then can't
+  be saved, an older one stays as it was, and the exit code isn't 0.
