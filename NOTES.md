@@ -15,6 +15,9 @@ answer that the program gives today.
   `*a*, *b*` is two spans, since merging them would read back with an italic comma.
 - **What if the house's letters spell one of its indicators?** The book is refused, and the place
   is reported. With English indicators, for example, भँ is the same two cells as the end of bold.
+- **How far does a letter sign reach?** Over the longest letter that the cells spell, along with a
+  halant, number sign or after-number sign before it. Where that would be too far, as in `*।*।`,
+  whose dandas are the cells of ॥, the letter gets a word sign and an ending instead.
 
 ## Rules that must always hold
 1. Reading the indicators back gives every letter the emphasis that it had in print.

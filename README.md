@@ -44,7 +44,7 @@ dot numbers, with hyphens between cells. A line that begins with # is a comment.
 | Setting | Meaning |
 |-|-|
 | `italic threshold 3` | The fewest words that make a passage. A shorter span is marked word by word. |
-| `italic letter 456-23` | Covers the next letter. Used where just one letter of a word is covered. |
+| `italic letter 456-23` | Covers the next letter. Used where just one letter of a word is covered, unless its cells and the next ones spell a longer letter. Then it gets `word` and `word-end`. |
 | `italic word 456-2` | Covers the rest of the word. |
 | `italic word-end 456-3` | Stops a word sign before its word ends. |
 | `italic passage 456-2356` | Covers everything until the passage is closed. |

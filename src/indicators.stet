@@ -8,8 +8,9 @@ import ./reading {
   ends_span, ends_with_word, is_in_passage, mode_at, span_end, span_start, word_count,
 }
 
-// What the choice needs to know about a letter.
-pub data Slot { gap: Gap, is_emphasized: Bool, is_punctuation: Bool }
+// What the choice needs to know about a letter. If it `runs_on`, its end can't be told from the
+// cells, so a letter sign would cover what follows it too.
+pub data Slot { gap: Gap, is_emphasized: Bool, is_punctuation: Bool, runs_on: Bool = false }
 
 // `last_word` is where the span's last stretch without a space begins.
 pub data Span { start: Size, end: Size, words: Size, last_word: Size }
@@ -42,6 +43,11 @@ pub fn choose(slots: [Slot], policy: Policy) -> Choice {
   // A passage has no letter or word signs.
   claim every at in 0..slots.size {
     if is_in_passage(slots, policy, at) { result.marks[at].opening is none | some(:passage) }
+  }
+
+  // A letter sign is never left to cover more than its letter.
+  claim every at, slot in slots {
+    if slot.runs_on { result.marks[at].opening != :letter }
   }
 
   // A passage is always closed by its last letter, even at the end of a paragraph or the book.
@@ -150,7 +156,7 @@ fn passage_marks(slots: [Slot], policy: Policy, span: Span, at: Size) -> Marks {
 fn word_marks(slots: [Slot], span: Span, at: Size) -> Marks {
   is_first = at == span.start or slots[at].gap != :joined
   is_last = at + 1 == span.end or ends_word(slots, at)
-  if is_first and is_last { return Marks { opening: :letter } }
+  if is_first and is_last and not slots[at].runs_on { return Marks { opening: :letter } }
   Marks {
     opening: if is_first { :word } else { none },
     ending: if is_last and not ends_word(slots, at) { :word } else { none },

@@ -45,9 +45,7 @@ pub fn parse(text: Str) -> LetterTable {
 
 pub fn LetterTable.helper(self, helper: Helper) -> Frozen<Symbol>? { copy @helpers.get(helper) }
 
-pub fn LetterTable.looks_like_digit(self, symbol: Symbol) -> Bool {
-  @digit_starts.has(symbol.cells[0])
-}
+pub fn LetterTable.looks_like_digit(self, cells: [Cell]) -> Bool { @digit_starts.has(cells[0]) }
 
 pub fn Symbol.is_a(self, kind: Kind) -> Bool { @meaning is :printed(own, _) and own == kind }
 

@@ -1,9 +1,11 @@
 // Turns print characters into braille letters, with no indicators yet.
 import unicode
 import ./book { Gap, Position, Problem }
+import ./cells { Cell }
 import ./emphasis { Emphasis }
 import ./letter_table { Entry, Helper, Kind, LetterTable, Symbol }
 import ./markup { Printed }
+import ./reach { Spellings }
 
 pub type Symbols = List<Frozen<Symbol>> where it.size > 0
 
@@ -15,6 +17,8 @@ pub data Letter {
   emphasis: Emphasis,
   position: Position,
   is_punctuation: Bool,
+  // The emphasis changes after this letter, and its cells and the next ones spell a longer letter.
+  runs_on: Bool = false,
 }
 
 pub data Spelling { letters: List<Letter>, problems: List<Problem> }
@@ -54,6 +58,7 @@ pub fn spell(table: LetterTable, printed: [Printed]) -> Spelling {
   }
 
   add_helpers(table, edit letters)
+  find_run_ons(Spellings(table), edit letters)
   Spelling { letters, problems }
 }
 
@@ -120,9 +125,28 @@ fn helper_between(table: LetterTable, previous: Letter?, next: Letter) -> Helper
     return if before.has(:digit) and before.emphasis == next.emphasis { none } else { :number }
   }
 
-  if before.has(:digit) and table.looks_like_digit(next.symbols[0]) { return :after_number }
+  if before.has(:digit) and table.looks_like_digit(next.symbols[0].cells) { return :after_number }
   if before.is_bare_consonant() and next.has(:vowel) { return :inherent_vowel }
   none
+}
+
+fn find_run_ons(spellings: Spellings, edit letters: [Letter]) {
+  for at in 1..letters.size {
+    if letters[at].gap == :joined and letters[at].emphasis != letters[at - 1].emphasis {
+      letters[at - 1].runs_on = runs_on(spellings, letters[at - 1..])
+    }
+  }
+}
+
+// Whether a reader would take the first of these letters to be longer than it is.
+fn runs_on(spellings: Spellings, letters: [Letter]) -> Bool {
+  var word = List<Cell>()
+  for at, letter in letters {
+    if at > 0 and (letter.gap != :joined or word.size >= spellings.longest) { break }
+    for symbol in letter.symbols { word.extend(symbol.cells) }
+  }
+
+  spellings.has_longer(word, letters[0].symbols.sum(symbol => symbol.cells.size))
 }
 
 fn Letter.has(self, kind: Kind) -> Bool { @symbols.any(symbol => symbol.is_a(kind)) }

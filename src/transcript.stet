@@ -65,6 +65,7 @@ fn slots_of(letters: [Letter], style: Style) -> List<Slot> {
     gap: letter.gap,
     is_emphasized: letter.emphasis.has(style),
     is_punctuation: letter.is_punctuation,
+    runs_on: letter.runs_on,
   })
 }
 

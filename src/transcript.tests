@@ -60,6 +60,12 @@ test "one indicator may begin another, unless the next letter completes it" {
     .starts_with("1:2 the cells 46-46 here would be read as the italic passage sign")
 }
 
+test "a letter that would run on into the next gets a word sign and an ending" {
+  expect braille("*॥* *।*। *।* ।") == "  ⠸⠆⠲⠲ ⠸⠂⠲⠸⠄⠲ ⠸⠆⠲ ⠲\n"
+  expect braille("*२* *ण*ब *ण*ा") == "  ⠸⠆⠼⠃ ⠸⠂⠼⠸⠄⠃ ⠸⠆⠼⠜\n"
+  expect braille("५*ज* ५*\u{0902}*ज") == "  ⠼⠑⠸⠆⠰⠚ ⠼⠑⠸⠂⠰⠸⠄⠚\n"
+}
+
 test "an emphasized word can't seem to go on to the next line" {
   hyphen = house.replace("continuation 5", "continuation 36")
   expect braille("घर- कलम", 7, hyphen) == "  ⠣⠗⠤\n⠅⠇⠍\n"

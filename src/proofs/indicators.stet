@@ -30,7 +30,7 @@ spec fn expected_mode(slots: [Slot], policy: Policy, span: Span, at: Int) -> rea
 
   is_first = at == span.start or slots[at].gap != :joined
   is_last = at + 1 == span.end or at + 1 == slots.size or slots[at + 1].gap != :joined
-  if is_first and is_last { :letter } else { :word }
+  if is_first and is_last and not slots[at].runs_on { :letter } else { :word }
 }
 
 proof fn reads_as_expected(slots: [Slot], policy: Policy, owners: [Span], marks: [Marks], at: Int) {
