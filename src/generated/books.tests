@@ -1,0 +1,118 @@
+// Books for the generated tests: what's typed, and the braille letters that it stands for.
+import ./house { Dots, Glyph, House }
+
+pub type Gap = joined | space | paragraph
+
+// What's typed before a letter. Most often that's nothing, so that words have several letters.
+pub table Before | text: Str    | gap: Gap {
+  nothing        | ""           | :joined
+  also_nothing   | ""           | :joined
+  joiner         | "\u{200d}"   | :joined
+  space          | " "          | :space
+  line_break     | "\n\u{200d}" | :space
+  blank_line     | "\n\n"       | :paragraph
+}
+
+// Mostly emphasized, so that long spans are common. `again` closes a span and opens a neighbor.
+pub type Marking = plain | kept | also_kept | again
+
+// Only a consonant is given its halant.
+pub data Typed { before: Before, glyph: Glyph, has_halant: Bool, markings: [Marking; 2] }
+
+// An entry of the table, or a helper sign, with what the proof copy should say of it. The inherent
+// vowel isn't in print, so it `has_emphasis` of neither kind.
+pub data Part { dots: Dots, meaning: Text, has_emphasis: Bool = true }
+
+pub data Letter { parts: List<Part>, glyph: Glyph, gap: Gap, styles: [Bool; 2], place: Text }
+pub data Book { text: Text, letters: List<Letter> }
+
+const markers: List<Text> = ["**", "_"]
+
+pub fn book_of(keys: [Typed], house: House) -> Book {
+  var text = "", letters = List<Letter>()
+  for at, typed in keys {
+    text.add(typed.before.text)
+    for style, marking in typed.markings {
+      was_plain = at == 0 or keys[at - 1].markings[style] == :plain
+      if marking == :again or (marking != :plain and was_plain) { text.add(markers[style]) }
+    }
+
+    lines = text.split('\n').list()
+    letters.push(Letter {
+      parts: parts_of(keys, at, house),
+      glyph: typed.glyph,
+      gap: if at == 0 { :paragraph } else { typed.before.gap },
+      styles: typed.styles(),
+      place: "{lines.size}:{lines[lines.size - 1].char_count() + 1}",
+    })
+
+    text.add(typed.glyph.print.replace("*", "\\*"))
+    if typed.is_half() { text.add("\u{094d}") }
+    for style, marking in typed.markings {
+      closes = at + 1 == keys.size or keys[at + 1].markings[style] is :plain | :again
+      if marking != :plain and closes { text.add(markers[style]) }
+    }
+  }
+
+  Book { text, letters }
+}
+
+pub fn Letter.dots(self) -> Dots { @parts.flat_map(part => part.dots) }
+
+fn Typed.styles(self) -> [Bool; 2] { [@markings[0] != :plain, @markings[1] != :plain] }
+
+fn Typed.is_half(self) -> Bool { @has_halant and @glyph.kind == "consonant" }
+
+fn parts_of(keys: [Typed], at: Size, house: House) -> List<Part> {
+  typed = keys[at]
+  kind = typed.glyph.kind
+  styles = match (typed.styles()[0], typed.styles()[1]) {
+    (true, true) => " (bold italic)"
+    (true, false) => " (bold)"
+    (false, true) => " (italic)"
+    (false, false) => ""
+  }
+
+  circle = if kind == "letter" { "◌" } else { "" }
+  meaning = "{circle}{typed.glyph.print} {kind}{styles}"
+  var parts: List<Part> = [Part { dots: house.glyphs[Int(typed.glyph)], meaning }]
+  if typed.is_half() {
+    halant = "◌\u{094d} halant, written before its consonant{styles}"
+    parts.insert(0, Part { dots: house.halant, meaning: halant })
+  }
+
+  follows_digit = at > 0 and typed.before.gap == :joined and keys[at - 1].glyph.kind == "digit"
+  if kind == "digit" {
+    if not follows_digit or keys[at - 1].styles() != typed.styles() {
+      parts.insert(0, Part { dots: house.number, meaning: "number sign" })
+    }
+  } else if follows_digit and house.looks_like_digit(parts[0].dots) {
+    number_ends = "the number ends, so the next cell isn't a digit"
+    parts.insert(0, Part { dots: house.after_number, meaning: number_ends })
+  }
+
+  meets_vowel =
+    keys.get(at + 1) is some(next) and next.before.gap == :joined and next.glyph.kind == "vowel"
+  if kind == "consonant" and not typed.is_half() and meets_vowel {
+    inherent = "inherent vowel, between a consonant and a full vowel"
+    parts.push(Part { dots: house.inherent_vowel, meaning: inherent, has_emphasis: false })
+  }
+
+  parts.filter(part => not part.dots.is_empty())
+}
+
+// The letters of a merged span, from `first` to `last`.
+pub data Span { first: Size, last: Size, words: Size }
+
+// The span that an emphasized letter is in. Its words are counted by writing it out.
+pub fn Book.span_at(self, at: Size, style: Size) -> Span {
+  var first = at, last = at, text = ""
+  while first > 0 and @letters[first - 1].styles[style] { first -= 1 }
+  while last + 1 < @letters.size and @letters[last + 1].styles[style] { last += 1 }
+  for letter in @letters[first..last + 1] {
+    if letter.gap != :joined { text.add(" ") }
+    text.add(if letter.glyph.kind == "punctuation" { "." } else { "w" })
+  }
+
+  Span { first, last, words: text.words().filter(word => word.contains("w")).size }
+}

@@ -1,0 +1,157 @@
+// Printing houses for the generated tests. Nothing in this folder shares code with the program.
+import random
+
+// Each cell is its dot numbers, so ⠲ is 256, and the blank cell is 0.
+pub type Dots = List<Int>
+
+// The cells are the sample table's, where several begin others or are those of a helper sign.
+pub table Glyph | print: Str | kind: Str     | dots: Str {
+  ka            | "क"        | "consonant"   | "13"
+  ja            | "ज"        | "consonant"   | "245"
+  na            | "ण"        | "consonant"   | "3456"
+  ksha          | "क्ष"       | "consonant"   | "12345"
+  a             | "अ"        | "vowel"       | "1"
+  ri            | "ऋ"        | "vowel"       | "5-1235"
+  aa_sign       | "\u{093e}" | "letter"      | "345"
+  anusvara      | "\u{0902}" | "letter"      | "56"
+  zero          | "०"        | "digit"       | "245"
+  one           | "१"        | "digit"       | "1"
+  danda         | "।"        | "punctuation" | "256"
+  double_danda  | "॥"        | "punctuation" | "256-256"
+  star          | "*"        | "punctuation" | "35-35"
+}
+
+pub type SmallThreshold = Int where 1 <= it <= 5
+pub data Habits { threshold: SmallThreshold, marks_last_word: Bool, repeats: Bool }
+
+// `closing` is the last-word sign or the passage-end sign, as the habits have it.
+pub data Signs { letter: Dots, word: Dots, passage: Dots, word_end: Dots, closing: Dots }
+
+// Bold comes before italic in each pair. A helper sign that the house doesn't use is empty.
+pub data House {
+  glyphs: List<Dots>,
+  halant: Dots,
+  number: Dots,
+  after_number: Dots,
+  inherent_vowel: Dots,
+  continuation: Dots,
+  habits: [Habits; 2],
+  signs: List<Signs>,
+}
+
+pub const style_names: List<Text> = ["bold", "italic"]
+
+// No letter here has a cell of an indicator.
+pub fn nepali(habits: [Habits; 2]) -> House {
+  House {
+    glyphs: Glyph.all.map(glyph => glyph.dots.split('-').filter_map(cell => cell.to_int())),
+    halant: [4],
+    number: [3456],
+    after_number: [56],
+    inherent_vowel: [1],
+    continuation: [6],
+    habits,
+    signs: [signs_from([16, 45, 46, 456], habits[0]), signs_from([2, 23, 25, 26], habits[1])],
+  }
+}
+
+fn signs_from(cells: [Int; 4], habits: Habits) -> Signs {
+  Signs {
+    letter: [cells[0]],
+    word: [cells[1]],
+    passage: [cells[2]],
+    word_end: [cells[3]],
+    closing: [if habits.marks_last_word { cells[1] } else { cells[3] }],
+  }
+}
+
+// Up to `most` cells out of `cells`.
+fn draw(edit rng: random.Rng, cells: [Int], most: Int) -> Dots {
+  List.filled_by(1 + rng.below(most), _ => cells[rng.below(cells.size)])
+}
+
+// The letters are drawn from so few cells that they often begin one another.
+pub fn with_crowded_letters(habits: [Habits; 2], seed: u32) -> House {
+  var rng = random.new(seed), house = nepali(habits)
+  cells = [1, 12, 14]
+  for edit glyph in house.glyphs { glyph = draw(edit rng, cells, 2) }
+  house.halant = draw(edit rng, cells, 2)
+  house.number = if rng.below(4) == 0 { [] } else { draw(edit rng, cells, 2) }
+  house.after_number = if rng.below(4) == 0 { [] } else { draw(edit rng, cells, 2) }
+  house.inherent_vowel = if rng.below(4) == 0 { [] } else { draw(edit rng, cells, 2) }
+  house
+}
+
+pub fn dots_text(dots: [Int]) -> Text { dots.map(cell => "{cell}").join("-") }
+
+pub fn cell_of(char: Char) -> Int {
+  var cell = 0
+  for dot in 1..=6 {
+    if (((Int(char) - 0x2800) >> (dot - 1)) & 1) == 1 { cell = cell * 10 + dot }
+  }
+
+  cell
+}
+
+pub fn House.letters_file(self) -> Text {
+  var text = "halant U+094D {dots_text(@halant)}\nignore U+200D\n"
+  for glyph in Glyph.all {
+    text.add("{glyph.kind} {glyph.print} {dots_text(@glyphs[Int(glyph)])}\n")
+  }
+
+  helpers = [
+    ("number", @number),
+    ("after-number", @after_number),
+    ("inherent-vowel", @inherent_vowel),
+  ]
+  for (name, dots) in helpers {
+    if not dots.is_empty() { text.add("sign {name} {dots_text(dots)}\n") }
+  }
+
+  text
+}
+
+pub fn House.rules_file(self) -> Text {
+  var text = "continuation {dots_text(@continuation)}\n"
+  for style, name in style_names {
+    habits = @habits[style]
+    signs = @signs[style]
+    closing = if habits.marks_last_word { "last-word" } else { "passage-end" }
+    text.add("""
+      {name} threshold {habits.threshold}
+      {name} paragraphs {if habits.repeats { "repeat" } else { "continue" }}
+      {name} letter {dots_text(signs.letter)}
+      {name} word {dots_text(signs.word)}
+      {name} passage {dots_text(signs.passage)}
+      {name} word-end {dots_text(signs.word_end)}
+      {name} {closing} {dots_text(signs.closing)}
+
+      """)
+  }
+
+  text
+}
+
+pub fn House.looks_like_digit(self, dots: [Int]) -> Bool {
+  Glyph.all.any(glyph => glyph.kind == "digit" and @glyphs[Int(glyph)][0] == dots[0])
+}
+
+// How many of these cells a letter sign would cover: those of the longest letter that they spell.
+pub fn House.reach(self, cells: [Int]) -> Int {
+  var spellings = List<Dots>()
+  for glyph in Glyph.all {
+    dots = @glyphs[Int(glyph)]
+    var forms: List<Dots> = [copy dots]
+    if glyph.kind == "consonant" { forms.push(copy @halant + copy dots) }
+    for form in forms {
+      spellings.push(copy form)
+      if glyph.kind == "digit" {
+        spellings.push(copy @number + copy form)
+      } else if @looks_like_digit(form) {
+        spellings.push(copy @after_number + copy form)
+      }
+    }
+  }
+
+  spellings.filter(one => cells.first_items(one.size) == one).map(one => one.size).max() else 0
+}

@@ -1,0 +1,103 @@
+// Generates books and houses, and reads the program's braille back from its cells.
+import /src/indicator_rules
+import /src/letter_table
+import /src/proof_copy
+import /src/transcript
+import ./books { Book, Marking, Typed, book_of }
+import ./house { Glyph, Habits, House, nepali, with_crowded_letters }
+import ./reader { Seen }
+
+type Width = Int where 15 <= it <= 28  // The widest letter and its signs take 15 cells.
+
+fn expect_reads_back(keys: [Typed], house: House, width: Width) {
+  book = book_of(keys, house)
+  table = letter_table.parse(house.letters_file())
+  done = transcript.transcribe(book.text, table, indicator_rules.parse(house.rules_file()), width)
+  braille = done.braille()
+  page = reader.read(reader.lines_of(braille), house)
+  expect_same_book(page.flat_map(line => line), book, house)
+
+  for index, line in page {
+    last = line.last_where(seen => seen.role != :continuation) else panic("a line is never empty")
+    expect last.role is :letter | :indicator(_, :plain)
+    expect line.size <= width
+
+    proof = proof_copy.explain_line(done, index)
+    explained = proof.trim().lines()[2..].map(row => row.words().get(1) else "")
+    expect explained.join("") == braille.lines()[index]
+  }
+}
+
+// Every cell of every letter is there in order, with its gap, its emphasis and any passage sign.
+fn expect_same_book(page: [Seen], book: Book, house: House) {
+  var next = 0
+  for at, letter in book.letters {
+    var opens_passage = [false, false], gap = letter.gap
+    for part in letter.parts {
+      for cell in part.dots {
+        while page[next].role != :letter {
+          if page[next].role is :indicator(style, :passage) { opens_passage[style] = true }
+          next += 1
+        }
+
+        expect page[next].cell == cell and page[next].gap == gap
+        if part.has_emphasis { expect page[next].styles == letter.styles }
+        gap = :joined
+        next += 1
+      }
+    }
+
+    for style, habits in house.habits {
+      span = book.span_at(at, style)
+      is_passage = letter.styles[style] and span.words >= habits.threshold
+      is_repeated = habits.repeats and letter.gap == :paragraph
+      expect opens_passage[style] == (is_passage and (at == span.first or is_repeated))
+    }
+  }
+
+  expect page[next..].all(seen => seen.role is :indicator(_, :plain))
+}
+
+test "a book reads back as it was printed" (keys: List<Typed>, habits: [Habits; 2], width: Width) {
+  expect_reads_back(keys, nepali(habits), width)
+}
+
+test "a book reads back whatever cells its letters have" (
+  keys: List<Typed>,
+  habits: [Habits; 2],
+  seed: u32,
+  width: Width,
+) {
+  expect_reads_back(keys, with_crowded_letters(habits, seed), width)
+}
+
+const usual = Habits { threshold: 3, marks_last_word: false, repeats: true }
+
+test "one italic letter reads back before any other letter" {
+  house = each(nepali([usual; 2]), with_crowded_letters([usual; 2], 1))
+  first = each(Glyph.all)
+  for lead in [Glyph.ka, :one] {
+    var keys = List<Typed>()
+    for second in Glyph.all {
+      for halants in 0..4 {
+        plain = [Marking.plain; 2]
+        keys.push(Typed { before: :blank_line, glyph: lead, has_halant: false, markings: plain })
+        keys.push(Typed {
+          before: :nothing,
+          glyph: first,
+          has_halant: halants >= 2,
+          markings: [:plain, :kept],
+        })
+
+        keys.push(Typed {
+          before: :nothing,
+          glyph: second,
+          has_halant: halants % 2 == 1,
+          markings: plain,
+        })
+      }
+    }
+
+    expect_reads_back(keys, house, 20)
+  }
+}

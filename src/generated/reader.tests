@@ -1,0 +1,97 @@
+// Reads braille from its cells alone, as a person would who knows the house's table and rules.
+import ./books { Gap }
+import ./house { Dots, House, cell_of }
+
+pub type State = plain | letter | word | passage
+
+// An indicator puts one style into a state.
+pub type Role = blank | letter | continuation | indicator(Size, State)
+
+// What the reader makes of one cell. Only a letter's cells have a gap or any emphasis.
+pub data Seen { cell: Int, role: Role, gap: Gap = :joined, styles: [Bool; 2] = [false, false] }
+
+pub fn lines_of(braille: Str) -> List<Dots> {
+  braille.lines().map(line => line.char_list().map(cell_of))
+}
+
+fn indicators_of(house: House) -> List<(Dots, Role)> {
+  var found = List<(Dots, Role)>()
+  for style, signs in copy house.signs {
+    closing: State = if house.habits[style].marks_last_word { :word } else { :plain }
+    found.push((copy signs.letter, :indicator(style, :letter)))
+    found.push((copy signs.word, :indicator(style, :word)))
+    found.push((copy signs.passage, :indicator(style, :passage)))
+    found.push((copy signs.word_end, :indicator(style, :plain)))
+    found.push((copy signs.closing, :indicator(style, closing)))
+  }
+
+  found
+}
+
+// Goes from left to right, and takes the longest indicator that the cells spell.
+pub fn roles_on(line: [Int], house: House, may_continue: Bool) -> List<Role> {
+  indicators = indicators_of(house)
+  var roles = List<Role>()
+  while roles.size < line.size {
+    rest = line[roles.size..]
+    spelled = indicators.filter(((dots, _)) => rest.first_items(dots.size) == dots)
+    if spelled.max_by(((dots, _)) => dots.size) is some((dots, role)) {
+      roles.grow_by(dots.size, role)
+    } else if may_continue and rest == house.continuation {
+      roles.grow_by(rest.size, :continuation)
+    } else {
+      roles.push(if rest[0] == 0 { :blank } else { :letter })
+    }
+  }
+
+  roles
+}
+
+pub fn read(lines: [Dots], house: House) -> List<List<Seen>> {
+  var page = List<List<Seen>>(), states = [State.plain; 2], gap = Gap.paragraph
+  var covered = 0  // How many more cells a letter sign covers.
+  for index, line in lines {
+    roles = roles_on(line, house, lines.get(index + 1) is some(next) and next[0] != 0)
+    var seen = List<Seen>()
+    for at, role in roles {
+      if role is :indicator(style, state) { states[style] = state }
+      if role == :blank {
+        gap = if at < 2 and line[0] == 0 { :paragraph } else { :space }
+        cross(edit states, gap, house)
+      }
+
+      if role != :letter {
+        seen.push(Seen { cell: line[at], role })
+        continue
+      }
+
+      styles = [states[0] != :plain, states[1] != :plain]
+      seen.push(Seen { cell: line[at], role, gap, styles })
+      gap = :joined
+      if states.has(:letter) {
+        run = roles[at..].find_where(later => later != :letter) else roles.size - at
+        covered = (if covered == 0 { house.reach(line[at..at + run]) } else { covered }) - 1
+        for edit state in states {
+          if state == :letter and covered == 0 { state = :plain }
+        }
+      }
+    }
+
+    if roles.last() != :continuation {
+      gap = :space
+      cross(edit states, gap, house)
+    }
+
+    page.push(seen)
+  }
+
+  expect states == [:plain, :plain]
+  page
+}
+
+fn cross(edit states: [State; 2], gap: Gap, house: House) {
+  for style in 0..2 {
+    is_repeated = gap == :paragraph and house.habits[style].repeats
+    if states[style] == :word or is_repeated { states[style] = :plain }
+  }
+}
