@@ -1,4 +1,4 @@
-// Printing houses for the generated tests. Nothing in this folder shares code with the program.
+// Printing houses for the generated tests.
 import random
 
 // Each cell is its dot numbers, so ⠲ is 256, and the blank cell is 0.

@@ -1,18 +1,15 @@
 // Generates books and houses, and reads the program's braille back from its cells.
-import /src/indicator_rules
-import /src/letter_table
 import /src/proof_copy
-import /src/transcript
 import ./books { Book, Marking, Typed, book_of }
 import ./house { Glyph, Habits, House, nepali, with_crowded_letters }
+import ./program
 import ./reader { Seen }
 
 type Width = Int where 15 <= it <= 28  // The widest letter and its signs take 15 cells.
 
 fn expect_reads_back(keys: [Typed], house: House, width: Width) {
   book = book_of(keys, house)
-  table = letter_table.parse(house.letters_file())
-  done = transcript.transcribe(book.text, table, indicator_rules.parse(house.rules_file()), width)
+  done = program.transcribed(book, house, width)
   braille = done.braille()
   page = reader.read(reader.lines_of(braille), house)
   expect_same_book(page.flat_map(line => line), book, house)

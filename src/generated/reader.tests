@@ -1,4 +1,5 @@
 // Reads braille from its cells alone, as a person would who knows the house's table and rules.
+// It shares no code with the program.
 import ./books { Gap }
 import ./house { Dots, House, cell_of }
 

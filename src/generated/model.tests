@@ -1,0 +1,141 @@
+// A slow, plain transcriber, written from README.md and NOTES.md. It shares no code with the
+// program.
+import ./books { Book }
+import ./house { Dots, House, style_names }
+import ./reader { Role, State }
+
+// One sign, as the proof copy should give it. `letter` is the index of the letter that it goes
+// with.
+pub data Row { dots: Dots, role: Role, meaning: Text, letter: Size }
+
+// A letter that fits on no line.
+pub data TooWide { letter: Size }
+
+fn ends_word(book: Book, at: Size) -> Bool { book.letters.get(at + 1)?.gap != :joined }
+
+// One style's indicators before a letter, and after it.
+fn indicators(book: Book, house: House, at: Size, style: Size) -> (List<Row>, List<Row>) {
+  if not book.letters[at].styles[style] { return ([], []) }
+  span = book.span_at(at, style)
+  habits = house.habits[style]
+  signs = house.signs[style]
+  places = "{book.letters[span.first].place}-{book.letters[span.last].place}"
+  words = if span.words == 1 { "1 word" } else { "{span.words} words" }
+  reason = "{words} in {places}, threshold {habits.threshold}"
+  starts = at == span.first or book.letters[at].gap != :joined
+  stops_early = at == span.last and not ends_word(book, at)
+
+  var before = List<(Dots, State, Text)>(), after = List<(Dots, State, Text)>()
+  if span.words >= habits.threshold {
+    if at == span.first {
+      before.push((signs.passage, :passage, "passage begins: {reason}"))
+    } else if habits.repeats and book.letters[at].gap == :paragraph {
+      before.push((signs.passage, :passage, "passage goes on in this paragraph: {reason}"))
+    }
+
+    if not habits.marks_last_word {
+      if at == span.last { after.push((signs.closing, :plain, "passage ends")) }
+    } else {
+      if starts and book.letters[at + 1..span.last + 1].all(letter => letter.gap == :joined) {
+        before.push((signs.closing, :word, "passage has this as its last word"))
+      }
+
+      if stops_early {
+        after.push((signs.word_end, :plain, "ends before the word does"))
+      }
+    }
+  } else if starts and (ends_word(book, at) or (stops_early and not runs_on(book, house, at))) {
+    before.push((signs.letter, :letter, "for one letter: {reason}"))
+  } else {
+    if starts { before.push((signs.word, :word, "word begins: {reason}")) }
+    if stops_early {
+      after.push((signs.word_end, :plain, "ends before the word does"))
+    }
+  }
+
+  (rows_for(before, at, style), rows_for(after, at, style))
+}
+
+fn rows_for(signs: [(Dots, State, Text)], letter: Size, style: Size) -> List<Row> {
+  signs.map(((dots, state, says)) => Row {
+    dots,
+    role: :indicator(style, state),
+    meaning: "{style_names[style]} {says}",
+    letter,
+  })
+}
+
+fn runs_on(book: Book, house: House, at: Size) -> Bool {
+  var last = at
+  while not ends_word(book, last) { last += 1 }
+  word = book.letters[at..last + 1].flat_map(letter => letter.dots())
+  house.reach(word) > book.letters[at].dots().size
+}
+
+fn rows_of(book: Book, house: House, at: Size) -> List<Row> {
+  (opens_bold, ends_bold) = indicators(book, house, at, 0)
+  (opens_italic, ends_italic) = indicators(book, house, at, 1)
+  own = book.letters[at].parts.map(part => Row {
+    dots: part.dots,
+    role: :letter,
+    meaning: part.meaning,
+    letter: at,
+  })
+
+  opens_bold + opens_italic + own + ends_italic + ends_bold
+}
+
+// The letters from `start` up to `end` as one line, whether or not they fit.
+fn line_of(book: Book, house: House, signs: [List<Row>], start: Size, end: Size) -> List<Row> {
+  var rows = List<Row>()
+  for letter in start..end {
+    gap = book.letters[letter].gap
+    if gap == :paragraph {
+      rows.grow_by(2, Row { dots: [0], role: :blank, meaning: "paragraph indent", letter })
+    } else if gap == :space and letter > start {
+      rows.push(Row { dots: [0], role: :blank, meaning: "space", letter })
+    }
+
+    rows.extend(signs[letter])
+  }
+
+  if not ends_word(book, end - 1) {
+    meaning = "the word goes on in the next line"
+    rows.push(Row { dots: house.continuation, role: :continuation, meaning, letter: end })
+  }
+
+  rows
+}
+
+// A line is best ended after a word, then before a mark that stands alone, and last inside a word.
+fn merit_of_break(book: Book, end: Size) -> Int {
+  if not ends_word(book, end - 1) { return 0 }
+  is_lone_mark = book.letters.get(end) is some(next)
+    and next.gap == :space
+    and next.glyph.kind == "punctuation"
+    and ends_word(book, end)
+  if is_lone_mark { 1 } else { 2 }
+}
+
+pub fn lines_of(book: Book, house: House, width: Int) -> List<List<Row>> {
+  signs = List.filled_by(book.letters.size, at => rows_of(book, house, at))
+  var lines = List<List<Row>>(), start = 0
+  while start < book.letters.size {
+    var ends = List<Int>()
+    for end in start + 1..=book.letters.size {
+      if line_of(book, house, signs, start, end).sum(row => row.dots.size) <= width {
+        ends.push(end)
+      }
+
+      if book.letters.get(end)?.gap == :paragraph { break }
+    }
+
+    end = ends.max_by(end => (merit_of_break(book, end), end)) else fail TooWide { letter: start }
+    lines.push(line_of(book, house, signs, start, end))
+    start = end
+  }
+
+  lines
+}
+
+pub fn cells_of(line: [Row]) -> Dots { line.flat_map(row => row.dots) }

@@ -1,0 +1,22 @@
+// Runs the program's own code on a generated book.
+import /src/book { Problem }
+import /src/indicator_rules
+import /src/letter_table
+import /src/transcript { Refused, Transcript }
+import ./books { Book }
+import ./house { House }
+
+pub fn transcribed(book: Book, house: House, width: Int) -> Transcript {
+  table = letter_table.parse(house.letters_file())
+  transcript.transcribe(book.text, table, indicator_rules.parse(house.rules_file()), width)
+}
+
+// Empty if the book is accepted.
+pub fn problems(book: Book, house: House, width: Int) -> List<Problem> {
+  _ = transcribed(book, house, width) catch e {
+    Refused(refused) = e else panic("the table and the rules are valid")
+    return refused.problems
+  }
+
+  []
+}

@@ -1,0 +1,54 @@
+// Compares the braille and every column of the proof copy with the plain transcriber's.
+import /src/proof_copy
+import ./books { Book, Typed, book_of }
+import ./house { Habits, House, cell_of, dots_text, nepali, with_crowded_letters }
+import ./model { Row }
+import ./program
+import ./reader
+
+type Width = Int where 1 <= it <= 40
+
+fn expect_explained(proof: Str, index: Size, rows: [Row], book: Book) {
+  [title, heading, ..] = proof.lines() else panic("a line has a title and a heading")
+  braille = title.strip_prefix("Line {index + 1}: ") else panic("the title has the line's number")
+  expect braille.char_list().map(cell_of) == model.cells_of(rows)
+  expect heading.words().list() == ["cell", "sign", "dots", "book", "meaning"]
+
+  explained = proof.trim_end().lines()[2..]
+  expect explained.size == rows.size
+  for at, row in rows {
+    columns = explained[at].words().list()
+    place = if row.role == :blank { "" } else { "{book.letters[row.letter].place} " }
+    expect columns[0] == "{model.cells_of(rows[..at]).size + 1}"
+    expect columns[1].char_list().map(cell_of) == row.dots
+    expect columns[2..].join(" ") == "{dots_text(row.dots)} {place}{row.meaning}"
+  }
+}
+
+fn expect_as_modeled(keys: [Typed], house: House, width: Int) {
+  book = book_of(keys, house)
+  lines = model.lines_of(book, house, width) catch too_wide {
+    [problem] = program.problems(book, house, width) else panic("one letter is reported")
+    expect problem.position.text() == book.letters[too_wide.letter].place
+    expect problem.message.starts_with("this letter and its signs don't fit")
+    return
+  }
+
+  done = program.transcribed(book, house, width)
+  expect reader.lines_of(done.braille()) == lines.map(model.cells_of)
+  for index, rows in lines {
+    expect_explained(proof_copy.explain_line(done, index), index, rows, book)
+  }
+}
+
+test "each sign has its cell, dots, place and meaning" (
+  keys: List<Typed>,
+  habits: [Habits; 2],
+  seed: u32,
+  width: Width,
+) {
+  for house in [nepali(habits), with_crowded_letters(habits, seed)] {
+    // The second width has room for any letter.
+    for cells in [width, width + 14] { expect_as_modeled(keys, house, cells) }
+  }
+}
