@@ -46,7 +46,8 @@ answer that the program gives today.
   `word` and `last-word`.
 - A word is divided only if it can't fit on a line by itself. A punctuation mark that stands alone
   stays on the line of the word before it, if the two can fit on one.
-- A book is refused if one letter with its signs is wider than the line, or if an emphasized word
-  ends a line with the cells of the continuation sign.
+- A book is refused if one letter doesn't fit on a line with its signs and any indent or
+  continuation sign. It's also refused if a word ends a line with the cells of the continuation
+  sign, and any of those cells belongs to an emphasized letter.
 - The braille is saved before the proof copy, each whole or not at all. If the proof copy then can't
   be saved, an older one stays as it was, and the exit code isn't 0.

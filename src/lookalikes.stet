@@ -26,12 +26,10 @@ pub fn problems_on(transcript: Transcript, line: Line) -> List<Problem> {
     start += size
   }
 
-  // A word sign lasts until its word ends, so the reader has to be sure that it has.
-  last = transcript.letters[line.end - 1]
-  if (last.emphasis.bold or last.emphasis.italic) and seems_to_continue(transcript, line, row) {
+  if seems_to_continue(transcript, line, row) and last_emphasized(transcript, signs) is some(at) {
     message =
       "this emphasized word ends a line with cells that would be read as the continuation sign"
-    problems.push(Problem { position: last.position, message })
+    problems.push(Problem { position: transcript.letters[at].position, message })
   }
 
   problems
@@ -60,4 +58,18 @@ fn seems_to_continue(transcript: Transcript, line: Line, row: [Cell]) -> Bool {
   transcript.letters.get(line.end) is some(next)
     and next.gap == :space
     and row.last_items(sign.size) == sign
+}
+
+// The last emphasized letter that has any of the cells which seem to be the continuation sign. A
+// reader would give its emphasis to the next line.
+fn last_emphasized(transcript: Transcript, signs: [Placed]) -> Size? {
+  var passed = 0
+  for placed in reverse signs {
+    if passed >= transcript.rules.continuation.size { break }
+    emphasis = transcript.letters[placed.letter].emphasis
+    if emphasis.bold or emphasis.italic { return placed.letter }
+    passed += transcript.cells_of(placed.sign).size
+  }
+
+  none
 }

@@ -73,6 +73,12 @@ test "an emphasized word can't seem to go on to the next line" {
   expect refusal("*घर-* कलम", 7, hyphen).starts_with("1:4 this emphasized word ends a line with")
 }
 
+test "a plain letter doesn't hide an emphasized one that begins the continuation sign" {
+  two_cells = house.replace("continuation 5", "continuation 36-2")
+  expect refusal("क*-*, कलम", 7, two_cells).starts_with("1:3 this emphasized word ends a line with")
+  expect braille("*क*-, कलम", 7, two_cells) == "  ⠸⠆⠅⠤⠂\n⠅⠇⠍\n"
+}
+
 test "a danda that stands alone only begins a line if its word has no room for it" {
   expect braille("म घर ।", 6) == "  ⠍\n⠣⠗ ⠲\n"
   expect braille("कलमा ।", 6) == "  ⠅⠇⠍⠜\n⠲\n"

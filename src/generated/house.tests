@@ -82,6 +82,28 @@ pub fn with_crowded_letters(habits: [Habits; 2], seed: u32) -> House {
   house
 }
 
+// The indicators and the continuation sign may have letters' cells too, and begin one another.
+pub fn with_crowded_signs(habits: [Habits; 2], seed: u32) -> House {
+  var house = with_crowded_letters(habits, seed), rng = random.new(~seed), drawn = List<Dots>()
+  while drawn.size < 10 {
+    // Most begin with a cell of their own, or hardly any book would be accepted.
+    var dots = draw(edit rng, if rng.below(10) == 0 { [1, 12, 14] } else { [45, 46, 456] }, 1)
+    if rng.below(8) > 0 { dots.append(draw(edit rng, [1, 12, 14, 45, 6, 2, 23], 2)) }
+    drawn.push_unique(dots)
+  }
+
+  for style in 0..2 {
+    [letter, word, passage, word_end, own] =
+      drawn[style * 5..style * 5 + 5] else panic("each style has five signs")
+    shared = if habits[style].marks_last_word { word } else { word_end }
+    closing = if rng.below(2) == 0 { own } else { shared }
+    house.signs[style] = Signs { letter, word, passage, word_end, closing }
+  }
+
+  house.continuation = draw(edit rng, [1, 12, 14, 6], 3)
+  house
+}
+
 pub fn dots_text(dots: [Int]) -> Text { dots.map(cell => "{cell}").join("-") }
 
 pub fn cell_of(char: Char) -> Int {

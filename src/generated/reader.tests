@@ -29,30 +29,37 @@ fn indicators_of(house: House) -> List<(Dots, Role)> {
   found
 }
 
+// An indicator, the continuation sign, or one cell of anything else.
+pub data Sign { role: Role, size: Size }
+
 // Goes from left to right, and takes the longest indicator that the cells spell.
-pub fn roles_on(line: [Int], house: House, may_continue: Bool) -> List<Role> {
+pub fn signs_on(line: [Int], house: House, may_continue: Bool) -> List<Sign> {
   indicators = indicators_of(house)
-  var roles = List<Role>()
-  while roles.size < line.size {
-    rest = line[roles.size..]
+  var signs = List<Sign>(), at = 0
+  while at < line.size {
+    rest = line[at..]
     spelled = indicators.filter(((dots, _)) => rest.first_items(dots.size) == dots)
-    if spelled.max_by(((dots, _)) => dots.size) is some((dots, role)) {
-      roles.grow_by(dots.size, role)
+    sign = if spelled.max_by(((dots, _)) => dots.size) is some((dots, role)) {
+      Sign { role, size: dots.size }
     } else if may_continue and rest == house.continuation {
-      roles.grow_by(rest.size, :continuation)
+      Sign { role: :continuation, size: rest.size }
     } else {
-      roles.push(if rest[0] == 0 { :blank } else { :letter })
+      Sign { role: if rest[0] == 0 { :blank } else { :letter }, size: 1 }
     }
+
+    signs.push(sign)
+    at += sign.size
   }
 
-  roles
+  signs
 }
 
 pub fn read(lines: [Dots], house: House) -> List<List<Seen>> {
   var page = List<List<Seen>>(), states = [State.plain; 2], gap = Gap.paragraph
   var covered = 0  // How many more cells a letter sign covers.
   for index, line in lines {
-    roles = roles_on(line, house, lines.get(index + 1) is some(next) and next[0] != 0)
+    may_continue = lines.get(index + 1) is some(next) and next[0] != 0
+    roles = signs_on(line, house, may_continue).flat_map(sign => List.filled(sign.size, sign.role))
     var seen = List<Seen>()
     for at, role in roles {
       if role is :indicator(style, state) { states[style] = state }

@@ -1,0 +1,83 @@
+// Tries the check for lookalikes on houses whose letters can spell their indicators.
+import ./books { Book, Typed, book_of }
+import ./house { Habits, House, with_crowded_signs }
+import ./model { Row }
+import ./program
+import ./reader { Sign }
+
+// The first letter at which a reader would find an indicator that isn't there, or another one.
+fn first_misread(rows: [Row], house: House) -> Size? {
+  seen = reader.signs_on(model.cells_of(rows), house, may_continue: false)
+  var start = 0
+  for row in rows {
+    meant: List<Sign> = match row.role {
+      :indicator(_, _) | :blank => [Sign { role: row.role, size: row.dots.size }]
+      :letter | :continuation => List.filled(row.dots.size, Sign { role: :letter, size: 1 })
+    }
+
+    if seen[start..].first_items(meant.size) != meant { return row.letter }
+    start += meant.size
+  }
+
+  none
+}
+
+// The line ends a word, but with the cells of the continuation sign, and some are emphasized.
+fn seems_to_continue(rows: [Row], book: Book, house: House) -> Bool {
+  size = house.continuation.size
+  owners = rows.flat_map(row => List.filled(row.dots.size, row.letter))
+  rows.last()?.role != :continuation
+    and book.letters.get(rows[rows.size - 1].letter + 1)?.gap == :space
+    and model.cells_of(rows).last_items(size) == house.continuation
+    and owners.last_items(size).any(owner => book.letters[owner].styles.has(true))
+}
+
+// The harm: a book is accepted, and then read with other indicators or other emphasis.
+fn expect_read_as_meant(lines: [List<Row>], book: Book, house: House, width: Int) {
+  braille = program.transcribed(book, house, width).braille()
+  expect reader.lines_of(braille) == lines.map(model.cells_of)
+  page = reader.read(reader.lines_of(braille), house)
+  for index, rows in lines {
+    var at = 0
+    for row in rows {
+      for seen in page[index][at..at + row.dots.size] {
+        if row.role is :indicator(_, _) {
+          expect seen.role == row.role
+        } else if row.role == :letter and not row.meaning.starts_with("inherent vowel") {
+          expect seen.styles == book.letters[row.letter].styles
+        }
+      }
+
+      at += row.dots.size
+    }
+  }
+}
+
+fn expect_refused_only_if_unclear(book: Book, house: House, width: Int) {
+  lines = model.lines_of(book, house, width) catch _ { return }  // That's in proof_rows.tests.
+  problems = program.problems(book, house, width)
+  if problems.is_empty() { expect_read_as_meant(lines, book, house, width) }
+
+  misread = lines.filter_map(rows => first_misread(rows, house))
+  places = problems
+    .filter(problem => problem.message.starts_with("the cells"))
+    .map(problem => problem.position.text())
+  expect places.is_empty() == misread.is_empty()
+  for letter in misread { expect places.has(book.letters[letter].place) }
+  expect problems.size - places.size == lines.count(rows => seems_to_continue(rows, book, house))
+}
+
+type Width = Int where 8 <= it <= 24
+
+test "a book is refused just if it could be misread" (
+  keys: List<Typed>,
+  habits: [Habits; 2],
+  seed: u32,
+  width: Width,
+) {
+  // A long book is nearly always refused, so its pieces are tried as well.
+  for index, piece in [keys[..]] + keys.chunks(5).list() {
+    house = with_crowded_signs(habits, seed +% u32.wrap(index))
+    expect_refused_only_if_unclear(book_of(piece, house), house, width)
+  }
+}
