@@ -25,10 +25,43 @@ type Reader {
   gap: Gap = :paragraph,
 }
 
+// A character that can't be markup or a space.
+pub spec fn is_text(char: Char) -> Bool {
+  char is not '*' | '_' | '\\' | '\t' and unicode.category(char) != :space_separator
+}
+
+// The text among the first `count` characters of a line, each with its line and column.
+pub spec fn text_on(chars: [Char], line: Int, count: Int) -> List<(Char, Int, Int)> {
+  if not (0 < count <= chars.size) { return [] }
+  before = text_on(chars, line, count - 1)
+  if is_text(chars[count - 1]) { before + [(chars[count - 1], line, count)] } else { before }
+}
+
+// The same, for the first `count` lines.
+pub spec fn text_in(lines: [Str], count: Int) -> List<(Char, Int, Int)> {
+  if not (0 < count <= lines.size) { return [] }
+  chars = lines[count - 1].chars.remaining()
+  text_in(lines, count - 1) + text_on(chars, count, chars.size)
+}
+
+pub spec fn text_among(printed: [Printed]) -> List<(Char, Int, Int)> {
+  printed
+    .filter(one => is_text(one.char))
+    .map(one => (one.char, one.position.line, one.position.column))
+}
+
 // Carries on after a problem, so that one run can report them all.
 pub fn parse(text: Str) -> (List<Printed>, List<Problem>) {
+  // All of the text is handed over, once, in order and with its place, however broken the markup.
+  claim text_among(result.0) == text_in(text.lines(), text.lines().size)
+
   var reader = Reader {}
-  for index, line in text.lines() { reader.read_line(line.char_list(), index + 1) }
+  for index, line in text.lines() {
+    invariant text_among(reader.printed) == text_in(text.lines(), index)
+
+    reader.read_line(line.char_list(), index + 1)
+  }
+
   for _, span in copy reader.open {
     reader.report(span.position, "this {span.marker.text} is never closed")
   }
@@ -42,9 +75,14 @@ fn is_space(char: Char) -> Bool { char == '\t' or unicode.category(char) == :spa
 fn is_marker(char: Char) -> Bool { char is '*' | '_' }
 
 fn Reader.read_line(edit self, chars: [Char], line: Int) {
+  claim text_among(@printed) == text_among(old @printed) + text_on(chars, line, chars.size)
+
   @gap = @gap.widest(if chars.all(is_space) { :paragraph } else { :space })
   var at = 0
   while at < chars.size {
+    invariant 0 <= at <= chars.size
+    invariant text_among(@printed) == text_among(old @printed) + text_on(chars, line, at)
+
     char = chars[at]
     position = Position { line, column: at + 1 }
     if is_marker(char) {
@@ -63,6 +101,11 @@ fn Reader.read_line(edit self, chars: [Char], line: Int) {
 
 // Reads the run of markers that begins at `start`, and returns where it ends.
 fn Reader.read_markers(edit self, chars: [Char], start: Size, line: Int) -> Int {
+  proved require start <= chars.size
+  claim start <= result <= chars.size
+    and text_on(chars, line, result) == text_on(chars, line, start)
+  claim text_among(@printed) == text_among(old @printed)
+
   end = start + (chars[start..].find_where(char => not is_marker(char)) else chars.size - start)
   follows_text = start > 0 and not is_space(chars[start - 1])
   precedes_text = end < chars.size and not is_space(chars[end])

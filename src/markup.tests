@@ -62,3 +62,30 @@ test "no letter is lost, however broken the markup" (tokens: List<Token>) {
   (printed, _) = parse(tokens.map(token => token.text).join(""))
   expect printed.count(one => one.char == 'a') == tokens.count(token => token == :letter)
 }
+
+// The claim on `parse` leaves out stars, underscores and backslashes, which may be markup or text.
+test "only escapes and markers that touch text are left out" (tokens: List<Token>) {
+  text = tokens.map(token => token.text).join("")
+  var expected = List<(Char, Text)>()
+  for index, line in text.lines() {
+    var at = 0
+    while at < line.size {
+      place = "{index + 1}:{at + 1}"
+      if line[at] == '\\' and line.get(at + 1) is some('*' | '_' | '\\') {
+        at += 1
+        expected.push((Char(line[at]), place))
+      } else if line[at] is '*' | '_' {
+        word = (line[..at].split(' ').list().last() else "") + line[at..].cut(' ').0
+        if word.trim_chars(markers).is_empty() { expected.push((Char(line[at]), place)) }
+      } else if line[at] != ' ' {
+        expected.push((Char(line[at]), place))
+      }
+
+      at += 1
+    }
+  }
+
+  expect parse(text).0.map(one => (one.char, one.position.text())) == expected
+}
+
+const markers = ascii_set("*_")

@@ -32,6 +32,15 @@ pub fn transcribe(text: Str, table: LetterTable, take rules: Rules, width: Int) 
     every one in markup.parse(text).0 { spelling.is_known(table, one.char) }
   }
 
+  // Each unknown character of the text is reported, at its own line and column.
+  claim every (char, line, column) in markup.text_in(text.lines(), text.lines().size) {
+    if not spelling.is_known(table, char) {
+      fails Refused { problems } and any problem in problems {
+        problem.position.line == line and problem.position.column == column
+      }
+    }
+  }
+
   letters = read_letters(text, table)
   bold = indicators.choose(slots_of(letters, :bold), rules.policy(:bold))
   italic = indicators.choose(slots_of(letters, :italic), rules.policy(:italic))
@@ -46,6 +55,14 @@ pub fn transcribe(text: Str, table: LetterTable, take rules: Rules, width: Int) 
 fn read_letters(text: Str, table: LetterTable) -> List<Letter> {
   claim if succeeds {
     every one in markup.parse(text).0 { spelling.is_known(table, one.char) }
+  }
+
+  claim every (char, line, column) in markup.text_in(text.lines(), text.lines().size) {
+    if not spelling.is_known(table, char) {
+      fails Refused { problems } and any problem in problems {
+        problem.position.line == line and problem.position.column == column
+      }
+    }
   }
 
   (printed, markup_problems) = markup.parse(text)
