@@ -18,7 +18,7 @@ pub table Helper | key: Str         | label: Str {
   inherent_vowel | "inherent-vowel" | "inherent vowel, between a consonant and a full vowel"
 }
 
-pub type Meaning = printed(Kind, Text) | helper(Helper)
+pub type Meaning = printed(Kind, List<Char>) | helper(Helper)
 pub data Symbol { meaning: Meaning, cells: Cells }
 pub type Entry = written(Frozen<Symbol>) | ignored
 
@@ -27,6 +27,13 @@ pub type LetterTable {
   pub readonly longest_entry: Size = 0,
   helpers: Map<Helper, Frozen<Symbol>> = Map(),
   digit_starts: Set<Cell> = Set(),
+}
+  // A symbol is filed under its own print, and a helper sign has none.
+  claim every print, entry in @entries { is_entry_for(print, entry) }
+  claim every helper, symbol in @helpers { symbol.meaning == :helper(helper) }
+
+spec fn is_entry_for(print: [Char], entry: Entry) -> Bool {
+  if entry is :written(symbol) { symbol.meaning is :printed(_, own) and own == print } else { true }
 }
 
 pub fn parse(text: Str) -> LetterTable {
@@ -54,12 +61,14 @@ fn LetterTable.add_symbol(edit self, row: Row, kind_name: Str, print: Str, dots:
   kind = Kind.from_name(kind_name)
     else fail row.mistake("{kind_name} isn't one of {kinds}, sign or ignore")
   chars = parse_print(row, print)
-  symbol = Symbol { meaning: :printed(kind, text_of(chars)), cells: row.cells(dots) }
+  symbol = Symbol { meaning: :printed(kind, chars), cells: row.cells(dots) }
   if kind == :digit { @digit_starts.add(symbol.cells[0]) }
   @add(row, chars, :written(Frozen.of(symbol)))
 }
 
 fn LetterTable.add(edit self, row: Row, print: [Char], take entry: Entry) {
+  proved require is_entry_for(print, entry)
+
   if @entries.has(print) { fail row.mistake("{text_of(print)} is already in the table") }
   @entries[copy print] = entry
   @longest_entry = max(@longest_entry, print.size)
@@ -82,7 +91,7 @@ fn parse_print(row: Row, print: Str) -> List<Char> {
 
 fn parse_code(digits: Str) -> Char? { Char.of(try u32.of(try digits.parse_digits(16))) }
 
-fn text_of(chars: [Char]) -> Text {
+pub fn text_of(chars: [Char]) -> Text {
   var text = ""
   for char in chars { text.push_char(char) }
   text

@@ -46,10 +46,11 @@ fn symbol_meaning(symbol: Symbol, letter: Letter) -> Text {
 }
 
 // A vowel sign is shown on a dotted circle, or it would attach to whatever came before it.
-fn visible(print: Str) -> Text {
-  is_mark = print.chars.first() is some(first)
-    and unicode.category(first) is :nonspacing_mark | :spacing_mark
-  if is_mark { "◌{print}" } else { print }
+fn visible(print: [Char]) -> Text {
+  is_mark =
+    print.first() is some(first) and unicode.category(first) is :nonspacing_mark | :spacing_mark
+  text = letter_table.text_of(print)
+  if is_mark { "◌{text}" } else { text }
 }
 
 fn styles_of(letter: Letter) -> Str {

@@ -1,4 +1,6 @@
 // Turns print characters into braille letters, with no indicators yet.
+part proofs/spelling
+
 import unicode
 import ./book { Gap, Position, Problem }
 import ./cells { Cell }
@@ -6,6 +8,7 @@ import ./emphasis { Emphasis }
 import ./letter_table { Entry, Helper, Kind, LetterTable, Symbol }
 import ./markup { Printed }
 import ./reach { Spellings }
+import ./wording { Wording }
 
 pub type Symbols = List<Frozen<Symbol>> where it.size > 0
 
@@ -29,15 +32,38 @@ pub spec fn is_known(table: LetterTable, char: Char) -> Bool {
   any print, _ in table.entries { print.has(char) }
 }
 
+// Its symbols are the table's own, and it counts as punctuation just if the table says so.
+pub spec fn is_from_table(table: LetterTable, letter: Letter) -> Bool {
+  (every symbol in letter.symbols {
+    if symbol.meaning is :printed(_, print) { table.entries.get(print) == Entry.written(symbol) }
+  })
+    and letter.is_punctuation
+      == any symbol in letter.symbols { symbol.meaning is :printed(:punctuation, _) }
+}
+
 pub fn spell(table: LetterTable, printed: [Printed]) -> Spelling {
   // Each character that's in none of the table's entries is reported where it stands.
   claim every one in printed {
     is_known(table, one.char) or any problem in result.problems { problem.position == one.position }
   }
 
+  // The letters have each character once and in order, with its emphasis and the gap before it.
+  claim if result.problems.is_empty() {
+    wording.of_letters(table, result.letters).chars == wording.of_print(table, printed).chars
+  }
+
+  claim every letter in result.letters { is_from_table(table, letter) }
+
   var letters = List<Letter>(), problems = List<Problem>()
   var at = 0, gap = Gap.joined
   while at < printed.size {
+    invariant 0 <= at <= printed.size
+    invariant every letter in letters { is_from_table(table, letter) }
+    invariant if problems.is_empty() {
+      wording.with_gap(wording.of_letters(table, letters), gap)
+        == wording.of_print(table, printed[..at])
+    }
+
     first = printed[at]
     gap = gap.widest(first.gap)  // An ignored character passes its gap on to the next letter.
     found = longest_match(table, printed[at..]) else {
@@ -46,19 +72,30 @@ pub fn spell(table: LetterTable, printed: [Printed]) -> Spelling {
       continue
     }
 
+    spec print = printed[at..at + found.size].map(one => one.char)
+    proof reads_entry(table, printed, at, print)
     if found.entry is :written(symbol) {
-      if add_symbol(edit letters, symbol, Printed { ..first, gap }) is some(problem) {
+      if add_symbol(table, edit letters, symbol, Printed { ..first, gap }) is some(problem) {
         problems.push(problem)
       }
 
       gap = :joined
+    } else {
+      proof skips_ignored(
+        table,
+        wording.with_gap(wording.of_letters(table, letters), gap),
+        print,
+        first.emphasis,
+      )
     }
 
     at += found.size
   }
 
+  spec bare = letters
   add_helpers(table, edit letters)
   find_run_ons(Spellings(table), edit letters)
+  proof same_wording(table, bare, letters)
   Spelling { letters, problems }
 }
 
@@ -68,12 +105,17 @@ fn longest_match(table: LetterTable, rest: [Printed]) -> Match? {
     0 < found.size <= rest.size and every i in 0..found.size { is_known(table, rest[i].char) }
   }
 
+  claim if result is some(found) { is_match(table, rest, found) }
+
   var print = List<Char>(), found: Match? = none
   for at, next in rest.first_items(table.longest_entry) {
     invariant print.size == at and every i in 0..at { print[i] == rest[i].char }
+    invariant is_spelled_at(rest, 0, print)
+    invariant if found is some(earlier) { is_match(table, rest, earlier) }
 
     if at > 0 and (next.gap != :joined or next.emphasis != rest[0].emphasis) { break }
     print.push(next.char)
+    prove print == rest[..at + 1].map(one => one.char)
     if table.entries.get(print) is some(entry) { found = Match { size: at + 1, entry } }
   }
 
@@ -85,7 +127,21 @@ fn unknown_message(char: Char) -> Text {
   "unknown character " + if unicode.is_printable(char) { "{char} ({code})" } else { code }
 }
 
-fn add_symbol(edit letters: List<Letter>, symbol: Frozen<Symbol>, printed: Printed) -> Problem? {
+fn add_symbol(
+  table: LetterTable,
+  edit letters: List<Letter>,
+  symbol: Frozen<Symbol>,
+  printed: Printed,
+) -> Problem? {
+  proved require symbol.meaning is :printed(_, print)
+    and table.entries.get(print) == Entry.written(symbol)
+  proved require every letter in letters { is_from_table(table, letter) }
+  claim every letter in letters { is_from_table(table, letter) }
+  claim if result is none and symbol.meaning is :printed(_, print) {
+    before = wording.with_gap(wording.of_letters(table, old letters), printed.gap)
+    wording.of_letters(table, letters) == wording.with_chars(table, before, print, printed.emphasis)
+  }
+
   Printed { gap, emphasis, position, .. } = printed
   if not symbol.is_a(:halant) {
     is_punctuation = symbol.is_a(:punctuation)
@@ -98,7 +154,17 @@ fn add_symbol(edit letters: List<Letter>, symbol: Frozen<Symbol>, printed: Print
       return Problem { position, message: "emphasis changes between a consonant and its halant" }
     }
 
+    spec earlier = wording.of_letters(table, (old letters)[..(old letters).size - 1])
+    spec consonant = wording.print_of(last.symbols)
+    proof reads_in_two(
+      table,
+      wording.with_gap(earlier, last.gap),
+      consonant,
+      wording.print_of([symbol]),
+      emphasis,
+    )
     last.symbols.insert(0, symbol)
+    prove wording.print_of(last.symbols) == consonant + wording.print_of([symbol])
     return none
   }
 
@@ -106,12 +172,22 @@ fn add_symbol(edit letters: List<Letter>, symbol: Frozen<Symbol>, printed: Print
 }
 
 fn add_helpers(table: LetterTable, edit letters: [Letter]) {
+  proved require every letter in letters { is_from_table(table, letter) }
+  claim every letter in letters { is_from_table(table, letter) }
+  claim say_the_same(old letters, letters)
+
   for at in 0..letters.size {
+    invariant say_the_same(old letters, letters)
+    invariant every letter in letters { is_from_table(table, letter) }
+
     previous = if at > 0 and letters[at].gap == :joined { some(letters[at - 1]) } else { none }
     helper = helper_between(table, previous, letters[at]) else continue
     symbol = table.helper(helper) else continue  // A table needn't use every helper.
     match helper {
-      :inherent_vowel => letters[at - 1].symbols.push(symbol)
+      :inherent_vowel => {
+        proof helper_has_no_print(letters[at - 1].symbols, symbol)
+        letters[at - 1].symbols.push(symbol)
+      }
       :number | :after_number => letters[at].symbols.insert(0, symbol)
     }
   }
@@ -131,6 +207,10 @@ fn helper_between(table: LetterTable, previous: Letter?, next: Letter) -> Helper
 }
 
 fn find_run_ons(spellings: Spellings, edit letters: [Letter]) {
+  claim letters.size == (old letters).size and every at, letter in letters {
+    letter == Letter { ..(old letters)[at], runs_on: letter.runs_on }
+  }
+
   for at in 1..letters.size {
     if letters[at].gap == :joined and letters[at].emphasis != letters[at - 1].emphasis {
       letters[at - 1].runs_on = runs_on(spellings, letters[at - 1..])

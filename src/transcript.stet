@@ -9,6 +9,7 @@ import ./letter_table { LetterTable, Symbol }
 import ./lookalikes
 import ./markup
 import ./spelling { Letter }
+import ./wording
 
 pub type Sign = blank | symbol(Frozen<Symbol>) | indicator(Indicator) | continuation
 
@@ -41,6 +42,13 @@ pub fn transcribe(text: Str, table: LetterTable, take rules: Rules, width: Int) 
     }
   }
 
+  // The letters are the table's, and say what the book does, with the same emphasis and gaps.
+  claim if succeeds {
+    wording.of_letters(table, result.letters).chars
+        == wording.of_print(table, markup.parse(text).0).chars
+      and every letter in result.letters { spelling.is_from_table(table, letter) }
+  }
+
   letters = read_letters(text, table)
   bold = indicators.choose(slots_of(letters, :bold), rules.policy(:bold))
   italic = indicators.choose(slots_of(letters, :italic), rules.policy(:italic))
@@ -63,6 +71,11 @@ fn read_letters(text: Str, table: LetterTable) -> List<Letter> {
         problem.position.line == line and problem.position.column == column
       }
     }
+  }
+
+  claim if succeeds {
+    wording.of_letters(table, result).chars == wording.of_print(table, markup.parse(text).0).chars
+      and every letter in result { spelling.is_from_table(table, letter) }
   }
 
   (printed, markup_problems) = markup.parse(text)

@@ -1,0 +1,72 @@
+// Why the letters say what the print does: each entry that's matched adds the same to both.
+part of spelling
+
+proof fn reads_entry(table: LetterTable, printed: [Printed], start: Int, print: [Char]) {
+  require 0 <= start and 0 < print.size <= printed.size - start
+  require is_spelled_at(printed, start, print)
+  claim wording.of_print(table, printed[..start + print.size]) == wording.with_chars(
+    table,
+    wording.with_gap(wording.of_print(table, printed[..start]), printed[start].gap),
+    print,
+    printed[start].emphasis,
+  )
+  decreases print.size
+
+  if print.size > 1 { reads_entry(table, printed, start, print[..print.size - 1]) }
+}
+
+proof fn skips_ignored(table: LetterTable, before: Wording, print: [Char], emphasis: Emphasis) {
+  require every char in print { wording.may_ignore(table, char) }
+  claim wording.with_chars(table, before, print, emphasis) == before
+}
+
+proof fn reads_in_two(
+  table: LetterTable,
+  before: Wording,
+  a: [Char],
+  b: [Char],
+  emphasis: Emphasis,
+) {
+  claim wording.with_chars(table, before, a + b, emphasis)
+    == wording.with_chars(table, wording.with_chars(table, before, a, emphasis), b, emphasis)
+  decreases b.size
+
+  if b.size > 0 { reads_in_two(table, before, a, b[..b.size - 1], emphasis) }
+}
+
+proof fn helper_has_no_print(symbols: [Frozen<Symbol>], helper: Frozen<Symbol>) {
+  require helper.meaning is :helper(_)
+  claim wording.print_of(symbols + [helper]) == wording.print_of(symbols)
+
+  if symbols.size > 0 { helper_has_no_print(symbols[1..], helper) }
+}
+
+spec fn say_the_same(a: [Letter], b: [Letter]) -> Bool {
+  a.size == b.size and every at in 0..a.size {
+    a[at].gap == b[at].gap
+      and a[at].emphasis == b[at].emphasis
+      and wording.print_of(a[at].symbols) == wording.print_of(b[at].symbols)
+  }
+}
+
+proof fn same_wording(table: LetterTable, a: [Letter], b: [Letter]) {
+  require say_the_same(a, b)
+  claim wording.of_letters(table, a) == wording.of_letters(table, b)
+
+  if a.size > 0 { same_wording(table, a[..a.size - 1], b[..b.size - 1]) }
+}
+
+// These characters stand at `start`, with no gap or change of emphasis among them.
+spec fn is_spelled_at(printed: [Printed], start: Int, print: [Char]) -> Bool {
+  0 <= start <= printed.size - print.size and every i in 0..print.size {
+    printed[start + i].char == print[i]
+      and printed[start + i].emphasis == printed[start].emphasis
+      and (i == 0 or printed[start + i].gap == :joined)
+  }
+}
+
+spec fn is_match(table: LetterTable, rest: [Printed], found: Match) -> Bool {
+  if not (0 < found.size <= rest.size) { return false }
+  print = rest[..found.size].map(one => one.char)
+  is_spelled_at(rest, 0, print) and table.entries.get(print) == found.entry
+}
