@@ -26,7 +26,7 @@ spec fn filled_width(pieces: [Piece], start: Int, end: Int) -> Int {
 }
 
 // The line has something on it, stays in one paragraph, and fits with any continuation sign.
-spec fn is_good_line(pieces: [Piece], page: Page, start: Int, end: Int) -> Bool {
+pub spec fn is_good_line(pieces: [Piece], page: Page, start: Int, end: Int) -> Bool {
   divides_word = 0 <= end < pieces.size and pieces[end].gap == :joined
   0 <= start < end <= pieces.size
     and (every at in start + 1..end { pieces[at].gap != :paragraph })

@@ -1,13 +1,17 @@
 // A book in braille: its letters, their indicators, and the signs on each line.
-import ./book { Problem }
+part proofs/transcript
+
+import ./book { Gap, Problem }
 import ./cells { Cell }
 import ./emphasis { Style }
-import ./indicator_rules { Form, Indicator, Rules }
+import ./indicator_rules { Form, Indicator, Policy, Rules }
 import ./indicators { Choice, Marks, Slot, Span }
 import ./layout { Line, Page, Piece }
 import ./letter_table { LetterTable, Symbol }
 import ./lookalikes
 import ./markup
+import ./page_reading { Found, Reader, Token, cross, read_page, read_tokens }
+import ./reading { Mode }
 import ./spelling { Letter }
 import ./wording
 
@@ -26,6 +30,50 @@ pub type Transcript {
 
 // The problems are in the book's order.
 pub data Refused { problems: List<Problem> }
+
+spec fn signs_in(token: Token) -> List<Sign> {
+  match token {
+    :blank => [Sign.blank]
+    :letter(symbols) => symbols.map(symbol => Sign.symbol(symbol))
+    :indicator(indicator) => [Sign.indicator(indicator)]
+    :continuation => [Sign.continuation]
+  }
+}
+
+// What a reader makes of all the lines. `signs_on` is proved to write just these tokens.
+spec fn Transcript.read_back(self, style: Style) -> Reader {
+  read_page(@lines.map(line => @marked().tokens_on(line)), style, @rules.policy(style))
+}
+
+// The reader finds every letter once and in order, in the same words and paragraphs, and with the
+// same emphasis. Nothing is left open at the end.
+spec fn reads_as(reader: Reader, letters: [Letter], style: Style) -> Bool {
+  reader.mode == :plain and reader.found.size == letters.size and every at, found in reader.found {
+    found.symbols == letters[at].symbols
+      and (at == 0 or found.gap == letters[at].gap)
+      and (found.mode != :plain) == letters[at].emphasis.has(style)
+  }
+}
+
+// A passage sign begins each span that reaches the threshold, and each later paragraph of it if
+// the house asks for that. There are no others.
+spec fn follows_threshold(reader: Reader, slots: [Slot], policy: Policy) -> Bool {
+  reader.found.size == slots.size and every at, found in reader.found {
+    is_repeated = policy.repeats_each_paragraph and slots[at].gap == :paragraph
+    found.has_passage_sign
+      == (reading.is_in_passage(slots, policy, at)
+        and (at == reading.span_start(slots, at) or is_repeated))
+  }
+}
+
+spec fn slots_for(letters: [Letter], style: Style) -> List<Slot> {
+  letters.map(letter => Slot {
+    gap: letter.gap,
+    is_emphasized: if style == :bold { letter.emphasis.bold } else { letter.emphasis.italic },
+    is_punctuation: letter.is_punctuation,
+    runs_on: letter.runs_on,
+  })
+}
 
 pub fn transcribe(text: Str, table: LetterTable, take rules: Rules, width: Int) -> Transcript {
   // A book with an unknown character is never transcribed.
@@ -49,11 +97,42 @@ pub fn transcribe(text: Str, table: LetterTable, take rules: Rules, width: Int) 
       and every letter in result.letters { spelling.is_from_table(table, letter) }
   }
 
+  claim if succeeds {
+    every style: Style { reads_as(result.read_back(style), result.letters, style) }
+  }
+
+  claim if succeeds {
+    every style: Style {
+      follows_threshold(
+        result.read_back(style),
+        slots_for(result.letters, style),
+        (old rules).policy(style),
+      )
+    }
+  }
+
   letters = read_letters(text, table)
   bold = indicators.choose(slots_of(letters, :bold), rules.policy(:bold))
   italic = indicators.choose(slots_of(letters, :italic), rules.policy(:italic))
   var transcript = Transcript { rules, letters, lines: [], bold, italic }
   transcript.lines = transcript.break_lines(width)
+  spec book = transcript.marked()
+  proof reads_lines(
+    book,
+    transcript.lines,
+    book.letters.size,
+    :bold,
+    transcript.rules.policy(:bold),
+  )
+  proof reads_lines(
+    book,
+    transcript.lines,
+    book.letters.size,
+    :italic,
+    transcript.rules.policy(:italic),
+  )
+  proof finds_each(book, :bold, transcript.rules.policy(:bold), book.letters.size)
+  proof finds_each(book, :italic, transcript.rules.policy(:italic), book.letters.size)
 
   problems = transcript.lines.flat_map(line => lookalikes.problems_on(transcript, line))
   if not problems.is_empty() { fail Refused { problems } }
@@ -91,6 +170,8 @@ fn read_letters(text: Str, table: LetterTable) -> List<Letter> {
 }
 
 fn slots_of(letters: [Letter], style: Style) -> List<Slot> {
+  claim result == slots_for(letters, style)
+
   letters.map(letter => Slot {
     gap: letter.gap,
     is_emphasized: letter.emphasis.has(style),
@@ -100,8 +181,12 @@ fn slots_of(letters: [Letter], style: Style) -> List<Slot> {
 }
 
 fn Transcript.break_lines(self, width: Int) -> List<Line> {
+  claim if succeeds { takes_up(result, @letters, @letters.size) }
+
   var pieces = List<Piece>()
   for at, letter in @letters {
+    invariant pieces.size == at and every i in 0..at { pieces[i].gap == @letters[i].gap }
+
     size = @signs_of(at).sum(sign => @cells_of(sign).size)
     pieces.push(Piece { gap: letter.gap, width: size, is_punctuation: letter.is_punctuation })
   }
@@ -125,18 +210,25 @@ fn Transcript.signs_of(self, letter: Size) -> List<Sign> {
     if is_opening(sign) { at + 1 < result.size and leads_to_letter(result[at + 1]) }
   }
 
+  claim result == @marked().tokens_of(letter).flat_map(signs_in)
+
   bold = @bold.marks[letter]
   italic = @italic.marks[letter]
   var signs = List<Sign>()
   add_openings(edit signs, :bold, bold)
   add_openings(edit signs, :italic, italic)
+  spec openings = signs
   for symbol in @letters[letter].symbols { signs.push(:symbol(symbol)) }
+  prove signs == openings + signs_in(:letter(@letters[letter].symbols))
+  proof splits_signs_of(@marked(), letter)
   add_ending(edit signs, :italic, italic)
   add_ending(edit signs, :bold, bold)
   signs
 }
 
 fn add_openings(edit signs: List<Sign>, style: Style, marks: Marks) {
+  claim signs == old signs + opening_tokens(style, marks).flat_map(signs_in)
+
   if marks.opening is some(opening) {
     form: Form = match opening {
       :letter => :letter
@@ -153,6 +245,8 @@ fn add_openings(edit signs: List<Sign>, style: Style, marks: Marks) {
 }
 
 fn add_ending(edit signs: List<Sign>, style: Style, marks: Marks) {
+  claim signs == old signs + ending_tokens(style, marks).flat_map(signs_in)
+
   if marks.ending is some(ending) {
     form: Form = match ending {
       :word => :word_end
@@ -177,11 +271,22 @@ pub fn Transcript.signs_on(self, line: Line) -> List<Placed> {
     }
   }
 
+  claim result.map(one => one.sign) == @marked().tokens_on(line).flat_map(signs_in)
+
   var placed = List<Placed>()
   for letter in line.start..line.end {
+    invariant placed.map(one => one.sign)
+      == @marked().tokens_between(line.start, letter).flat_map(signs_in)
+
+    spec earlier = placed.map(one => one.sign)
     blanks = layout.blanks_before(@letters[letter].gap, letter == line.start)
     placed.grow_by(blanks, Placed { sign: :blank, letter })
+    spec spaced = placed.map(one => one.sign)
+    prove spaced
+      == earlier + blank_tokens(@letters[letter].gap, letter == line.start).flat_map(signs_in)
     for sign in @signs_of(letter) { placed.push(Placed { sign, letter }) }
+    prove placed.map(one => one.sign) == spaced + @marked().tokens_of(letter).flat_map(signs_in)
+    proof splits_signs_between(@marked(), line.start, letter)
   }
 
   if @letters.get(line.end) is some(next) and next.gap == :joined {
