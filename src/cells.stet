@@ -39,9 +39,16 @@ fn dots_of(cell: Cell) -> Text {
   dots
 }
 
+pub spec fn codes_of(cells: [Cell]) -> List<Int> { cells.map(cell => 0x2800 + Int(cell)) }
+
 pub fn as_braille(cells: [Cell]) -> Text {
+  claim utf8_chars(result) == codes_of(cells)
+
   var text = ""
-  for cell in cells {
+  for at, cell in cells {
+    invariant utf8_chars(text) == codes_of(cells[..at])
+
+    proof utf8_push(text, 0x2800 + Int(cell))
     text.push_char(Char.of(0x2800 + u32(cell)) else panic("braille patterns are characters"))
   }
 

@@ -19,7 +19,7 @@ pub table blanks_before(gap: Gap, starts_line: Bool) -> Size {
   _          | _     => 0
 }
 
-spec fn filled_width(pieces: [Piece], start: Int, end: Int) -> Int {
+pub spec fn filled_width(pieces: [Piece], start: Int, end: Int) -> Int {
   if not (0 <= start < end <= pieces.size) { return 0 }
   last = pieces[end - 1]
   filled_width(pieces, start, end - 1) + blanks_before(last.gap, end - 1 == start) + last.width

@@ -40,6 +40,26 @@ spec fn signs_in(token: Token) -> List<Sign> {
   }
 }
 
+pub spec fn cells_for(rules: Rules, sign: Sign) -> List<Cell> {
+  match sign {
+    :blank => [cells.blank]
+    :symbol(symbol) => symbol.cells
+    :indicator(indicator) => rules.signs.get(indicator) else []
+    :continuation => rules.continuation
+  }
+}
+
+pub spec fn row_for(rules: Rules, signs: [Sign]) -> List<Cell> {
+  signs.flat_map(sign => cells_for(rules, sign))
+}
+
+pub spec fn Transcript.line_signs(self, line: Line) -> List<Sign> {
+  @marked().tokens_on(line).flat_map(signs_in)
+}
+
+// The cells of a line, which `braille` is proved to write.
+pub spec fn Transcript.row(self, line: Line) -> List<Cell> { row_for(@rules, @line_signs(line)) }
+
 // What a reader makes of all the lines. `signs_on` is proved to write just these tokens.
 spec fn Transcript.read_back(self, style: Style) -> Reader {
   read_page(@lines.map(line => @marked().tokens_on(line)), style, @rules.policy(style))
@@ -109,6 +129,11 @@ pub fn transcribe(text: Str, table: LetterTable, take rules: Rules, width: Int) 
         (old rules).policy(style),
       )
     }
+  }
+
+  // No line has more cells than the page is wide.
+  claim if succeeds {
+    every line in result.lines { result.row(line).size <= width }
   }
 
   letters = read_letters(text, table)
@@ -182,20 +207,33 @@ fn slots_of(letters: [Letter], style: Style) -> List<Slot> {
 
 fn Transcript.break_lines(self, width: Int) -> List<Line> {
   claim if succeeds { takes_up(result, @letters, @letters.size) }
+  claim if succeeds {
+    every line in result { @row(line).size <= width }
+  }
 
   var pieces = List<Piece>()
   for at, letter in @letters {
-    invariant pieces.size == at and every i in 0..at { pieces[i].gap == @letters[i].gap }
+    invariant pieces.size == at and measures(pieces, @marked(), @rules)
 
-    size = @signs_of(at).sum(sign => @cells_of(sign).size)
+    signs = @signs_of(at)
+    size = signs.sum(sign => @cells_of(sign).size)
+    prove size == signs.sum(sign => cells_for(@rules, sign).size)
+    proof adds_up(@rules, signs)
     pieces.push(Piece { gap: letter.gap, width: size, is_punctuation: letter.is_punctuation })
   }
 
   page = Page { width, continuation: @rules.continuation.size }
-  layout.break_lines(pieces, page) catch layout.TooWide { piece } {
+  lines = layout.break_lines(pieces, page) catch layout.TooWide { piece } {
     message = "this letter and its signs don't fit on a line of {width.with_noun("cell", "cells")}"
     fail Refused { problems: [Problem { position: @letters[piece].position, message }] }
   }
+
+  prove every line in lines { @row(line).size <= width } by {
+    fills_as_measured(pieces, @marked(), @rules, line.start, line.end)
+    joins_rows(@rules, @marked().tokens_between(line.start, line.end), [Token.continuation])
+  }
+
+  lines
 }
 
 spec fn is_opening(sign: Sign) -> Bool {
@@ -271,7 +309,7 @@ pub fn Transcript.signs_on(self, line: Line) -> List<Placed> {
     }
   }
 
-  claim result.map(one => one.sign) == @marked().tokens_on(line).flat_map(signs_in)
+  claim result.map(one => one.sign) == @line_signs(line)
 
   var placed = List<Placed>()
   for letter in line.start..line.end {
@@ -297,6 +335,8 @@ pub fn Transcript.signs_on(self, line: Line) -> List<Placed> {
 }
 
 pub fn Transcript.cells_of(self, sign: Sign) -> List<Cell> {
+  claim result == cells_for(@rules, sign)
+
   match sign {
     :blank => [cells.blank]
     :symbol(symbol) => symbol.cells
@@ -307,11 +347,32 @@ pub fn Transcript.cells_of(self, sign: Sign) -> List<Cell> {
 }
 
 pub fn Transcript.cells_on(self, line: Line) -> List<Cell> {
-  @signs_on(line).flat_map(placed => @cells_of(placed.sign))
+  claim result == @row(line)
+
+  signs = @signs_on(line)
+  row = signs.flat_map(placed => @cells_of(placed.sign))
+  proof flat_map_same(
+    signs,
+    placed => @cells_of(placed.sign),
+    @line_signs(line),
+    sign => cells_for(@rules, sign),
+  )
+  row
 }
 
 pub fn Transcript.braille(self) -> Text {
+  // The text is each line's cells as Unicode braille, and then a line break.
+  claim utf8_chars(result) == @lines.flat_map(line => cells.codes_of(@row(line)) + [10])
+
   var text = ""
-  for line in @lines { text.add(cells.as_braille(@cells_on(line)) + "\n") }
+  for index, line in @lines {
+    invariant utf8_chars(text) == @lines[..index].flat_map(one => cells.codes_of(@row(one)) + [10])
+
+    row = cells.as_braille(@cells_on(line))
+    proof utf8_push(row, 10)
+    proof utf8_chars_join(text, row + "\n")
+    text.add(row + "\n")
+  }
+
   text
 }

@@ -260,3 +260,41 @@ proof fn splits_signs_between(book: Marked, start: Int, at: Int) {
   flat_map_join(book.tokens_between(start, at), blanks, signs_in)
   flat_map_join(book.tokens_between(start, at) + blanks, book.tokens_of(at), signs_in)
 }
+
+spec fn row_of(rules: Rules, tokens: [Token]) -> List<Cell> {
+  row_for(rules, tokens.flat_map(signs_in))
+}
+
+// Each piece has its letter's gap, and is as wide as that letter's cells and indicators.
+spec fn measures(pieces: [Piece], book: Marked, rules: Rules) -> Bool {
+  pieces.size <= book.letters.size and every at, piece in pieces {
+    piece.gap == book.letters[at].gap and piece.width == row_of(rules, book.tokens_of(at)).size
+  }
+}
+
+proof fn adds_up(rules: Rules, signs: [Sign]) {
+  claim row_for(rules, signs).size == signs.sum(sign => cells_for(rules, sign).size)
+}
+
+proof fn joins_rows(rules: Rules, a: [Token], b: [Token]) {
+  claim row_of(rules, a + b) == row_of(rules, a) + row_of(rules, b)
+
+  flat_map_join(a, b, signs_in)
+  flat_map_join(a.flat_map(signs_in), b.flat_map(signs_in), sign => cells_for(rules, sign))
+}
+
+proof fn fills_as_measured(pieces: [Piece], book: Marked, rules: Rules, start: Int, end: Int) {
+  require measures(pieces, book, rules) and 0 <= start <= end <= pieces.size
+  claim row_of(rules, book.tokens_between(start, end)).size
+    == layout.filled_width(pieces, start, end)
+  decreases end - start
+
+  if start < end {
+    earlier = book.tokens_between(start, end - 1)
+    blanks = blank_tokens(book.letters[end - 1].gap, end - 1 == start)
+    fills_as_measured(pieces, book, rules, start, end - 1)
+    prove row_of(rules, blanks).size == layout.blanks_before(pieces[end - 1].gap, end - 1 == start)
+    joins_rows(rules, earlier, blanks)
+    joins_rows(rules, earlier + blanks, book.tokens_of(end - 1))
+  }
+}
