@@ -36,6 +36,18 @@ pub type Rules {
   bold: Policy,
   italic: Policy,
 }
+  claim can_be_told_apart(@signs)
+
+// Two indicators only share their cells if they do the same thing to the same style.
+spec fn can_be_told_apart(signs: Map<Indicator, Cells>) -> Bool {
+  every one, own_cells in signs {
+    every other, other_cells in signs {
+      if own_cells == other_cells {
+        one.style == other.style and one.form.effect == other.form.effect
+      }
+    }
+  }
+}
 
 pub fn Rules.policy(self, style: Style) -> Policy {
   match style {
@@ -94,6 +106,8 @@ fn Settings.required(self, name: Str) -> Setting {
 }
 
 fn parse_style(settings: Settings, edit signs: Map<Indicator, Cells>, style: Style) -> Policy {
+  claim if can_be_told_apart(old signs) { can_be_told_apart(signs) }
+
   marks_last_word = settings.by_name.has("{style.name} last-word")
   if marks_last_word and settings.by_name.get("{style.name} passage-end") is some(second) {
     fail second.row.mistake("{style.name} can have passage-end or last-word, but not both")
@@ -113,6 +127,8 @@ fn parse_style(settings: Settings, edit signs: Map<Indicator, Cells>, style: Sty
 }
 
 fn add_sign(edit signs: Map<Indicator, Cells>, indicator: Indicator, setting: Setting) {
+  claim if can_be_told_apart(old signs) { can_be_told_apart(signs) }
+
   cells = setting.row.cells(setting.value)
   for other, other_cells in signs {
     if other_cells == cells and not other.reads_like(indicator) {

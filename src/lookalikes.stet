@@ -8,15 +8,59 @@ import ./book { Problem }
 import ./cells { Cell }
 import ./indicator_rules { Indicator, Rules }
 import ./layout { Line }
-import ./transcript { Placed, Transcript }
+import ./transcript { Placed, Sign, Transcript, cells_for, row_for }
 
-pub fn problems_on(transcript: Transcript, line: Line) -> List<Problem> {
+// Whether an indicator of more than `size` cells is spelled from the cell `at` on.
+pub spec fn spells_indicator(rules: Rules, row: [Cell], at: Int, size: Int) -> Bool {
+  any _, sign in rules.signs {
+    sign.size > size and 0 <= at <= row.size - sign.size and row[at..at + sign.size] == sign
+  }
+}
+
+// An indicator doesn't begin a longer one, and no indicator begins inside any other sign.
+pub spec fn is_clear_at(rules: Rules, row: [Cell], sign: Sign, start: Int) -> Bool {
+  size = cells_for(rules, sign).size
+  if sign is :indicator(_) { return not spells_indicator(rules, row, start, size) }
+  every at in start..start + size { not spells_indicator(rules, row, at, 0) }
+}
+
+// The same, for the first `count` signs of a line.
+pub spec fn is_clear(rules: Rules, signs: [Sign], count: Int) -> Bool {
+  count <= signs.size and every index in 0..count {
+    is_clear_at(rules, row_for(rules, signs), signs[index], row_for(rules, signs[..index]).size)
+  }
+}
+
+pub spec fn is_clear_line(transcript: Transcript, line: Line) -> Bool {
+  is_clear(transcript.rules, transcript.line_signs(line), transcript.line_signs(line).size)
+}
+
+pub fn problems_in(transcript: Transcript) -> List<Problem> {
+  // No lookalike is missed.
+  claim if result.is_empty() {
+    every line in transcript.lines { is_clear_line(transcript, line) }
+  }
+
+  var problems = List<Problem>()
+  for line in transcript.lines { problems.append(problems_on(transcript, line)) }
+  problems
+}
+
+fn problems_on(transcript: Transcript, line: Line) -> List<Problem> {
+  claim if result.is_empty() { is_clear_line(transcript, line) }
+
   signs = transcript.signs_on(line)
   row = transcript.cells_on(line)
   var problems = List<Problem>(), start = 0
-  for placed in signs {
+  for index, placed in signs {
+    invariant start == row_for(transcript.rules, transcript.line_signs(line)[..index]).size
+    invariant if problems.is_empty() {
+      is_clear(transcript.rules, transcript.line_signs(line), index)
+    }
+
+    prove placed.sign == transcript.line_signs(line)[index]
     size = transcript.cells_of(placed.sign).size
-    if misreading(transcript.rules, row[start..], placed, size) is some((indicator, sign)) {
+    if misreading(transcript.rules, row, start, placed, size) is some((indicator, sign)) {
       problems.push(Problem {
         position: transcript.letters[placed.letter].position,
         message: "the cells {cells.as_dots(sign)} here would be read as the {indicator.name()} sign",
@@ -35,17 +79,34 @@ pub fn problems_on(transcript: Transcript, line: Line) -> List<Problem> {
   problems
 }
 
-// `rest` is the line's cells from `placed` on, and `size` of them are its own.
-fn misreading(rules: Rules, rest: [Cell], placed: Placed, size: Size) -> (Indicator, [Cell])? {
-  if placed.sign is :indicator(_) { return indicator_at(rules, rest, longer_than: size) }
-  for at in 0..size {
-    if indicator_at(rules, rest[at..]) is some(found) { return found }
+// `placed` has the `size` cells of the row that begin at `start`.
+fn misreading(
+  rules: Rules,
+  row: [Cell],
+  start: Size,
+  placed: Placed,
+  size: Size,
+) -> (Indicator, [Cell])? {
+  proved require size == cells_for(rules, placed.sign).size
+  claim (result is none) == is_clear_at(rules, row, placed.sign, start)
+
+  if placed.sign is :indicator(_) { return indicator_at(rules, row, start, longer_than: size) }
+  for at in start..start + size {
+    if indicator_at(rules, row, at) is some(found) { return found }
   }
 
   none
 }
 
-fn indicator_at(rules: Rules, rest: [Cell], longer_than: Size = 0) -> (Indicator, [Cell])? {
+fn indicator_at(
+  rules: Rules,
+  row: [Cell],
+  at: Size,
+  longer_than: Size = 0,
+) -> (Indicator, [Cell])? {
+  claim (result is not none) == spells_indicator(rules, row, at, longer_than)
+
+  rest = row[at..]
   for indicator, sign in rules.signs {
     if sign.size > longer_than and rest.first_items(sign.size) == sign { return (indicator, sign) }
   }

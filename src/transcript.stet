@@ -136,6 +136,13 @@ pub fn transcribe(text: Str, table: LetterTable, take rules: Rules, width: Int) 
     every line in result.lines { result.row(line).size <= width }
   }
 
+  // The cells spell no indicator but those that were written.
+  claim if succeeds {
+    every line in result.lines { lookalikes.is_clear_line(result, line) }
+  }
+
+  claim if succeeds { identical(result.rules, old rules) }
+
   letters = read_letters(text, table)
   bold = indicators.choose(slots_of(letters, :bold), rules.policy(:bold))
   italic = indicators.choose(slots_of(letters, :italic), rules.policy(:italic))
@@ -159,7 +166,7 @@ pub fn transcribe(text: Str, table: LetterTable, take rules: Rules, width: Int) 
   proof finds_each(book, :bold, transcript.rules.policy(:bold), book.letters.size)
   proof finds_each(book, :italic, transcript.rules.policy(:italic), book.letters.size)
 
-  problems = transcript.lines.flat_map(line => lookalikes.problems_on(transcript, line))
+  problems = lookalikes.problems_in(transcript)
   if not problems.is_empty() { fail Refused { problems } }
   transcript
 }
