@@ -74,6 +74,15 @@ fn run(options: Options) {
   claim before io.save_or_print(_, _) { transcript.transcribe returned _ }
   claim never uses files except [files.read, io.save_or_print]
 
+  // A file is only saved once it has been found to be none of the inputs.
+  claim before io.save_or_print(output, _) {
+    if output is some(path) {
+      io.is_same_file(path, options.book.path()) returned false
+        and io.is_same_file(path, options.letters.path()) returned false
+        and io.is_same_file(path, options.rules.path()) returned false
+    }
+  }
+
   for input in [options.book, options.letters, options.rules] {
     check_distinct(options.out, input)
     check_distinct(options.proof, input)
