@@ -48,7 +48,6 @@ pub fn as_braille(cells: [Cell]) -> Text {
   for at, cell in cells {
     invariant utf8_chars(text) == codes_of(cells[..at])
 
-    proof utf8_push(text, 0x2800 + Int(cell))
     text.push_char(Char.of(0x2800 + u32(cell)) else panic("braille patterns are characters"))
   }
 

@@ -69,6 +69,7 @@ fn line_end(pieces: [Piece], page: Page, start: Size) -> Size? {
 
   var used = 0, after_word: Size? = none, before_mark: Size? = none, inside_word: Size? = none
   for at in start..pieces.size {
+    // `used` is the width so far, and only a first piece that's too wide leaves nowhere to break.
     invariant used == filled_width(pieces, start, at)
     invariant if at > start and after_word is none and before_mark is none and inside_word is none {
       2 + pieces[start].width + page.continuation > page.width

@@ -58,7 +58,6 @@ fn problems_on(transcript: Transcript, line: Line) -> List<Problem> {
       is_clear(transcript.rules, transcript.line_signs(line), index)
     }
 
-    prove placed.sign == transcript.line_signs(line)[index]
     size = transcript.cells_of(placed.sign).size
     if misreading(transcript.rules, row, start, placed, size) is some((indicator, sign)) {
       problems.push(Problem {

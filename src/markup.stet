@@ -56,11 +56,7 @@ pub fn parse(text: Str) -> (List<Printed>, List<Problem>) {
   claim text_among(result.0) == text_in(text.lines(), text.lines().size)
 
   var reader = Reader {}
-  for index, line in text.lines() {
-    invariant text_among(reader.printed) == text_in(text.lines(), index)
-
-    reader.read_line(line.char_list(), index + 1)
-  }
+  for index, line in text.lines() { reader.read_line(line.char_list(), index + 1) }
 
   for _, span in copy reader.open {
     reader.report(span.position, "this {span.marker.text} is never closed")

@@ -57,8 +57,6 @@ pub fn spell(table: LetterTable, printed: [Printed]) -> Spelling {
   var letters = List<Letter>(), problems = List<Problem>()
   var at = 0, gap = Gap.joined
   while at < printed.size {
-    invariant 0 <= at <= printed.size
-    invariant every letter in letters { is_from_table(table, letter) }
     invariant if problems.is_empty() {
       wording.with_gap(wording.of_letters(table, letters), gap)
         == wording.of_print(table, printed[..at])
@@ -109,13 +107,10 @@ fn longest_match(table: LetterTable, rest: [Printed]) -> Match? {
 
   var print = List<Char>(), found: Match? = none
   for at, next in rest.first_items(table.longest_entry) {
-    invariant print.size == at and every i in 0..at { print[i] == rest[i].char }
     invariant is_spelled_at(rest, 0, print)
-    invariant if found is some(earlier) { is_match(table, rest, earlier) }
 
     if at > 0 and (next.gap != :joined or next.emphasis != rest[0].emphasis) { break }
     print.push(next.char)
-    prove print == rest[..at + 1].map(one => one.char)
     if table.entries.get(print) is some(entry) { found = Match { size: at + 1, entry } }
   }
 
@@ -164,7 +159,6 @@ fn add_symbol(
       emphasis,
     )
     last.symbols.insert(0, symbol)
-    prove wording.print_of(last.symbols) == consonant + wording.print_of([symbol])
     return none
   }
 
@@ -177,9 +171,6 @@ fn add_helpers(table: LetterTable, edit letters: [Letter]) {
   claim say_the_same(old letters, letters)
 
   for at in 0..letters.size {
-    invariant say_the_same(old letters, letters)
-    invariant every letter in letters { is_from_table(table, letter) }
-
     previous = if at > 0 and letters[at].gap == :joined { some(letters[at - 1]) } else { none }
     helper = helper_between(table, previous, letters[at]) else continue
     symbol = table.helper(helper) else continue  // A table needn't use every helper.

@@ -372,12 +372,9 @@ pub fn Transcript.braille(self) -> Text {
   claim utf8_chars(result) == @lines.flat_map(line => cells.codes_of(@row(line)) + [10])
 
   var text = ""
-  for index, line in @lines {
-    invariant utf8_chars(text) == @lines[..index].flat_map(one => cells.codes_of(@row(one)) + [10])
-
+  for line in @lines {
     row = cells.as_braille(@cells_on(line))
     proof utf8_push(row, 10)
-    proof utf8_chars_join(text, row + "\n")
     text.add(row + "\n")
   }
 

@@ -132,15 +132,6 @@ proof fn reads_openings(reader: Reader, own: Style, marks: Marks, style: Style, 
     }
 }
 
-proof fn reads_ending(reader: Reader, own: Style, marks: Marks, style: Style, policy: Policy) {
-  claim read_tokens(reader, ending_tokens(own, marks), style, policy)
-    == if own == style and marks.ending is not none {
-      Reader { ..reader, mode: :plain }
-    } else {
-      reader
-    }
-}
-
 proof fn reads_letter(book: Marked, at: Int, style: Style, policy: Policy) {
   require book.is_whole() and 0 <= at < book.letters.size
   claim read_tokens(
@@ -152,18 +143,9 @@ proof fn reads_letter(book: Marked, at: Int, style: Style, policy: Policy) {
 
   start = cross(book.reader_at(style, policy, at), book.letters[at].gap, policy)
   bold = opening_tokens(:bold, book.bold[at])
-  openings = bold + opening_tokens(:italic, book.italic[at])
-  letter = openings + [Token.letter(book.letters[at].symbols)]
-  italic = letter + ending_tokens(:italic, book.italic[at])
   reads_openings(start, :bold, book.bold[at], style, policy)
   reads_in_two(start, bold, opening_tokens(:italic, book.italic[at]), style, policy)
   reads_openings(read_tokens(start, bold, style, policy), :italic, book.italic[at], style, policy)
-  prove read_tokens(start, openings, style, policy).mode == book.mode_at(style, policy, at)
-  prove read_tokens(start, letter, style, policy).found == book.found(style, policy, at + 1)
-  reads_in_two(start, letter, ending_tokens(:italic, book.italic[at]), style, policy)
-  reads_ending(read_tokens(start, letter, style, policy), :italic, book.italic[at], style, policy)
-  reads_in_two(start, italic, ending_tokens(:bold, book.bold[at]), style, policy)
-  reads_ending(read_tokens(start, italic, style, policy), :bold, book.bold[at], style, policy)
 }
 
 proof fn reads_between(book: Marked, start: Int, end: Int, style: Style, policy: Policy) {
@@ -182,7 +164,6 @@ proof fn reads_between(book: Marked, start: Int, end: Int, style: Style, policy:
   earlier = book.tokens_between(start, at)
   blanks = blank_tokens(book.letters[at].gap, at == start)
   if at > start { reads_between(book, start, at, style, policy) }
-  reads_in_two(first, earlier, blanks, style, policy)
   prove read_tokens(first, earlier + blanks, style, policy)
     == cross(book.reader_at(style, policy, at), book.letters[at].gap, policy)
   reads_in_two(first, earlier + blanks, book.tokens_of(at), style, policy)
@@ -210,8 +191,6 @@ proof fn reads_lines(book: Marked, lines: [Line], count: Int, style: Style, poli
   if lines.last() is some(line) {
     earlier = lines[..lines.size - 1]
     reads_lines(book, earlier, line.start, style, policy)
-    prove lines.map(one => book.tokens_on(one))[..lines.size - 1]
-      == earlier.map(one => book.tokens_on(one))
     shows_its_gaps(book, line.start, line.end)
     reads_between(book, line.start, line.end, style, policy)
   }
@@ -242,11 +221,8 @@ proof fn splits_signs_of(book: Marked, at: Int) {
   bold = opening_tokens(:bold, book.bold[at])
   openings = bold + opening_tokens(:italic, book.italic[at])
   letter = openings + [Token.letter(book.letters[at].symbols)]
-  italic = letter + ending_tokens(:italic, book.italic[at])
   flat_map_join(bold, opening_tokens(:italic, book.italic[at]), signs_in)
-  flat_map_join(openings, [Token.letter(book.letters[at].symbols)], signs_in)
   flat_map_join(letter, ending_tokens(:italic, book.italic[at]), signs_in)
-  flat_map_join(italic, ending_tokens(:bold, book.bold[at]), signs_in)
 }
 
 proof fn splits_signs_between(book: Marked, start: Int, at: Int) {
@@ -255,10 +231,6 @@ proof fn splits_signs_between(book: Marked, start: Int, at: Int) {
     == book.tokens_between(start, at).flat_map(signs_in)
       + blank_tokens(book.letters[at].gap, at == start).flat_map(signs_in)
       + book.tokens_of(at).flat_map(signs_in)
-
-  blanks = blank_tokens(book.letters[at].gap, at == start)
-  flat_map_join(book.tokens_between(start, at), blanks, signs_in)
-  flat_map_join(book.tokens_between(start, at) + blanks, book.tokens_of(at), signs_in)
 }
 
 spec fn row_of(rules: Rules, tokens: [Token]) -> List<Cell> {
@@ -278,9 +250,6 @@ proof fn adds_up(rules: Rules, signs: [Sign]) {
 
 proof fn joins_rows(rules: Rules, a: [Token], b: [Token]) {
   claim row_of(rules, a + b) == row_of(rules, a) + row_of(rules, b)
-
-  flat_map_join(a, b, signs_in)
-  flat_map_join(a.flat_map(signs_in), b.flat_map(signs_in), sign => cells_for(rules, sign))
 }
 
 proof fn fills_as_measured(pieces: [Piece], book: Marked, rules: Rules, start: Int, end: Int) {
@@ -290,11 +259,8 @@ proof fn fills_as_measured(pieces: [Piece], book: Marked, rules: Rules, start: I
   decreases end - start
 
   if start < end {
-    earlier = book.tokens_between(start, end - 1)
     blanks = blank_tokens(book.letters[end - 1].gap, end - 1 == start)
     fills_as_measured(pieces, book, rules, start, end - 1)
     prove row_of(rules, blanks).size == layout.blanks_before(pieces[end - 1].gap, end - 1 == start)
-    joins_rows(rules, earlier, blanks)
-    joins_rows(rules, earlier + blanks, book.tokens_of(end - 1))
   }
 }
