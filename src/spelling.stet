@@ -122,6 +122,7 @@ fn unknown_message(char: Char) -> Text {
   "unknown character " + if unicode.is_printable(char) { "{char} ({code})" } else { code }
 }
 
+// `table` is only there for the claims.
 fn add_symbol(
   table: LetterTable,
   edit letters: List<Letter>,

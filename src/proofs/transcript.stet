@@ -196,17 +196,49 @@ proof fn reads_lines(book: Marked, lines: [Line], count: Int, style: Style, poli
   }
 }
 
-proof fn finds_each(book: Marked, style: Style, policy: Policy, count: Int) {
-  require book.is_whole() and 0 <= count <= book.letters.size
-  claim book.found(style, policy, count).size == count
-    and every at, found in book.found(style, policy, count) {
+spec fn matches_marks(
+  letters: [Found],
+  book: Marked,
+  style: Style,
+  policy: Policy,
+  count: Int,
+) -> Bool {
+  book.is_whole()
+    and letters.size == count
+    and count <= book.letters.size
+    and every at, found in letters {
       found.symbols == book.letters[at].symbols
         and (at == 0 or found.gap == book.letters[at].gap)
         and found.mode == book.mode_at(style, policy, at)
         and found.has_passage_sign == (book.marks(style)[at].opening == :passage)
     }
+}
+
+proof fn finds_each(book: Marked, style: Style, policy: Policy, count: Int) {
+  require book.is_whole() and 0 <= count <= book.letters.size
+  claim matches_marks(book.found(style, policy, count), book, style, policy, count)
 
   if count > 0 { finds_each(book, style, policy, count - 1) }
+}
+
+proof fn reads_book(transcript: Transcript, style: Style) {
+  require transcript.marked().is_whole()
+  require takes_up(transcript.lines, transcript.letters, transcript.letters.size)
+  claim is_read_as_marked(
+    transcript.read_back(style),
+    transcript.marked(),
+    style,
+    transcript.rules.policy(style),
+  )
+
+  book = transcript.marked()
+  reads_lines(book, transcript.lines, book.letters.size, style, transcript.rules.policy(style))
+  finds_each(book, style, transcript.rules.policy(style), book.letters.size)
+}
+
+spec fn is_read_as_marked(reader: Reader, book: Marked, style: Style, policy: Policy) -> Bool {
+  reader == cross(book.reader_at(style, policy, book.letters.size), :space, policy)
+    and matches_marks(reader.found, book, style, policy, book.letters.size)
 }
 
 proof fn splits_signs_of(book: Marked, at: Int) {

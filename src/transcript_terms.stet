@@ -1,0 +1,67 @@
+// The terms that a transcript's claims are stated in. Nothing here runs, and none of it may be
+// merged with the code that it describes.
+part of transcript
+
+spec fn signs_in(token: Token) -> List<Sign> {
+  match token {
+    :blank => [Sign.blank]
+    :letter(symbols) => symbols.map(symbol => Sign.symbol(symbol))
+    :indicator(indicator) => [Sign.indicator(indicator)]
+    :continuation => [Sign.continuation]
+  }
+}
+
+pub spec fn cells_for(rules: Rules, sign: Sign) -> List<Cell> {
+  match sign {
+    :blank => [cells.blank]
+    :symbol(symbol) => symbol.cells
+    :indicator(indicator) => rules.signs.get(indicator) else []
+    :continuation => rules.continuation
+  }
+}
+
+pub spec fn row_for(rules: Rules, signs: [Sign]) -> List<Cell> {
+  signs.flat_map(sign => cells_for(rules, sign))
+}
+
+pub spec fn Transcript.line_signs(self, line: Line) -> List<Sign> {
+  @marked().tokens_on(line).flat_map(signs_in)
+}
+
+// The cells of a line, which `braille` is proved to write.
+pub spec fn Transcript.row(self, line: Line) -> List<Cell> { row_for(@rules, @line_signs(line)) }
+
+// What a reader makes of all the lines. `signs_on` is proved to write just these tokens.
+spec fn Transcript.read_back(self, style: Style) -> Reader {
+  read_page(@lines.map(line => @marked().tokens_on(line)), style, @rules.policy(style))
+}
+
+// The reader finds every letter once and in order, in the same words and paragraphs, and with the
+// same emphasis. Nothing is left open at the end.
+spec fn reads_as(reader: Reader, letters: [Letter], style: Style) -> Bool {
+  reader.mode == :plain and reader.found.size == letters.size and every at, found in reader.found {
+    found.symbols == letters[at].symbols
+      and (at == 0 or found.gap == letters[at].gap)
+      and (found.mode != :plain) == letters[at].emphasis.has(style)
+  }
+}
+
+// A passage sign begins each span that reaches the threshold, and each later paragraph of it if
+// the house asks for that. There are no others.
+spec fn follows_threshold(reader: Reader, slots: [Slot], policy: Policy) -> Bool {
+  reader.found.size == slots.size and every at, found in reader.found {
+    is_repeated = policy.repeats_each_paragraph and slots[at].gap == :paragraph
+    found.has_passage_sign
+      == (reading.is_in_passage(slots, policy, at)
+        and (at == reading.span_start(slots, at) or is_repeated))
+  }
+}
+
+spec fn slots_for(letters: [Letter], style: Style) -> List<Slot> {
+  letters.map(letter => Slot {
+    gap: letter.gap,
+    is_emphasized: if style == :bold { letter.emphasis.bold } else { letter.emphasis.italic },
+    is_punctuation: letter.is_punctuation,
+    runs_on: letter.runs_on,
+  })
+}
