@@ -32,6 +32,17 @@ test "saves a proof copy beside the braille" with scenarios {
   })
 }
 
+test "the proof copy has every line of the braille, in order" with scenarios {
+  with_book("म *घर*\n\nवन", () => {
+    braille = run_command("{command} --width 5 --proof proof").stdout
+    expect braille == with_blanks("  ⠍\n⠸⠂⠣⠗\n  ⠧⠝\n")
+    proof = read_file("proof") else panic("the proof copy was saved")
+    titles = proof.lines().filter(line => line.starts_with("Line "))
+    expect titles.join("|")
+      == with_blanks("Line_1:_  ⠍|Line_2:_⠸⠂⠣⠗|Line_3:_  ⠧⠝").replace("_", " ")
+  })
+}
+
 test "the proof copy never takes the braille's place" with scenarios {
   with_book("म", () => {
     expect run_command("{command} --out new --proof ./new")

@@ -46,6 +46,9 @@ pub fn transcribe(text: Str, table: LetterTable, take rules: Rules, width: Int) 
     }
   }
 
+  // A book with broken markup is never transcribed.
+  claim if succeeds { markup.parse(text).1.is_empty() }
+
   // The letters are the table's, and say what the book does, with the same emphasis and gaps.
   claim if succeeds {
     wording.of_letters(table, result.letters).chars
@@ -111,6 +114,8 @@ fn read_letters(text: Str, table: LetterTable) -> List<Letter> {
     wording.of_letters(table, result).chars == wording.of_print(table, markup.parse(text).0).chars
       and every letter in result { spelling.is_from_table(table, letter) }
   }
+
+  claim if succeeds { markup.parse(text).1.is_empty() }
 
   (printed, markup_problems) = markup.parse(text)
   spelled = spelling.spell(table, printed)
