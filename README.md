@@ -55,18 +55,37 @@ dot numbers, with hyphens between cells. A line that begins with # is a comment.
 They also have one `continuation 5`, the sign that divides a word too long for a line.
 
 ## How sure it is
-**Proved,** for every book and policy:
-- Reading the chosen indicators back gives each letter its emphasis, and every passage is closed.
-- A span gets passage signs exactly when its word count reaches the threshold.
+**Proved,** for every book, table and set of rules that the program accepts:
+- A reader who sees only the signs on the written lines finds every letter once and in order, in the
+  same words and paragraphs, and with the same emphasis. Every passage is closed. That reader is told
+  where each letter begins and ends, and the book's emphasis and gaps are as the markup was read.
+- Those letters are the table's own entries for the book's characters. The proof leaves out any
+  character that's in an `ignore` entry.
+- A span has passage signs on those lines exactly when its word count reaches the threshold.
 - Among a line's signs, an opening indicator is never last, or before a blank or a continuation sign.
-- Line breaking keeps every letter once and in order, and fits the page by the widths that it's given.
-- Once the markup is read, a character that's in no entry of the table is reported, and then
-  nothing is written.
+- The braille text is exactly the cells of those signs, and no line has more cells than the width.
 
-**Checked on every run:** the finished cells spell no indicator but those that were meant. If they
-do, the book is refused. That check is itself only tested.
+**Proved,** for any input:
+- Reading the markup hands over every character in order, with its line and column. The proof leaves
+  out spaces, tabs, `*`, `_` and `\`.
+- Such a character that's in no entry of the table is reported at its line and column. Nothing is
+  written for that book, or for one in whose markup a problem was found.
+- A file is only saved after the system has said that it isn't the book, the table or the rules.
 
-**Only tested:** reading the three files and the markup, spelling letters and measuring them, turning
-the chosen indicators into cells, the proof copy, and never overwriting an input. One test generates
-books and rules, and reads the braille back from its cells with a reader of its own. A script runs a
-book of 300,000 words, which takes about two seconds with its proof copy.
+**Checked on every run:** the finished cells spell no indicator but those that were meant, and two
+indicators only share cells if they read alike. If not, the book or the rules are refused. Both
+checks are proved to miss nothing. The check that an emphasized word doesn't seem to end in the
+continuation sign is only tested.
+
+**Only tested:**
+- That a good book is accepted, since a program that refused every book would meet the claims above.
+- Reading the table and the rules, and what the markup means: its emphasis, gaps, escapes and problems.
+- Choosing the longest entry, placing halants and helper signs, and choosing where to break a line.
+- That a letter sign's reach can be told from the cells.
+- The proof copy, and that the command prints or saves the text that was made.
+
+The tests in src/generated/ make books, tables and rules, some with letters that begin one another
+or spell indicators. They read the braille back from its cells alone. They also compare it, each
+refusal and each column of the proof copy with those of a plain transcriber. Neither that nor the
+reader shares code with the program. A script runs a book of 300,000 words, which takes about two
+seconds with its proof copy.
