@@ -29,6 +29,10 @@ ln -s book link
 expect_exit 2 braille book --out link
 expect_text err 'link would overwrite book'
 
+# Standard output is the file out here.
+expect_exit 2 braille book --proof out
+expect_text err 'out is also standard output'
+
 echo 'म @' > unknown
 expect_exit 1 braille unknown --out result
 expect_text err 'unknown:1:3: unknown character @ (U+0040)'
