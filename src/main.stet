@@ -26,6 +26,8 @@ Options is cli.Cli {
   proof as "-p --proof"
 }
 
+const standard_output: Path = "/dev/stdout"
+
 type Width = Int where it >= 1
 
 table Trouble | exit_code: u8 {
@@ -69,6 +71,12 @@ fn write(file: cli.File?, fill: fn(fn([u8]) fails io.Error) fails io.Error) {
   }
 }
 
+// The system has said that standard output isn't this file, or that this isn't a regular file.
+spec fn is_safe_from_printing(file: cli.File) -> Bool {
+  io.is_same_file(standard_output, file.path()) returned false
+    or any io.stat(path) returned found { path == file.path() and found?.kind != :file }
+}
+
 fn run(options: Options) {
   // Nothing is written for a book that was refused.
   claim before io.save_or_print(_, _) { transcript.transcribe returned _ }
@@ -81,6 +89,13 @@ fn run(options: Options) {
         and io.is_same_file(path, options.letters.path()) returned false
         and io.is_same_file(path, options.rules.path()) returned false
     }
+  }
+
+  // Nothing is written until it's known that printing can't change an input either.
+  claim before io.save_or_print(_, _) {
+    is_safe_from_printing(options.book)
+      and is_safe_from_printing(options.letters)
+      and is_safe_from_printing(options.rules)
   }
 
   for input in [options.book, options.letters, options.rules] {
