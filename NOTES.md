@@ -49,5 +49,7 @@ answer that the program gives today.
 - A book is refused if one letter doesn't fit on a line with its signs and any indent or
   continuation sign. It's also refused if a word ends a line with the cells of the continuation
   sign, and any of those cells belongs to an emphasized letter.
+- A run is refused if standard output is redirected to an input, or if the braille is printed to the
+  proof copy's file. With `> book`, though, the shell has already emptied the book.
 - The braille is saved before the proof copy, each whole or not at all. If the proof copy then can't
   be saved, an older one stays as it was, and the exit code isn't 0.

@@ -71,6 +71,7 @@ They also have one `continuation 5`, the sign that divides a word too long for a
 - Such a character that's in no entry of the table is reported at its line and column. Nothing is
   written for that book, or for one in whose markup a problem was found.
 - A file is only saved after the system has said that it isn't the book, the table or the rules.
+  Nothing is written until it has said that standard output isn't redirected to one of those files.
 
 **Checked on every run:** the finished cells spell no indicator but those that were meant, and two
 indicators only share cells if they read alike. If not, the book or the rules are refused. Both
@@ -82,7 +83,8 @@ continuation sign is only tested.
 - Reading the table and the rules, and what the markup means: its emphasis, gaps, escapes and problems.
 - Choosing the longest entry, placing halants and helper signs, and choosing where to break a line.
 - That a letter sign's reach can be told from the cells.
-- The proof copy, and that the command prints or saves the text that was made.
+- The proof copy, that it never takes the braille's place, and that the command prints or saves the
+  text that was made.
 
 The tests in src/generated/ make books, tables and rules, some with letters that begin one another
 or spell indicators. They read the braille back from its cells alone. They also compare it, each

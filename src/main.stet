@@ -38,8 +38,12 @@ table Trouble | exit_code: u8 {
 
 data Failure { trouble: Trouble, messages: List<Text> }
 
+fn unusable(error: io.Error) -> Failure {
+  Failure { trouble: :setup, messages: [error.unquoted()] }
+}
+
 fn read(file: cli.File) -> Text {
-  io.read_text(file.path()) catch e { fail Failure { trouble: :setup, messages: [e.unquoted()] } }
+  io.read_text(file.path()) catch e { fail unusable(e) }
 }
 
 fn mistake_in(file: cli.File, mistake: Mistake) -> Failure {
@@ -53,16 +57,35 @@ fn refusal_of(book: cli.File, refused: Refused) -> Failure {
   Failure { trouble: :book, messages }
 }
 
-fn check_distinct(output: cli.File?, other: cli.File?) {
+fn check_distinct(output: cli.File?, kept: cli.File) {
   written = output else return
-  kept = other else return
-  is_same = io.is_same_file(written.path(), kept.path()) catch e {
-    fail Failure { trouble: :setup, messages: [e.unquoted()] }
-  }
-
+  is_same = io.is_same_file(written.path(), kept.path()) catch e { fail unusable(e) }
   if is_same {
     fail Failure { trouble: :setup, messages: ["{written.text()} would overwrite {kept.text()}"] }
   }
+}
+
+// The shell may have sent standard output to this file. A terminal or a pipe has nothing to lose.
+fn check_not_printed_to(file: cli.File) {
+  claim if succeeds { is_safe_from_printing(file) }
+
+  is_printed_to = {
+    io.is_same_file(standard_output, file.path()) and io.stat(file.path())?.kind == :file
+  } catch e {
+    fail unusable(e)
+  }
+
+  if is_printed_to {
+    fail Failure { trouble: :setup, messages: ["{file.text()} is also standard output"] }
+  }
+}
+
+fn check_outputs_differ(options: Options) {
+  proof = options.proof else return
+  if options.out is some(out) { return check_distinct(proof, out) }
+
+  // Under these names, the proof copy is printed after the braille, and replaces nothing.
+  if proof.text() is not "/dev/stdout" | "/dev/fd/1" { check_not_printed_to(proof) }
 }
 
 fn write(file: cli.File?, fill: fn(fn([u8]) fails io.Error) fails io.Error) {
@@ -101,9 +124,10 @@ fn run(options: Options) {
   for input in [options.book, options.letters, options.rules] {
     check_distinct(options.out, input)
     check_distinct(options.proof, input)
+    check_not_printed_to(input)
   }
 
-  check_distinct(options.proof, options.out)
+  check_outputs_differ(options)
 
   letters_text = read(options.letters)
   table = letter_table.parse(letters_text) catch e { fail mistake_in(options.letters, e) }
@@ -118,7 +142,7 @@ fn run(options: Options) {
   if options.proof is none { return }
 
   // Two names for one new file can only be noticed now that it exists.
-  check_distinct(options.proof, options.out)
+  check_outputs_differ(options)
   write(options.proof, add => {
     for index in 0..done.lines.size { add(proof_copy.explain_line(done, index)) }
   })
