@@ -25,6 +25,7 @@ test marked {
   "a*b*c**d**e"                             => "¶ab'cd!e"
   "**a****b** _c__d_ *e*_f_"                => "¶a!b! c'd' e'f'"
   "*a**b**c* **d***e* *f***g**"             => "¶a'b'!c' d!e' f'g!"
+  "***a******b*** *c****d***"               => "¶a'!b'! c'd'!"
   "_a **b_ c**"                             => "¶a' b'! c!"
   "*a\n\nb* c"                              => "¶a'¶b' c"
   "a * b\n\n* * *\n\n___"                   => "¶a * b¶* * *¶___"
