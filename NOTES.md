@@ -13,6 +13,9 @@ answer that the program gives today.
   that stands alone doesn't.
 - **Do spans merge across plain punctuation?** No, only across spaces and paragraph breaks.
   `*a*, *b*` is two spans, since merging them would read back with an italic comma.
+- **Is `*a**b**c*` three italic spans, or one with a bold b?** The second, as in Markdown, and with
+  no warning. Likewise `***a****b****c***` is all bold italic. So an italic span that begins right
+  where a starred one ends has to be written with `_`. Check any converter's output for this.
 - **What if the house's letters spell one of its indicators?** The book is refused, and the place
   is reported. With English indicators, for example, भँ is the same two cells as the end of bold.
 - **How far does a letter sign reach?** Over the longest letter that the cells spell, along with a

@@ -90,3 +90,41 @@ test "only escapes and markers that touch text are left out" (tokens: List<Token
 }
 
 const markers = ascii_set("*_")
+
+// Each way to put one letter in a span of its own. It's closed by the same markers, in reverse.
+table Wrapping      | opening: Str | shown: Str {
+  plain             | ""           | ""
+  bold              | "**"         | "!"
+  star              | "*"          | "'"
+  underscore        | "_"          | "'"
+  three_stars       | "***"        | "'!"
+  underscore_inside | "**_"        | "'!"
+  bold_inside       | "_**"        | "'!"
+}
+
+data Wrapped { follows_space: Bool, wrapping: Wrapping }
+
+fn expect_own_emphasis(letters: [Wrapped]) {
+  var text = "x", expected = "¶x", previous = Wrapping.plain
+  for letter in letters {
+    // The stars of *a**b* and ***a****b* are bold's, as NOTES.md says, so those need a space.
+    needs_space = letter.wrapping == :star and previous is :star | :three_stars
+    gap = if letter.follows_space or needs_space { " " } else { "" }
+    opening = letter.wrapping.opening
+    closing = opening.char_list().reversed().map(char => "{char}").join("")
+    text.add("{gap}{opening}a{closing}")
+    expected.add("{gap}a{letter.wrapping.shown}")
+    previous = letter.wrapping
+  }
+
+  expect marked(text) == expected
+}
+
+test "any span may touch any other" {
+  wrappings = [each(Wrapping.all), each(Wrapping.all), each(Wrapping.all)]
+  expect_own_emphasis(wrappings.map(wrapping => Wrapped { follows_space: false, wrapping }))
+}
+
+test "a span has its own emphasis, whatever its neighbors" (letters: List<Wrapped>) {
+  expect_own_emphasis(letters)
+}
