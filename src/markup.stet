@@ -112,7 +112,7 @@ fn Reader.read_markers(edit self, chars: [Char], start: Size, line: Int) -> Int 
 
   var at = start
   while at < end {
-    marker = first_marker(chars[at..end])
+    marker = @first_marker(chars[at..end])
     position = Position { line, column: at + 1 }
     if @open.swap_remove(marker.style) is some(span) {
       @close(span, marker, position, follows_text)
@@ -128,12 +128,21 @@ fn Reader.read_markers(edit self, chars: [Char], start: Size, line: Int) -> Int 
   end
 }
 
-fn first_marker(run: [Char]) -> Marker {
+fn Reader.first_marker(self, run: [Char]) -> Marker {
   match run {
-    ['*', '*', ..] => :two_stars
+    ['*', '*', ..] if not @is_between_italics() => :two_stars
     ['*', ..] => :star
     else => :underscore
   }
+}
+
+// Bold has only just opened, so two more stars can't close it. They end one italic span and begin
+// the next, as the last two in the middle of ***a******b*** do.
+fn Reader.is_between_italics(self) -> Bool {
+  @open.get(:bold)?.start == @printed.size
+    and @open.get(:italic) is some(italic)
+    and italic.marker == :star
+    and italic.start < @printed.size
 }
 
 fn Reader.close(edit self, span: OpenSpan, marker: Marker, position: Position, follows_text: Bool) {
