@@ -48,6 +48,10 @@ test problems_in {
   "\u{094d}"    => "1:1 this halant doesn't follow a consonant"
 }
 
+test "a halant isn't blamed for its unknown consonant" {
+  expect problems_in(each("क ळ्", "काळ्", "क*ळ्*")) == "1:3 unknown character ळ (U+0933)"
+}
+
 test "a character that's only known inside a longer entry is unknown elsewhere" {
   table = letter_table.parse("letter a 1\nletter ab 2")
   expect spell(table, markup.parse("ab").0).problems.is_empty()
