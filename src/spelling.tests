@@ -57,3 +57,22 @@ test "a character that's only known inside a longer entry is unknown elsewhere" 
   expect spell(table, markup.parse("ab").0).problems.is_empty()
   expect spell(table, markup.parse(each("b", "a b", "a*b*", "abb")).0).problems.size == 1
 }
+
+table Key    | text: Str {
+  known      | "क"
+  missing    | "ळ"
+  halant     | "\u{094d}"
+  vowel_sign | "\u{093e}"
+  joiner     | "\u{200d}"
+  space      | " "
+  marker     | "_"
+}
+
+test "a gap in the table adds no problem but the unknown characters" (keys: List<Key>) {
+  printed = markup.parse(keys.map(key => key.text).join("")).0
+  real = spell(letter_table.parse("{nepali}consonant ळ 456"), printed).problems
+  reported = spell(letter_table.parse(nepali), printed).problems
+  unknown = printed.filter(one => one.char == 'ळ').map(one => one.position)
+  expect reported.filter(problem => not real.has(problem)).map(problem => problem.position)
+    == unknown
+}
