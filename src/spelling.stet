@@ -55,8 +55,9 @@ pub fn spell(table: LetterTable, printed: [Printed]) -> Spelling {
   claim every letter in result.letters { is_from_table(table, letter) }
 
   var letters = List<Letter>(), problems = List<Problem>()
-  var at = 0, gap = Gap.joined
+  var at = 0, gap = Gap.joined, follows_unknown = false
   while at < printed.size {
+    invariant if follows_unknown { not problems.is_empty() }
     invariant if problems.is_empty() {
       wording.with_gap(wording.of_letters(table, letters), gap)
         == wording.of_print(table, printed[..at])
@@ -64,8 +65,11 @@ pub fn spell(table: LetterTable, printed: [Printed]) -> Spelling {
 
     first = printed[at]
     gap = gap.widest(first.gap)  // An ignored character passes its gap on to the next letter.
+    if first.gap != :joined { follows_unknown = false }
     found = longest_match(table, printed[at..]) else {
       problems.push(Problem { position: first.position, message: unknown_message(first.char) })
+      gap = :space  // No halant may reach back over a problem to an earlier consonant.
+      follows_unknown = true
       at += 1
       continue
     }
@@ -73,11 +77,12 @@ pub fn spell(table: LetterTable, printed: [Printed]) -> Spelling {
     spec print = printed[at..at + found.size].map(one => one.char)
     proof reads_entry(table, printed, at, print)
     if found.entry is :written(symbol) {
-      if add_symbol(table, edit letters, symbol, Printed { ..first, gap }) is some(problem) {
-        problems.push(problem)
-      }
+      stray_halant = add_symbol(table, edit letters, symbol, Printed { ..first, gap })
 
-      gap = :joined
+      // An unknown character may well be a consonant, so a halant on it isn't blamed.
+      if stray_halant is some(problem) and not follows_unknown { problems.push(problem) }
+      gap = if stray_halant is none { :joined } else { :space }
+      follows_unknown = false
     } else {
       proof skips_ignored(
         table,

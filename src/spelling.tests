@@ -40,12 +40,13 @@ fn problems_in(text: Str) -> Text {
 }
 
 test problems_in {
-  "क@ख\n*@*"    => "1:2 unknown character @ (U+0040)|2:2 unknown character @ (U+0040)"
-  "क\u{c}😀"    => "1:2 unknown character U+000C|1:3 unknown character 😀 (U+1F600)"
-  "*क*\u{094d}" => "1:4 emphasis changes between a consonant and its halant"
-  "क \u{094d}"  => "1:3 this halant doesn't follow a consonant"
-  "क््"           => "1:3 this halant doesn't follow a consonant"
-  "\u{094d}"    => "1:1 this halant doesn't follow a consonant"
+  "क@ख\n*@*"           => "1:2 unknown character @ (U+0040)|2:2 unknown character @ (U+0040)"
+  "क\u{c}😀"           => "1:2 unknown character U+000C|1:3 unknown character 😀 (U+1F600)"
+  "*क*\u{094d}"        => "1:4 emphasis changes between a consonant and its halant"
+  "क \u{094d}"         => "1:3 this halant doesn't follow a consonant"
+  "क््"                  => "1:3 this halant doesn't follow a consonant"
+  "क \u{094d}\u{094d}" => "1:3 this halant doesn't follow a consonant|1:4 this halant doesn't follow a consonant"
+  "\u{094d}"           => "1:1 this halant doesn't follow a consonant"
 }
 
 test "a halant isn't blamed for its unknown consonant" {
