@@ -21,6 +21,20 @@ answer that the program gives today.
 - **How far does a letter sign reach?** Over the longest letter that the cells spell, along with a
   halant, number sign or after-number sign before it. Where that would be too far, as in `*।*।`,
   whose dandas are the cells of ॥, the letter gets a word sign and an ending instead.
+- **What if a word ends a line with the cells of the continuation sign?** If it's plain, it's written
+  with no warning, and reads as one word with the next. With `continuation 36`, घर- कलम can come out
+  just as घरकलम does. If any of those cells belongs to an emphasized letter or its indicators, the
+  book is refused, even in the middle of a passage. The alternative is to break the line elsewhere.
+- **What if different print has the same cells?** It's written with no warning. With the sample
+  table, गणेश is the same as ग५श, since ण has the cells of the number sign.
+- **Is an ignored character as good as absent?** Not quite. A line that has just a joiner looks blank,
+  but doesn't end a paragraph. And क्ष with a joiner in it is written as क्, ष and not by its own entry.
+- **May a line begin with `।”`?** Yes, if there's a space before it. Only a single mark that stands
+  alone is kept with the word before it. The alternative is to keep any run of marks.
+- **Can two stray markers make a span?** Yes. The footnote stars in `a*, … b*` make all between them
+  italic, over any number of paragraphs, unless they're written `\*`.
+- **How is a nukta listed?** With its consonant, as in `consonant ड़`. If it's a `letter` of its own,
+  a halant after it is refused, and a full vowel after it gets no inherent vowel.
 
 ## Rules that must always hold
 1. Reading the indicators back gives every letter the emphasis that it had in print.
@@ -50,9 +64,9 @@ answer that the program gives today.
 - A word is divided only if it can't fit on a line by itself. A punctuation mark that stands alone
   stays on the line of the word before it, if the two can fit on one.
 - A book is refused if one letter doesn't fit on a line with its signs and any indent or
-  continuation sign. It's also refused if a word ends a line with the cells of the continuation
-  sign, and any of those cells belongs to an emphasized letter.
+  continuation sign.
 - A run is refused if standard output is redirected to an input, or if the braille is printed to the
   proof copy's file. With `> book`, though, the shell has already emptied the book.
 - The braille is saved before the proof copy, each whole or not at all. If the proof copy then can't
-  be saved, an older one stays as it was, and the exit code isn't 0.
+  be saved, an older one stays as it was, and the exit code isn't 0. A pipe that closes early, as
+  with `| head`, ends the run with 141 before the proof copy is saved.

@@ -14,7 +14,9 @@ that. The proof copy has each line, and then rows like these:
       19  ⠸⠶    456-2356  3:18  italic passage begins: 8 words in 3:18-5:24, threshold 3
       21  ⠓     125       3:18  ह consonant (italic)
 
-It exits with 1 if the book has problems, and then lists each by line and column and writes nothing.
+It exits with 1 if the book has problems, and then lists them by line and column and writes nothing.
+Problems with the markup and the characters come first, all in one run. Once those are mended, it
+reports the first letter that's too wide for the page, or else every place that could be misread.
 It exits with 2 for a wrong option, table or rule, or a file that can't be read, and with 3 if
 output couldn't be written.
 
@@ -58,7 +60,8 @@ They also have one `continuation 5`, the sign that divides a word too long for a
 **Proved,** for every book, table and set of rules that the program accepts:
 - A reader who sees only the signs on the written lines finds every letter once and in order, in the
   same words and paragraphs, and with the same emphasis. Every passage is closed. That reader is told
-  where each letter begins and ends, and the book's emphasis and gaps are as the markup was read.
+  where each letter begins and ends, which letter it is, and which cells are the continuation sign.
+  The cells alone may not show that (see NOTES.md). The emphasis and gaps are as the markup was read.
 - Those letters are the table's own entries for the book's characters. The proof leaves out any
   character that's in an `ignore` entry.
 - A span has passage signs on those lines exactly when its word count reaches the threshold.
