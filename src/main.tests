@@ -65,6 +65,16 @@ test "reports every unknown character, and leaves the old braille alone" with sc
   })
 }
 
+test "refuses a book with a line that has no place to end, and writes nothing" with scenarios {
+  with_book("जल\n\n— *कलम*\n", () => {
+    write_file("rules", house.replace("continuation 5", "continuation 36"))
+    message = "book:3:1: a line of 8 cells that begins here could only end at a space, "
+      + "with cells that would be read as the continuation sign"
+    expect run_command("{command} --width 8 --proof proof") == failure(1, message)
+    expect read_file("proof") is none
+  })
+}
+
 test "names the file that can't be used" with scenarios {
   with_book("म", () => {
     expect run_command("gone -l letters -r rules") == failure(2, "gone: no such file or folder")

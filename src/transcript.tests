@@ -79,6 +79,31 @@ test "a plain letter doesn't hide an emphasized one that begins the continuation
   expect braille("*क*-, कलम", 7, two_cells) == "  ⠸⠆⠅⠤⠂\n⠅⠇⠍\n"
 }
 
+fn continuing_with(dots: Str) -> Text { house.replace("continuation 5", "continuation {dots}") }
+
+test "a line doesn't end at a space with the cells of the continuation sign" {
+  hyphen = continuing_with("36")
+  expect braille("जल घर- कलम", 10, hyphen) == "  ⠚⠇\n⠣⠗⠤ ⠅⠇⠍\n"
+  expect braille("जल घर — कलम", 12, hyphen) == "  ⠚⠇\n⠣⠗ ⠤⠤ ⠅⠇⠍\n"
+}
+
+test "emphasis on those cells doesn't refuse the book" {
+  expect braille("*जल घर- कलम जल*", 12, continuing_with("36")) == "  ⠸⠶⠚⠇\n⠣⠗⠤ ⠅⠇⠍ ⠚⠇⠸⠄\n"
+}
+
+test "a word that would fit on a line is divided if no space will do" {
+  hyphen = continuing_with("36")
+  expect braille("घर- कलम", 8, hyphen) == "  ⠣⠗⠤ ⠅⠤\n⠇⠍\n"
+  expect braille("घर- कलम", 5, hyphen) == "  ⠣⠗⠤\n⠤ ⠅⠇⠍\n"
+  expect braille("घरकलम", 5, hyphen) == "  ⠣⠗⠤\n⠅⠇⠍\n"
+}
+
+test "a paragraph may end with the cells of the continuation sign" {
+  hyphen = continuing_with("36")
+  expect braille("जल *घर-*\n\nकलम", 10, hyphen) == "  ⠚⠇ ⠸⠂⠣⠗⠤\n  ⠅⠇⠍\n"
+  expect braille("जल घर-", 8, hyphen) == "  ⠚⠇ ⠣⠗⠤\n"
+}
+
 test "a danda that stands alone only begins a line if its word has no room for it" {
   expect braille("म घर ।", 6) == "  ⠍\n⠣⠗ ⠲\n"
   expect braille("कलमा ।", 6) == "  ⠅⠇⠍⠜\n⠲\n"
