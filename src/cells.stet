@@ -39,6 +39,10 @@ fn dots_of(cell: Cell) -> Text {
   dots
 }
 
+pub spec fn ends_with(row: [Cell], sign: [Cell]) -> Bool {
+  sign.size <= row.size and row[row.size - sign.size..] == sign
+}
+
 pub spec fn codes_of(cells: [Cell]) -> List<Int> { cells.map(cell => 0x2800 + Int(cell)) }
 
 pub fn as_braille(cells: [Cell]) -> Text {

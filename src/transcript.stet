@@ -77,6 +77,11 @@ pub fn transcribe(text: Str, table: LetterTable, take rules: Rules, width: Int) 
     every line in result.lines { result.row(line).size <= width }
   }
 
+  // A reader of the cells never joins two words, or takes one word for two.
+  claim if succeeds {
+    every line in result.lines { result.shows_division(line) }
+  }
+
   // The cells spell no indicator but those that were written.
   claim if succeeds {
     every line in result.lines { lookalikes.is_clear_line(result, line) }

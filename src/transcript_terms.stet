@@ -31,6 +31,14 @@ pub spec fn Transcript.line_signs(self, line: Line) -> List<Sign> {
 // The cells of a line, which `braille` is proved to write.
 pub spec fn Transcript.row(self, line: Line) -> List<Cell> { row_for(@rules, @line_signs(line)) }
 
+// Unless it's the last of its paragraph, the line ends with the cells of the continuation sign
+// exactly when it divides a word.
+spec fn Transcript.shows_division(self, line: Line) -> Bool {
+  next = @letters.get(line.end) else return true
+  next.gap == :paragraph
+    or cells.ends_with(@row(line), @rules.continuation) == (next.gap == :joined)
+}
+
 // What a reader makes of all the lines. `signs_on` is proved to write just these tokens.
 spec fn Transcript.read_back(self, style: Style) -> Reader {
   read_page(@lines.map(line => @marked().tokens_on(line)), style, @rules.policy(style))

@@ -32,12 +32,15 @@ fn seems_to_continue(rows: [Row], book: Book, house: House) -> Bool {
     and owners.last_items(size).any(owner => book.letters[owner].styles.has(true))
 }
 
-// The harm: a book is accepted, and then read with other indicators or other emphasis.
+// The harm: a book is accepted, and then read with other indicators, emphasis or words.
 fn expect_read_as_meant(lines: [List<Row>], book: Book, house: House, width: Int) {
   braille = program.transcribed(book, house, width).braille()
   expect reader.lines_of(braille) == lines.map(model.cells_of)
   page = reader.read(reader.lines_of(braille), house)
   for index, rows in lines {
+    first = page[index].first_where(seen => seen.role == :letter)
+    expect first?.gap == book.letters[rows[0].letter].gap
+
     var at = 0
     for row in rows {
       for seen in page[index][at..at + row.dots.size] {
