@@ -21,10 +21,6 @@ answer that the program gives today.
 - **How far does a letter sign reach?** Over the longest letter that the cells spell, along with a
   halant, number sign or after-number sign before it. Where that would be too far, as in `*।*।`,
   whose dandas are the cells of ॥, the letter gets a word sign and an ending instead.
-- **What if a word ends a line with the cells of the continuation sign?** If it's plain, it's written
-  with no warning, and reads as one word with the next. With `continuation 36`, घर- कलम can come out
-  just as घरकलम does. If any of those cells belongs to an emphasized letter or its indicators, the
-  book is refused, even in the middle of a passage. The alternative is to break the line elsewhere.
 - **What if different print has the same cells?** It's written with no warning. With the sample
   table, गणेश is the same as ग५श, since ण has the cells of the number sign.
 - **Is an ignored character as good as absent?** Not quite. A line that has just a joiner looks blank,
@@ -45,6 +41,9 @@ answer that the program gives today.
 5. Every letter is written once and in order, on a line that's no wider than the page.
 6. The proof copy explains every sign that's in the braille.
 7. The book, the table and the rules are never overwritten.
+8. A line that isn't the last of its paragraph ends with the continuation sign's cells exactly when
+   it divides a word, so a reader of the cells never joins two words.
+9. A letter has the same cells and indicators wherever the lines end.
 
 ## Other rules
 - A paragraph begins with two blank cells, and the blank cell is U+2800. There are no page breaks.
@@ -61,10 +60,14 @@ answer that the program gives today.
 - A `last-word` sign goes before the last stretch without a space, even if that's a lone danda.
 - Two indicators may share cells only if they're of one style and read alike: the two endings, or
   `word` and `last-word`.
-- A word is divided only if it can't fit on a line by itself. A punctuation mark that stands alone
-  stays on the line of the word before it, if the two can fit on one.
-- A book is refused if one letter doesn't fit on a line with its signs and any indent or
-  continuation sign.
+- A line ends at the last place that fits, of the first of these kinds that has one:
+  1. The paragraph's end, or a space that isn't followed by a punctuation mark that stands alone.
+  2. A space that is followed by such a mark.
+  3. Between two letters that have no space between them, with the continuation sign.
+- A space is no place to end a line if the line's last cells would then be the continuation sign's,
+  whether they belong to letters or indicators. A paragraph's last line may end with them.
+- If no place is left, the book is refused at the letter that would begin that line. Earlier lines
+  aren't broken again to make room.
 - A run is refused if standard output is redirected to an input, or if the braille is printed to the
   proof copy's file. With `> book`, though, the shell has already emptied the book.
 - The braille is saved before the proof copy, each whole or not at all. If the proof copy then can't

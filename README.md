@@ -16,7 +16,7 @@ that. The proof copy has each line, and then rows like these:
 
 It exits with 1 if the book has problems, and then lists them by line and column and writes nothing.
 Problems with the markup and the characters come first, all in one run. Once those are mended, it
-reports the first letter that's too wide for the page, or else every place that could be misread.
+reports the first braille line that has no place to end, or else every place that could be misread.
 It exits with 2 for a wrong option, table or rule, or a file that can't be read, and with 3 if
 output couldn't be written.
 
@@ -54,7 +54,10 @@ dot numbers, with hyphens between cells. A line that begins with # is a comment.
 | `italic last-word 456-2` | In place of `passage-end`: goes before the last word, and reads like a word sign. |
 | `italic paragraphs repeat` | Writes the passage sign again in each paragraph. `continue` doesn't. |
 
-They also have one `continuation 5`, the sign that divides a word too long for a line.
+They also have one `continuation 5`, the sign that divides a word when the line can't end at any
+space. Letters may share its cells, as a hyphen does with `continuation 36`. A line then never ends
+at a space after those cells, so even a short word may be divided. If that leaves a line no place to
+end, the book is refused at the line's first letter, and needs another width or another sign.
 
 ## How sure it is
 **Proved,** for every book, table and set of rules that the program accepts:
@@ -67,6 +70,8 @@ They also have one `continuation 5`, the sign that divides a word too long for a
 - A span has passage signs on those lines exactly when its word count reaches the threshold.
 - Among a line's signs, an opening indicator is never last, or before a blank or a continuation sign.
 - The braille text is exactly the cells of those signs, and no line has more cells than the width.
+- A line that isn't the last of its paragraph ends with the continuation sign's cells exactly when it
+  divides a word.
 
 **Proved,** for any input:
 - Reading the markup hands over every character in order, with its line and column. The proof leaves
@@ -78,8 +83,7 @@ They also have one `continuation 5`, the sign that divides a word too long for a
 
 **Checked on every run:** the finished cells spell no indicator but those that were meant, and two
 indicators only share cells if they read alike. If not, the book or the rules are refused. Both
-checks are proved to miss nothing. The check that an emphasized word doesn't seem to end in the
-continuation sign is only tested.
+checks are proved to miss nothing.
 
 **Only tested:**
 - That a good book is accepted, since a program that refused every book would meet the claims above.

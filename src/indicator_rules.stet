@@ -29,7 +29,7 @@ pub data Policy {
 }
 
 pub type Rules {
-  // Ends a line in the middle of a word that's too long for any line.
+  // Ends a line in the middle of a word.
   pub readonly continuation: Cells,
   // Each style has every form, but just one of `last_word` and `passage_end`.
   pub readonly signs: Map<Indicator, Cells>,

@@ -1,16 +1,20 @@
 // Breaks a book into lines.
 import ./book { Gap }
+import ./cells { Cell, Cells }
 
-// A letter with all of its indicators, which always stay on its line. `width` is in cells.
-pub data Piece { gap: Gap, width: Size, is_punctuation: Bool = false }
+// A letter with all of its indicators, which always stay on its line.
+pub data Piece { gap: Gap, cells: List<Cell>, is_punctuation: Bool = false }
 
-// `continuation` is the width of the sign that ends a line in the middle of a word.
-pub data Page { width: Int, continuation: Size }
+// `continuation` is the sign that ends a line in the middle of a word.
+pub data Page { width: Int, continuation: Cells }
 
 // The pieces from `start` up to, but not including, `end`.
 pub data Line { start: Size, end: Size }
 
-pub data TooWide { piece: Size }
+// The line that would begin with `piece` has no place to end. Either nothing fits, or all that does
+// would end at a space with the cells of the continuation sign.
+pub data Stuck { piece: Size, reason: Reason }
+pub type Reason = too_wide | false_continuation
 
 // The number of blank cells before a piece.
 pub table blanks_before(gap: Gap, starts_line: Bool) -> Size {
@@ -19,19 +23,27 @@ pub table blanks_before(gap: Gap, starts_line: Bool) -> Size {
   _          | _     => 0
 }
 
-pub spec fn filled_width(pieces: [Piece], start: Int, end: Int) -> Int {
-  if not (0 <= start < end <= pieces.size) { return 0 }
+pub spec fn filled_row(pieces: [Piece], start: Int, end: Int) -> List<Cell> {
+  if not (0 <= start < end <= pieces.size) { return [] }
   last = pieces[end - 1]
-  filled_width(pieces, start, end - 1) + blanks_before(last.gap, end - 1 == start) + last.width
+  blanks = List.filled(blanks_before(last.gap, end - 1 == start), cells.blank)
+  filled_row(pieces, start, end - 1) + blanks + last.cells
 }
 
-// The line has something on it, stays in one paragraph, and fits with any continuation sign.
+// The line has something on it, stays in one paragraph, and fits with any continuation sign. If it
+// ends at a space, it doesn't seem to have that sign.
 pub spec fn is_good_line(pieces: [Piece], page: Page, start: Int, end: Int) -> Bool {
-  divides_word = 0 <= end < pieces.size and pieces[end].gap == :joined
-  0 <= start < end <= pieces.size
-    and (every at in start + 1..end { pieces[at].gap != :paragraph })
-    and filled_width(pieces, start, end) + (if divides_word { page.continuation } else { 0 })
-      <= page.width
+  if not (0 <= start < end <= pieces.size) { return false }
+  row = filled_row(pieces, start, end)
+  divides_word = end < pieces.size and pieces[end].gap == :joined
+  ends_at_space = end < pieces.size and pieces[end].gap == :space
+  (every at in start + 1..end { pieces[at].gap != :paragraph })
+    and row.size + (if divides_word { page.continuation.size } else { 0 }) <= page.width
+    and not (ends_at_space and cells.ends_with(row, page.continuation))
+}
+
+spec fn has_no_end(pieces: [Piece], page: Page, start: Int) -> Bool {
+  start < pieces.size and every end: Int { not is_good_line(pieces, page, start, end) }
 }
 
 pub fn break_lines(pieces: [Piece], page: Page) -> List<Line> {
@@ -46,14 +58,17 @@ pub fn break_lines(pieces: [Piece], page: Page) -> List<Line> {
     every line in result { is_good_line(pieces, page, line.start, line.end) }
   }
 
-  // It only gives up if some piece leaves no room for an indent and a continuation sign.
-  claim if fails {
-    any piece in pieces { 2 + piece.width + page.continuation > page.width }
+  // It only gives up at a piece that no good line begins with.
+  claim if fails Stuck { piece, .. } { has_no_end(pieces, page, piece) }
+
+  // A piece is only called too wide if it leaves no room for an indent and a continuation sign.
+  claim if fails Stuck { piece, reason: :too_wide } {
+    2 + pieces[piece].cells.size + page.continuation.size > page.width
   }
 
   var lines = List<Line>(), start = 0
   while start < pieces.size {
-    end = line_end(pieces, page, start) else fail TooWide { piece: start }
+    end = line_end(pieces, page, start)
     lines.push(Line { start, end })
     start = end
   }
@@ -61,34 +76,43 @@ pub fn break_lines(pieces: [Piece], page: Page) -> List<Line> {
   lines
 }
 
-// Takes as many whole words as fit. A word is only divided if it doesn't fit on a line by itself.
-fn line_end(pieces: [Piece], page: Page, start: Size) -> Size? {
+// Takes as many whole words as fit. A word is only divided if no space will do.
+fn line_end(pieces: [Piece], page: Page, start: Size) -> Size {
   proved require start < pieces.size
-  claim if result is some(end) { is_good_line(pieces, page, start, end) }
-  claim if result is none { 2 + pieces[start].width + page.continuation > page.width }
+  claim if succeeds { is_good_line(pieces, page, start, result) }
+  claim if fails Stuck { piece, .. } { piece == start and has_no_end(pieces, page, start) }
+  claim if fails Stuck { reason: :too_wide, .. } {
+    2 + pieces[start].cells.size + page.continuation.size > page.width
+  }
 
-  var used = 0, after_word: Size? = none, before_mark: Size? = none, inside_word: Size? = none
+  proof only_grows(pieces, start, pieces.size)
+  var after_word: Size? = none, before_mark: Size? = none, inside_word: Size? = none
+  var row = List<Cell>(), reason = Reason.too_wide
   for at in start..pieces.size {
-    // `used` is the width so far, and only a first piece that's too wide leaves nowhere to break.
-    invariant used == filled_width(pieces, start, at)
-    invariant if at > start and after_word is none and before_mark is none and inside_word is none {
-      2 + pieces[start].width + page.continuation > page.width
+    // `row` is the line so far, and no good place to end it has been passed over.
+    invariant row == filled_row(pieces, start, at)
+    invariant if after_word is none and before_mark is none and inside_word is none {
+      every end in start + 1..=at { not is_good_line(pieces, page, start, end) }
     }
 
     piece = pieces[at]
     if at > start and piece.gap == :paragraph { break }
-    used += blanks_before(piece.gap, at == start) + piece.width
-    if used > page.width { break }
-    if is_lone_mark(pieces, at + 1) {
+    row.grow_by(blanks_before(piece.gap, at == start), cells.blank)
+    row.extend(piece.cells)
+    if row.size > page.width { break }
+    is_at_space = pieces.get(at + 1)?.gap == :space
+    if is_at_space and row.last_items(page.continuation.size) == page.continuation {
+      reason = :false_continuation  // A reader would join this word to the next.
+    } else if is_lone_mark(pieces, at + 1) {
       before_mark = at + 1
     } else if ends_word(pieces, at) {
       after_word = at + 1
-    } else if used + page.continuation <= page.width {
+    } else if row.size + page.continuation.size <= page.width {
       inside_word = at + 1
     }
   }
 
-  after_word else before_mark else inside_word
+  after_word else before_mark else inside_word else fail Stuck { piece: start, reason }
 }
 
 fn ends_word(pieces: [Piece], at: Size) -> Bool {
@@ -101,4 +125,18 @@ fn is_lone_mark(pieces: [Piece], at: Size) -> Bool {
     and piece.is_punctuation
     and piece.gap == :space
     and ends_word(pieces, at)
+}
+
+// So once a line is too wide, no later place can fit.
+proof fn only_grows(pieces: [Piece], start: Int, last: Int) {
+  require 0 <= start <= last <= pieces.size
+  claim every end in start..=last {
+    every earlier in start..=end {
+      filled_row(pieces, start, earlier).size <= filled_row(pieces, start, end).size
+    }
+  }
+
+  decreases last - start
+
+  if start < last { only_grows(pieces, start, last - 1) }
 }

@@ -3,7 +3,10 @@
 fn broken(text: Str, width: Size) -> Text {
   var pieces = List<Piece>(), gap = Gap.paragraph
   for char in text.chars {
-    if char.to_digit(10) is some(digit) { pieces.push(Piece { gap, width: digit }) }
+    if char.to_digit(10) is some(digit) {
+      pieces.push(Piece { gap, cells: List.filled(digit, Cell(1)) })
+    }
+
     gap = match char {
       '/' => :paragraph
       ' ' => :space
@@ -11,8 +14,10 @@ fn broken(text: Str, width: Size) -> Text {
     }
   }
 
-  lines = break_lines(pieces, Page { width, continuation: 1 })
-  lines.map(line => pieces[line.start..line.end].map(piece => "{piece.width}").join("")).join("|")
+  lines = break_lines(pieces, Page { width, continuation: [2] })
+  lines
+    .map(line => pieces[line.start..line.end].map(piece => "{piece.cells.size}").join(""))
+    .join("|")
 }
 
 test broken {
@@ -26,7 +31,7 @@ test broken {
 }
 
 test "a letter that can't fit beside an indent or a continuation sign is refused" {
-  expect broken("1/9", 10) fails TooWide { piece: 1 }
-  expect broken("1 91", 9) fails TooWide { piece: 1 }
+  expect broken("1/9", 10) fails Stuck { piece: 1, reason: :too_wide }
+  expect broken("1 91", 9) fails Stuck { piece: 1, reason: :too_wide }
   expect broken("1 9", 9) == "1|9"
 }

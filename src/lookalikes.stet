@@ -69,12 +69,6 @@ fn problems_on(transcript: Transcript, line: Line) -> List<Problem> {
     start += size
   }
 
-  if seems_to_continue(transcript, line, row) and last_emphasized(transcript, signs) is some(at) {
-    message =
-      "this emphasized word ends a line with cells that would be read as the continuation sign"
-    problems.push(Problem { position: transcript.letters[at].position, message })
-  }
-
   problems
 }
 
@@ -108,27 +102,6 @@ fn indicator_at(
   rest = row[at..]
   for indicator, sign in rules.signs {
     if sign.size > longer_than and rest.first_items(sign.size) == sign { return (indicator, sign) }
-  }
-
-  none
-}
-
-fn seems_to_continue(transcript: Transcript, line: Line, row: [Cell]) -> Bool {
-  sign = transcript.rules.continuation
-  transcript.letters.get(line.end) is some(next)
-    and next.gap == :space
-    and row.last_items(sign.size) == sign
-}
-
-// The last emphasized letter that has any of the cells which seem to be the continuation sign. A
-// reader would give its emphasis to the next line.
-fn last_emphasized(transcript: Transcript, signs: [Placed]) -> Size? {
-  var passed = 0
-  for placed in reverse signs {
-    if passed >= transcript.rules.continuation.size { break }
-    emphasis = transcript.letters[placed.letter].emphasis
-    if emphasis.bold or emphasis.italic { return placed.letter }
-    passed += transcript.cells_of(placed.sign).size
   }
 
   none

@@ -148,7 +148,7 @@ fn slots_of(letters: [Letter], style: Style) -> List<Slot> {
 fn Transcript.break_lines(self, width: Int) -> List<Line> {
   claim if succeeds { takes_up(result, @letters, @letters.size) }
   claim if succeeds {
-    every line in result { @row(line).size <= width }
+    every line in result { @row(line).size <= width and @shows_division(line) }
   }
 
   var pieces = List<Piece>()
@@ -156,24 +156,32 @@ fn Transcript.break_lines(self, width: Int) -> List<Line> {
     invariant pieces.size == at and measures(pieces, @marked(), @rules)
 
     signs = @signs_of(at)
-    size = signs.sum(sign => @cells_of(sign).size)
-    prove size == signs.sum(sign => cells_for(@rules, sign).size)
-    proof adds_up(@rules, signs)
-    pieces.push(Piece { gap: letter.gap, width: size, is_punctuation: letter.is_punctuation })
+    row = signs.flat_map(sign => @cells_of(sign))
+    proof flat_map_same(signs, sign => @cells_of(sign), signs, sign => cells_for(@rules, sign))
+    pieces.push(Piece { gap: letter.gap, cells: row, is_punctuation: letter.is_punctuation })
   }
 
-  page = Page { width, continuation: @rules.continuation.size }
-  lines = layout.break_lines(pieces, page) catch layout.TooWide { piece } {
-    message = "this letter and its signs don't fit on a line of {width.with_noun("cell", "cells")}"
+  page = Page { width, continuation: @rules.continuation }
+  lines = layout.break_lines(pieces, page) catch layout.Stuck { piece, reason } {
+    message = stuck_message(reason, width)
     fail Refused { problems: [Problem { position: @letters[piece].position, message }] }
   }
 
-  prove every line in lines { @row(line).size <= width } by {
+  prove every line in lines { @row(line).size <= width and @shows_division(line) } by {
     fills_as_measured(pieces, @marked(), @rules, line.start, line.end)
     joins_rows(@rules, @marked().tokens_between(line.start, line.end), [Token.continuation])
   }
 
   lines
+}
+
+fn stuck_message(reason: layout.Reason, width: Int) -> Text {
+  line = "a line of {width.with_noun("cell", "cells")}"
+  match reason {
+    :too_wide => "this letter and its signs don't fit on {line}"
+    :false_continuation => "{line} that begins here could only end at a space, "
+      + "with cells that would be read as the continuation sign"
+  }
 }
 
 spec fn is_opening(sign: Sign) -> Bool {

@@ -19,6 +19,8 @@ fn refusal(text: Str, width: Size = 40, rules: Str = house) -> Text {
   "none"
 }
 
+fn continuing_with(dots: Str) -> Text { house.replace("continuation 5", "continuation {dots}") }
+
 test "writes each form with the house's cells" {
   expect braille("") == ""
   expect braille("*म* **घर** *कल*म") == "  ⠸⠆⠍ ⠸⠘⠂⠣⠗ ⠸⠂⠅⠇⠸⠄⠍\n"
@@ -66,20 +68,24 @@ test "a letter that would run on into the next gets a word sign and an ending" {
   expect braille("५*ज* ५*\u{0902}*ज") == "  ⠼⠑⠸⠆⠰⠚ ⠼⠑⠸⠂⠰⠸⠄⠚\n"
 }
 
-test "an emphasized word can't seem to go on to the next line" {
-  hyphen = house.replace("continuation 5", "continuation 36")
-  expect braille("घर- कलम", 7, hyphen) == "  ⠣⠗⠤\n⠅⠇⠍\n"
+test "a word can't seem to go on to the next line" {
+  hyphen = continuing_with("36")
+  expect braille("घर- कलम", 7, hyphen) == "  ⠣⠗⠤\n⠤ ⠅⠇⠍\n"
   expect braille("*घरघरघ*", 7, hyphen) == "  ⠸⠂⠣⠗⠤\n⠣⠗⠣\n"
-  expect refusal("*घर-* कलम", 7, hyphen).starts_with("1:4 this emphasized word ends a line with")
+  expect braille("*घर-* कलम", 7, hyphen) == "  ⠸⠂⠣⠗⠤\n⠤ ⠅⠇⠍\n"
 }
 
-test "a plain letter doesn't hide an emphasized one that begins the continuation sign" {
-  two_cells = house.replace("continuation 5", "continuation 36-2")
-  expect refusal("क*-*, कलम", 7, two_cells).starts_with("1:3 this emphasized word ends a line with")
-  expect braille("*क*-, कलम", 7, two_cells) == "  ⠸⠆⠅⠤⠂\n⠅⠇⠍\n"
+test "several letters can spell the continuation sign, if they're on one line" {
+  two_cells = continuing_with("36-2")
+  expect braille("क*-*, कलम", 7, two_cells) == "  ⠅⠤⠂\n⠸⠆⠤⠤⠂\n⠂ ⠅⠇⠍\n"
+  expect braille("*क*-, कलम", 7, two_cells) == "  ⠸⠆⠅⠤⠂\n⠤⠂ ⠅⠇⠍\n"
+  expect braille("क-, कलमकल", 6, two_cells) == "  ⠅⠤⠤⠂\n⠂\n⠅⠇⠍⠅⠇\n"
 }
 
-fn continuing_with(dots: Str) -> Text { house.replace("continuation 5", "continuation {dots}") }
+test "an indicator can spell the continuation sign, or keep a letter from doing so" {
+  expect braille("म *म म म* कलम", 13, continuing_with("3")) == "  ⠍ ⠸⠶⠍ ⠍\n⠍⠸⠄ ⠅⠇⠍\n"
+  expect braille("*म म म-* कलम", 12, continuing_with("36")) == "  ⠸⠶⠍ ⠍ ⠍⠤⠸⠄\n⠅⠇⠍\n"
+}
 
 test "a line doesn't end at a space with the cells of the continuation sign" {
   hyphen = continuing_with("36")

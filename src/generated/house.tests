@@ -82,6 +82,13 @@ pub fn with_crowded_letters(habits: [Habits; 2], seed: u32) -> House {
   house
 }
 
+// The continuation sign is drawn from the letters' cells, so that many words end with it.
+pub fn with_crowded_continuation(habits: [Habits; 2], seed: u32) -> House {
+  var house = with_crowded_letters(habits, seed), rng = random.new(~seed)
+  house.continuation = draw(edit rng, [1, 12, 14], 3)
+  house
+}
+
 // The indicators and the continuation sign may have letters' cells too, and begin one another.
 pub fn with_crowded_signs(habits: [Habits; 2], seed: u32) -> House {
   var house = with_crowded_letters(habits, seed), rng = random.new(~seed), drawn = List<Dots>()

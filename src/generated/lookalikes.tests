@@ -22,16 +22,6 @@ fn first_misread(rows: [Row], house: House) -> Size? {
   none
 }
 
-// The line ends a word, but with the cells of the continuation sign, and some are emphasized.
-fn seems_to_continue(rows: [Row], book: Book, house: House) -> Bool {
-  size = house.continuation.size
-  owners = rows.flat_map(row => List.filled(row.dots.size, row.letter))
-  rows.last()?.role != :continuation
-    and book.letters.get(rows[rows.size - 1].letter + 1)?.gap == :space
-    and model.cells_of(rows).last_items(size) == house.continuation
-    and owners.last_items(size).any(owner => book.letters[owner].styles.has(true))
-}
-
 // The harm: a book is accepted, and then read with other indicators, emphasis or words.
 fn expect_read_as_meant(lines: [List<Row>], book: Book, house: House, width: Int) {
   braille = program.transcribed(book, house, width).braille()
@@ -57,7 +47,10 @@ fn expect_read_as_meant(lines: [List<Row>], book: Book, house: House, width: Int
 }
 
 fn expect_refused_only_if_unclear(book: Book, house: House, width: Int) {
-  lines = model.lines_of(book, house, width) catch _ { return }  // That's in proof_rows.tests.
+  lines = model.lines_of(book, house, width) catch stuck {
+    return program.expect_stuck(book, house, width, stuck)
+  }
+
   problems = program.problems(book, house, width)
   if problems.is_empty() { expect_read_as_meant(lines, book, house, width) }
 
@@ -67,7 +60,7 @@ fn expect_refused_only_if_unclear(book: Book, house: House, width: Int) {
     .map(problem => problem.position.text())
   expect places.is_empty() == misread.is_empty()
   for letter in misread { expect places.has(book.letters[letter].place) }
-  expect problems.size - places.size == lines.count(rows => seems_to_continue(rows, book, house))
+  expect problems.size == places.size
 }
 
 type Width = Int where 8 <= it <= 24

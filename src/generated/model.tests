@@ -8,8 +8,8 @@ import ./reader { Role, State }
 // with.
 pub data Row { dots: Dots, role: Role, meaning: Text, letter: Size }
 
-// A letter that fits on no line.
-pub data TooWide { letter: Size }
+// The letter that would begin a line which has no place to end, and what its report should say.
+pub data Stuck { letter: Size, says: Text }
 
 fn ends_word(book: Book, at: Size) -> Bool { book.letters.get(at + 1)?.gap != :joined }
 
@@ -117,6 +117,11 @@ fn merit_of_break(book: Book, end: Size) -> Int {
   if is_lone_mark { 1 } else { 2 }
 }
 
+fn seems_to_continue(book: Book, house: House, line: [Row], end: Size) -> Bool {
+  book.letters.get(end)?.gap == :space
+    and cells_of(line).last_items(house.continuation.size) == house.continuation
+}
+
 pub fn lines_of(book: Book, house: House, width: Int) -> List<List<Row>> {
   signs = List.filled_by(book.letters.size, at => rows_of(book, house, at))
   var lines = List<List<Row>>(), start = 0
@@ -130,7 +135,18 @@ pub fn lines_of(book: Book, house: House, width: Int) -> List<List<Row>> {
       if book.letters.get(end)?.gap == :paragraph { break }
     }
 
-    end = ends.max_by(end => (merit_of_break(book, end), end)) else fail TooWide { letter: start }
+    if ends.is_empty() {
+      fail Stuck { letter: start, says: "this letter and its signs don't fit" }
+    }
+
+    ends.retain(
+      end => not seems_to_continue(book, house, line_of(book, house, signs, start, end), end)
+    )
+    end = ends.max_by(end => (merit_of_break(book, end), end)) else fail Stuck {
+      letter: start,
+      says: "a line of {width} cells that begins here could only end",
+    }
+
     lines.push(line_of(book, house, signs, start, end))
     start = end
   }

@@ -5,6 +5,7 @@ import /src/letter_table
 import /src/transcript { Refused, Transcript }
 import ./books { Book }
 import ./house { House }
+import ./model { Stuck }
 
 pub fn transcribed(book: Book, house: House, width: Int) -> Transcript {
   table = letter_table.parse(house.letters_file())
@@ -19,4 +20,10 @@ pub fn problems(book: Book, house: House, width: Int) -> List<Problem> {
   }
 
   []
+}
+
+pub fn expect_stuck(book: Book, house: House, width: Int, stuck: Stuck) {
+  [problem] = problems(book, house, width) else panic("one letter is reported")
+  expect problem.position.text() == book.letters[stuck.letter].place
+  expect problem.message.starts_with(stuck.says)
 }

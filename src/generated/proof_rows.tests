@@ -1,7 +1,9 @@
 // Compares the braille and every column of the proof copy with the plain transcriber's.
 import /src/proof_copy
 import ./books { Book, Typed, book_of }
-import ./house { Habits, House, cell_of, dots_text, nepali, with_crowded_letters }
+import ./house {
+  Habits, House, cell_of, dots_text, nepali, with_crowded_continuation, with_crowded_letters,
+}
 import ./model { Row }
 import ./program
 import ./reader
@@ -27,11 +29,8 @@ fn expect_explained(proof: Str, index: Size, rows: [Row], book: Book) {
 
 fn expect_as_modeled(keys: [Typed], house: House, width: Int) {
   book = book_of(keys, house)
-  lines = model.lines_of(book, house, width) catch too_wide {
-    [problem] = program.problems(book, house, width) else panic("one letter is reported")
-    expect problem.position.text() == book.letters[too_wide.letter].place
-    expect problem.message.starts_with("this letter and its signs don't fit")
-    return
+  lines = model.lines_of(book, house, width) catch stuck {
+    return program.expect_stuck(book, house, width, stuck)
   }
 
   done = program.transcribed(book, house, width)
@@ -47,7 +46,12 @@ test "each sign has its cell, dots, place and meaning" (
   seed: u32,
   width: Width,
 ) {
-  for house in [nepali(habits), with_crowded_letters(habits, seed)] {
+  houses = [
+    nepali(habits),
+    with_crowded_letters(habits, seed),
+    with_crowded_continuation(habits, seed),
+  ]
+  for house in houses {
     // The second width has room for any letter.
     for cells in [width, width + 14] { expect_as_modeled(keys, house, cells) }
   }

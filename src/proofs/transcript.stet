@@ -269,15 +269,11 @@ spec fn row_of(rules: Rules, tokens: [Token]) -> List<Cell> {
   row_for(rules, tokens.flat_map(signs_in))
 }
 
-// Each piece has its letter's gap, and is as wide as that letter's cells and indicators.
+// Each piece has its letter's gap, and the cells of that letter and its indicators.
 spec fn measures(pieces: [Piece], book: Marked, rules: Rules) -> Bool {
   pieces.size <= book.letters.size and every at, piece in pieces {
-    piece.gap == book.letters[at].gap and piece.width == row_of(rules, book.tokens_of(at)).size
+    piece.gap == book.letters[at].gap and piece.cells == row_of(rules, book.tokens_of(at))
   }
-}
-
-proof fn adds_up(rules: Rules, signs: [Sign]) {
-  claim row_for(rules, signs).size == signs.sum(sign => cells_for(rules, sign).size)
 }
 
 proof fn joins_rows(rules: Rules, a: [Token], b: [Token]) {
@@ -286,13 +282,13 @@ proof fn joins_rows(rules: Rules, a: [Token], b: [Token]) {
 
 proof fn fills_as_measured(pieces: [Piece], book: Marked, rules: Rules, start: Int, end: Int) {
   require measures(pieces, book, rules) and 0 <= start <= end <= pieces.size
-  claim row_of(rules, book.tokens_between(start, end)).size
-    == layout.filled_width(pieces, start, end)
+  claim row_of(rules, book.tokens_between(start, end)) == layout.filled_row(pieces, start, end)
   decreases end - start
 
   if start < end {
     blanks = blank_tokens(book.letters[end - 1].gap, end - 1 == start)
     fills_as_measured(pieces, book, rules, start, end - 1)
-    prove row_of(rules, blanks).size == layout.blanks_before(pieces[end - 1].gap, end - 1 == start)
+    prove row_of(rules, blanks)
+      == List.filled(layout.blanks_before(pieces[end - 1].gap, end - 1 == start), cells.blank)
   }
 }
