@@ -42,6 +42,32 @@ pub spec fn is_good_line(pieces: [Piece], page: Page, start: Int, end: Int) -> B
     and not (ends_at_space and cells.ends_with(row, page.continuation))
 }
 
+// From `at` to the next space or the paragraph's end, there's nothing but punctuation.
+spec fn is_punctuation_alone(pieces: [Piece], at: Int) -> Bool {
+  if not (0 <= at < pieces.size and pieces[at].is_punctuation) { return false }
+  at + 1 == pieces.size or pieces[at + 1].gap != :joined or is_punctuation_alone(pieces, at + 1)
+}
+
+// The kinds of place to end a line, of which 1 is the best.
+spec fn kind_of_end(pieces: [Piece], end: Int) -> Int {
+  if not (0 <= end < pieces.size) { return 1 }
+  match pieces[end].gap {
+    :paragraph => 1
+    :space => if is_punctuation_alone(pieces, end) { 2 } else { 1 }
+    :joined => 3
+  }
+}
+
+// Any other place where the line could end is of a worse kind, or of the same kind and earlier.
+spec fn is_best_end(pieces: [Piece], page: Page, start: Int, end: Int) -> Bool {
+  kind = kind_of_end(pieces, end)
+  every other: Int {
+    if is_good_line(pieces, page, start, other) {
+      kind < kind_of_end(pieces, other) or (kind == kind_of_end(pieces, other) and other <= end)
+    }
+  }
+}
+
 spec fn has_no_end(pieces: [Piece], page: Page, start: Int) -> Bool {
   start < pieces.size and every end: Int { not is_good_line(pieces, page, start, end) }
 }
@@ -56,6 +82,11 @@ pub fn break_lines(pieces: [Piece], page: Page) -> List<Line> {
 
   claim if succeeds {
     every line in result { is_good_line(pieces, page, line.start, line.end) }
+  }
+
+  // Each line ends at the last place that fits, of the best kind that has one.
+  claim if succeeds {
+    every line in result { is_best_end(pieces, page, line.start, line.end) }
   }
 
   // It only gives up at a piece that no good line begins with.
@@ -80,6 +111,7 @@ pub fn break_lines(pieces: [Piece], page: Page) -> List<Line> {
 fn line_end(pieces: [Piece], page: Page, start: Size) -> Size {
   proved require start < pieces.size
   claim if succeeds { is_good_line(pieces, page, start, result) }
+  claim if succeeds { is_best_end(pieces, page, start, result) }
   claim if fails Stuck { piece, .. } { piece == start and has_no_end(pieces, page, start) }
   claim if fails Stuck { reason: :too_wide, .. } {
     2 + pieces[start].cells.size + page.continuation.size > page.width

@@ -1,6 +1,6 @@
 // A slow, plain transcriber, written from README.md and NOTES.md. It shares no code with the
 // program.
-import ./books { Book }
+import ./books { Book, Letter }
 import ./house { Dots, House, style_names }
 import ./reader { Role, State }
 
@@ -66,9 +66,7 @@ fn rows_for(signs: [(Dots, State, Text)], letter: Size, style: Size) -> List<Row
 }
 
 fn runs_on(book: Book, house: House, at: Size) -> Bool {
-  var last = at
-  while not ends_word(book, last) { last += 1 }
-  word = book.letters[at..last + 1].flat_map(letter => letter.dots())
+  word = rest_of_word(book, at).flat_map(letter => letter.dots())
   house.reach(word) > book.letters[at].dots().size
 }
 
@@ -107,14 +105,19 @@ fn line_of(book: Book, house: House, signs: [List<Row>], start: Size, end: Size)
   rows
 }
 
-// A line is best ended after a word, then before a mark that stands alone, and last inside a word.
+// The letters from `at` to the next space or the paragraph's end.
+fn rest_of_word(book: Book, at: Size) -> [Letter] {
+  var last = at
+  while not ends_word(book, last) { last += 1 }
+  book.letters[at..last + 1]
+}
+
+// A line is best ended after a word, then before punctuation alone, and last inside a word.
 fn merit_of_break(book: Book, end: Size) -> Int {
   if not ends_word(book, end - 1) { return 0 }
-  is_lone_mark = book.letters.get(end) is some(next)
-    and next.gap == :space
-    and next.glyph.kind == "punctuation"
-    and ends_word(book, end)
-  if is_lone_mark { 1 } else { 2 }
+  strands_marks = book.letters.get(end)?.gap == :space
+    and rest_of_word(book, end).all(letter => letter.glyph.kind == "punctuation")
+  if strands_marks { 1 } else { 2 }
 }
 
 fn seems_to_continue(book: Book, house: House, line: [Row], end: Size) -> Bool {
