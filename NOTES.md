@@ -25,8 +25,6 @@ answer that the program gives today.
   table, गणेश is the same as ग५श, since ण has the cells of the number sign.
 - **Is an ignored character as good as absent?** Not quite. A line that has just a joiner looks blank,
   but doesn't end a paragraph. And क्ष with a joiner in it is written as क्, ष and not by its own entry.
-- **May a line begin with `।”`?** Yes, if there's a space before it. Only a single mark that stands
-  alone is kept with the word before it. The alternative is to keep any run of marks.
 - **Can two stray markers make a span?** Yes. The footnote stars in `a*, … b*` make all between them
   italic, over any number of paragraphs, unless they're written `\*`.
 - **How is a nukta listed?** With its consonant, as in `consonant ड़`. If it's a `letter` of its own,
@@ -61,8 +59,8 @@ answer that the program gives today.
 - Two indicators may share cells only if they're of one style and read alike: the two endings, or
   `word` and `last-word`.
 - A line ends at the last place that fits, of the first of these kinds that has one:
-  1. The paragraph's end, or a space that isn't followed by a punctuation mark that stands alone.
-  2. A space that is followed by such a mark.
+  1. The paragraph's end, or a space that isn't followed by a stretch of punctuation alone, such as `।”`.
+  2. A space that is followed by such a stretch.
   3. Between two letters that have no space between them, with the continuation sign.
 - A space is no place to end a line if the line's last cells would then be the continuation sign's,
   whether they belong to letters or indicators. A paragraph's last line may end with them.

@@ -72,6 +72,8 @@ end, the book is refused at the line's first letter, and needs another width or 
 - The braille text is exactly the cells of those signs, and no line has more cells than the width.
 - A line that isn't the last of its paragraph ends with the continuation sign's cells exactly when it
   divides a word.
+- Each line ends at the last place that fits, of the best kind that has one (NOTES.md lists them), and
+  is only said to have no place to end if that's so. The proof is told which letters are punctuation.
 
 **Proved,** for any input:
 - Reading the markup hands over every character in order, with its line and column. The proof leaves
@@ -88,7 +90,8 @@ checks are proved to miss nothing.
 **Only tested:**
 - That a good book is accepted, since a program that refused every book would meet the claims above.
 - Reading the table and the rules, and what the markup means: its emphasis, gaps, escapes and problems.
-- Choosing the longest entry, placing halants and helper signs, and choosing where to break a line.
+- Choosing the longest entry, and placing halants and helper signs.
+- Telling the line breaker which letters are punctuation, and the line and column of its refusal.
 - That a letter sign's reach can be told from the cells.
 - The proof copy, that it never takes the braille's place, and that the command prints or saves the
   text that was made.

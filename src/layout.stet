@@ -1,4 +1,6 @@
 // Breaks a book into lines.
+part proofs/layout
+
 import ./book { Gap }
 import ./cells { Cell, Cells }
 
@@ -118,14 +120,14 @@ fn line_end(pieces: [Piece], page: Page, start: Size) -> Size {
   }
 
   proof only_grows(pieces, start, pieces.size)
-  var after_word: Size? = none, before_mark: Size? = none, inside_word: Size? = none
+  var after_word: Size? = none, before_marks: Size? = none, inside_word: Size? = none
   var row = List<Cell>(), reason = Reason.too_wide
   for at in start..pieces.size {
-    // `row` is the line so far, and no good place to end it has been passed over.
+    // `row` is the line so far, and the last good place of each kind has been kept.
     invariant row == filled_row(pieces, start, at)
-    invariant if after_word is none and before_mark is none and inside_word is none {
-      every end in start + 1..=at { not is_good_line(pieces, page, start, end) }
-    }
+    invariant is_last_of_kind(pieces, page, start, at, 1, after_word)
+    invariant is_last_of_kind(pieces, page, start, at, 2, before_marks)
+    invariant is_last_of_kind(pieces, page, start, at, 3, inside_word)
 
     piece = pieces[at]
     if at > start and piece.gap == :paragraph { break }
@@ -135,8 +137,8 @@ fn line_end(pieces: [Piece], page: Page, start: Size) -> Size {
     is_at_space = pieces.get(at + 1)?.gap == :space
     if is_at_space and row.last_items(page.continuation.size) == page.continuation {
       reason = :false_continuation  // A reader would join this word to the next.
-    } else if is_lone_mark(pieces, at + 1) {
-      before_mark = at + 1
+    } else if begins_lone_marks(pieces, at + 1) {
+      before_marks = at + 1
     } else if ends_word(pieces, at) {
       after_word = at + 1
     } else if row.size + page.continuation.size <= page.width {
@@ -144,31 +146,26 @@ fn line_end(pieces: [Piece], page: Page, start: Size) -> Size {
     }
   }
 
-  after_word else before_mark else inside_word else fail Stuck { piece: start, reason }
+  after_word else before_marks else inside_word else fail Stuck { piece: start, reason }
 }
 
 fn ends_word(pieces: [Piece], at: Size) -> Bool {
   at + 1 == pieces.size or pieces[at + 1].gap != :joined
 }
 
-// Nepali often has a space before its danda, which still shouldn't begin a line.
-fn is_lone_mark(pieces: [Piece], at: Size) -> Bool {
-  pieces.get(at) is some(piece)
-    and piece.is_punctuation
-    and piece.gap == :space
-    and ends_word(pieces, at)
-}
+// Nepali often has a space before its danda, and neither that nor ।” should begin a line.
+fn begins_lone_marks(pieces: [Piece], start: Size) -> Bool {
+  claim result == (kind_of_end(pieces, start) == 2)
 
-// So once a line is too wide, no later place can fit.
-proof fn only_grows(pieces: [Piece], start: Int, last: Int) {
-  require 0 <= start <= last <= pieces.size
-  claim every end in start..=last {
-    every earlier in start..=end {
-      filled_row(pieces, start, earlier).size <= filled_row(pieces, start, end).size
-    }
+  if pieces.get(start)?.gap != :space { return false }
+  var at = start
+  while pieces[at].is_punctuation {
+    invariant at < pieces.size
+      and is_punctuation_alone(pieces, at) == is_punctuation_alone(pieces, start)
+
+    if ends_word(pieces, at) { return true }
+    at += 1
   }
 
-  decreases last - start
-
-  if start < last { only_grows(pieces, start, last - 1) }
+  false
 }

@@ -20,6 +20,11 @@ awk 'BEGIN { for (i = 0; i < 250000; i++) printf "क*म*" }' > word
 braille word --out braille
 [ "$(count ⠸⠆⠍ braille)" -eq 250000 ]
 
+# One stretch of 500,000 marks, which begins the second line and is divided after every 39.
+awk 'BEGIN { printf "क "; for (i = 0; i < 250000; i++) printf "।”" }' > marks
+braille marks --out braille
+[ "$(wc -l < braille)" -eq 12822 ]
+
 # 100,000 unknown characters, which are all reported.
 awk 'BEGIN { for (i = 0; i < 100000; i++) print "क@" }' > unknown
 if braille unknown 2> errors; then exit 1; fi
