@@ -1,34 +1,7 @@
 # Notes
 
 ## Open questions
-SPEC.md is a brief, and the printing house's own files weren't supplied. Each question has the
-answer that the program gives today.
-
-- **What do the house's files look like?** The formats of the letter table, the rules and the
-  markup are ours. The files in samples/ are illustrations, which no braille authority has checked.
-- **Is a span of exactly the threshold a passage?** Yes. The threshold is the fewest words that
-  make a passage.
-- **What counts as a word?** Whatever stands between spaces, if the span covers at least one of its
-  letters or digits. So a hyphenated compound counts once, a partly covered word counts, and a danda
-  that stands alone doesn't.
-- **Do spans merge across plain punctuation?** No, only across spaces and paragraph breaks.
-  `*a*, *b*` is two spans, since merging them would read back with an italic comma.
-- **Is `*a**b**c*` three italic spans, or one with a bold b?** The second, as in Markdown, and with
-  no warning. Likewise `***a****b****c***` is all bold italic. So an italic span that begins right
-  where a starred one ends has to be written with `_`. Check any converter's output for this.
-- **What if the house's letters spell one of its indicators?** The book is refused, and the place
-  is reported. With English indicators, for example, भँ is the same two cells as the end of bold.
-- **How far does a letter sign reach?** Over the longest letter that the cells spell, along with a
-  halant, number sign or after-number sign before it. Where that would be too far, as in `*।*।`,
-  whose dandas are the cells of ॥, the letter gets a word sign and an ending instead.
-- **What if different print has the same cells?** It's written with no warning. With the sample
-  table, गणेश is the same as ग५श, since ण has the cells of the number sign.
-- **Is an ignored character as good as absent?** Not quite. A line that has just a joiner looks blank,
-  but doesn't end a paragraph. And क्ष with a joiner in it is written as क्, ष and not by its own entry.
-- **Can two stray markers make a span?** Yes. The footnote stars in `a*, … b*` make all between them
-  italic, over any number of paragraphs, unless they're written `\*`.
-- **How is a nukta listed?** With its consonant, as in `consonant ड़`. If it's a `letter` of its own,
-  a halant after it is refused, and a full vowel after it gets no inherent vowel.
+None.
 
 ## Rules that must always hold
 1. Reading the indicators back gives every letter the emphasis that it had in print.
@@ -44,6 +17,19 @@ answer that the program gives today.
 9. A letter has the same cells and indicators wherever the lines end.
 
 ## Other rules
+- The formats of the letter table, the rules and the markup are those in README.md, and so are their
+  four limits: `*a**b**c*`, footnote stars, nuktas, and different print with the same cells.
+- A span of exactly the threshold is a passage.
+- A word is whatever stands between spaces, if the span covers at least one of its letters or digits.
+  So a hyphenated compound counts once, a partly covered word counts, and a lone danda doesn't.
+- Spans merge across spaces and paragraph breaks, but not across plain punctuation: `*a*, *b*` is two.
+- A letter sign covers the longest letter that its cells spell, along with a halant, number sign or
+  after-number sign before it. Where that would be too far, as in `*।*।`, whose dandas are the cells
+  of ॥, the letter gets a word sign and an ending instead.
+- If the house's letters spell one of its indicators, the book is refused and the place is reported.
+  With English indicators, for example, भँ is the same two cells as the end of bold.
+- A line that has just a joiner looks blank, but doesn't end a paragraph. And क्ष with a joiner in it
+  is written as क्, ष and not by its own entry.
 - A paragraph begins with two blank cells, and the blank cell is U+2800. There are no page breaks.
 - Any run of spaces, tabs and single line breaks is one space. A no-break space is a plain one.
 - The markup has no headings or lists, so a # is a character like any other.

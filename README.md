@@ -26,6 +26,12 @@ All three are UTF-8. The ones in samples/ are illustrations, and not an official
 **The book** has `**bold**` and `*italic*` or `_italic_`, with blank lines between paragraphs. A span
 may begin or end inside a word, and may run over paragraphs. A marker has to touch the text that it
 opens or closes. One with spaces on both sides is ordinary text, as are `\*`, `\_` and `\\`.
+Two things can give emphasis that wasn't meant, with no warning:
+- `*a**b**c*` has a bold b, as in Markdown, and `***a****b****c***` is all bold italic. Where an italic
+  span begins right after a starred one, write it with `_`, as in `*a*_b_*c*`. Check any converter's
+  output for this.
+- Two footnote stars can make a span. In `a*, … b*` all between them is italic, over any number of
+  paragraphs. Write each of them as `\*`.
 
 **The letter table** has an entry on each line, and the longest one that matches is used. Cells are
 dot numbers, with hyphens between cells. A line that begins with # is a comment.
@@ -40,6 +46,14 @@ dot numbers, with hyphens between cells. A line that begins with # is a comment.
 | `sign number 3456` | Optional. Written before a number. |
 | `sign after-number 56` | Optional. Written between a number and a letter that looks like a digit. |
 | `sign inherent-vowel 1` | Optional. Written between a consonant and a full vowel. |
+
+The table has two limits:
+- A nukta has to be listed with its consonant, so give each pair an entry, as in `consonant ड़ 12456`.
+  If the nukta is a `letter` of its own, a halant after it is refused, and a full vowel after it gets
+  no inherent vowel.
+- Different print can have the same cells, with no warning. The sample table writes गणेश and ग५श
+  alike, since ण has the cells of the number sign. The proof copy shows which was printed. If a reader
+  couldn't tell from the context, give one of them other cells, or reword the book.
 
 **The rules** have these settings for `italic`, and the same for `bold`.
 
@@ -63,15 +77,15 @@ end, the book is refused at the line's first letter, and needs another width or 
 **Proved,** for every book, table and set of rules that the program accepts:
 - A reader who sees only the signs on the written lines finds every letter once and in order, in the
   same words and paragraphs, and with the same emphasis. Every passage is closed. That reader is told
-  where each letter begins and ends, which letter it is, and which cells are the continuation sign.
-  The cells alone may not show that (see NOTES.md). The emphasis and gaps are as the markup was read.
+  where each letter begins and ends and which letter it is, which the cells alone may not show (see
+  the table's limits). The emphasis and gaps are as the markup was read.
 - Those letters are the table's own entries for the book's characters. The proof leaves out any
   character that's in an `ignore` entry.
 - A span has passage signs on those lines exactly when its word count reaches the threshold.
 - Among a line's signs, an opening indicator is never last, or before a blank or a continuation sign.
 - The braille text is exactly the cells of those signs, and no line has more cells than the width.
 - A line that isn't the last of its paragraph ends with the continuation sign's cells exactly when it
-  divides a word.
+  divides a word. So the cells alone show whether a word goes on in the next line.
 - Each line ends at the last place that fits, of the best kind that has one (NOTES.md lists them), and
   is only said to have no place to end if that's so. The proof is told which letters are punctuation.
 
