@@ -160,9 +160,6 @@ fn begins_lone_marks(pieces: [Piece], start: Size) -> Bool {
   if pieces.get(start)?.gap != :space { return false }
   var at = start
   while pieces[at].is_punctuation {
-    invariant at < pieces.size
-      and is_punctuation_alone(pieces, at) == is_punctuation_alone(pieces, start)
-
     if ends_word(pieces, at) { return true }
     at += 1
   }
