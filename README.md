@@ -77,23 +77,25 @@ end, the book is refused at the line's first letter, and needs another width or 
 **Proved,** for every book, table and set of rules that the program accepts:
 - A reader who sees only the signs on the written lines finds every letter once and in order, in the
   same words and paragraphs, and with the same emphasis. Every passage is closed. That reader is told
-  where each letter begins and ends and which letter it is, which the cells alone may not show (see
-  the table's limits). The emphasis and gaps are as the markup was read.
+  where each letter begins and ends, which letter it is, and which cells are the continuation sign.
+  The cells alone may not tell letters apart (see the table's limits). The emphasis and gaps are as
+  the markup was read.
 - Those letters are the table's own entries for the book's characters. The proof leaves out any
   character that's in an `ignore` entry.
 - A span has passage signs on those lines exactly when its word count reaches the threshold.
 - Among a line's signs, an opening indicator is never last, or before a blank or a continuation sign.
 - The braille text is exactly the cells of those signs, and no line has more cells than the width.
 - A line that isn't the last of its paragraph ends with the continuation sign's cells exactly when it
-  divides a word. So the cells alone show whether a word goes on in the next line.
-- Each line ends at the last place that fits, of the best kind that has one (NOTES.md lists them), and
-  is only said to have no place to end if that's so. The proof is told which letters are punctuation.
+  divides a word.
+- Each line ends at the last place that fits, of the best kind that has one (NOTES.md lists them).
+  That's proved of the line breaker, which is told the width and which letters are punctuation.
 
 **Proved,** for any input:
 - Reading the markup hands over every character in order, with its line and column. The proof leaves
   out spaces, tabs, `*`, `_` and `\`.
 - Such a character that's in no entry of the table is reported at its line and column. Nothing is
   written for that book, or for one in whose markup a problem was found.
+- The line breaker only gives up at a letter if a line that begins there has no place to end.
 - A file is only saved after the system has said that it isn't the book, the table or the rules.
   Nothing is written until it has said that standard output isn't redirected to one of those files.
 
@@ -105,13 +107,13 @@ checks are proved to miss nothing.
 - That a good book is accepted, since a program that refused every book would meet the claims above.
 - Reading the table and the rules, and what the markup means: its emphasis, gaps, escapes and problems.
 - Choosing the longest entry, and placing halants and helper signs.
-- Telling the line breaker which letters are punctuation, and the line and column of its refusal.
+- Telling the line breaker the width and the punctuation, and the line and column of its refusal.
 - That a letter sign's reach can be told from the cells.
 - The proof copy, that it never takes the braille's place, and that the command prints or saves the
   text that was made.
 
 The tests in src/generated/ make books, tables and rules, some with letters that begin one another
-or spell indicators. They read the braille back from its cells alone. They also compare it, each
-refusal and each column of the proof copy with those of a plain transcriber. Neither that nor the
-reader shares code with the program. A script runs a book of 300,000 words, which takes about two
-seconds with its proof copy.
+or spell indicators or the continuation sign. They read the braille back from its cells alone. They
+also compare it, each refusal and each column of the proof copy with those of a plain transcriber.
+Neither that nor the reader shares code with the program. A script runs a book of 300,000 words,
+which takes about two seconds with its proof copy.
