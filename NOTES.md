@@ -4,7 +4,8 @@
 None.
 
 ## Rules that must always hold
-1. Reading the indicators back gives every letter the emphasis that it had in print.
+1. Reading the indicators back gives every letter the emphasis that it had in print, through
+   headings and pages too.
 2. A span gets passage signs if it covers at least the threshold's number of words, and never
    otherwise, even if it was marked in pieces or runs over several paragraphs.
 3. An opening indicator never ends a line.
@@ -15,10 +16,17 @@ None.
 8. A line that isn't the last of its paragraph ends with the continuation sign's cells exactly when
    it divides a word, so a reader of the cells never joins two words.
 9. A letter has the same cells and indicators wherever the lines end.
+10. Paging never changes, loses or reorders a line of text. The lines are those of the same run
+    without pages, apart from page numbers and any empty line dropped at a page's top.
+11. No page is too long, no number is skipped, and no page but the last ends with a heading or half a
+    word.
+12. BRF has exactly the Unicode braille's cells.
+13. No refusal of a book or of its pages writes anything.
 
 ## Other rules
 - The formats of the letter table, the rules and the markup are those in README.md, and so are their
-  four limits: `*a**b**c*`, footnote stars, nuktas, and different print with the same cells.
+  four limits: `*a**b**c*`, footnote stars, nuktas, and different print with the same cells. It also
+  has the rules for headings, pages and BRF.
 - A span of exactly the threshold is a passage.
 - A word is whatever stands between spaces, if the span covers at least one of its letters or digits.
   So a hyphenated compound counts once, a partly covered word counts, and a lone danda doesn't.
@@ -30,9 +38,13 @@ None.
   With English indicators, for example, भँ is the same two cells as the end of bold.
 - A line that has just a joiner looks blank, but doesn't end a paragraph. And क्ष with a joiner in it
   is written as क्, ष and not by its own entry.
-- A paragraph begins with two blank cells, and the blank cell is U+2800. There are no page breaks.
+- A paragraph that isn't a heading begins with two blank cells, and the blank cell is U+2800.
 - Any run of spaces, tabs and single line breaks is one space. A no-break space is a plain one.
-- The markup has no headings or lists, so a # is a character like any other.
+- The markup has no lists. A heading's `#`s have to be first on their line, and the space after them
+  may be a tab or a no-break space. A line of nothing but `#`s isn't a heading.
+- A heading of just digits or punctuation has letters, and one of just ignored characters has none.
+  One with an unknown character or a stray halant is only reported for that.
+- An escaped character, such as `\#`, has the column of its backslash.
 - A marker that's never closed, closes nothing, or makes an empty span such as `__a__` is a problem.
   So is `*a**b*`, whose middle opens bold.
 - Print is matched exactly, with no Unicode normalization, so a table lists each spelling it wants.
@@ -52,6 +64,12 @@ None.
   whether they belong to letters or indicators. A paragraph's last line may end with them.
 - If no place is left, the book is refused at the letter that would begin that line. Earlier lines
   aren't broken again to make room.
+- A page number's digits have to be `digit` entries. A table with neither set is refused whenever
+  pages are asked for, even for an empty book. Only numbers that are written have to fit the line.
+- A page number is no part of the text, so it may have the cells of an indicator or the continuation
+  sign.
+- Pages are only made of a book with no other problem. The first page that would have no text is
+  reported before any number that's too wide. Earlier pages aren't cut again to make room.
 - A run is refused if standard output is redirected to an input, or if the braille is printed to the
   proof copy's file. With `> book`, though, the shell has already emptied the book.
 - The braille is saved before the proof copy, each whole or not at all. If the proof copy then can't
