@@ -25,7 +25,7 @@ All three are UTF-8. The ones in samples/ are illustrations, and not an official
 
 **The book** has `**bold**` and `*italic*` or `_italic_`, with blank lines between paragraphs. A span
 may begin or end inside a word, and may run over paragraphs. A marker has to touch the text that it
-opens or closes. One with spaces on both sides is ordinary text, as are `\*`, `\_` and `\\`.
+opens or closes. One with spaces on both sides is ordinary text, as are `\*`, `\_`, `\#` and `\\`.
 Two things can give emphasis that wasn't meant, with no warning:
 - `*a**b**c*` has a bold b, as in Markdown, and `***a****b****c***` is all bold italic. Where an italic
   span begins right after a starred one, write it with `_`, as in `*a*_b_*c*`. Check any converter's

@@ -30,11 +30,19 @@ pub spec fn is_text(char: Char) -> Bool {
   char is not '*' | '_' | '\\' | '\t' and unicode.category(char) != :space_separator
 }
 
-// The text among the first `count` characters of a line, each with its line and column.
+// An odd number of backslashes comes right before the character `at`.
+spec fn is_escaped(chars: [Char], at: Int) -> Bool {
+  0 < at <= chars.size and chars[at - 1] == '\\' and not is_escaped(chars, at - 1)
+}
+
+// The text among the first `count` characters of a line, each with its line and column. An escaped
+// # has the column of its backslash.
 pub spec fn text_on(chars: [Char], line: Int, count: Int) -> List<(Char, Int, Int)> {
   if not (0 < count <= chars.size) { return [] }
   before = text_on(chars, line, count - 1)
-  if is_text(chars[count - 1]) { before + [(chars[count - 1], line, count)] } else { before }
+  char = chars[count - 1]
+  column = if char == '#' and is_escaped(chars, count - 1) { count - 1 } else { count }
+  if is_text(char) { before + [(char, line, column)] } else { before }
 }
 
 // The same, for the first `count` lines.
@@ -85,7 +93,7 @@ fn Reader.read_line(edit self, chars: [Char], line: Int) {
       at = @read_markers(chars, at, line)
     } else if char == '\\'
         and chars.get(at + 1) is some(next)
-        and (is_marker(next) or next == '\\') {
+        and (is_marker(next) or next is '\\' | '#') {
       @print(next, position)
       at += 2
     } else {

@@ -30,6 +30,7 @@ test marked {
   "*a\n\nb* c"                              => "¶a'¶b' c"
   "a * b\n\n* * *\n\n___"                   => "¶a * b¶* * *¶___"
   `\*a\_ \\*b* \c\`                         => `¶*a_ \b' \c\`
+  `\# a#b \\# \\\#`                         => `¶# a#b \# \#`
 }
 
 fn problems_in(text: Str) -> Text {
@@ -57,6 +58,7 @@ table Token  | text: Str {
   star       | "*"
   underscore | "_"
   backslash  | "\\"
+  hash       | "#"
 }
 
 test "no letter is lost, however broken the markup" (tokens: List<Token>) {
@@ -72,7 +74,7 @@ test "only escapes and markers that touch text are left out" (tokens: List<Token
     var at = 0
     while at < line.size {
       place = "{index + 1}:{at + 1}"
-      if line[at] == '\\' and line.get(at + 1) is some('*' | '_' | '\\') {
+      if line[at] == '\\' and line.get(at + 1) is some('*' | '_' | '\\' | '#') {
         at += 1
         expected.push((Char(line[at]), place))
       } else if line[at] is '*' | '_' {
