@@ -57,3 +57,42 @@ pub fn as_braille(cells: [Cell]) -> Text {
 
   text
 }
+
+// The character of each cell in order, from the blank one.
+const brf: [u8] = ` A1B'K2L@CIF/MSP"E3H9O6R^DJG>NTQ,*5<-U8V.%[$+X!&;:4\0Z7(_?W]#Y)=`
+
+// BRF loses nothing: each cell has a character of its own, and none ends a line or a page.
+claim every a: Cell, b: Cell { (brf[a] == brf[b]) == (a == b) }
+claim every cell: Cell { ' ' <= brf[cell] <= '_' }
+
+fn as_brf(cells: [Cell]) -> Text {
+  claim utf8_chars(result) == cells.map(cell => Int(brf[cell]))
+
+  var text = ""
+  for at, cell in cells {
+    invariant utf8_chars(text) == cells[..at].map(one => Int(brf[one]))
+
+    text.push_char(Char(brf[cell]))
+  }
+
+  text
+}
+
+// How the braille is written: in Unicode, or in the ASCII that an embosser takes.
+pub type Format = unicode | brf
+
+pub spec fn line_codes(cells: [Cell], format: Format) -> List<Int> {
+  match format {
+    :unicode => codes_of(cells) + [10]
+    :brf => cells.map(cell => Int(brf[cell])) + [13, 10]
+  }
+}
+
+pub fn as_line(cells: [Cell], format: Format) -> Text {
+  claim utf8_chars(result) == line_codes(cells, format)
+
+  match format {
+    :unicode => as_braille(cells) + "\n"
+    :brf => as_brf(cells) + "\r\n"
+  }
+}

@@ -13,6 +13,7 @@ data Options {
   letters: cli.File,  // the letter table
   rules: cli.File,    // the indicator rules
   width: Width = 40,  // cells on a line
+  brf: Bool,          // write the braille as ASCII, for an embosser
   out: cli.File?,     // where to write the braille, in place of standard output
   proof: cli.File?,   // where to write a proof copy, which explains each sign
 }
@@ -138,7 +139,7 @@ fn run(options: Options) {
     fail refusal_of(options.book, e)
   }
 
-  write(options.out, add => add(done.braille()))
+  write(options.out, add => add(done.braille(if options.brf { :brf } else { :unicode })))
   if options.proof is none { return }
 
   // Two names for one new file can only be noticed now that it exists.

@@ -32,6 +32,16 @@ test "saves a proof copy beside the braille" with scenarios {
   })
 }
 
+test "writes BRF, and keeps the proof copy in Unicode" with scenarios {
+  with_book("म *घर* **२**\n", () => {
+    expect run_command("{command} --width 8 --brf --proof proof")
+      == CommandResult { stdout: "  M _1<R\r\n_^2#B\r\n" }
+    beside_brf = read_file("proof")
+    expect run_command("{command} --width 8 --proof proof").exit_code == 0
+    expect read_file("proof") == beside_brf
+  })
+}
+
 test "the proof copy has every line of the braille, in order" with scenarios {
   with_book("म *घर*\n\nवन", () => {
     braille = run_command("{command} --width 5 --proof proof").stdout

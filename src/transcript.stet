@@ -2,7 +2,7 @@
 part transcript_terms, proofs/transcript
 
 import ./book { Gap, Problem }
-import ./cells { Cell }
+import ./cells { Cell, Format }
 import ./emphasis { Style }
 import ./indicator_rules { Form, Indicator, Policy, Rules }
 import ./indicators { Choice, Marks, Slot, Span }
@@ -308,16 +308,11 @@ pub fn Transcript.cells_on(self, line: Line) -> List<Cell> {
   row
 }
 
-pub fn Transcript.braille(self) -> Text {
-  // The text is each line's cells as Unicode braille, and then a line break.
-  claim utf8_chars(result) == @lines.flat_map(line => cells.codes_of(@row(line)) + [10])
+pub fn Transcript.braille(self, format: Format = :unicode) -> Text {
+  // The text is each line's cells, and then a line break. The cells are the same in either format.
+  claim utf8_chars(result) == @lines.flat_map(line => cells.line_codes(@row(line), format))
 
   var text = ""
-  for line in @lines {
-    row = cells.as_braille(@cells_on(line))
-    proof utf8_push(row, 10)
-    text.add(row + "\n")
-  }
-
+  for line in @lines { text.add(cells.as_line(@cells_on(line), format)) }
   text
 }
