@@ -10,19 +10,27 @@ pub data Piece { gap: Gap, cells: List<Cell>, is_punctuation: Bool = false }
 // `continuation` is the sign that ends a line in the middle of a word.
 pub data Page { width: Int, continuation: Cells }
 
-// The pieces from `start` up to, but not including, `end`.
-pub data Line { start: Size, end: Size }
+// `margin` blank cells, and then the pieces from `start` up to, but not including, `end`.
+pub data Line { start: Size, end: Size, margin: Size }
 
 // The line that would begin with `piece` has no place to end. Either nothing fits, or all that does
 // would end at a space with the cells of the continuation sign.
 pub data Stuck { piece: Size, reason: Reason }
 pub type Reason = too_wide | false_continuation
 
-// The number of blank cells before a piece.
+// The number of blank cells between a piece and the one before it on its line.
 pub table blanks_before(gap: Gap, starts_line: Bool) -> Size {
-  :paragraph | _     => 2
-  :space     | false => 1
-  _          | _     => 0
+  :space | false => 1
+  _      | _     => 0
+}
+
+// The number of cells that a line can't use for its pieces, if it begins with this one.
+fn spare_cells(first: Piece) -> Size {
+  if first.gap == :paragraph { 2 } else { 0 }
+}
+
+spec fn room_for(first: Piece, page: Page) -> Int {
+  if first.gap == :paragraph { page.width - 2 } else { page.width }
 }
 
 pub spec fn filled_row(pieces: [Piece], start: Int, end: Int) -> List<Cell> {
@@ -40,7 +48,8 @@ pub spec fn is_good_line(pieces: [Piece], page: Page, start: Int, end: Int) -> B
   divides_word = end < pieces.size and pieces[end].gap == :joined
   ends_at_space = end < pieces.size and pieces[end].gap == :space
   (every at in start + 1..end { pieces[at].gap != :paragraph })
-    and row.size + (if divides_word { page.continuation.size } else { 0 }) <= page.width
+    and row.size + (if divides_word { page.continuation.size } else { 0 })
+      <= room_for(pieces[start], page)
     and not (ends_at_space and cells.ends_with(row, page.continuation))
 }
 
@@ -91,18 +100,25 @@ pub fn break_lines(pieces: [Piece], page: Page) -> List<Line> {
     every line in result { is_best_end(pieces, page, line.start, line.end) }
   }
 
+  // A paragraph is indented by two cells.
+  claim if succeeds {
+    every line in result {
+      line.margin == if pieces[line.start].gap == :paragraph { 2 } else { 0 }
+    }
+  }
+
   // It only gives up at a piece that no good line begins with.
   claim if fails Stuck { piece, .. } { has_no_end(pieces, page, piece) }
 
-  // A piece is only called too wide if it leaves no room for an indent and a continuation sign.
+  // A piece is only called too wide if it leaves its line no room for a continuation sign.
   claim if fails Stuck { piece, reason: :too_wide } {
-    2 + pieces[piece].cells.size + page.continuation.size > page.width
+    pieces[piece].cells.size + page.continuation.size > room_for(pieces[piece], page)
   }
 
   var lines = List<Line>(), start = 0
   while start < pieces.size {
     end = line_end(pieces, page, start)
-    lines.push(Line { start, end })
+    lines.push(Line { start, end, margin: spare_cells(pieces[start]) })
     start = end
   }
 
@@ -116,10 +132,11 @@ fn line_end(pieces: [Piece], page: Page, start: Size) -> Size {
   claim if succeeds { is_best_end(pieces, page, start, result) }
   claim if fails Stuck { piece, .. } { piece == start and has_no_end(pieces, page, start) }
   claim if fails Stuck { reason: :too_wide, .. } {
-    2 + pieces[start].cells.size + page.continuation.size > page.width
+    pieces[start].cells.size + page.continuation.size > room_for(pieces[start], page)
   }
 
   proof only_grows(pieces, start, pieces.size)
+  room = page.width - spare_cells(pieces[start])
   var after_word: Size? = none, before_marks: Size? = none, inside_word: Size? = none
   var row = List<Cell>(), reason = Reason.too_wide
   for at in start..pieces.size {
@@ -133,7 +150,7 @@ fn line_end(pieces: [Piece], page: Page, start: Size) -> Size {
     if at > start and piece.gap == :paragraph { break }
     row.grow_by(blanks_before(piece.gap, at == start), cells.blank)
     row.extend(piece.cells)
-    if row.size > page.width { break }
+    if row.size > room { break }
     is_at_space = pieces.get(at + 1)?.gap == :space
     if is_at_space and row.last_items(page.continuation.size) == page.continuation {
       reason = :false_continuation  // A reader would join this word to the next.
@@ -141,7 +158,7 @@ fn line_end(pieces: [Piece], page: Page, start: Size) -> Size {
       before_marks = at + 1
     } else if ends_word(pieces, at) {
       after_word = at + 1
-    } else if row.size + page.continuation.size <= page.width {
+    } else if row.size + page.continuation.size <= room {
       inside_word = at + 1
     }
   }

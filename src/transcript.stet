@@ -259,10 +259,11 @@ pub fn Transcript.signs_on(self, line: Line) -> List<Placed> {
 
   claim result.map(one => one.sign) == @line_signs(line)
 
-  var placed = List<Placed>()
+  var placed = List.filled(line.margin, Placed { sign: :blank, letter: line.start })
   for letter in line.start..line.end {
     invariant placed.map(one => one.sign)
-      == @marked().tokens_between(line.start, letter).flat_map(signs_in)
+      == List.filled(line.margin, Sign.blank)
+        + @marked().tokens_between(line.start, letter).flat_map(signs_in)
 
     spec earlier = placed.map(one => one.sign)
     blanks = layout.blanks_before(@letters[letter].gap, letter == line.start)

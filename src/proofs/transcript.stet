@@ -46,7 +46,6 @@ spec fn Marked.tokens_of(self, at: Int) -> List<Token> {
 }
 
 spec fn blank_tokens(gap: Gap, starts_line: Bool) -> List<Token> {
-  if gap == :paragraph { return [Token.blank, Token.blank] }
   if gap == :space and not starts_line { [Token.blank] } else { [] }
 }
 
@@ -62,7 +61,7 @@ spec fn Marked.divides_word(self, end: Int) -> Bool {
 }
 
 spec fn Marked.tokens_on(self, line: Line) -> List<Token> {
-  tokens = @tokens_between(line.start, line.end)
+  tokens = List.filled(line.margin, Token.blank) + @tokens_between(line.start, line.end)
   if @divides_word(line.end) { tokens + [Token.continuation] } else { tokens }
 }
 
