@@ -13,4 +13,7 @@ pub fn Gap.widest(self, other: Gap) -> Gap {
   if Int(self) >= Int(other) { self } else { other }
 }
 
+// The kinds of paragraph.
+pub type Block = text | heading | chapter_heading
+
 pub data Problem { position: Position, message: Text }

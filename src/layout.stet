@@ -1,17 +1,18 @@
 // Breaks a book into lines.
 part proofs/layout
 
-import ./book { Gap }
+import ./book { Block, Gap }
 import ./cells { Cell, Cells }
 
 // A letter with all of its indicators, which always stay on its line.
-pub data Piece { gap: Gap, cells: List<Cell>, is_punctuation: Bool = false }
+pub data Piece { gap: Gap, cells: List<Cell>, is_punctuation: Bool = false, block: Block = :text }
 
 // `continuation` is the sign that ends a line in the middle of a word.
 pub data Page { width: Int, continuation: Cells }
 
-// `margin` blank cells, and then the pieces from `start` up to, but not including, `end`.
-pub data Line { start: Size, end: Size, margin: Size }
+// `margin` blank cells, and then the pieces from `start` up to, but not including, `end`. The
+// gap and the block are the first piece's.
+pub data Line { start: Size, end: Size, margin: Size, gap: Gap, block: Block }
 
 // The line that would begin with `piece` has no place to end. Either nothing fits, or all that does
 // would end at a space with the cells of the continuation sign.
@@ -24,12 +25,15 @@ pub table blanks_before(gap: Gap, starts_line: Bool) -> Size {
   _      | _     => 0
 }
 
-// The number of cells that a line can't use for its pieces, if it begins with this one.
-fn spare_cells(first: Piece) -> Size {
-  if first.gap == :paragraph { 2 } else { 0 }
+// The number of cells that a line can't use for its pieces.
+pub table spare_cells(block: Block, gap: Gap) -> Size {
+  :heading or :chapter_heading | _          => 6
+  :text                        | :paragraph => 2
+  :text                        | _          => 0
 }
 
 spec fn room_for(first: Piece, page: Page) -> Int {
+  if first.block != :text { return page.width - 6 }
   if first.gap == :paragraph { page.width - 2 } else { page.width }
 }
 
@@ -40,16 +44,34 @@ pub spec fn filled_row(pieces: [Piece], start: Int, end: Int) -> List<Cell> {
   filled_row(pieces, start, end - 1) + blanks + last.cells
 }
 
+// The cells of a line after its margin, with any continuation sign.
+pub spec fn filled_size(pieces: [Piece], page: Page, start: Int, end: Int) -> Int {
+  divides_word = 0 <= end < pieces.size and pieces[end].gap == :joined
+  filled_row(pieces, start, end).size + if divides_word { page.continuation.size } else { 0 }
+}
+
+// A paragraph is indented by two cells. A heading's line is centered, with any odd cell on the
+// right.
+pub spec fn is_placed(pieces: [Piece], page: Page, line: Line) -> Bool {
+  first = pieces.get(line.start) else return false
+  right = page.width - line.margin - filled_size(pieces, page, line.start, line.end)
+  line.gap == first.gap
+    and line.block == first.block
+    and if line.block == :text {
+      line.margin == if line.gap == :paragraph { 2 } else { 0 }
+    } else {
+      right == line.margin or right == line.margin + 1
+    }
+}
+
 // The line has something on it, stays in one paragraph, and fits with any continuation sign. If it
 // ends at a space, it doesn't seem to have that sign.
 pub spec fn is_good_line(pieces: [Piece], page: Page, start: Int, end: Int) -> Bool {
   if not (0 <= start < end <= pieces.size) { return false }
   row = filled_row(pieces, start, end)
-  divides_word = end < pieces.size and pieces[end].gap == :joined
   ends_at_space = end < pieces.size and pieces[end].gap == :space
   (every at in start + 1..end { pieces[at].gap != :paragraph })
-    and row.size + (if divides_word { page.continuation.size } else { 0 })
-      <= room_for(pieces[start], page)
+    and filled_size(pieces, page, start, end) <= room_for(pieces[start], page)
     and not (ends_at_space and cells.ends_with(row, page.continuation))
 }
 
@@ -100,11 +122,8 @@ pub fn break_lines(pieces: [Piece], page: Page) -> List<Line> {
     every line in result { is_best_end(pieces, page, line.start, line.end) }
   }
 
-  // A paragraph is indented by two cells.
   claim if succeeds {
-    every line in result {
-      line.margin == if pieces[line.start].gap == :paragraph { 2 } else { 0 }
-    }
+    every line in result { is_placed(pieces, page, line) }
   }
 
   // It only gives up at a piece that no good line begins with.
@@ -118,11 +137,34 @@ pub fn break_lines(pieces: [Piece], page: Page) -> List<Line> {
   var lines = List<Line>(), start = 0
   while start < pieces.size {
     end = line_end(pieces, page, start)
-    lines.push(Line { start, end, margin: spare_cells(pieces[start]) })
+    Piece { gap, block, .. } = pieces[start]
+    margin = if block == :text {
+      spare_cells(block, gap)
+    } else {
+      centering(pieces, page, start, end)
+    }
+
+    lines.push(Line { start, end, margin, gap, block })
     start = end
   }
 
   lines
+}
+
+// The margin that centers these pieces, along with any continuation sign.
+fn centering(pieces: [Piece], page: Page, start: Size, end: Size) -> Size {
+  proved require start < end <= pieces.size
+  claim result == (page.width - filled_size(pieces, page, start, end)) / 2
+
+  var size = 0
+  for at in start..end {
+    invariant size == filled_row(pieces, start, at).size
+
+    size += blanks_before(pieces[at].gap, at == start) + pieces[at].cells.size
+  }
+
+  if not ends_word(pieces, end - 1) { size += page.continuation.size }
+  (page.width - size) / 2
 }
 
 // Takes as many whole words as fit. A word is only divided if no space will do.
@@ -136,7 +178,7 @@ fn line_end(pieces: [Piece], page: Page, start: Size) -> Size {
   }
 
   proof only_grows(pieces, start, pieces.size)
-  room = page.width - spare_cells(pieces[start])
+  room = page.width - spare_cells(pieces[start].block, pieces[start].gap)
   var after_word: Size? = none, before_marks: Size? = none, inside_word: Size? = none
   var row = List<Cell>(), reason = Reason.too_wide
   for at in start..pieces.size {

@@ -1,13 +1,17 @@
-// Reads a book's markup: **bold**, *italic* or _italic_, with blank lines between paragraphs.
+// Reads a book's markup: **bold**, *italic* or _italic_, with blank lines between paragraphs,
+// and # before a heading.
 //
 // A span may run over any number of paragraphs, so a forgotten marker could turn the rest of the
 // book inside out. To catch that, a marker has to touch the text that it opens or closes.
 import unicode
-import ./book { Gap, Position, Problem }
+import ./book { Block, Gap, Position, Problem }
 import ./emphasis { Emphasis, Style }
 
 // A character of the book that's neither markup nor a space.
 pub data Printed { char: Char, gap: Gap, emphasis: Emphasis, position: Position }
+
+// The kind of each heading, by its line of the book.
+pub type Headings = Map<Int, Block>
 
 table Marker | text: Str | style: Style {
   two_stars  | "**"      | :bold
@@ -21,6 +25,7 @@ data OpenSpan { marker: Marker, position: Position, start: Size }
 type Reader {
   printed: List<Printed> = [],
   problems: List<Problem> = [],
+  headings: Headings = Map(),
   open: Map<Style, OpenSpan> = Map(),
   gap: Gap = :paragraph,
 }
@@ -35,10 +40,18 @@ spec fn is_escaped(chars: [Char], at: Int) -> Bool {
   0 < at <= chars.size and chars[at - 1] == '\\' and not is_escaped(chars, at - 1)
 }
 
-// The text among the first `count` characters of a line, each with its line and column. An escaped
-// # has the column of its backslash.
+// The line begins with `count` #s, and then a space.
+spec fn has_heading_signs(chars: [Char], count: Int) -> Bool {
+  0 < count < chars.size
+    and (every at in 0..count { chars[at] == '#' })
+    and (chars[count] == '\t' or unicode.category(chars[count]) == :space_separator)
+}
+
+// The text among the first `count` characters of a line, each with its line and column. The #s that
+// begin a heading aren't text, and an escaped one has the column of its backslash.
 pub spec fn text_on(chars: [Char], line: Int, count: Int) -> List<(Char, Int, Int)> {
   if not (0 < count <= chars.size) { return [] }
+  if any signs in count..chars.size { has_heading_signs(chars, signs) } { return [] }
   before = text_on(chars, line, count - 1)
   char = chars[count - 1]
   column = if char == '#' and is_escaped(chars, count - 1) { count - 1 } else { count }
@@ -59,7 +72,7 @@ pub spec fn text_among(printed: [Printed]) -> List<(Char, Int, Int)> {
 }
 
 // Carries on after a problem, so that one run can report them all.
-pub fn parse(text: Str) -> (List<Printed>, List<Problem>) {
+pub fn parse(text: Str) -> (List<Printed>, List<Problem>, Headings) {
   // All of the text is handed over, once, in order and with its place, however broken the markup.
   claim text_among(result.0) == text_in(text.lines(), text.lines().size)
 
@@ -70,7 +83,7 @@ pub fn parse(text: Str) -> (List<Printed>, List<Problem>) {
     reader.report(span.position, "this {span.marker.text} is never closed")
   }
 
-  (take reader.printed, take reader.problems)
+  (take reader.printed, take reader.problems, take reader.headings)
 }
 
 // Other invisible characters, such as a form feed, are left for the letter table to know or not.
@@ -78,13 +91,29 @@ fn is_space(char: Char) -> Bool { char == '\t' or unicode.category(char) == :spa
 
 fn is_marker(char: Char) -> Bool { char is '*' | '_' }
 
+// How many #s make this line a heading. That's 0 for any other line.
+fn heading_level(chars: [Char]) -> Size {
+  claim every count: Int {
+    has_heading_signs(chars, count) == (count > 0 and count == result)
+  }
+
+  count = chars.find_where(char => char != '#') else return 0
+  if is_space(chars[count]) { count } else { 0 }
+}
+
 fn Reader.read_line(edit self, chars: [Char], line: Int) {
   claim text_among(@printed) == text_among(old @printed) + text_on(chars, line, chars.size)
 
-  @gap = @gap.widest(if chars.all(is_space) { :paragraph } else { :space })
-  var at = 0
+  level = heading_level(chars)
+  if level > 0 {
+    @headings[line] = if level == 1 { :chapter_heading } else { :heading }
+  }
+
+  begins_paragraph = level > 0 or @headings.has(line - 1) or chars.all(is_space)
+  @gap = @gap.widest(if begins_paragraph { :paragraph } else { :space })
+  var at: Int = level
   while at < chars.size {
-    invariant 0 <= at <= chars.size
+    invariant level <= at <= chars.size
     invariant text_among(@printed) == text_among(old @printed) + text_on(chars, line, at)
 
     char = chars[at]

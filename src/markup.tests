@@ -1,6 +1,6 @@
 // Shows each character, then ' if it's italic and ! if it's bold. A paragraph begins with ¶.
 fn marked(text: Str) -> Text {
-  (printed, problems) = parse(text)
+  (printed, problems, _) = parse(text)
   expect problems.is_empty()
   var shown = ""
   for one in printed {
@@ -33,6 +33,18 @@ test marked {
   `\# a#b \\# \\\#`                         => `¶# a#b \# \#`
 }
 
+test "a heading is a paragraph of its own, with emphasis like any other" {
+  expect marked("a\n# b c\nd\ne\n## f") == "¶a¶b c¶d e¶f"
+  expect marked("_a\n# b\n## c_ **d\ne**") == "¶a'¶b'¶c' d!¶e!"
+}
+
+test "only #s that begin a line and come before a space make a heading" {
+  expect parse("\u{feff}# a\r\n##\tb\nc\n#######\u{a0}# d #").2
+    == Map.of_pairs([(1, Block.chapter_heading), (2, :heading), (4, :heading)])
+  expect marked("# # a #") == "¶# a #"
+  expect marked("a\n#b\n # c\n#\n##\n\\# d\n*# e*\n#*f*") == "¶a #b # c # ## # d #' e' #f'"
+}
+
 fn problems_in(text: Str) -> Text {
   parse(text).1.map(problem => "{problem.position.text()} {problem.message}").join("|")
 }
@@ -62,16 +74,20 @@ table Token  | text: Str {
 }
 
 test "no letter is lost, however broken the markup" (tokens: List<Token>) {
-  (printed, _) = parse(tokens.map(token => token.text).join(""))
+  (printed, _, _) = parse(tokens.map(token => token.text).join(""))
   expect printed.count(one => one.char == 'a') == tokens.count(token => token == :letter)
 }
 
 // The claim on `parse` leaves out stars, underscores and backslashes, which may be markup or text.
-test "only escapes and markers that touch text are left out" (tokens: List<Token>) {
+test "only escapes, headings' signs and markers that touch text are left out" (
+  tokens: List<Token>,
+) {
   text = tokens.map(token => token.text).join("")
   var expected = List<(Char, Text)>()
   for index, line in text.lines() {
-    var at = 0
+    (first_word, rest) = line.cut(' ')
+    is_heading = rest is not none and first_word.trim_chars("#").is_empty()
+    var at = if is_heading { first_word.size } else { 0 }
     while at < line.size {
       place = "{index + 1}:{at + 1}"
       if line[at] == '\\' and line.get(at + 1) is some('*' | '_' | '\\' | '#') {

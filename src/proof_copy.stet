@@ -2,6 +2,7 @@
 import unicode
 import ./cells
 import ./indicator_rules { Indicator }
+import ./layout { Line }
 import ./letter_table { Symbol }
 import ./spelling { Letter }
 import ./transcript { Placed, Transcript }
@@ -19,7 +20,7 @@ pub fn explain_line(transcript: Transcript, index: Size) -> Text {
       cells.as_braille(sign),
       cells.as_dots(sign),
       if placed.sign is :blank { "" } else { position.text() },
-      meaning(transcript, placed),
+      meaning(transcript, line, placed),
     ])
     cell += sign.size
   }
@@ -28,10 +29,11 @@ pub fn explain_line(transcript: Transcript, index: Size) -> Text {
   "Line {index + 1}: {braille}\n{unicode.format_table(rows, [:right])}\n"
 }
 
-fn meaning(transcript: Transcript, placed: Placed) -> Text {
+fn meaning(transcript: Transcript, line: Line, placed: Placed) -> Text {
   letter = transcript.letters[placed.letter]
   match placed.sign {
-    :blank => if letter.gap == :paragraph { "paragraph indent" } else { "space" }
+    :blank if placed.letter != line.start => "space"
+    :blank => if line.block == :text { "paragraph indent" } else { "centers the heading" }
     :symbol(symbol) => symbol_meaning(symbol, letter)
     :indicator(indicator) => indicator_meaning(transcript, indicator, placed.letter)
     :continuation => "the word goes on in the next line"

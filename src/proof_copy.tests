@@ -61,3 +61,18 @@ test "explains the sign before a passage's last word" {
   expect proof_of("*म त छु*", rules: rules)
     .contains("1:6   italic passage has this as its last word")
 }
+
+test "explains the blanks before a heading" {
+  expect proof_of("# म त", 10) == """
+    Line 1: ___⠍_⠞
+    cell  sign  dots  book  meaning
+       1  _     0           centers the heading
+       2  _     0           centers the heading
+       3  _     0           centers the heading
+       4  ⠍     134   1:3   म consonant
+       5  _     0           space
+       6  ⠞     2345  1:5   त consonant
+
+
+    """
+}

@@ -1,7 +1,7 @@
 // A book in braille: its letters, their indicators, and the signs on each line.
 part transcript_terms, proofs/transcript
 
-import ./book { Gap, Problem }
+import ./book { Block, Gap, Position, Problem }
 import ./cells { Cell, Format }
 import ./emphasis { Style }
 import ./indicator_rules { Form, Indicator, Policy, Rules }
@@ -9,10 +9,10 @@ import ./indicators { Choice, Marks, Slot, Span }
 import ./layout { Line, Page, Piece }
 import ./letter_table { LetterTable, Symbol }
 import ./lookalikes
-import ./markup
+import ./markup { Headings }
 import ./page_reading { Found, Reader, Token, cross, read_page, read_tokens }
 import ./reading { Mode }
-import ./spelling { Letter }
+import ./spelling { Letter, Spelling }
 import ./wording
 
 pub type Sign = blank | symbol(Frozen<Symbol>) | indicator(Indicator) | continuation
@@ -89,11 +89,11 @@ pub fn transcribe(text: Str, table: LetterTable, take rules: Rules, width: Int) 
 
   claim if succeeds { identical(result.rules, old rules) }
 
-  letters = read_letters(text, table)
+  (letters, headings) = read_letters(text, table)
   bold = indicators.choose(slots_of(letters, :bold), rules.policy(:bold))
   italic = indicators.choose(slots_of(letters, :italic), rules.policy(:italic))
   var transcript = Transcript { rules, letters, lines: [], bold, italic }
-  transcript.lines = transcript.break_lines(width)
+  transcript.lines = transcript.break_lines(headings, width)
   proof reads_book(transcript, :bold)
   proof reads_book(transcript, :italic)
 
@@ -102,7 +102,7 @@ pub fn transcribe(text: Str, table: LetterTable, take rules: Rules, width: Int) 
   transcript
 }
 
-fn read_letters(text: Str, table: LetterTable) -> List<Letter> {
+fn read_letters(text: Str, table: LetterTable) -> (List<Letter>, Headings) {
   claim if succeeds {
     every one in markup.parse(text).0 { spelling.is_known(table, one.char) }
   }
@@ -116,22 +116,36 @@ fn read_letters(text: Str, table: LetterTable) -> List<Letter> {
   }
 
   claim if succeeds {
-    wording.of_letters(table, result).chars == wording.of_print(table, markup.parse(text).0).chars
-      and every letter in result { spelling.is_from_table(table, letter) }
+    wording.of_letters(table, result.0).chars == wording.of_print(table, markup.parse(text).0).chars
+      and every letter in result.0 { spelling.is_from_table(table, letter) }
   }
 
   claim if succeeds { markup.parse(text).1.is_empty() }
 
-  (printed, markup_problems) = markup.parse(text)
+  (printed, markup_problems, headings) = markup.parse(text)
   spelled = spelling.spell(table, printed)
-  problems = markup_problems + spelled.problems
+  problems = markup_problems + spelled.problems + empty_headings(headings, spelled)
   if not problems.is_empty() {
     fail Refused {
       problems: problems.sorted_by(problem => (problem.position.line, problem.position.column)),
     }
   }
 
-  take spelled.letters
+  (take spelled.letters, headings)
+}
+
+// An unknown character may well be a letter, so a heading with such a problem isn't blamed.
+fn empty_headings(headings: Headings, spelled: Spelling) -> List<Problem> {
+  var empty = Set.of(headings.keys())
+  for letter in spelled.letters {
+    if letter.gap == :paragraph { _ = empty.swap_remove(letter.position.line) }
+  }
+
+  for problem in spelled.problems { _ = empty.swap_remove(problem.position.line) }
+  empty.map(line => Problem {
+    position: Position { line, column: 1 },
+    message: "this heading has no letters",
+  })
 }
 
 fn slots_of(letters: [Letter], style: Style) -> List<Slot> {
@@ -145,25 +159,26 @@ fn slots_of(letters: [Letter], style: Style) -> List<Slot> {
   })
 }
 
-fn Transcript.break_lines(self, width: Int) -> List<Line> {
+fn Transcript.break_lines(self, headings: Headings, width: Int) -> List<Line> {
   claim if succeeds { takes_up(result, @letters, @letters.size) }
   claim if succeeds {
     every line in result { @row(line).size <= width and @shows_division(line) }
   }
 
-  var pieces = List<Piece>()
+  var pieces = List<Piece>(), block = Block.text
   for at, letter in @letters {
     invariant pieces.size == at and measures(pieces, @marked(), @rules)
 
+    if letter.gap == :paragraph { block = headings.get(letter.position.line) else :text }
     signs = @signs_of(at)
     row = signs.flat_map(sign => @cells_of(sign))
     proof flat_map_same(signs, sign => @cells_of(sign), signs, sign => cells_for(@rules, sign))
-    pieces.push(Piece { gap: letter.gap, cells: row, is_punctuation: letter.is_punctuation })
+    pieces.push(Piece { gap: letter.gap, cells: row, is_punctuation: letter.is_punctuation, block })
   }
 
   page = Page { width, continuation: @rules.continuation }
   lines = layout.break_lines(pieces, page) catch layout.Stuck { piece, reason } {
-    message = stuck_message(reason, width)
+    message = stuck_message(reason, pieces[piece], width)
     fail Refused { problems: [Problem { position: @letters[piece].position, message }] }
   }
 
@@ -175,8 +190,14 @@ fn Transcript.break_lines(self, width: Int) -> List<Line> {
   lines
 }
 
-fn stuck_message(reason: layout.Reason, width: Int) -> Text {
-  line = "a line of {width.with_noun("cell", "cells")}"
+fn stuck_message(reason: layout.Reason, first: Piece, width: Int) -> Text {
+  line = if first.block == :text {
+    "a line of {width.with_noun("cell", "cells")}"
+  } else {
+    room = max(width - layout.spare_cells(first.block, first.gap), 0)
+    "a heading's line of {room.with_noun("cell", "cells")}"
+  }
+
   match reason {
     :too_wide => "this letter and its signs don't fit on {line}"
     :false_continuation => "{line} that begins here could only end at a space, "

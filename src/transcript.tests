@@ -127,3 +127,31 @@ test "marks may begin a line if their word has no room, or if they begin a word 
   expect braille("म घर (“म", 7) == "  ⠍ ⠣⠗\n⠶⠦⠍\n"
   expect braille("म घर\n\n।”", 7) == "  ⠍ ⠣⠗\n  ⠲⠴\n"
 }
+
+test "a heading is centered with its signs, and any odd cell is on the right" {
+  expect braille("# घर\nम", 10) == "    ⠣⠗\n  ⠍\n"
+  expect braille("## कलम", 10) == "   ⠅⠇⠍\n"
+  expect braille("# *घर*", 11) == "   ⠸⠂⠣⠗\n"
+}
+
+test "a heading's lines have six cells less, and no indent" {
+  expect braille("# कलम घर", 12) == "   ⠅⠇⠍ ⠣⠗\n"
+  expect braille("# कलम घर", 11) == "    ⠅⠇⠍\n    ⠣⠗\n"
+  expect braille("# कलमकलम", 11) == "   ⠅⠇⠍⠅⠐\n    ⠇⠍\n"
+  expect refusal("# म", each(1, 6))
+    == "1:3 this letter and its signs don't fit on a heading's line of 0 cells"
+  expect refusal("# - *म*", 9, continuing_with("36"))
+    .starts_with("1:3 a heading's line of 3 cells that begins here could only end at a space")
+}
+
+test "a heading with no letters is refused" {
+  expect refusal("म\n{each("# ", "##  \t", "# \u{200d}")}\nम") == "2:1 this heading has no letters"
+  expect refusal("# \n# @\n## ")
+    == "1:1 this heading has no letters|2:3 unknown character @ (U+0040)|3:1 this heading has no letters"
+  expect braille("\u{200d}\n# \u{200d} ।", 7) == "   ⠲\n"
+}
+
+test "any other # has to be in the table" {
+  expect refusal("#म\n\\# म\n#")
+    == "1:1 unknown character # (U+0023)|2:1 unknown character # (U+0023)|3:1 unknown character # (U+0023)"
+}
