@@ -144,9 +144,7 @@ fn run(options: Options) {
 
   // Two names for one new file can only be noticed now that it exists.
   check_outputs_differ(options)
-  write(options.proof, add => {
-    for index in 0..done.lines.size { add(proof_copy.explain_line(done, index)) }
-  })
+  write(options.proof, add => proof_copy.explain(done, part => add(part)))
 }
 
 fn main() -> u8 {

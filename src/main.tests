@@ -53,6 +53,15 @@ test "the proof copy has every line of the braille, in order" with scenarios {
   })
 }
 
+test "writes headings, and a # that's a character" with scenarios {
+  with_book("# कलम घर जल\n\\# जल #म\n## *घर\nकलम जल* ।\n", () => {
+    write_file("letters", "{nepali}punctuation # 56-1456\n")
+    expect run_command("{command} -w 14") == CommandResult {
+      stdout: with_blanks("    ⠅⠇⠍ ⠣⠗\n      ⠚⠇\n  ⠰⠹ ⠚⠇ ⠰⠹⠍\n\n     ⠸⠶⠣⠗\n  ⠸⠶⠅⠇⠍ ⠚⠇⠸⠄ ⠲\n"),
+    }
+  })
+}
+
 test "the proof copy never takes the braille's place" with scenarios {
   with_book("म", () => {
     expect run_command("{command} --out new --proof ./new")

@@ -55,15 +55,27 @@ pub spec fn read_tokens(reader: Reader, tokens: [Token], style: Style, policy: P
   read_token(read_tokens(reader, tokens[..tokens.size - 1], style, policy), last, style, policy)
 }
 
-// An indent begins a paragraph, and a line ends a word unless it has the continuation sign.
+spec fn margin_of(line: [Token]) -> Int { line.find_where(token => token != :blank) else line.size }
+
+// An empty line or an indent of two cells begins a paragraph. A wider margin only centers a
+// heading's line. A line ends a word unless it has the continuation sign.
 pub spec fn read_line(reader: Reader, line: [Token], style: Style, policy: Policy) -> Reader {
-  start = if line.first() is some(:blank) { cross(reader, :paragraph, policy) } else { reader }
-  end = read_tokens(start, line, style, policy)
+  if line.is_empty() { return cross(reader, :paragraph, policy) }
+  start = if margin_of(line) == 2 { cross(reader, :paragraph, policy) } else { reader }
+  end = read_tokens(start, line[margin_of(line)..], style, policy)
   if line.last() is some(:continuation) { end } else { cross(end, :space, policy) }
 }
 
-pub spec fn read_page(page: [List<Token>], style: Style, policy: Policy) -> Reader {
-  last = page.last()
-    else return Reader { found: [], mode: :plain, gap: :paragraph, has_passage_sign: false }
-  read_line(read_page(page[..page.size - 1], style, policy), last, style, policy)
+pub spec fn read_lines(
+  reader: Reader,
+  lines: [List<Token>],
+  style: Style,
+  policy: Policy,
+) -> Reader {
+  last = lines.last() else return reader
+  read_line(read_lines(reader, lines[..lines.size - 1], style, policy), last, style, policy)
+}
+
+pub spec fn beginning() -> Reader {
+  Reader { found: [], mode: :plain, gap: :paragraph, has_passage_sign: false }
 }

@@ -7,10 +7,21 @@ import ./letter_table { Symbol }
 import ./spelling { Letter }
 import ./transcript { Placed, Transcript }
 
+// Passes on each line's part in turn, since the whole is far larger than the book.
+pub fn explain<E>(transcript: Transcript, add: fn(Str) fails E) {
+  for index, row in transcript.rows {
+    explanation = match row {
+      :empty => "\nempty line before a heading\n\n"
+      :text(line) => explain_line(transcript, line)
+    }
+
+    add("Line {index + 1}: {explanation}")
+  }
+}
+
 // A line of braille, and then a row for each of its signs. The meaning comes last, since
 // Devanagari has no fixed width and would push later columns out of line.
-pub fn explain_line(transcript: Transcript, index: Size) -> Text {
-  line = transcript.lines[index]
+fn explain_line(transcript: Transcript, line: Line) -> Text {
   var rows: List<List<Text>> = [["cell", "sign", "dots", "book", "meaning"]], cell = 1
   for placed in transcript.signs_on(line) {
     sign = transcript.cells_of(placed.sign)
@@ -26,7 +37,7 @@ pub fn explain_line(transcript: Transcript, index: Size) -> Text {
   }
 
   braille = cells.as_braille(transcript.cells_on(line))
-  "Line {index + 1}: {braille}\n{unicode.format_table(rows, [:right])}\n"
+  "{braille}\n{unicode.format_table(rows, [:right])}\n"
 }
 
 fn meaning(transcript: Transcript, line: Line, placed: Placed) -> Text {

@@ -9,7 +9,7 @@ fn proof_of(text: Str, width: Size = 40, rules: Str = house) -> Text {
   done =
     transcript.transcribe(text, letter_table.parse(nepali), indicator_rules.parse(rules), width)
   var proof = ""
-  for index in 0..done.lines.size { proof.add(explain_line(done, index)) }
+  explain(done, part => proof.add(part))
   proof.replace("\u{2800}", "_")
 }
 
@@ -75,4 +75,9 @@ test "explains the blanks before a heading" {
 
 
     """
+}
+
+test "lists and counts the empty line before a heading" {
+  expect proof_of("म\n# त", 7)
+    .contains("म consonant\n\nLine 2: \nempty line before a heading\n\nLine 3: ___⠞\n")
 }

@@ -10,7 +10,8 @@ import ./layout { Line, Page, Piece }
 import ./letter_table { LetterTable, Symbol }
 import ./lookalikes
 import ./markup { Headings }
-import ./page_reading { Found, Reader, Token, cross, read_page, read_tokens }
+import ./page_reading { Found, Reader, Token, cross, read_lines, read_tokens }
+import ./paging { Row }
 import ./reading { Mode }
 import ./spelling { Letter, Spelling }
 import ./wording
@@ -24,6 +25,7 @@ pub type Transcript {
   pub readonly rules: Rules,
   pub readonly letters: List<Letter>,
   pub readonly lines: List<Line>,
+  pub readonly rows: List<Row>,
   bold: Choice,
   italic: Choice,
 }
@@ -92,8 +94,9 @@ pub fn transcribe(text: Str, table: LetterTable, take rules: Rules, width: Int) 
   (letters, headings) = read_letters(text, table)
   bold = indicators.choose(slots_of(letters, :bold), rules.policy(:bold))
   italic = indicators.choose(slots_of(letters, :italic), rules.policy(:italic))
-  var transcript = Transcript { rules, letters, lines: [], bold, italic }
+  var transcript = Transcript { rules, letters, lines: [], rows: [], bold, italic }
   transcript.lines = transcript.break_lines(headings, width)
+  transcript.rows = paging.rows_of(transcript.lines)
   proof reads_book(transcript, :bold)
   proof reads_book(transcript, :italic)
 
@@ -332,9 +335,12 @@ pub fn Transcript.cells_on(self, line: Line) -> List<Cell> {
 
 pub fn Transcript.braille(self, format: Format = :unicode) -> Text {
   // The text is each line's cells, and then a line break. The cells are the same in either format.
-  claim utf8_chars(result) == @lines.flat_map(line => cells.line_codes(@row(line), format))
+  claim utf8_chars(result) == @rows.flat_map(row => cells.line_codes(@cells_in(row), format))
 
   var text = ""
-  for line in @lines { text.add(cells.as_line(@cells_on(line), format)) }
+  for row in @rows {
+    text.add(cells.as_line(if row is :text(line) { @cells_on(line) } else { [] }, format))
+  }
+
   text
 }

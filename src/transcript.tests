@@ -155,3 +155,11 @@ test "any other # has to be in the table" {
   expect refusal("#म\n\\# म\n#")
     == "1:1 unknown character # (U+0023)|2:1 unknown character # (U+0023)|3:1 unknown character # (U+0023)"
 }
+
+test "an empty line goes before each heading but the book's first line" {
+  expect braille("\n\n# म\n## घर जल\nम\n# म", 9) == "    ⠍\n\n   ⠣⠗\n   ⠚⠇\n  ⠍\n\n    ⠍\n"
+}
+
+test "a passage sign is repeated at a heading, but not on its later lines" {
+  expect braille("*म\n# घर कलम\nम*", 11) == "  ⠸⠶⠍\n\n   ⠸⠶⠣⠗\n    ⠅⠇⠍\n  ⠸⠶⠍⠸⠄\n"
+}

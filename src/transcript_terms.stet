@@ -31,6 +31,10 @@ pub spec fn Transcript.line_signs(self, line: Line) -> List<Sign> {
 // The cells of a line, which `braille` is proved to write.
 pub spec fn Transcript.row(self, line: Line) -> List<Cell> { row_for(@rules, @line_signs(line)) }
 
+spec fn Transcript.cells_in(self, row: Row) -> List<Cell> {
+  if row is :text(line) { @row(line) } else { [] }
+}
+
 // Unless it's the last of its paragraph, the line ends with the cells of the continuation sign
 // exactly when it divides a word.
 spec fn Transcript.shows_division(self, line: Line) -> Bool {
@@ -41,7 +45,7 @@ spec fn Transcript.shows_division(self, line: Line) -> Bool {
 
 // What a reader makes of all the lines. `signs_on` is proved to write just these tokens.
 spec fn Transcript.read_back(self, style: Style) -> Reader {
-  read_page(@lines.map(line => @marked().tokens_on(line)), style, @rules.policy(style))
+  read_lines(page_reading.beginning(), @marked().tokens_in(@rows), style, @rules.policy(style))
 }
 
 // The reader finds every letter once and in order, in the same words and paragraphs, and with the

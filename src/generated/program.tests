@@ -2,6 +2,7 @@
 import /src/book { Problem }
 import /src/indicator_rules
 import /src/letter_table
+import /src/proof_copy
 import /src/transcript { Refused, Transcript }
 import ./books { Book }
 import ./house { House }
@@ -10,6 +11,13 @@ import ./model { Stuck }
 pub fn transcribed(book: Book, house: House, width: Int) -> Transcript {
   table = letter_table.parse(house.letters_file())
   transcript.transcribe(book.text, table, indicator_rules.parse(house.rules_file()), width)
+}
+
+// The proof copy's part for each line.
+pub fn explanations(done: Transcript) -> List<Text> {
+  var parts = List<Text>()
+  proof_copy.explain(done, part => parts.push(part))
+  parts
 }
 
 // Empty if the book is accepted.

@@ -1,5 +1,4 @@
 // Compares the braille and every column of the proof copy with the plain transcriber's.
-import /src/proof_copy
 import ./books { Book, Typed, book_of }
 import ./house {
   Habits, House, cell_of, dots_text, nepali, with_crowded_continuation, with_crowded_letters,
@@ -35,9 +34,9 @@ fn expect_as_modeled(keys: [Typed], house: House, width: Int) {
 
   done = program.transcribed(book, house, width)
   expect reader.lines_of(done.braille()) == lines.map(model.cells_of)
-  for index, rows in lines {
-    expect_explained(proof_copy.explain_line(done, index), index, rows, book)
-  }
+  proofs = program.explanations(done)
+  expect proofs.size == lines.size
+  for index, rows in lines { expect_explained(proofs[index], index, rows, book) }
 }
 
 test "each sign has its cell, dots, place and meaning" (

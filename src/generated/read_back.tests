@@ -1,5 +1,4 @@
 // Generates books and houses, and reads the program's braille back from its cells.
-import /src/proof_copy
 import ./books { Book, Marking, Typed, book_of }
 import ./house { Glyph, Habits, House, nepali, with_crowded_letters }
 import ./program
@@ -14,13 +13,13 @@ fn expect_reads_back(keys: [Typed], house: House, width: Width) {
   page = reader.read(reader.lines_of(braille), house)
   expect_same_book(page.flat_map(line => line), book, house)
 
+  proofs = program.explanations(done)
   for index, line in page {
     last = line.last_where(seen => seen.role != :continuation) else panic("a line is never empty")
     expect last.role is :letter | :indicator(_, :plain)
     expect line.size <= width
 
-    proof = proof_copy.explain_line(done, index)
-    explained = proof.trim().lines()[2..].map(row => row.words().get(1) else "")
+    explained = proofs[index].trim().lines()[2..].map(row => row.words().get(1) else "")
     expect explained.join("") == braille.lines()[index]
   }
 }

@@ -65,6 +65,10 @@ spec fn Marked.tokens_on(self, line: Line) -> List<Token> {
   if @divides_word(line.end) { tokens + [Token.continuation] } else { tokens }
 }
 
+spec fn Marked.tokens_in(self, rows: [Row]) -> List<List<Token>> {
+  rows.map(row => if row is :text(line) { @tokens_on(line) } else { [] })
+}
+
 // The lines take up the first `count` letters in order, and none has a paragraph break inside it.
 spec fn takes_up(lines: [Line], letters: [Letter], count: Int) -> Bool {
   (lines.last()?.end else 0) == count and every index, line in lines {
@@ -181,11 +185,12 @@ proof fn shows_its_gaps(book: Marked, start: Int, end: Int) {
 
 proof fn reads_lines(book: Marked, lines: [Line], count: Int, style: Style, policy: Policy) {
   require book.is_whole() and takes_up(lines, book.letters, count)
-  claim read_page(lines.map(line => book.tokens_on(line)), style, policy) == cross(
-    book.reader_at(style, policy, count),
-    if book.divides_word(count) { :joined } else { :space },
-    policy,
-  )
+  claim read_lines(page_reading.beginning(), book.tokens_in(paging.spaced(lines)), style, policy)
+    == cross(
+      book.reader_at(style, policy, count),
+      if book.divides_word(count) { :joined } else { :space },
+      policy,
+    )
 
   if lines.last() is some(line) {
     earlier = lines[..lines.size - 1]
