@@ -13,6 +13,13 @@ pub table Before | text: Str    | gap: Gap {
   blank_line     | "\n\n"       | :paragraph
 }
 
+// The kinds of paragraph, and what's typed at the start of each.
+pub table Block | signs: Str {
+  text          | ""
+  chapter       | "# "
+  section       | "## "
+}
+
 // Mostly emphasized, so that long spans are common. `again` closes a span and opens a neighbor.
 pub type Marking = plain | kept | also_kept | again
 
@@ -23,15 +30,36 @@ pub data Typed { before: Before, glyph: Glyph, has_halant: Bool, markings: [Mark
 // vowel isn't in print, so it `has_emphasis` of neither kind.
 pub data Part { dots: Dots, meaning: Text, has_emphasis: Bool = true }
 
-pub data Letter { parts: List<Part>, glyph: Glyph, gap: Gap, styles: [Bool; 2], place: Text }
+pub data Letter {
+  parts: List<Part>,
+  glyph: Glyph,
+  gap: Gap,
+  block: Block,
+  styles: [Bool; 2],
+  place: Text,
+}
+
 pub data Book { text: Text, letters: List<Letter> }
 
 const markers: List<Text> = ["**", "_"]
 
-pub fn book_of(keys: [Typed], house: House) -> Book {
-  var text = "", letters = List<Letter>()
+// `blocks` has the kinds of the first paragraphs, and any others are text.
+pub fn book_of(keys: [Typed], house: House, blocks: [Block] = []) -> Book {
+  var text = "", letters = List<Letter>(), paragraphs = 0
   for at, typed in keys {
-    text.add(typed.before.text)
+    gap: Gap = if at == 0 { :paragraph } else { typed.before.gap }
+    if gap == :paragraph { paragraphs += 1 }
+    block = blocks.get(paragraphs - 1) else :text
+    if block != :text {
+      text.add(
+        if gap == :paragraph { "\n{block.signs}" } else { typed.before.text.replace("\n", " ") }
+      )
+    } else if letters.last() is some(last) and last.block != :text {
+      text.add("\n")  // A heading needs no blank line after it.
+    } else {
+      text.add(typed.before.text)
+    }
+
     for style, marking in typed.markings {
       was_plain = at == 0 or keys[at - 1].markings[style] == :plain
       if marking == :again or (marking != :plain and was_plain) { text.add(markers[style]) }
@@ -41,7 +69,8 @@ pub fn book_of(keys: [Typed], house: House) -> Book {
     letters.push(Letter {
       parts: parts_of(keys, at, house),
       glyph: typed.glyph,
-      gap: if at == 0 { :paragraph } else { typed.before.gap },
+      gap,
+      block,
       styles: typed.styles(),
       place: "{lines.size}:{lines[lines.size - 1].char_count() + 1}",
     })

@@ -88,7 +88,7 @@ fn line_of(book: Book, house: House, signs: [List<Row>], start: Size, end: Size)
   var rows = List<Row>()
   for letter in start..end {
     gap = book.letters[letter].gap
-    if gap == :paragraph {
+    if gap == :paragraph and book.letters[letter].block == :text {
       rows.grow_by(2, Row { dots: [0], role: :blank, meaning: "paragraph indent", letter })
     } else if gap == :space and letter > start {
       rows.push(Row { dots: [0], role: :blank, meaning: "space", letter })
@@ -125,13 +125,16 @@ fn seems_to_continue(book: Book, house: House, line: [Row], end: Size) -> Bool {
     and cells_of(line).last_items(house.continuation.size) == house.continuation
 }
 
+// An empty line has no rows.
 pub fn lines_of(book: Book, house: House, width: Int) -> List<List<Row>> {
   signs = List.filled_by(book.letters.size, at => rows_of(book, house, at))
   var lines = List<List<Row>>(), start = 0
   while start < book.letters.size {
+    is_heading = book.letters[start].block != :text
+    room = if is_heading { width - 6 } else { width }
     var ends = List<Int>()
     for end in start + 1..=book.letters.size {
-      if line_of(book, house, signs, start, end).sum(row => row.dots.size) <= width {
+      if line_of(book, house, signs, start, end).sum(row => row.dots.size) <= room {
         ends.push(end)
       }
 
@@ -147,14 +150,21 @@ pub fn lines_of(book: Book, house: House, width: Int) -> List<List<Row>> {
     )
     end = ends.max_by(end => (merit_of_break(book, end), end)) else fail Stuck {
       letter: start,
-      says: "a line of {width} cells that begins here could only end",
+      says: "a {if is_heading { "heading's " } else { "" }}line of {room.with_noun("cell", "cells")} that begins here could only end",
     }
 
-    lines.push(line_of(book, house, signs, start, end))
+    if is_heading and book.letters[start].gap == :paragraph and start > 0 { lines.push([]) }
+    line = line_of(book, house, signs, start, end)
+    lines.push(if is_heading { centered(line, width) } else { line })
     start = end
   }
 
   lines
+}
+
+fn centered(line: [Row], width: Int) -> List<Row> {
+  blank = Row { dots: [0], role: :blank, meaning: "centers the heading", letter: line[0].letter }
+  List.filled((width - cells_of(line).size) / 2, blank) + line
 }
 
 pub fn cells_of(line: [Row]) -> Dots { line.flat_map(row => row.dots) }

@@ -1,5 +1,5 @@
 // Compares the braille and every column of the proof copy with the plain transcriber's.
-import ./books { Book, Typed, book_of }
+import ./books { Block, Book, Typed, book_of }
 import ./house {
   Habits, House, cell_of, dots_text, nepali, with_crowded_continuation, with_crowded_letters,
 }
@@ -13,6 +13,11 @@ fn expect_explained(proof: Str, index: Size, rows: [Row], book: Book) {
   [title, heading, ..] = proof.lines() else panic("a line has a title and a heading")
   braille = title.strip_prefix("Line {index + 1}: ") else panic("the title has the line's number")
   expect braille.char_list().map(cell_of) == model.cells_of(rows)
+  if rows.is_empty() {
+    expect proof.trim_end().lines()[1..] == ["empty line before a heading"]
+    return
+  }
+
   expect heading.words().list() == ["cell", "sign", "dots", "book", "meaning"]
 
   explained = proof.trim_end().lines()[2..]
@@ -26,8 +31,7 @@ fn expect_explained(proof: Str, index: Size, rows: [Row], book: Book) {
   }
 }
 
-fn expect_as_modeled(keys: [Typed], house: House, width: Int) {
-  book = book_of(keys, house)
+fn expect_as_modeled(book: Book, house: House, width: Int) {
   lines = model.lines_of(book, house, width) catch stuck {
     return program.expect_stuck(book, house, width, stuck)
   }
@@ -52,6 +56,20 @@ test "each sign has its cell, dots, place and meaning" (
   ]
   for house in houses {
     // The second width has room for any letter.
-    for cells in [width, width + 14] { expect_as_modeled(keys, house, cells) }
+    for cells in [width, width + 14] { expect_as_modeled(book_of(keys, house), house, cells) }
+  }
+}
+
+test "headings are broken, centered and explained as the model has them" (
+  keys: List<Typed>,
+  blocks: List<Block>,
+  habits: [Habits; 2],
+  seed: u32,
+  width: Width,
+) {
+  for house in [nepali(habits), with_crowded_continuation(habits, seed)] {
+    for cells in [width, width + 20] {
+      expect_as_modeled(book_of(keys, house, blocks), house, cells)
+    }
   }
 }

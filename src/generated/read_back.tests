@@ -1,13 +1,13 @@
 // Generates books and houses, and reads the program's braille back from its cells.
-import ./books { Book, Marking, Typed, book_of }
+import ./books { Block, Book, Marking, Typed, book_of }
 import ./house { Glyph, Habits, House, nepali, with_crowded_letters }
 import ./program
 import ./reader { Seen }
 
 type Width = Int where 15 <= it <= 28  // The widest letter and its signs take 15 cells.
 
-fn expect_reads_back(keys: [Typed], house: House, width: Width) {
-  book = book_of(keys, house)
+fn expect_reads_back(keys: [Typed], house: House, width: Int, blocks: [Block] = []) {
+  book = book_of(keys, house, blocks)
   done = program.transcribed(book, house, width)
   braille = done.braille()
   page = reader.read(reader.lines_of(braille), house)
@@ -15,7 +15,12 @@ fn expect_reads_back(keys: [Typed], house: House, width: Width) {
 
   proofs = program.explanations(done)
   for index, line in page {
-    last = line.last_where(seen => seen.role != :continuation) else panic("a line is never empty")
+    if line.is_empty() {
+      expect reader.margin_of(page[index + 1].map(seen => seen.cell)) > 2
+      continue
+    }
+
+    last = line.last_where(seen => seen.role != :continuation) else panic("a line has a letter")
     expect last.role is :letter | :indicator(_, :plain)
     expect line.size <= width
 
@@ -65,6 +70,18 @@ test "a book reads back whatever cells its letters have" (
   width: Width,
 ) {
   expect_reads_back(keys, with_crowded_letters(habits, seed), width)
+}
+
+test "a book reads back through its headings" (
+  keys: List<Typed>,
+  blocks: List<Block>,
+  habits: [Habits; 2],
+  seed: u32,
+  width: Width,
+) {
+  for house in [nepali(habits), with_crowded_letters(habits, seed)] {
+    expect_reads_back(keys, house, width + 6, blocks)
+  }
 }
 
 const usual = Habits { threshold: 3, marks_last_word: false, repeats: true }

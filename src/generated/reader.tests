@@ -54,17 +54,27 @@ pub fn signs_on(line: [Int], house: House, may_continue: Bool) -> List<Sign> {
   signs
 }
 
+// Two blank cells begin a paragraph, and more of them center a heading's line.
+pub fn margin_of(line: [Int]) -> Size { line.find_where(cell => cell != 0) else line.size }
+
+fn begins_paragraph(line: [Int]) -> Bool { line.is_empty() or margin_of(line) == 2 }
+
 pub fn read(lines: [Dots], house: House) -> List<List<Seen>> {
   var page = List<List<Seen>>(), states = [State.plain; 2], gap = Gap.paragraph
   var covered = 0  // How many more cells a letter sign covers.
   for index, line in lines {
-    may_continue = lines.get(index + 1) is some(next) and next[0] != 0
+    if begins_paragraph(line) {
+      gap = :paragraph
+      cross(edit states, gap, house)
+    }
+
+    may_continue = lines.get(index + 1) is some(next) and not begins_paragraph(next)
     roles = signs_on(line, house, may_continue).flat_map(sign => List.filled(sign.size, sign.role))
     var seen = List<Seen>()
     for at, role in roles {
       if role is :indicator(style, state) { states[style] = state }
-      if role == :blank {
-        gap = if at < 2 and line[0] == 0 { :paragraph } else { :space }
+      if role == :blank and at > margin_of(line) {
+        gap = :space
         cross(edit states, gap, house)
       }
 
@@ -85,7 +95,7 @@ pub fn read(lines: [Dots], house: House) -> List<List<Seen>> {
       }
     }
 
-    if roles.last() != :continuation {
+    if not line.is_empty() and roles.last() != :continuation {
       gap = :space
       cross(edit states, gap, house)
     }
