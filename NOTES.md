@@ -44,6 +44,8 @@ None.
   may be a tab or a no-break space. A line of nothing but `#`s isn't a heading.
 - A heading of just digits or punctuation has letters, and one of just ignored characters has none.
   One with an unknown character or a stray halant is only reported for that.
+- The width has no upper limit. If a margin is too long for memory, the run ends with exit code 102
+  and writes nothing.
 - An escaped character, such as `\#`, has the column of its backslash.
 - A marker that's never closed, closes nothing, or makes an empty span such as `__a__` is a problem.
   So is `*a**b*`, whose middle opens bold.

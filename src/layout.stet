@@ -164,7 +164,9 @@ fn centering(pieces: [Piece], page: Page, start: Size, end: Size) -> Size {
   }
 
   if not ends_word(pieces, end - 1) { size += page.continuation.size }
-  (page.width - size) / 2
+
+  // The width has no limit, but no memory could hold a margin that isn't a Size.
+  Size.of((page.width - size) / 2) else out_of_memory()
 }
 
 // Takes as many whole words as fit. A word is only divided if no space will do.

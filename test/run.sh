@@ -38,6 +38,11 @@ expect_exit 1 braille unknown --out result
 expect_text err 'unknown:1:3: unknown character @ (U+0040)'
 [ ! -e result ]
 
+# No memory could hold this heading's margin.
+echo '# म' > heading
+expect_exit 102 braille heading --width 922337203685477580 --out result
+[ ! -e result ]
+
 expect_exit 2 braille missing
 expect_text err 'no such file or folder'
 
