@@ -1,7 +1,20 @@
-// Sets a book's lines one below another.
+// Sets a book's lines one below another, and cuts them into pages.
 import ./layout { Line }
+import ./page_numbers { Numerals, PageNumber }
 
 pub type Row = empty | text(Line)
+
+// The most lines that a page has, with its number's.
+pub type PageLines = Int where it >= 2
+pub type FirstPage = Int where it >= 1
+pub data Paging { lines: PageLines, first: FirstPage, numerals: Numerals }
+
+// A page: its number's line, and then the rows from `start` up to, but not including, `end`. A book
+// without pages is one sheet that has no number.
+pub data Sheet { number: PageNumber?, start: Size, end: Size }
+
+// The page that would begin with `row` has no place to end.
+pub data Stuck { row: Size }
 
 // The lines in order, with an empty one before each heading that isn't at the top of the book.
 pub spec fn spaced(lines: [Line]) -> List<Row> {
@@ -23,4 +36,112 @@ pub fn rows_of(lines: [Line]) -> List<Row> {
   }
 
   rows
+}
+
+spec fn is_heading(rows: [Row], at: Int) -> Bool {
+  rows.get(at) is some(:text(line)) and line.block != :text
+}
+
+// A chapter heading begins here, and doesn't directly follow another heading.
+spec fn needs_new_page(rows: [Row], at: Int) -> Bool {
+  rows.get(at) is some(:text(line))
+    and line.block == :chapter_heading
+    and rows.get(at - 1) is some(:empty)
+    and rows.get(at - 2) is some(:text(before))
+    and before.block == :text
+}
+
+// The page has something on it, fits with its number, and runs into no chapter that needs a new
+// one. Unless it's the last, it doesn't end with a heading's line, an empty line or half a word.
+pub spec fn is_good_page(rows: [Row], most: Int, start: Int, end: Int) -> Bool {
+  if not (0 <= start < end <= rows.size) { return false }
+  divides_word = rows.get(end) is some(:text(next)) and next.gap == :joined
+  1 + (end - start) <= most
+    and (every at in start + 1..end { not needs_new_page(rows, at) })
+    and (end == rows.size
+      or (rows[end - 1] != :empty and not is_heading(rows, end - 1) and not divides_word))
+}
+
+spec fn is_fullest_page(rows: [Row], most: Int, start: Int, end: Int) -> Bool {
+  is_good_page(rows, most, start, end) and every other: Int {
+    if is_good_page(rows, most, start, other) { other <= end }
+  }
+}
+
+spec fn has_no_end(rows: [Row], most: Int, start: Int) -> Bool {
+  start < rows.size and every end: Int { not is_good_page(rows, most, start, end) }
+}
+
+// Where the page after the first `count` begins. An empty line at its top is dropped.
+pub spec fn top_after(rows: [Row], sheets: [Sheet], count: Int) -> Int {
+  end = sheets.get(count - 1)?.end else return 0
+  if rows.get(end) is some(:empty) { end + 1 } else { end }
+}
+
+// Every row is on just one page, in order, apart from an empty one at a page's top. Each page takes
+// as many as it may.
+pub spec fn is_cut(rows: [Row], most: Int, sheets: [Sheet]) -> Bool {
+  top_after(rows, sheets, sheets.size) == rows.size and every at, sheet in sheets {
+    sheet.start == top_after(rows, sheets, at)
+      and is_fullest_page(rows, most, sheet.start, sheet.end)
+  }
+}
+
+// The numbers count up from the first, and each ends at the right edge.
+pub spec fn is_numbered(sheets: [Sheet], paging: Paging, width: Int) -> Bool {
+  every at, sheet in sheets {
+    sheet.number is some(number)
+      and number.value == paging.first + at
+      and number.symbols == paging.numerals.spelling(paging.first + at)
+      and number.row().size == width
+  }
+}
+
+pub fn break_pages(rows: [Row], paging: Paging, width: Int) -> List<Sheet> {
+  claim if succeeds { is_cut(rows, paging.lines, result) }
+  claim if succeeds { is_numbered(result, paging, width) }
+
+  // It only gives up at a row that no good page begins with.
+  claim if fails Stuck { row } { has_no_end(rows, paging.lines, row) }
+
+  var sheets = List<Sheet>(), start = 0
+  while start < rows.size {
+    number = paging.numerals.write(u64(paging.first) + u64(sheets.size), width)
+    end = page_end(rows, paging.lines, start)
+    sheets.push(Sheet { number, start, end })
+    start = if rows.get(end) is some(:empty) { end + 1 } else { end }
+  }
+
+  sheets
+}
+
+fn page_end(rows: [Row], most: PageLines, start: Size) -> Size {
+  proved require start < rows.size
+  claim if succeeds { is_fullest_page(rows, most, start, result) }
+  claim if fails Stuck { row } { row == start and has_no_end(rows, most, start) }
+
+  var end: Size? = none
+  for at in start..start + min(rows.size - start, most - 1) {
+    if at > start and begins_page(rows, at) { break }
+    if may_end_page(rows, at) { end = at + 1 }
+  }
+
+  end else fail Stuck { row: start }
+}
+
+fn begins_page(rows: [Row], at: Size) -> Bool {
+  match rows[..at + 1] {
+    [.., :text(before), :empty, :text(line)] =>
+      before.block == :text and line.block == :chapter_heading
+    else => false
+  }
+}
+
+fn may_end_page(rows: [Row], at: Size) -> Bool {
+  match rows[at..] {
+    [_] => true
+    [:text(line), :text(next), ..] => line.block == :text and next.gap != :joined
+    [:text(line), :empty, ..] => line.block == :text
+    else => false
+  }
 }
