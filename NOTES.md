@@ -70,8 +70,8 @@ None.
   pages are asked for, even for an empty book. Only numbers that are written have to fit the line.
 - A page number is no part of the text, so it may have the cells of an indicator or the continuation
   sign.
-- Pages are only made of a book with no other problem. The first page that would have no text is
-  reported before any number that's too wide. Earlier pages aren't cut again to make room.
+- Pages are only made of a book with no other problem, and the first that can't be made is reported:
+  for its number if that's too wide, or else for having no text.
 - A run is refused if standard output is redirected to an input, or if the braille is printed to the
   proof copy's file. With `> book`, though, the shell has already emptied the book.
 - The braille is saved before the proof copy, each whole or not at all. If the proof copy then can't

@@ -2,7 +2,9 @@
 import cli
 import io
 import ./indicator_rules
-import ./letter_table
+import ./letter_table { LetterTable }
+import ./page_numbers { TooWide }
+import ./paging { FirstPage, PageLines, Paging }
 import ./proof_copy
 import ./settings_file { Mistake }
 import ./transcript { Refused }
@@ -10,13 +12,15 @@ import ./transcript { Refused }
 // Writes a book in uncontracted braille, with indicators for its bold and italics.
 data Options {
   book: cli.File,
-  letters: cli.File,  // the letter table
-  rules: cli.File,    // the indicator rules
-  width: Width = 40,  // cells on a line
-  brf: Bool,          // write the braille as ASCII, for an embosser
-  out: cli.File?,     // where to write the braille, in place of standard output
-  proof: cli.File?,   // where to write a proof copy, which explains each sign
-}
+  letters: cli.File,       // the letter table
+  rules: cli.File,         // the indicator rules
+  width: Width = 40,       // cells on a line
+  page_lines: PageLines?,  // make numbered pages of at most this many lines
+  first_page: FirstPage?,  // the first page's number, if it isn't 1
+  brf: Bool,               // write the braille as ASCII, for an embosser
+  out: cli.File?,          // where to write the braille, in place of standard output
+  proof: cli.File?,        // where to write a proof copy, which explains each sign
+} where first_page is none or page_lines is not none, "--first-page needs --page-lines"
 
 Options is cli.Cli {
   book as "BOOK",
@@ -56,6 +60,21 @@ fn refusal_of(book: cli.File, refused: Refused) -> Failure {
   messages =
     refused.problems.map(problem => "{book.text()}:{problem.position.text()}: {problem.message}")
   Failure { trouble: :book, messages }
+}
+
+fn unfit_number(number: TooWide, width: Width) -> Failure {
+  line = "a line of {width.with_noun("cell", "cells")}"
+  Failure { trouble: :setup, messages: ["page number {number.value} doesn't fit on {line}"] }
+}
+
+fn paging_for(options: Options, table: LetterTable) -> Paging? {
+  lines = try options.page_lines
+  numerals = page_numbers.numerals_in(table) else {
+    message = "page numbers need all of the digits ० to ९, or all of 0 to 9"
+    fail mistake_in(options.letters, Mistake { line: none, message })
+  }
+
+  Paging { lines, first: options.first_page else 1, numerals }
 }
 
 fn check_distinct(output: cli.File?, kept: cli.File) {
@@ -132,11 +151,15 @@ fn run(options: Options) {
 
   letters_text = read(options.letters)
   table = letter_table.parse(letters_text) catch e { fail mistake_in(options.letters, e) }
+  pages = paging_for(options, table)
   rules_text = read(options.rules)
   rules = indicator_rules.parse(rules_text) catch e { fail mistake_in(options.rules, e) }
   text = read(options.book)
-  done = transcript.transcribe(text, table, rules, options.width) catch e {
-    fail refusal_of(options.book, e)
+  done = transcript.transcribe(text, table, rules, options.width, pages) catch e {
+    fail match e {
+      Refused(refused) => refusal_of(options.book, refused)
+      TooWide(number) => unfit_number(number, options.width)
+    }
   }
 
   write(options.out, add => add(done.braille(if options.brf { :brf } else { :unicode })))

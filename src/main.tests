@@ -62,6 +62,107 @@ test "writes headings, and a # that's a character" with scenarios {
   })
 }
 
+// What's printed for this book, with blank cells shown as spaces and form feeds as |.
+fn expect_pages(book: Str, options: Str, pages: Str) {
+  with_book(book, () => {
+    expect run_command("{command} {options}")
+      == CommandResult { stdout: with_blanks(pages).replace("|", "\u{c}") }
+  })
+}
+
+test "a passage runs on past a page's number" with scenarios {
+  expect_pages(
+    "*कलम घर जल कलम घर जल कलम* ।\n",
+    "-w 10 --page-lines 3 --first-page 9",
+    "        ⠼⠊\n  ⠸⠶⠅⠇⠍ ⠣⠗\n⠚⠇ ⠅⠇⠍ ⠣⠗\n|       ⠼⠁⠚\n⠚⠇ ⠅⠇⠍⠸⠄ ⠲\n|",
+  )
+}
+
+test "a heading stays with its text, and a chapter begins a page" with scenarios {
+  expect_pages(
+    "# घर\n\nजल\n\n## कलम\n\nम\n\n# जल\n# म\n\nघर\n",
+    "-w 12 --page-lines 5",
+    "          ⠼⠁\n     ⠣⠗\n  ⠚⠇\n|          ⠼⠃\n    ⠅⠇⠍\n  ⠍\n|          ⠼⠉\n     ⠚⠇\n\n     ⠍\n  ⠣⠗\n|",
+  )
+}
+
+test "a divided word stays on one page" with scenarios {
+  expect_pages(
+    "जल\n\nघर कलमकलमकलम म\n",
+    "-w 8 --page-lines 4",
+    "      ⠼⠁\n  ⠚⠇\n  ⠣⠗\n|      ⠼⠃\n⠅⠇⠍⠅⠇⠍⠅⠐\n⠇⠍ ⠍\n|",
+  )
+}
+
+test "an empty book has no pages" with scenarios {
+  expect_pages(each("", "\n \n"), "--page-lines 2 --brf", "")
+}
+
+test "writes pages as BRF, with 0 to 9 if the table lacks the other digits" with scenarios {
+  with_book("# घर\n\n**कलम** 12 ।\n\n## जल\n", () => {
+    write_file("letters", nepali.replace("digit ०", "# digit ०"))
+    expect run_command("{command} -w 12 --page-lines 4 --brf") == CommandResult {
+      stdout: "          #A\r\n     <R\r\n  _^1KLM\r\n#AB 4\r\n\u{c}          #B\r\n     JL\r\n\u{c}",
+    }
+  })
+}
+
+fn expect_nothing_written(options: Str, result: CommandResult) {
+  expect run_command("{command} {options} --proof proof {each("", "--out out")}") == result
+  expect read_file("out") is none and read_file("proof") is none
+}
+
+test "refuses a book that would have a page with no text" with scenarios {
+  with_book("म\n\n## घर\n\nकलमकलमकलमकलम\n", () => {
+    message = "a page of 3 lines that begins here could only end with a heading or a divided word"
+    expect_nothing_written("-w 10 --page-lines 3", failure(1, "book:3:4: {message}"))
+  })
+}
+
+test "refuses pages if the table has no full set of digits" with scenarios {
+  with_book(each("घर\n", ""), () => {
+    write_file("letters", nepali.replace("digit ९ 24", "").replace("digit 9 24", ""))
+    message = "letters: page numbers need all of the digits ० to ९, or all of 0 to 9"
+    expect_nothing_written("-w 10 --page-lines 25", failure(2, message))
+    expect run_command(command).exit_code == 0
+  })
+}
+
+test "refuses pages if a later number is wider than the line" with scenarios {
+  with_book("घर\n\nजल\n", () => {
+    message = "page number 1000 doesn't fit on a line of 4 cells"
+    expect_nothing_written("-w 4 --page-lines 2 --first-page 999", failure(2, message))
+  })
+}
+
+test "refuses wrong options for pages" with scenarios {
+  with_book("म", () => {
+    options = each("--page-lines 1", "--page-lines 2 --first-page 0", "--first-page 1")
+    result = run_command("{command} {options}")
+    expect result.exit_code == 2 and result.stdout == ""
+  })
+}
+
+test "the proof copy gives each line's page, and explains the numbers" with scenarios {
+  with_book("म\n## त\n# म", () => {
+    options = "-w 7 --page-lines 4 --first-page 12 --brf --proof proof"
+    expect run_command("{command} {options}").exit_code == 0
+    proof = (read_file("proof") else panic("the proof copy was saved")).replace("\u{2800}", "_")
+    expect proof.lines().filter(line => line.starts_with("Page ")).join("|")
+      == "Page 12, line 1: ____⠼⠁⠃|Page 12, line 2: __⠍|Page 13, line 1: ____⠼⠁⠉|"
+        + "Page 13, line 2: ___⠞|Page 13, line 3: |Page 13, line 4: ___⠍"
+    expect proof.contains(
+      """
+           4  _     0           sets the page number at the right edge
+           5  ⠼     3456        number sign of page number 12
+           6  ⠁     1           १ digit of page number 12
+           7  ⠃     12          २ digit of page number 12
+        """.trim()
+    )
+    expect not proof.contains("\u{c}")
+  })
+}
+
 test "the proof copy never takes the braille's place" with scenarios {
   with_book("म", () => {
     expect run_command("{command} --out new --proof ./new")

@@ -79,3 +79,17 @@ pub spec fn read_lines(
 pub spec fn beginning() -> Reader {
   Reader { found: [], mode: :plain, gap: :paragraph, has_passage_sign: false }
 }
+
+// A page is given without its number's line, which is no part of the text. A heading at its top has
+// no empty line before it, and still begins a paragraph.
+pub spec fn read_pages(pages: [List<List<Token>>], style: Style, policy: Policy) -> Reader {
+  last = pages.last() else return beginning()
+  before = read_pages(pages[..pages.size - 1], style, policy)
+  has_heading = last.first() is some(line) and margin_of(line) > 2
+  read_lines(
+    if has_heading { cross(before, :paragraph, policy) } else { before },
+    last,
+    style,
+    policy,
+  )
+}

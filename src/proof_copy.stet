@@ -1,43 +1,69 @@
 // The proof copy, which lets someone who doesn't read braille check it sign by sign.
 import unicode
-import ./cells
+import ./cells { Cell }
 import ./indicator_rules { Indicator }
 import ./layout { Line }
 import ./letter_table { Symbol }
+import ./page_numbers { PageNumber }
 import ./spelling { Letter }
 import ./transcript { Placed, Transcript }
 
 // Passes on each line's part in turn, since the whole is far larger than the book.
 pub fn explain<E>(transcript: Transcript, add: fn(Str) fails E) {
-  for index, row in transcript.rows {
-    explanation = match row {
-      :empty => "\nempty line before a heading\n\n"
-      :text(line) => explain_line(transcript, line)
-    }
+  for sheet in transcript.sheets {
+    if sheet.number is some(number) { add("Page {number.value}, line 1: {explain_number(number)}") }
+    for index, row in transcript.rows[sheet.start..sheet.end] {
+      title = match sheet.number {
+        some(number) => "Page {number.value}, line {index + 2}"
+        none => "Line {index + 1}"
+      }
 
-    add("Line {index + 1}: {explanation}")
+      match row {
+        :empty => add("{title}: \nempty line before a heading\n\n")
+        :text(line) => add("{title}: {explain_line(transcript, line)}")
+      }
+    }
   }
 }
 
+// `place` is empty for a sign that's nowhere in the book.
+data Explained { sign: List<Cell>, place: Text = "", meaning: Text }
+
 // A line of braille, and then a row for each of its signs. The meaning comes last, since
 // Devanagari has no fixed width and would push later columns out of line.
-fn explain_line(transcript: Transcript, line: Line) -> Text {
+fn tabulate(line: [Cell], take signs: List<Explained>) -> Text {
   var rows: List<List<Text>> = [["cell", "sign", "dots", "book", "meaning"]], cell = 1
-  for placed in transcript.signs_on(line) {
-    sign = transcript.cells_of(placed.sign)
-    position = transcript.letters[placed.letter].position
-    rows.push([
-      "{cell}",
-      cells.as_braille(sign),
-      cells.as_dots(sign),
-      if placed.sign is :blank { "" } else { position.text() },
-      meaning(transcript, line, placed),
-    ])
+  for one in take signs {
+    Explained { sign, place, meaning } = take one
+    rows.push(["{cell}", cells.as_braille(sign), cells.as_dots(sign), place, meaning])
     cell += sign.size
   }
 
-  braille = cells.as_braille(transcript.cells_on(line))
-  "{braille}\n{unicode.format_table(rows, [:right])}\n"
+  "{cells.as_braille(line)}\n{unicode.format_table(rows, [:right])}\n"
+}
+
+fn explain_line(transcript: Transcript, line: Line) -> Text {
+  signs = transcript.signs_on(line).map(placed => Explained {
+    sign: transcript.cells_of(placed.sign),
+    place: if placed.sign is :blank {
+      ""
+    } else {
+      transcript.letters[placed.letter].position.text()
+    },
+    meaning: meaning(transcript, line, placed),
+  })
+
+  tabulate(transcript.cells_on(line), signs)
+}
+
+fn explain_number(number: PageNumber) -> Text {
+  blank = Explained { sign: [cells.blank], meaning: "sets the page number at the right edge" }
+  symbols = number.symbols.map(symbol => Explained {
+    sign: symbol.cells,
+    meaning: "{symbol_meaning(symbol, "")} of page number {number.value}",
+  })
+
+  tabulate(number.cells(), List.filled(number.margin, blank) + symbols)
 }
 
 fn meaning(transcript: Transcript, line: Line, placed: Placed) -> Text {
@@ -45,16 +71,16 @@ fn meaning(transcript: Transcript, line: Line, placed: Placed) -> Text {
   match placed.sign {
     :blank if placed.letter != line.start => "space"
     :blank => if line.block == :text { "paragraph indent" } else { "centers the heading" }
-    :symbol(symbol) => symbol_meaning(symbol, letter)
+    :symbol(symbol) => symbol_meaning(symbol, styles_of(letter))
     :indicator(indicator) => indicator_meaning(transcript, indicator, placed.letter)
     :continuation => "the word goes on in the next line"
   }
 }
 
-fn symbol_meaning(symbol: Symbol, letter: Letter) -> Text {
+fn symbol_meaning(symbol: Symbol, styles: Str) -> Text {
   match symbol.meaning {
     :helper(helper) => helper.label
-    :printed(kind, print) => "{visible(print)} {kind.label}{styles_of(letter)}"
+    :printed(kind, print) => "{visible(print)} {kind.label}{styles}"
   }
 }
 

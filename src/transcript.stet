@@ -10,8 +10,8 @@ import ./layout { Line, Page, Piece }
 import ./letter_table { LetterTable, Symbol }
 import ./lookalikes
 import ./markup { Headings }
-import ./page_reading { Found, Reader, Token, cross, read_lines, read_tokens }
-import ./paging { Row }
+import ./page_reading { Found, Reader, Token, cross, read_lines, read_pages, read_tokens }
+import ./paging { Paging, Row, Sheet }
 import ./reading { Mode }
 import ./spelling { Letter, Spelling }
 import ./wording
@@ -26,6 +26,7 @@ pub type Transcript {
   pub readonly letters: List<Letter>,
   pub readonly lines: List<Line>,
   pub readonly rows: List<Row>,
+  pub readonly sheets: List<Sheet>,
   bold: Choice,
   italic: Choice,
 }
@@ -33,7 +34,13 @@ pub type Transcript {
 // The problems are in the book's order.
 pub data Refused { problems: List<Problem> }
 
-pub fn transcribe(text: Str, table: LetterTable, take rules: Rules, width: Int) -> Transcript {
+pub fn transcribe(
+  text: Str,
+  table: LetterTable,
+  take rules: Rules,
+  width: Int,
+  pages: Paging? = none,
+) -> Transcript {
   // A book with an unknown character is never transcribed.
   claim if succeeds {
     every one in markup.parse(text).0 { spelling.is_known(table, one.char) }
@@ -89,12 +96,23 @@ pub fn transcribe(text: Str, table: LetterTable, take rules: Rules, width: Int) 
     every line in result.lines { lookalikes.is_clear_line(result, line) }
   }
 
+  // The rows are those lines, with or without pages. The pages hold them all, and are numbered.
+  claim if succeeds { result.rows == paging.spaced(result.lines) }
+  claim if succeeds {
+    if pages is some(asked) {
+      paging.is_cut(result.rows, asked.lines, result.sheets)
+        and paging.is_numbered(result.sheets, asked, width)
+    } else {
+      result.sheets == [Sheet { number: none, start: 0, end: result.rows.size }]
+    }
+  }
+
   claim if succeeds { identical(result.rules, old rules) }
 
   (letters, headings) = read_letters(text, table)
   bold = indicators.choose(slots_of(letters, :bold), rules.policy(:bold))
   italic = indicators.choose(slots_of(letters, :italic), rules.policy(:italic))
-  var transcript = Transcript { rules, letters, lines: [], rows: [], bold, italic }
+  var transcript = Transcript { rules, letters, lines: [], rows: [], sheets: [], bold, italic }
   transcript.lines = transcript.break_lines(headings, width)
   transcript.rows = paging.rows_of(transcript.lines)
   proof reads_book(transcript, :bold)
@@ -102,6 +120,7 @@ pub fn transcribe(text: Str, table: LetterTable, take rules: Rules, width: Int) 
 
   problems = lookalikes.problems_in(transcript)
   if not problems.is_empty() { fail Refused { problems } }
+  transcript.sheets = transcript.break_pages(pages, width)
   transcript
 }
 
@@ -205,6 +224,16 @@ fn stuck_message(reason: layout.Reason, first: Piece, width: Int) -> Text {
     :too_wide => "this letter and its signs don't fit on {line}"
     :false_continuation => "{line} that begins here could only end at a space, "
       + "with cells that would be read as the continuation sign"
+  }
+}
+
+fn Transcript.break_pages(self, pages: Paging?, width: Int) -> List<Sheet> {
+  asked = pages else return [Sheet { number: none, start: 0, end: @rows.size }]
+  paging.break_pages(@rows, asked, width) catch paging.Stuck { row } {
+    :text(line) = @rows[row] else panic("a page doesn't begin with an empty line")
+    message = "a page of {asked.lines} lines that begins here could only end "
+      + "with a heading or a divided word"
+    fail Refused { problems: [Problem { position: @letters[line.start].position, message }] }
   }
 }
 
@@ -334,13 +363,23 @@ pub fn Transcript.cells_on(self, line: Line) -> List<Cell> {
 }
 
 pub fn Transcript.braille(self, format: Format = :unicode) -> Text {
-  // The text is each line's cells, and then a line break. The cells are the same in either format.
-  claim utf8_chars(result) == @rows.flat_map(row => cells.line_codes(@cells_in(row), format))
+  // The text is each sheet's lines, and a form feed after a page. The cells are the same in either
+  // format.
+  claim utf8_chars(result) == @sheets.flat_map(sheet => @sheet_codes(sheet, format))
 
   var text = ""
-  for row in @rows {
+  for sheet in @sheets { text.add(@sheet_text(sheet, format)) }
+  text
+}
+
+fn Transcript.sheet_text(self, sheet: Sheet, format: Format) -> Text {
+  claim utf8_chars(result) == @sheet_codes(sheet, format)
+
+  var text = ""
+  for row in @rows[sheet.start..sheet.end] {
     text.add(cells.as_line(if row is :text(line) { @cells_on(line) } else { [] }, format))
   }
 
-  text
+  number = sheet.number else return text
+  cells.as_line(number.cells(), format) + text + "\u{c}"
 }

@@ -35,6 +35,20 @@ spec fn Transcript.cells_in(self, row: Row) -> List<Cell> {
   if row is :text(line) { @row(line) } else { [] }
 }
 
+pub spec fn Transcript.rows_on(self, sheet: Sheet) -> [Row] {
+  if sheet.start <= sheet.end <= @rows.size { @rows[sheet.start..sheet.end] } else { [] }
+}
+
+// A page has its number's line before its rows, and a form feed after them.
+spec fn Transcript.sheet_codes(self, sheet: Sheet, format: Format) -> List<Int> {
+  text = @rows_on(sheet).flat_map(row => cells.line_codes(@cells_in(row), format))
+  if sheet.number is some(number) {
+    cells.line_codes(number.row(), format) + text + [12]
+  } else {
+    text
+  }
+}
+
 // Unless it's the last of its paragraph, the line ends with the cells of the continuation sign
 // exactly when it divides a word.
 spec fn Transcript.shows_division(self, line: Line) -> Bool {
@@ -43,9 +57,13 @@ spec fn Transcript.shows_division(self, line: Line) -> Bool {
     or cells.ends_with(@row(line), @rules.continuation) == (next.gap == :joined)
 }
 
-// What a reader makes of all the lines. `signs_on` is proved to write just these tokens.
+// What a reader makes of all the sheets. `signs_on` is proved to write just these tokens.
 spec fn Transcript.read_back(self, style: Style) -> Reader {
-  read_lines(page_reading.beginning(), @marked().tokens_in(@rows), style, @rules.policy(style))
+  read_pages(
+    @sheets.map(sheet => @marked().tokens_in(@rows_on(sheet))),
+    style,
+    @rules.policy(style),
+  )
 }
 
 // The reader finds every letter once and in order, in the same words and paragraphs, and with the
