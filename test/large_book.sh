@@ -29,3 +29,19 @@ braille marks --out braille
 awk 'BEGIN { for (i = 0; i < 100000; i++) print "क@" }' > unknown
 if braille unknown 2> errors; then exit 1; fi
 [ "$(count 'unknown character @' errors)" -eq 100000 ]
+
+# 300,000 words again, with a chapter or a section before every fifth paragraph, in pages of BRF.
+awk 'BEGIN {
+  for (i = 0; i < 50000; i++) {
+    if (i % 5 == 0) print (i % 500 ? "## _पाठ_" : "# _पाठ_")
+    print "_नेपाल **सुन्दर** छ, हामी घर जान्छौं।_\n"
+  }
+}' > chapters
+braille chapters --brf --out unpaged
+braille chapters --brf --page-lines 25 --out paged --proof proof
+pages=$(tr -cd '\f' < paged | wc -c)
+[ "$(grep -c '^Page .*, line 1: ' proof)" -eq "$pages" ]
+[ "$(grep -c '^Page ' proof)" -eq "$(wc -l < paged)" ]
+grep -q "^Page $pages, line 1: " proof
+awk 'NR > 1 && !/^\f/ && !/^\r$/' paged > paged_text
+awk '!/^\r$/' unpaged | cmp - paged_text

@@ -122,10 +122,22 @@ pub fn cell_of(char: Char) -> Int {
   cell
 }
 
+pub fn digit_print(digit: Int) -> Char { "०१२३४५६७८९".char_list()[digit] }
+
+// Only page numbers have the digits from २ up. They have the cells of ० and १ in turn, so they're
+// no new spelling for a reader to know.
+pub fn House.digit_dots(self, digit: Int) -> Dots {
+  @glyphs[Int(if digit % 2 == 0 { Glyph.zero } else { Glyph.one })]
+}
+
 pub fn House.letters_file(self) -> Text {
   var text = "halant U+094D {dots_text(@halant)}\nignore U+200D\n"
   for glyph in Glyph.all {
     text.add("{glyph.kind} {glyph.print} {dots_text(@glyphs[Int(glyph)])}\n")
+  }
+
+  for digit in 2..=9 {
+    text.add("digit {digit_print(digit)} {dots_text(@digit_dots(digit))}\n")
   }
 
   helpers = [

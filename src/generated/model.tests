@@ -1,14 +1,15 @@
 // A slow, plain transcriber, written from README.md and NOTES.md. It shares no code with the
 // program.
 import ./books { Book, Letter }
-import ./house { Dots, House, style_names }
+import ./house { Dots, House, digit_print, style_names }
 import ./reader { Role, State }
 
 // One sign, as the proof copy should give it. `letter` is the index of the letter that it goes
-// with.
-pub data Row { dots: Dots, role: Role, meaning: Text, letter: Size }
+// with, unless it's in a page's number.
+pub data Row { dots: Dots, role: Role, meaning: Text, letter: Size = 0, is_in_book: Bool = true }
 
-// The letter that would begin a line which has no place to end, and what its report should say.
+// The letter that would begin a line or a page with no place to end, and what its report should
+// say.
 pub data Stuck { letter: Size, says: Text }
 
 fn ends_word(book: Book, at: Size) -> Bool { book.letters.get(at + 1)?.gap != :joined }
@@ -168,3 +169,68 @@ fn centered(line: [Row], width: Int) -> List<Row> {
 }
 
 pub fn cells_of(line: [Row]) -> Dots { line.flat_map(row => row.dots) }
+
+fn number_line(house: House, number: Int, width: Int) -> List<Row> {
+  var parts = List<(Dots, Text)>()
+  if not house.number.is_empty() { parts.push((house.number, "number sign")) }
+  for byte in "{number}".bytes {
+    digit = Int(byte - '0')
+    parts.push((house.digit_dots(digit), "{digit_print(digit)} digit"))
+  }
+
+  rows = parts.map(((dots, name)) => Row {
+    dots,
+    role: :letter,
+    meaning: "{name} of page number {number}",
+    is_in_book: false,
+  })
+
+  blank = Row { dots: [0], role: :blank, meaning: "sets the page number at the right edge" }
+  List.filled(width - cells_of(rows).size, blank) + rows
+}
+
+fn is_heading(book: Book, line: [Row]) -> Bool {
+  line.first() is some(row) and book.letters[row.letter].block != :text
+}
+
+fn begins_chapter_page(book: Book, line: [Row]) -> Bool {
+  first = line.first() else return false
+  letter = book.letters[first.letter]
+  follows_heading = book.letters.get(first.letter - 1) is some(before) and before.block != :text
+  letter.block == :chapter and letter.gap == :paragraph and not follows_heading
+}
+
+// Fills each page, and then moves back the lines that can't end it. Each number has to fit.
+pub fn pages_of(
+  book: Book,
+  house: House,
+  width: Int,
+  most: Int,
+  first: Int,
+) -> List<List<List<Row>>> {
+  var left = lines_of(book, house, width), pages = List<List<List<Row>>>()
+  while not left.is_empty() {
+    if left[0].is_empty() { _ = left.remove(0) }
+    var page: List<List<Row>> = [left.remove(0)]
+    while page.size + 1 < most
+        and left.first() is some(next)
+        and not begins_chapter_page(book, next) {
+      page.push(left.remove(0))
+    }
+
+    while not left.is_empty() {
+      last = page.last()
+        else fail Stuck { letter: left[0][0].letter, says: "a page of {most} lines" }
+      if not (last.is_empty() or is_heading(book, last) or last.last()?.role == :continuation) {
+        break
+      }
+
+      left.insert(0, page.remove(page.size - 1))
+    }
+
+    page.insert(0, number_line(house, first + pages.size, width))
+    pages.push(page)
+  }
+
+  pages
+}

@@ -2,15 +2,22 @@
 import /src/book { Problem }
 import /src/indicator_rules
 import /src/letter_table
+import /src/page_numbers
+import /src/paging { Paging }
 import /src/proof_copy
 import /src/transcript { Refused, Transcript }
 import ./books { Book }
 import ./house { House }
 import ./model { Stuck }
 
-pub fn transcribed(book: Book, house: House, width: Int) -> Transcript {
+// The most lines on a page, and the first page's number.
+pub type Pages = (Int, Int)
+
+pub fn transcribed(book: Book, house: House, width: Int, pages: Pages? = none) -> Transcript {
   table = letter_table.parse(house.letters_file())
-  transcript.transcribe(book.text, table, indicator_rules.parse(house.rules_file()), width)
+  numerals = page_numbers.numerals_in(table) else panic("the table has every digit")
+  asked = pages.map(((lines, first)) => Paging { lines, first, numerals })
+  transcript.transcribe(book.text, table, indicator_rules.parse(house.rules_file()), width, asked)
 }
 
 // The proof copy's part for each line.
@@ -21,8 +28,8 @@ pub fn explanations(done: Transcript) -> List<Text> {
 }
 
 // Empty if the book is accepted.
-pub fn problems(book: Book, house: House, width: Int) -> List<Problem> {
-  _ = transcribed(book, house, width) catch e {
+pub fn problems(book: Book, house: House, width: Int, pages: Pages? = none) -> List<Problem> {
+  _ = transcribed(book, house, width, pages) catch e {
     Refused(refused) = e else panic("the table and the rules are valid")
     return refused.problems
   }
@@ -30,8 +37,8 @@ pub fn problems(book: Book, house: House, width: Int) -> List<Problem> {
   []
 }
 
-pub fn expect_stuck(book: Book, house: House, width: Int, stuck: Stuck) {
-  [problem] = problems(book, house, width) else panic("one letter is reported")
+pub fn expect_stuck(book: Book, house: House, width: Int, stuck: Stuck, pages: Pages? = none) {
+  [problem] = problems(book, house, width, pages) else panic("one letter is reported")
   expect problem.position.text() == book.letters[stuck.letter].place
   expect problem.message.starts_with(stuck.says)
 }

@@ -9,9 +9,9 @@ import ./reader
 
 type Width = Int where 1 <= it <= 40
 
-fn expect_explained(proof: Str, index: Size, rows: [Row], book: Book) {
+pub fn expect_explained(proof: Str, name: Str, rows: [Row], book: Book) {
   [title, heading, ..] = proof.lines() else panic("a line has a title and a heading")
-  braille = title.strip_prefix("Line {index + 1}: ") else panic("the title has the line's number")
+  braille = title.strip_prefix("{name}: ") else panic("the title has the line's number")
   expect braille.char_list().map(cell_of) == model.cells_of(rows)
   if rows.is_empty() {
     expect proof.trim_end().lines()[1..] == ["empty line before a heading"]
@@ -24,7 +24,12 @@ fn expect_explained(proof: Str, index: Size, rows: [Row], book: Book) {
   expect explained.size == rows.size
   for at, row in rows {
     columns = explained[at].words().list()
-    place = if row.role == :blank { "" } else { "{book.letters[row.letter].place} " }
+    place = if row.role == :blank or not row.is_in_book {
+      ""
+    } else {
+      "{book.letters[row.letter].place} "
+    }
+
     expect columns[0] == "{model.cells_of(rows[..at]).size + 1}"
     expect columns[1].char_list().map(cell_of) == row.dots
     expect columns[2..].join(" ") == "{dots_text(row.dots)} {place}{row.meaning}"
@@ -40,7 +45,9 @@ fn expect_as_modeled(book: Book, house: House, width: Int) {
   expect reader.lines_of(done.braille()) == lines.map(model.cells_of)
   proofs = program.explanations(done)
   expect proofs.size == lines.size
-  for index, rows in lines { expect_explained(proofs[index], index, rows, book) }
+  for index, rows in lines {
+    expect_explained(proofs[index], "Line {index + 1}", rows, book)
+  }
 }
 
 test "each sign has its cell, dots, place and meaning" (

@@ -30,7 +30,7 @@ fn expect_reads_back(keys: [Typed], house: House, width: Int, blocks: [Block] = 
 }
 
 // Every cell of every letter is there in order, with its gap, its emphasis and any passage sign.
-fn expect_same_book(page: [Seen], book: Book, house: House) {
+pub fn expect_same_book(page: [Seen], book: Book, house: House) {
   var next = 0
   for at, letter in book.letters {
     var opens_passage = [false, false], gap = letter.gap

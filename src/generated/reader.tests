@@ -57,6 +57,18 @@ pub fn signs_on(line: [Int], house: House, may_continue: Bool) -> List<Sign> {
 // Two blank cells begin a paragraph, and more of them center a heading's line.
 pub fn margin_of(line: [Int]) -> Size { line.find_where(cell => cell != 0) else line.size }
 
+// The lines of these pages without their numbers, and with an empty line before a heading that
+// begins any page but the first.
+pub fn text_of(pages: [List<Dots>]) -> List<Dots> {
+  var lines = List<Dots>()
+  for at, page in pages {
+    if at > 0 and margin_of(page[1]) > 2 { lines.push([]) }
+    lines.extend(page[1..])
+  }
+
+  lines
+}
+
 fn begins_paragraph(line: [Int]) -> Bool { line.is_empty() or margin_of(line) == 2 }
 
 pub fn read(lines: [Dots], house: House) -> List<List<Seen>> {

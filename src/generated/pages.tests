@@ -1,0 +1,115 @@
+// Generates books with headings, and holds their pages against the plain transcriber's, against the
+// same run without pages, and against what a reader finds on them.
+import /src/transcript { Refused, Transcript }
+import ./books { Block, Book, Typed, book_of }
+import ./house { Dots, Habits, House, cell_of, nepali, with_crowded_letters }
+import ./model { Row }
+import ./program
+import ./proof_rows
+import ./read_back
+import ./reader
+
+type Width = Int where 12 <= it <= 28
+type PageLines = Int where 2 <= it <= 12
+type FirstPage = Int where 1 <= it <= 100
+
+// The lines of each page, with its number's first.
+fn pages_in(braille: Str) -> List<List<Dots>> {
+  pages = braille.split('\u{c}').list()
+  expect pages.last() == ""
+  expect pages[..pages.size - 1].all(page => page.ends_with("\n"))
+  pages[..pages.size - 1].map(reader.lines_of)
+}
+
+fn expect_as_modeled(done: Transcript, pages: [List<List<Row>>], book: Book, first: Int) {
+  expect pages_in(done.braille()) == pages.map(page => page.map(model.cells_of))
+  proofs = program.explanations(done)
+  var count = 0
+  for at, page in pages {
+    for index, rows in page {
+      title = "Page {first + at}, line {index + 1}"
+      proof_rows.expect_explained(proofs[count], title, rows, book)
+      count += 1
+    }
+  }
+
+  expect count == proofs.size
+}
+
+// The ticket's rules that must hold, judged from the cells alone.
+fn expect_no_harm(paged: Str, unpaged: Str, house: House, most: Int) {
+  pages = pages_in(paged)
+  expect reader.text_of(pages) == reader.lines_of(unpaged)
+  for at, page in pages {
+    expect 2 <= page.size <= most and not page[1].is_empty()
+    if at + 1 < pages.size {
+      last = page[page.size - 1]
+      expect not last.is_empty() and reader.margin_of(last) <= 2
+      expect last.last_items(house.continuation.size) != house.continuation
+    }
+  }
+}
+
+const brf: Str = ` A1B'K2L@CIF/MSP"E3H9O6R^DJG>NTQ,*5<-U8V.%[$+X!&;:4\0Z7(_?W]#Y)=`
+
+fn expect_same_cells(done: Transcript) {
+  expected = done.braille().char_list().map(char => match char {
+    '\n' => "\r\n"
+    '\u{c}' => "\u{c}"
+    else => "{Char(brf[Int(char) - 0x2800])}"
+  })
+
+  expect done.braille(:brf) == expected.join("")
+}
+
+fn expect_paged(book: Book, house: House, width: Int, most: Int, first: Int) {
+  pages = model.pages_of(book, house, width, most, first) catch stuck {
+    return program.expect_stuck(book, house, width, stuck, (most, first))
+  }
+
+  done = program.transcribed(book, house, width, (most, first))
+  expect_as_modeled(done, pages, book, first)
+  expect_no_harm(done.braille(), program.transcribed(book, house, width).braille(), house, most)
+  seen = reader.read(reader.text_of(pages_in(done.braille())), house)
+  read_back.expect_same_book(seen.flat_map(line => line), book, house)
+  expect_same_cells(done)
+}
+
+test "pages are as the model has them, and change nothing that's read" (
+  keys: List<Typed>,
+  blocks: List<Block>,
+  habits: [Habits; 2],
+  seed: u32,
+  width: Width,
+  most: PageLines,
+  first: FirstPage,
+) {
+  // With text after each heading, fewer books are refused.
+  for kinds in [blocks, blocks.flat_map(block => [Block.text, block])] {
+    for house in [nepali(habits), with_crowded_letters(habits, seed)] {
+      expect_paged(book_of(keys, house, kinds), house, width, most, first)
+    }
+  }
+}
+
+table Paragraph | block: Block | letters: Size {
+  short         | :text        | 1
+  divided       | :text        | 8
+  chapter       | :chapter     | 1
+  section       | :section     | 1
+  long_section  | :section     | 3
+}
+
+test "any four paragraphs are paged as the model has them" {
+  kinds = [each(Paragraph.all), each(Paragraph.all), each(Paragraph.all), each(Paragraph.all)]
+  house = nepali([Habits { threshold: 2, marks_last_word: false, repeats: true }; 2])
+  keys = kinds.flat_map(kind => List.filled_by(kind.letters, at => Typed {
+    before: if at == 0 { :blank_line } else { :nothing },
+    glyph: :ka,
+    has_halant: false,
+    markings: [:plain, :kept],
+  }))
+
+  book = book_of(keys, house, kinds.map(kind => kind.block))
+  for most in 2..=7 { expect_paged(book, house, 9, most, 9) }
+}
