@@ -9,15 +9,21 @@ pub const blank: Cell = 0
 // Reads cells such as "45-23". A table has no way to write the blank cell, which only ever
 // separates words.
 pub fn parse(dots: Str) -> Cells? {
+  claim if result is some(cells) { not cells.has(blank) }
+
   var cells = List<Cell>()
   for group in dots.split('-') { cells.push(try parse_cell(group)) }
   Cells.of(cells)
 }
 
 fn parse_cell(dots: Str) -> Cell? {
+  claim result != blank
+
   if dots.is_empty() { return none }
   var cell: u8 = 0
-  for digit in dots.bytes {
+  for at, digit in dots.bytes {
+    invariant at == 0 or cell != 0
+
     if digit is not '1'..='6' { return none }
     dot = u8(1) << (digit - '1')
     if (cell & dot) != 0 { return none }
@@ -37,6 +43,13 @@ fn dots_of(cell: Cell) -> Text {
   }
 
   dots
+}
+
+// Like `List.filled`, but with no limit on its size, since a margin has none.
+pub spec fn repeated<T: Exact>(count: Int, item: T) -> List<T> {
+  claim result.size == max(count, 0) and every one in result { identical(one, item) }
+
+  if count <= 0 { [] } else { repeated(count - 1, item) + [item] }
 }
 
 pub spec fn ends_with(row: [Cell], sign: [Cell]) -> Bool {

@@ -37,6 +37,8 @@ pub type Rules {
   italic: Policy,
 }
   claim can_be_told_apart(@signs)
+  // So a line's margin is never part of what looks like the continuation sign.
+  claim not @continuation.has(cells.blank)
 
 // Two indicators only share their cells if they do the same thing to the same style.
 spec fn can_be_told_apart(signs: Map<Indicator, Cells>) -> Bool {

@@ -115,6 +115,7 @@ fn Reader.read_line(edit self, chars: [Char], line: Int) {
   while at < chars.size {
     invariant level <= at <= chars.size
     invariant text_among(@printed) == text_among(old @printed) + text_on(chars, line, at)
+    invariant not (is_escaped(chars, at) and chars.get(at) is some('\\' | '#'))
 
     char = chars[at]
     position = Position { line, column: at + 1 }
@@ -138,6 +139,8 @@ fn Reader.read_markers(edit self, chars: [Char], start: Size, line: Int) -> Int 
   claim start <= result <= chars.size
     and text_on(chars, line, result) == text_on(chars, line, start)
   claim text_among(@printed) == text_among(old @printed)
+  claim every at in start..result { is_marker(chars[at]) }
+  claim result == chars.size or not is_marker(chars[result])
 
   end = start + (chars[start..].find_where(char => not is_marker(char)) else chars.size - start)
   follows_text = start > 0 and not is_space(chars[start - 1])

@@ -44,7 +44,7 @@ fn Numerals.spell(self, value: u64) -> List<Frozen<Symbol>> {
 }
 
 pub spec fn PageNumber.row(self) -> List<Cell> {
-  List.filled(@margin, cells.blank) + @symbols.flat_map(symbol => symbol.cells)
+  cells.repeated(@margin, cells.blank) + @symbols.flat_map(symbol => symbol.cells)
 }
 
 pub fn PageNumber.cells(self) -> List<Cell> {

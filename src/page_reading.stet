@@ -55,7 +55,9 @@ pub spec fn read_tokens(reader: Reader, tokens: [Token], style: Style, policy: P
   read_token(read_tokens(reader, tokens[..tokens.size - 1], style, policy), last, style, policy)
 }
 
-spec fn margin_of(line: [Token]) -> Int { line.find_where(token => token != :blank) else line.size }
+pub spec fn margin_of(line: [Token]) -> Int {
+  line.find_where(token => token != :blank) else line.size
+}
 
 // An empty line or an indent of two cells begins a paragraph. A wider margin only centers a
 // heading's line. A line ends a word unless it has the continuation sign.

@@ -122,6 +122,14 @@ fn page_end(rows: [Row], most: PageLines, start: Size) -> Size {
 
   var end: Size? = none
   for at in start..start + min(rows.size - start, most - 1) {
+    // `end` is the last good place so far, and the page hasn't run into a chapter.
+    invariant if end is some(found) { found <= at and is_good_page(rows, most, start, found) }
+    invariant every other in (end else start) + 1..=at {
+      not is_good_page(rows, most, start, other)
+    }
+
+    invariant every row in start + 1..at { not needs_new_page(rows, row) }
+
     if at > start and begins_page(rows, at) { break }
     if may_end_page(rows, at) { end = at + 1 }
   }

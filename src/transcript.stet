@@ -1,5 +1,5 @@
 // A book in braille: its letters, their indicators, and the signs on each line.
-part transcript_terms, proofs/transcript
+part transcript_terms, proofs/transcript, proofs/pages
 
 import ./book { Block, Gap, Position, Problem }
 import ./cells { Cell, Format }
@@ -86,6 +86,11 @@ pub fn transcribe(
     every line in result.lines { result.row(line).size <= width }
   }
 
+  // A paragraph is indented by two cells, and each line of a heading is centered.
+  claim if succeeds {
+    every line in result.lines { result.is_placed(line, width) }
+  }
+
   // A reader of the cells never joins two words, or takes one word for two.
   claim if succeeds {
     every line in result.lines { result.shows_division(line) }
@@ -98,13 +103,12 @@ pub fn transcribe(
 
   // The rows are those lines, with or without pages. The pages hold them all, and are numbered.
   claim if succeeds { result.rows == paging.spaced(result.lines) }
+  claim if succeeds { is_paged(result.rows, pages, result.sheets) }
+  claim if succeeds and pages is some(asked) { paging.is_numbered(result.sheets, asked, width) }
+
+  // A reader never has to turn the page after a heading, an empty line or half a word.
   claim if succeeds {
-    if pages is some(asked) {
-      paging.is_cut(result.rows, asked.lines, result.sheets)
-        and paging.is_numbered(result.sheets, asked, width)
-    } else {
-      result.sheets == [Sheet { number: none, start: 0, end: result.rows.size }]
-    }
+    every at in 0..result.sheets.size - 1 { result.ends_well(result.sheets[at]) }
   }
 
   claim if succeeds { identical(result.rules, old rules) }
@@ -115,12 +119,13 @@ pub fn transcribe(
   var transcript = Transcript { rules, letters, lines: [], rows: [], sheets: [], bold, italic }
   transcript.lines = transcript.break_lines(headings, width)
   transcript.rows = paging.rows_of(transcript.lines)
-  proof reads_book(transcript, :bold)
-  proof reads_book(transcript, :italic)
 
   problems = lookalikes.problems_in(transcript)
   if not problems.is_empty() { fail Refused { problems } }
   transcript.sheets = transcript.break_pages(pages, width)
+  proof reads_book(transcript, pages, :bold)
+  proof reads_book(transcript, pages, :italic)
+  proof ends_pages_well(transcript, pages)
   transcript
 }
 
@@ -187,9 +192,14 @@ fn Transcript.break_lines(self, headings: Headings, width: Int) -> List<Line> {
     every line in result { @row(line).size <= width and @shows_division(line) }
   }
 
+  claim if succeeds {
+    every line in result { @is_placed(line, width) }
+  }
+
   var pieces = List<Piece>(), block = Block.text
   for at, letter in @letters {
     invariant pieces.size == at and measures(pieces, @marked(), @rules)
+    invariant keeps_blocks(pieces) and (at == 0 or pieces[at - 1].block == block)
 
     if letter.gap == :paragraph { block = headings.get(letter.position.line) else :text }
     signs = @signs_of(at)
@@ -204,9 +214,14 @@ fn Transcript.break_lines(self, headings: Headings, width: Int) -> List<Line> {
     fail Refused { problems: [Problem { position: @letters[piece].position, message }] }
   }
 
-  prove every line in lines { @row(line).size <= width and @shows_division(line) } by {
-    fills_as_measured(pieces, @marked(), @rules, line.start, line.end)
-    joins_rows(@rules, @marked().tokens_between(line.start, line.end), [Token.continuation])
+  prove every line in lines {
+    @row(line).size <= width and @shows_division(line) and @is_placed(line, width)
+  } by {
+    writes_as_measured(self, pieces, page, line)
+  }
+
+  prove every line in lines { pieces[line.end - 1].block == line.block } by {
+    has_one_block(pieces, line.start, line.end)
   }
 
   lines
@@ -228,6 +243,9 @@ fn stuck_message(reason: layout.Reason, first: Piece, width: Int) -> Text {
 }
 
 fn Transcript.break_pages(self, pages: Paging?, width: Int) -> List<Sheet> {
+  claim if succeeds { is_paged(@rows, pages, result) }
+  claim if succeeds and pages is some(asked) { paging.is_numbered(result, asked, width) }
+
   asked = pages else return [Sheet { number: none, start: 0, end: @rows.size }]
   paging.break_pages(@rows, asked, width) catch paging.Stuck { row } {
     :text(line) = @rows[row] else panic("a page doesn't begin with an empty line")
@@ -312,10 +330,11 @@ pub fn Transcript.signs_on(self, line: Line) -> List<Placed> {
 
   claim result.map(one => one.sign) == @line_signs(line)
 
+  proof splits_signs_on(@marked(), line)
   var placed = List.filled(line.margin, Placed { sign: :blank, letter: line.start })
   for letter in line.start..line.end {
     invariant placed.map(one => one.sign)
-      == List.filled(line.margin, Sign.blank)
+      == cells.repeated(line.margin, Sign.blank)
         + @marked().tokens_between(line.start, letter).flat_map(signs_in)
 
     spec earlier = placed.map(one => one.sign)
@@ -376,10 +395,15 @@ fn Transcript.sheet_text(self, sheet: Sheet, format: Format) -> Text {
   claim utf8_chars(result) == @sheet_codes(sheet, format)
 
   var text = ""
-  for row in @rows[sheet.start..sheet.end] {
+  rows = @rows[sheet.start..sheet.end]
+  for at, row in rows {
+    invariant utf8_chars(text) == @codes_of(rows[..at], format)
+
     text.add(cells.as_line(if row is :text(line) { @cells_on(line) } else { [] }, format))
   }
 
   number = sheet.number else return text
-  cells.as_line(number.cells(), format) + text + "\u{c}"
+  page = cells.as_line(number.cells(), format) + text
+  proof utf8_push(page, 12)
+  page + "\u{c}"
 }

@@ -39,9 +39,13 @@ pub spec fn Transcript.rows_on(self, sheet: Sheet) -> [Row] {
   if sheet.start <= sheet.end <= @rows.size { @rows[sheet.start..sheet.end] } else { [] }
 }
 
+spec fn Transcript.codes_of(self, rows: [Row], format: Format) -> List<Int> {
+  rows.flat_map(row => cells.line_codes(@cells_in(row), format))
+}
+
 // A page has its number's line before its rows, and a form feed after them.
 spec fn Transcript.sheet_codes(self, sheet: Sheet, format: Format) -> List<Int> {
-  text = @rows_on(sheet).flat_map(row => cells.line_codes(@cells_in(row), format))
+  text = @codes_of(@rows_on(sheet), format)
   if sheet.number is some(number) {
     cells.line_codes(number.row(), format) + text + [12]
   } else {
@@ -55,6 +59,30 @@ spec fn Transcript.shows_division(self, line: Line) -> Bool {
   next = @letters.get(line.end) else return true
   next.gap == :paragraph
     or cells.ends_with(@row(line), @rules.continuation) == (next.gap == :joined)
+}
+
+// The blank cells before a line: two for a paragraph, and for a heading as many as there's room for
+// after it, or one less. That's at least three, so it can't be taken for an indent.
+spec fn Transcript.is_placed(self, line: Line, width: Int) -> Bool {
+  right = width - @row(line).size
+  line.gap == @letters.get(line.start)?.gap
+    and if line.block == :text {
+      line.margin == if line.gap == :paragraph { 2 } else { 0 }
+    } else {
+      line.margin >= 3 and (right == line.margin or right == line.margin + 1)
+    }
+}
+
+spec fn is_paged(rows: [Row], pages: Paging?, sheets: [Sheet]) -> Bool {
+  if pages is some(asked) { return paging.is_cut(rows, asked.lines, sheets) }
+  sheets is [all] and all.number is none and all.start == 0 and all.end == rows.size
+}
+
+// The sheet's last line has letters, isn't centered, and is followed by a new word.
+spec fn Transcript.ends_well(self, sheet: Sheet) -> Bool {
+  @rows_on(sheet).last() is some(:text(line))
+    and line.margin <= 2
+    and @letters.get(line.end)?.gap != :joined
 }
 
 // What a reader makes of all the sheets. `signs_on` is proved to write just these tokens.

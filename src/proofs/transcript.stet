@@ -61,7 +61,7 @@ spec fn Marked.divides_word(self, end: Int) -> Bool {
 }
 
 spec fn Marked.tokens_on(self, line: Line) -> List<Token> {
-  tokens = List.filled(line.margin, Token.blank) + @tokens_between(line.start, line.end)
+  tokens = cells.repeated(line.margin, Token.blank) + @tokens_between(line.start, line.end)
   if @divides_word(line.end) { tokens + [Token.continuation] } else { tokens }
 }
 
@@ -69,12 +69,24 @@ spec fn Marked.tokens_in(self, rows: [Row]) -> List<List<Token>> {
   rows.map(row => if row is :text(line) { @tokens_on(line) } else { [] })
 }
 
-// The lines take up the first `count` letters in order, and none has a paragraph break inside it.
+// The line has letters of just one paragraph, and its margin shows what kind of line it is.
+spec fn is_line_of(line: Line, letters: [Letter]) -> Bool {
+  line.start < line.end <= letters.size
+    and (every at in line.start + 1..line.end { letters[at].gap != :paragraph })
+    and line.gap == letters[line.start].gap
+    and if line.block == :text {
+      line.margin == if line.gap == :paragraph { 2 } else { 0 }
+    } else {
+      line.margin > 2
+    }
+}
+
+// The lines take up the first `count` letters in order, and a paragraph's are all of one kind.
 spec fn takes_up(lines: [Line], letters: [Letter], count: Int) -> Bool {
   (lines.last()?.end else 0) == count and every index, line in lines {
     line.start == (if index == 0 { 0 } else { lines[index - 1].end })
-      and line.start < line.end <= letters.size
-      and every at in line.start + 1..line.end { letters[at].gap != :paragraph }
+      and is_line_of(line, letters)
+      and (index == 0 or line.gap == :paragraph or line.block == lines[index - 1].block)
   }
 }
 
@@ -176,27 +188,71 @@ proof fn reads_between(book: Marked, start: Int, end: Int, style: Style, policy:
 proof fn shows_its_gaps(book: Marked, start: Int, end: Int) {
   require book.is_whole() and 0 <= start < end <= book.letters.size
   claim book.tokens_between(start, end).size > 0
-  claim (book.tokens_between(start, end)[0] is :blank) == (book.letters[start].gap == :paragraph)
+  claim book.tokens_between(start, end)[0] is not :blank
   claim book.tokens_between(start, end).last() is not some(:continuation)
   decreases end - start
 
   if end - 1 > start { shows_its_gaps(book, start, end - 1) }
 }
 
+proof fn shows_its_margin(book: Marked, line: Line) {
+  require book.is_whole() and line.start < line.end <= book.letters.size
+  claim book.tokens_on(line).size > line.margin
+  claim page_reading.margin_of(book.tokens_on(line)) == line.margin
+
+  shows_its_gaps(book, line.start, line.end)
+  prove book.tokens_on(line)[line.margin] is not :blank
+}
+
+// Reading a line goes from the gap before its first letter to the one after its last.
+proof fn reads_line(book: Marked, line: Line, reader: Reader, style: Style, policy: Policy) {
+  require book.is_whole() and is_line_of(line, book.letters)
+  require (if line.margin == 2 { cross(reader, :paragraph, policy) } else { reader })
+    == cross(book.reader_at(style, policy, line.start), line.gap, policy)
+  claim page_reading.read_line(reader, book.tokens_on(line), style, policy)
+    == book.reader_after_line(style, policy, line.end)
+
+  shows_its_gaps(book, line.start, line.end)
+  shows_its_margin(book, line)
+  reads_between(book, line.start, line.end, style, policy)
+  tokens = book.tokens_between(line.start, line.end)
+  prove book.tokens_on(line)[line.margin..]
+    == if book.divides_word(line.end) { tokens + [Token.continuation] } else { tokens }
+}
+
+spec fn Marked.reader_after_line(self, style: Style, policy: Policy, end: Int) -> Reader {
+  cross(@reader_at(style, policy, end), if @divides_word(end) { :joined } else { :space }, policy)
+}
+
+spec fn Marked.read_rows(self, rows: [Row], style: Style, policy: Policy) -> Reader {
+  read_lines(page_reading.beginning(), @tokens_in(rows), style, policy)
+}
+
+proof fn reads_one_more(book: Marked, rows: [Row], row: Row, style: Style, policy: Policy) {
+  claim book.read_rows(rows + [row], style, policy) == page_reading.read_line(
+    book.read_rows(rows, style, policy),
+    if row is :text(line) { book.tokens_on(line) } else { [] },
+    style,
+    policy,
+  )
+
+  prove book.tokens_in(rows + [row])[..rows.size] == book.tokens_in(rows)
+}
+
 proof fn reads_lines(book: Marked, lines: [Line], count: Int, style: Style, policy: Policy) {
   require book.is_whole() and takes_up(lines, book.letters, count)
-  claim read_lines(page_reading.beginning(), book.tokens_in(paging.spaced(lines)), style, policy)
-    == cross(
-      book.reader_at(style, policy, count),
-      if book.divides_word(count) { :joined } else { :space },
-      policy,
-    )
+  claim book.read_rows(paging.spaced(lines), style, policy)
+    == book.reader_after_line(style, policy, count)
 
   if lines.last() is some(line) {
     earlier = lines[..lines.size - 1]
     reads_lines(book, earlier, line.start, style, policy)
-    shows_its_gaps(book, line.start, line.end)
-    reads_between(book, line.start, line.end, style, policy)
+    is_set_off = lines.size > 1 and line.block != :text and line.gap == :paragraph
+    above = if is_set_off { paging.spaced(earlier) + [Row.empty] } else { paging.spaced(earlier) }
+    prove paging.spaced(lines) == above + [Row.text(line)]
+    reads_one_more(book, paging.spaced(earlier), :empty, style, policy)
+    reads_one_more(book, above, :text(line), style, policy)
+    reads_line(book, line, book.read_rows(above, style, policy), style, policy)
   }
 }
 
@@ -225,9 +281,8 @@ proof fn finds_each(book: Marked, style: Style, policy: Policy, count: Int) {
   if count > 0 { finds_each(book, style, policy, count - 1) }
 }
 
-proof fn reads_book(transcript: Transcript, style: Style) {
-  require transcript.marked().is_whole()
-  require takes_up(transcript.lines, transcript.letters, transcript.letters.size)
+proof fn reads_book(transcript: Transcript, pages: Paging?, style: Style) {
+  require transcript.is_laid_out(pages)
   claim is_read_as_marked(
     transcript.read_back(style),
     transcript.marked(),
@@ -237,6 +292,7 @@ proof fn reads_book(transcript: Transcript, style: Style) {
 
   book = transcript.marked()
   reads_lines(book, transcript.lines, book.letters.size, style, transcript.rules.policy(style))
+  reads_past_pages(transcript, pages, style)
   finds_each(book, style, transcript.rules.policy(style), book.letters.size)
 }
 
@@ -269,6 +325,24 @@ proof fn splits_signs_between(book: Marked, start: Int, at: Int) {
       + book.tokens_of(at).flat_map(signs_in)
 }
 
+proof fn signs_blanks(count: Int) {
+  claim cells.repeated(count, Token.blank).flat_map(signs_in) == cells.repeated(count, Sign.blank)
+  decreases count
+
+  if count > 0 { signs_blanks(count - 1) }
+}
+
+proof fn splits_signs_on(book: Marked, line: Line) {
+  claim book.tokens_on(line).flat_map(signs_in)
+    == cells.repeated(line.margin, Sign.blank)
+      + book.tokens_between(line.start, line.end).flat_map(signs_in)
+      + if book.divides_word(line.end) { [Sign.continuation] } else { [] }
+
+  signs_blanks(line.margin)
+  margin = cells.repeated(line.margin, Token.blank)
+  flat_map_join(margin, book.tokens_between(line.start, line.end), signs_in)
+}
+
 spec fn row_of(rules: Rules, tokens: [Token]) -> List<Cell> {
   row_for(rules, tokens.flat_map(signs_in))
 }
@@ -295,4 +369,64 @@ proof fn fills_as_measured(pieces: [Piece], book: Marked, rules: Rules, start: I
     prove row_of(rules, blanks)
       == List.filled(layout.blanks_before(pieces[end - 1].gap, end - 1 == start), cells.blank)
   }
+}
+
+// A paragraph's pieces are all of one kind.
+spec fn keeps_blocks(pieces: [Piece]) -> Bool {
+  every at in 1..pieces.size {
+    pieces[at].gap == :paragraph or pieces[at].block == pieces[at - 1].block
+  }
+}
+
+proof fn has_one_block(pieces: [Piece], start: Int, end: Int) {
+  require keeps_blocks(pieces) and 0 <= start < end <= pieces.size
+  require every at in start + 1..end { pieces[at].gap != :paragraph }
+  claim pieces[end - 1].block == pieces[start].block
+  decreases end - start
+
+  if end - 1 > start { has_one_block(pieces, start, end - 1) }
+}
+
+proof fn writes_blanks(rules: Rules, count: Size) {
+  claim row_of(rules, cells.repeated(count, Token.blank)) == cells.repeated(count, cells.blank)
+  decreases count
+
+  if count > 0 {
+    writes_blanks(rules, count - 1)
+    prove cells.repeated(count, Token.blank)
+      == cells.repeated(count - 1, Token.blank) + [Token.blank]
+  }
+}
+
+proof fn ends_past_margin(margin: Size, row: [Cell], sign: [Cell]) {
+  require not sign.has(cells.blank)
+  claim cells.ends_with(cells.repeated(margin, cells.blank) + row, sign)
+    == cells.ends_with(row, sign)
+
+  whole = cells.repeated(margin, cells.blank) + row
+  if row.size < sign.size <= whole.size { prove whole[whole.size - sign.size..][0] != sign[0] }
+}
+
+proof fn writes_as_measured(transcript: Transcript, pieces: [Piece], page: Page, line: Line) {
+  require measures(pieces, transcript.marked(), transcript.rules)
+  require pieces.size == transcript.letters.size
+  require page.continuation == transcript.rules.continuation
+  require layout.is_good_line(pieces, page, line.start, line.end)
+  require layout.is_placed(pieces, page, line)
+  claim transcript.row(line).size <= page.width
+  claim transcript.shows_division(line)
+  claim transcript.is_placed(line, page.width)
+
+  rules = transcript.rules
+  margin = cells.repeated(line.margin, Token.blank)
+  tokens = transcript.marked().tokens_between(line.start, line.end)
+  filled = layout.filled_row(pieces, line.start, line.end)
+  fills_as_measured(pieces, transcript.marked(), rules, line.start, line.end)
+  writes_blanks(rules, line.margin)
+  joins_rows(rules, margin, tokens)
+  joins_rows(rules, margin + tokens, [Token.continuation])
+  row = cells.repeated(line.margin, cells.blank) + filled
+  prove transcript.row(line)
+    == if transcript.marked().divides_word(line.end) { row + rules.continuation } else { row }
+  ends_past_margin(line.margin, filled, rules.continuation)
 }
