@@ -21,9 +21,7 @@ fn parse_cell(dots: Str) -> Cell? {
 
   if dots.is_empty() { return none }
   var cell: u8 = 0
-  for at, digit in dots.bytes {
-    invariant at == 0 or cell != 0
-
+  for digit in dots.bytes {
     if digit is not '1'..='6' { return none }
     dot = u8(1) << (digit - '1')
     if (cell & dot) != 0 { return none }
@@ -82,12 +80,7 @@ fn as_brf(cells: [Cell]) -> Text {
   claim utf8_chars(result) == cells.map(cell => Int(brf[cell]))
 
   var text = ""
-  for at, cell in cells {
-    invariant utf8_chars(text) == cells[..at].map(one => Int(brf[one]))
-
-    text.push_char(Char(brf[cell]))
-  }
-
+  for cell in cells { text.push_char(Char(brf[cell])) }
   text
 }
 

@@ -29,8 +29,6 @@ pub fn rows_of(lines: [Line]) -> List<Row> {
 
   var rows = List<Row>()
   for at, line in lines {
-    invariant rows == spaced(lines[..at])
-
     if at > 0 and line.block != :text and line.gap == :paragraph { rows.push(:empty) }
     rows.push(:text(line))
   }
@@ -127,8 +125,6 @@ fn page_end(rows: [Row], most: PageLines, start: Size) -> Size {
     invariant every other in (end else start) + 1..=at {
       not is_good_page(rows, most, start, other)
     }
-
-    invariant every row in start + 1..at { not needs_new_page(rows, row) }
 
     if at > start and begins_page(rows, at) { break }
     if may_end_page(rows, at) { end = at + 1 }

@@ -403,7 +403,5 @@ fn Transcript.sheet_text(self, sheet: Sheet, format: Format) -> Text {
   }
 
   number = sheet.number else return text
-  page = cells.as_line(number.cells(), format) + text
-  proof utf8_push(page, 12)
-  page + "\u{c}"
+  cells.as_line(number.cells(), format) + text + "\u{c}"
 }

@@ -38,22 +38,6 @@ proof fn spaces_in_order(lines: [Line], letters: [Letter], count: Int) {
   }
 }
 
-proof fn reads_lines_in_two(
-  reader: Reader,
-  a: [List<Token>],
-  b: [List<Token>],
-  style: Style,
-  policy: Policy,
-) {
-  claim read_lines(reader, a + b, style, policy)
-    == read_lines(read_lines(reader, a, style, policy), b, style, policy)
-  decreases b.size
-
-  if b.size > 0 {
-    reads_lines_in_two(reader, a, b[..b.size - 1], style, policy)
-  }
-}
-
 proof fn reads_rows_in_two(
   book: Marked,
   rows: [Row],
@@ -65,16 +49,6 @@ proof fn reads_rows_in_two(
   require 0 <= start <= end <= rows.size
   claim book.read_rows(rows[..end], style, policy) == read_lines(
     book.read_rows(rows[..start], style, policy),
-    book.tokens_in(rows[start..end]),
-    style,
-    policy,
-  )
-
-  above = book.tokens_in(rows[..start])
-  prove book.tokens_in(rows[..end]) == above + book.tokens_in(rows[start..end])
-  reads_lines_in_two(
-    page_reading.beginning(),
-    above,
     book.tokens_in(rows[start..end]),
     style,
     policy,

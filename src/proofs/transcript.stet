@@ -179,8 +179,6 @@ proof fn reads_between(book: Marked, start: Int, end: Int, style: Style, policy:
   earlier = book.tokens_between(start, at)
   blanks = blank_tokens(book.letters[at].gap, at == start)
   if at > start { reads_between(book, start, at, style, policy) }
-  prove read_tokens(first, earlier + blanks, style, policy)
-    == cross(book.reader_at(style, policy, at), book.letters[at].gap, policy)
   reads_in_two(first, earlier + blanks, book.tokens_of(at), style, policy)
   reads_letter(book, at, style, policy)
 }
@@ -201,7 +199,6 @@ proof fn shows_its_margin(book: Marked, line: Line) {
   claim page_reading.margin_of(book.tokens_on(line)) == line.margin
 
   shows_its_gaps(book, line.start, line.end)
-  prove book.tokens_on(line)[line.margin] is not :blank
 }
 
 // Reading a line goes from the gap before its first letter to the one after its last.
@@ -213,11 +210,7 @@ proof fn reads_line(book: Marked, line: Line, reader: Reader, style: Style, poli
     == book.reader_after_line(style, policy, line.end)
 
   shows_its_gaps(book, line.start, line.end)
-  shows_its_margin(book, line)
   reads_between(book, line.start, line.end, style, policy)
-  tokens = book.tokens_between(line.start, line.end)
-  prove book.tokens_on(line)[line.margin..]
-    == if book.divides_word(line.end) { tokens + [Token.continuation] } else { tokens }
 }
 
 spec fn Marked.reader_after_line(self, style: Style, policy: Policy, end: Int) -> Reader {
@@ -235,8 +228,6 @@ proof fn reads_one_more(book: Marked, rows: [Row], row: Row, style: Style, polic
     style,
     policy,
   )
-
-  prove book.tokens_in(rows + [row])[..rows.size] == book.tokens_in(rows)
 }
 
 proof fn reads_lines(book: Marked, lines: [Line], count: Int, style: Style, policy: Policy) {
@@ -249,8 +240,6 @@ proof fn reads_lines(book: Marked, lines: [Line], count: Int, style: Style, poli
     reads_lines(book, earlier, line.start, style, policy)
     is_set_off = lines.size > 1 and line.block != :text and line.gap == :paragraph
     above = if is_set_off { paging.spaced(earlier) + [Row.empty] } else { paging.spaced(earlier) }
-    prove paging.spaced(lines) == above + [Row.text(line)]
-    reads_one_more(book, paging.spaced(earlier), :empty, style, policy)
     reads_one_more(book, above, :text(line), style, policy)
     reads_line(book, line, book.read_rows(above, style, policy), style, policy)
   }
@@ -339,8 +328,6 @@ proof fn splits_signs_on(book: Marked, line: Line) {
       + if book.divides_word(line.end) { [Sign.continuation] } else { [] }
 
   signs_blanks(line.margin)
-  margin = cells.repeated(line.margin, Token.blank)
-  flat_map_join(margin, book.tokens_between(line.start, line.end), signs_in)
 }
 
 spec fn row_of(rules: Rules, tokens: [Token]) -> List<Cell> {
@@ -391,20 +378,13 @@ proof fn writes_blanks(rules: Rules, count: Size) {
   claim row_of(rules, cells.repeated(count, Token.blank)) == cells.repeated(count, cells.blank)
   decreases count
 
-  if count > 0 {
-    writes_blanks(rules, count - 1)
-    prove cells.repeated(count, Token.blank)
-      == cells.repeated(count - 1, Token.blank) + [Token.blank]
-  }
+  if count > 0 { writes_blanks(rules, count - 1) }
 }
 
 proof fn ends_past_margin(margin: Size, row: [Cell], sign: [Cell]) {
   require not sign.has(cells.blank)
   claim cells.ends_with(cells.repeated(margin, cells.blank) + row, sign)
     == cells.ends_with(row, sign)
-
-  whole = cells.repeated(margin, cells.blank) + row
-  if row.size < sign.size <= whole.size { prove whole[whole.size - sign.size..][0] != sign[0] }
 }
 
 proof fn writes_as_measured(transcript: Transcript, pieces: [Piece], page: Page, line: Line) {
@@ -424,7 +404,6 @@ proof fn writes_as_measured(transcript: Transcript, pieces: [Piece], page: Page,
   fills_as_measured(pieces, transcript.marked(), rules, line.start, line.end)
   writes_blanks(rules, line.margin)
   joins_rows(rules, margin, tokens)
-  joins_rows(rules, margin + tokens, [Token.continuation])
   row = cells.repeated(line.margin, cells.blank) + filled
   prove transcript.row(line)
     == if transcript.marked().divides_word(line.end) { row + rules.continuation } else { row }
