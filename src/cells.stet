@@ -6,6 +6,9 @@ pub type Cells = List<Cell> where it.size > 0
 
 pub const blank: Cell = 0
 
+// The number of blank cells that begin a line. Like the width, it has no upper limit.
+pub type Margin = Int where it >= 0
+
 // Reads cells such as "45-23". A table has no way to write the blank cell, which only ever
 // separates words.
 pub fn parse(dots: Str) -> Cells? {

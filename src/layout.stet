@@ -2,7 +2,7 @@
 part proofs/layout
 
 import ./book { Block, Gap }
-import ./cells { Cell, Cells }
+import ./cells { Cell, Cells, Margin }
 
 // A letter with all of its indicators, which always stay on its line.
 pub data Piece { gap: Gap, cells: List<Cell>, is_punctuation: Bool = false, block: Block = :text }
@@ -12,7 +12,7 @@ pub data Page { width: Int, continuation: Cells }
 
 // `margin` blank cells, and then the pieces from `start` up to, but not including, `end`. The
 // gap and the block are the first piece's.
-pub data Line { start: Size, end: Size, margin: Size, gap: Gap, block: Block }
+pub data Line { start: Size, end: Size, margin: Margin, gap: Gap, block: Block }
 
 // The line that would begin with `piece` has no place to end. Either nothing fits, or all that does
 // would end at a space with the cells of the continuation sign.
@@ -138,7 +138,7 @@ pub fn break_lines(pieces: [Piece], page: Page) -> List<Line> {
   while start < pieces.size {
     end = line_end(pieces, page, start)
     Piece { gap, block, .. } = pieces[start]
-    margin = if block == :text {
+    margin: Margin = if block == :text {
       spare_cells(block, gap)
     } else {
       centering(pieces, page, start, end)
@@ -152,7 +152,7 @@ pub fn break_lines(pieces: [Piece], page: Page) -> List<Line> {
 }
 
 // The margin that centers these pieces, along with any continuation sign.
-fn centering(pieces: [Piece], page: Page, start: Size, end: Size) -> Size {
+fn centering(pieces: [Piece], page: Page, start: Size, end: Size) -> Margin {
   proved require start < end <= pieces.size
   claim result == (page.width - filled_size(pieces, page, start, end)) / 2
 
@@ -164,9 +164,7 @@ fn centering(pieces: [Piece], page: Page, start: Size, end: Size) -> Size {
   }
 
   if not ends_word(pieces, end - 1) { size += page.continuation.size }
-
-  // The width has no limit, but no memory could hold a margin that isn't a Size.
-  Size.of((page.width - size) / 2) else out_of_memory()
+  (page.width - size) / 2
 }
 
 // Takes as many whole words as fit. A word is only divided if no space will do.

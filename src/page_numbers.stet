@@ -1,5 +1,5 @@
 // Writes a page's number, which stands at the right edge of its first line.
-import ./cells { Cell }
+import ./cells { Cell, Margin }
 import ./letter_table { LetterTable, Symbol }
 
 // The table's number sign, and its digits from zero to nine.
@@ -7,7 +7,7 @@ pub data Numerals { sign: Frozen<Symbol>?, digits: List<Frozen<Symbol>> } where 
 
 // `margin` blank cells, and then the symbols. The value is a u64, so that it can count on from any
 // first page.
-pub data PageNumber { value: u64, margin: Size, symbols: List<Frozen<Symbol>> }
+pub data PageNumber { value: u64, margin: Margin, symbols: List<Frozen<Symbol>> }
 
 pub data TooWide { value: u64 }
 
@@ -63,5 +63,5 @@ pub fn Numerals.write(self, value: u64, width: Int) -> PageNumber {
   symbols = @spell(value)
   size = symbols.flat_map(symbol => symbol.cells).size
   if size > width { fail TooWide { value } }
-  PageNumber { value, margin: Size.of(width - size) else out_of_memory(), symbols }
+  PageNumber { value, margin: width - size, symbols }
 }

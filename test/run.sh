@@ -38,9 +38,10 @@ expect_exit 1 braille unknown --out result
 expect_text err 'unknown:1:3: unknown character @ (U+0040)'
 [ ! -e result ]
 
-# No memory could hold this heading's margin.
+# No memory could hold the margin of this heading, or of this page number.
 echo '# म' > heading
 expect_exit 102 braille heading --width 922337203685477580 --out result
+expect_exit 102 braille book --width 9223372036854775807 --page-lines 2 --out result
 [ ! -e result ]
 
 expect_exit 2 braille missing

@@ -149,9 +149,10 @@ pub fn lines_of(book: Book, house: House, width: Int) -> List<List<Row>> {
     ends.retain(
       end => not seems_to_continue(book, house, line_of(book, house, signs, start, end), end)
     )
+    kind = if is_heading { "heading's line" } else { "line" }
     end = ends.max_by(end => (merit_of_break(book, end), end)) else fail Stuck {
       letter: start,
-      says: "a {if is_heading { "heading's " } else { "" }}line of {room.with_noun("cell", "cells")} that begins here could only end",
+      says: "a {kind} of {room.with_noun("cell", "cells")} that begins here could only end",
     }
 
     if is_heading and book.letters[start].gap == :paragraph and start > 0 { lines.push([]) }

@@ -374,14 +374,14 @@ proof fn has_one_block(pieces: [Piece], start: Int, end: Int) {
   if end - 1 > start { has_one_block(pieces, start, end - 1) }
 }
 
-proof fn writes_blanks(rules: Rules, count: Size) {
+proof fn writes_blanks(rules: Rules, count: Int) {
   claim row_of(rules, cells.repeated(count, Token.blank)) == cells.repeated(count, cells.blank)
   decreases count
 
   if count > 0 { writes_blanks(rules, count - 1) }
 }
 
-proof fn ends_past_margin(margin: Size, row: [Cell], sign: [Cell]) {
+proof fn ends_past_margin(margin: Int, row: [Cell], sign: [Cell]) {
   require not sign.has(cells.blank)
   claim cells.ends_with(cells.repeated(margin, cells.blank) + row, sign)
     == cells.ends_with(row, sign)
