@@ -2,7 +2,8 @@
 
 `braille` writes a book in uncontracted braille, using a printing house's own letter table and
 indicator rules. It merges neighboring spans of bold or italics, counts their words, and gives each
-span letter, word or passage signs. It can also write a proof copy that explains every sign.
+span letter, word or passage signs. It centers headings, and can make numbered pages for an
+embosser, and a proof copy that explains every sign.
 
     stet build -o tmp/braille
     tmp/braille -l samples/nepali.letters -r samples/house.rules samples/book.txt --proof tmp/proof.txt
@@ -16,9 +17,44 @@ that. The proof copy has each line, and then rows like these:
 
 It exits with 1 if the book has problems, and then lists them by line and column and writes nothing.
 Problems with the markup and the characters come first, all in one run. Once those are mended, it
-reports the first braille line that has no place to end, or else every place that could be misread.
-It exits with 2 for a wrong option, table or rule, or a file that can't be read, and with 3 if
-output couldn't be written.
+reports the first braille line that has no place to end, or else every place that could be misread,
+or else the first page that can't be made. It exits with 2 for a wrong option, table or rule, or a
+file that can't be read, and with 3 if output couldn't be written.
+
+## Sending a book to an embosser
+This makes pages of 25 lines of 40 cells as BRF, with a proof copy to match. The second command sends
+the file as it is to a print queue named `embosser`. Your embosser's own software can open it too.
+
+    tmp/braille -l samples/nepali.letters -r samples/house.rules samples/book.txt \
+      --width 40 --page-lines 25 --brf --out tmp/book.brf --proof tmp/proof.txt
+    lp -d embosser -o raw tmp/book.brf
+
+tmp/book.brf then has this page, and a form feed:
+
+                                          #A
+                   PHILO P>W
+      >M>LE ^@NNU^YO1 _7HIM>L !ER/ A@GLO * 4
+      _7@TYH>' S!/; HIU' P@R* 4_' M #BJHC
+    S>LM> _^1PO.R>_^'B>) GAE' 4
+
+**`--page-lines N`,** at least 2, gives pages of at most N lines. Without it there are no pages.
+- A page's first line has only its number, at the right edge. A passage runs on past it.
+- Numbers count up from 1, or for a later volume from `--first-page N`, which needs `--page-lines`.
+  They have the table's number sign, if any, and its digits ० to ९, or else its 0 to 9. If neither set
+  is complete, or a number is wider than the line, the exit code is 2.
+- A chapter heading begins a new page, unless it directly follows another heading.
+- Otherwise a page takes as many lines as fit. But only the last may end with a heading's line, an
+  empty line or a line that divides a word, so those move to the next page. If that would leave a page
+  with no text, the book is refused at the letter that would begin it, and needs longer or wider pages.
+- A form feed follows each page. Short pages aren't padded, and an empty book has no pages.
+
+**`--brf`** writes the same cells as ASCII, with or without pages, and ends each line with CR LF. The
+blank cell is a space, and U+2801 to U+283F are, in order:
+
+    A1B'K2L@CIF/MSP"E3H9O6R^DJG>NTQ,*5<-U8V.%[$+X!&;:4\0Z7(_?W]#Y)=
+
+**The proof copy** stays in Unicode, with no form feeds. It has every line, empty ones too. With
+pages, each is headed like `Page 12, line 3:`, where the number's line is line 1.
 
 ## The files
 All three are UTF-8. The ones in samples/ are illustrations, and not an official standard.
@@ -32,6 +68,12 @@ Two things can give emphasis that wasn't meant, with no warning:
   output for this.
 - Two footnote stars can make a span. In `a*, … b*` all between them is italic, over any number of
   paragraphs. Write each of them as `\*`.
+
+A line that begins with one or more `#` and then a space is a heading, and one `#` makes it a chapter
+heading. It's a paragraph of its own, even without blank lines around it, and it has to have a letter.
+It's broken into lines with no indent and six cells less of width, and each of those is centered, with
+any odd cell on the right. An empty line goes before it, except at the top of the book or of a page.
+Any other `#` is a character.
 
 **The letter table** has an entry on each line, and the longest one that matches is used. Cells are
 dot numbers, with hyphens between cells. A line that begins with # is a comment.
@@ -76,44 +118,59 @@ end, the book is refused at the line's first letter, and needs another width or 
 ## How sure it is
 **Proved,** for every book, table and set of rules that the program accepts:
 - A reader who sees only the signs on the written lines finds every letter once and in order, in the
-  same words and paragraphs, and with the same emphasis. Every passage is closed. That reader is told
-  where each letter begins and ends, which letter it is, and which cells are the continuation sign.
-  The cells alone may not tell letters apart (see the table's limits). The emphasis and gaps are as
-  the markup was read.
+  same words and paragraphs, and with the same emphasis, through headings and pages. Every passage is
+  closed. That reader skips each page's number, and is told where each letter begins and ends, which
+  letter it is, and which cells are the continuation sign. The cells alone may not tell letters apart
+  (see the table's limits). The emphasis and gaps are as the markup was read.
 - Those letters are the table's own entries for the book's characters. The proof leaves out any
   character that's in an `ignore` entry.
 - A span has passage signs on those lines exactly when its word count reaches the threshold.
 - Among a line's signs, an opening indicator is never last, or before a blank or a continuation sign.
-- The braille text is exactly the cells of those signs, and no line has more cells than the width.
+- The braille text is exactly the cells of those signs and of any page numbers, with a form feed after
+  each page, and no line has more cells than the width. BRF has the same cells, and a different
+  character for each.
 - A line that isn't the last of its paragraph ends with the continuation sign's cells exactly when it
   divides a word.
 - Each line ends at the last place that fits, of the best kind that has one (NOTES.md lists them).
-  That's proved of the line breaker, which is told the width and which letters are punctuation.
+  That's proved of the line breaker, which is told the width, and which letters are punctuation or in a
+  heading.
+- Each line of a heading is centered, with at least three cells on each side. The heading has one
+  empty line before it, except at the top of the book or of a page. Finding which paragraphs are
+  headings, and of which kind, is only tested.
+- The pages have the book's lines once and in order, apart from an empty one at a page's top. No page
+  is too long, and none but the last ends with a heading's line, an empty line or half a word.
+- A chapter heading begins a page unless it follows a heading, and each page takes all that it may.
+- The numbers count up from the first, in decimal, and end at the right edge.
 
 **Proved,** for any input:
 - Reading the markup hands over every character in order, with its line and column. The proof leaves
-  out spaces, tabs, `*`, `_` and `\`.
+  out spaces, tabs, `*`, `_`, `\` and the `#`s that begin a heading.
 - Such a character that's in no entry of the table is reported at its line and column. Nothing is
   written for that book, or for one in whose markup a problem was found.
-- The line breaker only gives up at a letter if a line that begins there has no place to end.
+- The line breaker only gives up at a letter if a line that begins there has no place to end. The
+  page cutter only refuses a line if a page that begins there has none.
 - A file is only saved after the system has said that it isn't the book, the table or the rules.
   Nothing is written until it has said that standard output isn't redirected to one of those files.
 
-**Checked on every run:** the finished cells spell no indicator but those that were meant, and two
+**Checked on every run:** the cells of the text spell no indicator but those that were meant, and two
 indicators only share cells if they read alike. If not, the book or the rules are refused. Both
-checks are proved to miss nothing.
+checks are proved to miss nothing. Page numbers are no part of the text.
 
 **Only tested:**
 - That a good book is accepted, since a program that refused every book would meet the claims above.
-- Reading the table and the rules, and what the markup means: its emphasis, gaps, escapes and problems.
+- Reading the table and the rules, and what the markup means: its emphasis, gaps, headings, escapes
+  and problems.
 - Choosing the longest entry, and placing halants and helper signs.
-- Telling the line breaker the width and the punctuation, and the line and column of its refusal.
+- Telling the line breaker the width, the punctuation and the headings, and the line and column of
+  its refusal.
+- Passing on the options for pages and BRF, choosing the digits for page numbers, the line and column
+  of a page's refusal, and that BRF's characters are those listed above.
 - That a letter sign's reach can be told from the cells.
 - The proof copy, that it never takes the braille's place, and that the command prints or saves the
   text that was made.
 
 The tests in src/generated/ make books, tables and rules, some with letters that begin one another
 or spell indicators or the continuation sign. They read the braille back from its cells alone. They
-also compare it, each refusal and each column of the proof copy with those of a plain transcriber.
-Neither that nor the reader shares code with the program. A script runs a book of 300,000 words,
-which takes about two seconds with its proof copy.
+also compare it, its pages, each refusal and each column of the proof copy with those of a plain
+transcriber. Neither that nor the reader shares code with the program. A script runs a book of
+300,000 words, with and without pages, which takes about a second with its proof copy.

@@ -1,4 +1,4 @@
-**पहिलो पाठ**
+# पहिलो पाठ
 
 आमाले भन्नुभयो, *हिमाल* *धेरै* *अग्लो छ ।*
 
