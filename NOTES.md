@@ -22,15 +22,19 @@ None.
     word.
 12. BRF has exactly the Unicode braille's cells.
 13. No refusal of a book or of its pages writes anything.
+14. No braille line has letters from both sides of a marked line end.
+15. A book with no marked line ends gives the braille and proof copy that it did before there were
+    any.
 
 ## Other rules
 - The formats of the letter table, the rules and the markup are those in README.md, and so are their
   four limits: `*a**b**c*`, footnote stars, nuktas, and different print with the same cells. It also
-  has the rules for headings, pages and BRF.
+  has the rules for headings, marked line ends, pages and BRF.
 - A span of exactly the threshold is a passage.
 - A word is whatever stands between spaces, if the span covers at least one of its letters or digits.
   So a hyphenated compound counts once, a partly covered word counts, and a lone danda doesn't.
-- Spans merge across spaces and paragraph breaks, but not across plain punctuation: `*a*, *b*` is two.
+- Spans merge across spaces, marked line ends and paragraph breaks, but not across plain punctuation:
+  `*a*, *b*` is two.
 - A letter sign covers the longest letter that its cells spell, along with a halant, number sign or
   after-number sign before it. Where that would be too far, as in `*।*।`, whose dandas are the cells
   of ॥, the letter gets a word sign and an ending instead.
@@ -40,6 +44,12 @@ None.
   is written as क्, ष and not by its own entry.
 - A paragraph that isn't a heading begins with two blank cells, and the blank cell is U+2800.
 - Any run of spaces, tabs and single line breaks is one space. A no-break space is a plain one.
+- A backslash with only no-break spaces after it marks a line end too. One with a joiner after it
+  doesn't. A line that has just a joiner and a mark has no letter, so it makes no empty line.
+- A marker of emphasis doesn't touch text across a mark. So a `*` right before a mark can close a span
+  but can't open one, and with a space before it, it's ordinary text.
+- A mark isn't the space that makes a heading, so the `#` of `#\` is a character.
+- The proof copy has no row for a mark, since it has no cells.
 - The markup has no lists. A heading's `#`s have to be first on their line, and the space after them
   may be a tab or a no-break space. A line of nothing but `#`s isn't a heading.
 - A heading of just digits or punctuation has letters, and one of just ignored characters has none.
@@ -59,11 +69,15 @@ None.
 - Two indicators may share cells only if they're of one style and read alike: the two endings, or
   `word` and `last-word`.
 - A line ends at the last place that fits, of the first of these kinds that has one:
-  1. The paragraph's end, or a space that isn't followed by a stretch of punctuation alone, such as `।”`.
+  1. The paragraph's end, a marked line end, or a space that isn't followed by a stretch of
+     punctuation alone, such as `।”`.
   2. A space that is followed by such a stretch.
   3. Between two letters that have no space between them, with the continuation sign.
 - A space is no place to end a line if the line's last cells would then be the continuation sign's,
   whether they belong to letters or indicators. A paragraph's last line may end with them.
+- Nor is a marked line end such a place, by rule 8, and no line goes past one, by rule 14. So the line
+  ends earlier, and the book is refused unless that parts those cells, as it can if the sign has
+  several.
 - If no place is left, the book is refused at the letter that would begin that line. Earlier lines
   aren't broken again to make room.
 - A page number's digits have to be `digit` entries. A table with neither set is refused whenever
