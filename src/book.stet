@@ -6,7 +6,8 @@ pub data Position { line: Int, column: Int }
 pub fn Position.text(self) -> Text { "{@line}:{@column}" }
 
 // What separates a character from the one before it. A book's first character has `paragraph`.
-pub type Gap = joined | space | paragraph
+// A `line_end` is a space at which the book says that the braille line has to end.
+pub type Gap = joined | space | line_end | paragraph
 
 // The gap that's left when two of them meet with nothing in between.
 pub fn Gap.widest(self, other: Gap) -> Gap {

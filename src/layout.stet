@@ -15,7 +15,7 @@ pub data Page { width: Int, continuation: Cells }
 pub data Line { start: Size, end: Size, margin: Margin, gap: Gap, block: Block }
 
 // The line that would begin with `piece` has no place to end. Either nothing fits, or all that does
-// would end at a space with the cells of the continuation sign.
+// would end at a space or a marked line end with the cells of the continuation sign.
 pub data Stuck { piece: Size, reason: Reason }
 pub type Reason = too_wide | false_continuation
 
@@ -64,13 +64,14 @@ pub spec fn is_placed(pieces: [Piece], page: Page, line: Line) -> Bool {
     }
 }
 
-// The line has something on it, stays in one paragraph, and fits with any continuation sign. If it
-// ends at a space, it doesn't seem to have that sign.
+// The line has something on it, runs past no paragraph's end or marked line end, and fits with any
+// continuation sign. If it ends between two words of a paragraph, it doesn't seem to have that
+// sign.
 pub spec fn is_good_line(pieces: [Piece], page: Page, start: Int, end: Int) -> Bool {
   if not (0 <= start < end <= pieces.size) { return false }
   row = filled_row(pieces, start, end)
-  ends_at_space = end < pieces.size and pieces[end].gap == :space
-  (every at in start + 1..end { pieces[at].gap != :paragraph })
+  ends_at_space = end < pieces.size and pieces[end].gap is :space | :line_end
+  (every at in start + 1..end { pieces[at].gap is :joined | :space })
     and filled_size(pieces, page, start, end) <= room_for(pieces[start], page)
     and not (ends_at_space and cells.ends_with(row, page.continuation))
 }
@@ -85,7 +86,7 @@ spec fn is_punctuation_alone(pieces: [Piece], at: Int) -> Bool {
 spec fn kind_of_end(pieces: [Piece], end: Int) -> Int {
   if not (0 <= end < pieces.size) { return 1 }
   match pieces[end].gap {
-    :paragraph => 1
+    :line_end | :paragraph => 1
     :space => if is_punctuation_alone(pieces, end) { 2 } else { 1 }
     :joined => 3
   }
@@ -189,11 +190,11 @@ fn line_end(pieces: [Piece], page: Page, start: Size) -> Size {
     invariant is_last_of_kind(pieces, page, start, at, 3, inside_word)
 
     piece = pieces[at]
-    if at > start and piece.gap == :paragraph { break }
+    if at > start and piece.gap is :line_end | :paragraph { break }
     row.grow_by(blanks_before(piece.gap, at == start), cells.blank)
     row.extend(piece.cells)
     if row.size > room { break }
-    is_at_space = pieces.get(at + 1)?.gap == :space
+    is_at_space = pieces.get(at + 1)?.gap is some(:space | :line_end)
     if is_at_space and row.last_items(page.continuation.size) == page.continuation {
       reason = :false_continuation  // A reader would join this word to the next.
     } else if begins_lone_marks(pieces, at + 1) {

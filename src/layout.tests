@@ -1,5 +1,5 @@
-// Each digit of `text` is a piece of that width, and / is a paragraph break. The result has the
-// digits of each line.
+// Each digit of `text` is a piece of that width, / is a paragraph break and ; is a marked line end.
+// The result has the digits of each line.
 fn broken(text: Str, width: Size) -> Text {
   var pieces = List<Piece>(), gap = Gap.paragraph
   for char in text.chars {
@@ -9,6 +9,7 @@ fn broken(text: Str, width: Size) -> Text {
 
     gap = match char {
       '/' => :paragraph
+      ';' => :line_end
       ' ' => :space
       else => :joined
     }
@@ -30,8 +31,25 @@ test broken {
   "45", 10        => "4|5"
 }
 
+test "a line ends at a mark, and the next one has the whole width" {
+  expect broken("1;2 3;4", 10) == "1|23|4"
+  expect broken("1;55;4 5", 10) == "1|55|45"
+  expect broken("4 4 1;1 551;1", 10) == "4|41|1|5|51|1"
+}
+
 test "a letter that can't fit beside an indent or a continuation sign is refused" {
   expect broken("1/9", 10) fails Stuck { piece: 1, reason: :too_wide }
   expect broken("1 91", 9) fails Stuck { piece: 1, reason: :too_wide }
   expect broken("1 9", 9) == "1|9"
+}
+
+test "a line can't seem to go on past a mark" {
+  page = Page { width: 10, continuation: [2] }
+  first = Piece { gap: :paragraph, cells: [2] }
+  expect break_lines([first, Piece { gap: :line_end, cells: [1] }], page) fails Stuck {
+    piece: 0,
+    reason: :false_continuation,
+  }
+
+  expect break_lines([first, Piece { gap: :paragraph, cells: [1] }], page).size == 2
 }

@@ -1,4 +1,5 @@
-// Shows each character, then ' if it's italic and ! if it's bold. A paragraph begins with ¶.
+// Shows each character, then ' if it's italic and ! if it's bold. A paragraph begins with ¶,
+// and a marked line end is ↵.
 fn marked(text: Str) -> Text {
   (printed, problems, _) = parse(text)
   expect problems.is_empty()
@@ -7,6 +8,7 @@ fn marked(text: Str) -> Text {
     shown.add(match one.gap {
       :joined => ""
       :space => " "
+      :line_end => "↵"
       :paragraph => "¶"
     })
 

@@ -13,6 +13,7 @@ fn braille(text: Str) -> Text {
     shown.add(match letter.gap {
       :joined => "."
       :space => " "
+      :line_end => "↵"
       :paragraph => "¶"
     })
 
