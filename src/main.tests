@@ -163,6 +163,52 @@ test "the proof copy gives each line's page, and explains the numbers" with scen
   })
 }
 
+test "keeps the lines of a poem" with scenarios {
+  expect_pages("घर जल\\\nकलम\\\nम ।\n\nजल  \nघर\n", "-w 20", "  ⠣⠗ ⠚⠇\n⠅⠇⠍\n⠍ ⠲\n  ⠚⠇ ⠣⠗\n")
+}
+
+test "spans run on and merge over marked line ends" with scenarios {
+  expect_pages(
+    "*घर\\\nजल*\\\n*कलम* म\n\n**घर\\\nजल**\n",
+    "-w 20",
+    "  ⠸⠶⠣⠗\n⠚⠇\n⠅⠇⠍⠸⠄ ⠍\n  ⠸⠘⠂⠣⠗\n⠸⠘⠂⠚⠇\n",
+  )
+}
+
+test "the text between marks is broken as usual, and a danda may follow one" with scenarios {
+  expect_pages(
+    "कलम घर जल\\\nम कलमकलमकलम\\\n। घर\n",
+    "-w 8",
+    "  ⠅⠇⠍ ⠣⠗\n⠚⠇\n⠍\n⠅⠇⠍⠅⠇⠍⠅⠐\n⠇⠍\n⠲ ⠣⠗\n",
+  )
+}
+
+test "marks make no empty line, and do nothing at a paragraph's edge" with scenarios {
+  expect_pages(
+    "\\\nघर \\ \t\r\n\\\n  जल\\\n\n## म\\\nकलम\\",
+    "-w 12",
+    "  ⠣⠗\n⠚⠇\n\n     ⠍\n  ⠅⠇⠍\n",
+  )
+}
+
+test "any other backslash is a character, which has to be in the table" with scenarios {
+  with_book("घर\\\nजल\\ म\n", () => {
+    expect_nothing_written("-w 20", failure(1, "book:2:3: unknown character \\ (U+005C)"))
+    write_file("book", "घर\\\\\nजल\\\\\\\nम\\क\n")
+    write_file("letters", "{nepali}punctuation \\ 56-34\n")
+    expect run_command("{command} -w 20")
+      == CommandResult { stdout: with_blanks("  ⠣⠗⠰⠌ ⠚⠇⠰⠌\n⠍⠰⠌⠅\n") }
+  })
+}
+
+test "a page may end at a marked line end" with scenarios {
+  with_book("*घर\\\nजल\\\nकलम*\\\nम\n", () => {
+    expect run_command("{command} -w 10 --page-lines 3 --brf") == CommandResult {
+      stdout: "        #A\r\n  _7<R\r\nJL\r\n\u{c}        #B\r\nKLM_'\r\nM\r\n\u{c}",
+    }
+  })
+}
+
 test "the proof copy never takes the braille's place" with scenarios {
   with_book("म", () => {
     expect run_command("{command} --out new --proof ./new")

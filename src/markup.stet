@@ -1,5 +1,5 @@
 // Reads a book's markup: **bold**, *italic* or _italic_, with blank lines between paragraphs,
-// and # before a heading.
+// # before a heading, and a backslash where a line has to end.
 //
 // A span may run over any number of paragraphs, so a forgotten marker could turn the rest of the
 // book inside out. To catch that, a marker has to touch the text that it opens or closes.
@@ -91,6 +91,11 @@ fn is_space(char: Char) -> Bool { char == '\t' or unicode.category(char) == :spa
 
 fn is_marker(char: Char) -> Bool { char is '*' | '_' }
 
+// A backslash that's last on its line, apart from spaces. The caller has passed over any escapes.
+fn marks_line_end(chars: [Char], at: Size) -> Bool {
+  chars[at] == '\\' and chars[at + 1..].all(is_space)
+}
+
 // How many #s make this line a heading. That's 0 for any other line.
 fn heading_level(chars: [Char]) -> Size {
   claim every count: Int {
@@ -126,6 +131,9 @@ fn Reader.read_line(edit self, chars: [Char], line: Int) {
         and (is_marker(next) or next is '\\' | '#') {
       @print(next, position)
       at += 2
+    } else if marks_line_end(chars, at) {
+      @gap = @gap.widest(:line_end)
+      at += 1
     } else {
       if is_space(char) { @gap = @gap.widest(:space) } else { @print(char, position) }
       at += 1
@@ -144,7 +152,7 @@ fn Reader.read_markers(edit self, chars: [Char], start: Size, line: Int) -> Int 
 
   end = start + (chars[start..].find_where(char => not is_marker(char)) else chars.size - start)
   follows_text = start > 0 and not is_space(chars[start - 1])
-  precedes_text = end < chars.size and not is_space(chars[end])
+  precedes_text = end < chars.size and not is_space(chars[end]) and not marks_line_end(chars, end)
   if not follows_text and not precedes_text {
     for at in start..end { @print(chars[at], Position { line, column: at + 1 }) }
     return end

@@ -31,7 +31,7 @@ test marked {
   "_a **b_ c**"                             => "¶a' b'! c!"
   "*a\n\nb* c"                              => "¶a'¶b' c"
   "a * b\n\n* * *\n\n___"                   => "¶a * b¶* * *¶___"
-  `\*a\_ \\*b* \c\`                         => `¶*a_ \b' \c\`
+  `\*a\_ \\*b* \c\ d\\`                     => `¶*a_ \b' \c\ d\`
   `\# a#b \\# \\\#`                         => `¶# a#b \# \#`
 }
 
@@ -45,6 +45,24 @@ test "only #s that begin a line and come before a space make a heading" {
     == Map.of_pairs([(1, Block.chapter_heading), (2, :heading), (4, :heading)])
   expect marked("# # a #") == "¶# a #"
   expect marked("a\n#b\n # c\n#\n##\n\\# d\n*# e*\n#*f*") == "¶a #b # c # ## # d #' e' #f'"
+}
+
+test "a backslash that's last on its line marks a line end" {
+  after = each("", " \t", "\r", "\u{a0}")
+  expect marked("a\\{after}\nb \\{after}\n c\nd  \ne") == "¶a↵b↵c d e"
+  expect marked("a\\\\{after}\nb\\\\\\{after}\nc\\ d\\\u{200d}\ne") == "¶a\\ b\\↵c\\ d\\\u{200d} e"
+}
+
+test "marks count as one, and do nothing at a paragraph's edge" {
+  expect marked("a\\\n\\\n \\ \nb\n\\\nc") == "¶a↵b↵c"
+  expect marked("\\\na\\\n\n\\\nb\\") == "¶a¶b"
+  expect marked("a\\\n# b\\\nc\n#\\\nd") == "¶a¶b¶c #↵d"
+}
+
+test "a mark is a space to the markers beside it" {
+  expect marked("*a\\\nb*\\\n**c**\\\nd") == "¶a'↵b'↵c!↵d"
+  expect marked("a *\\\n_\\\n*\\\\\nb*") == "¶a *↵_↵\\' b'"
+  expect problems_in("a*\\\nb") == "1:2 this * has no span to close"
 }
 
 fn problems_in(text: Str) -> Text {
@@ -81,12 +99,15 @@ test "no letter is lost, however broken the markup" (tokens: List<Token>) {
 }
 
 // The claim on `parse` leaves out stars, underscores and backslashes, which may be markup or text.
-test "only escapes, headings' signs and markers that touch text are left out" (
+test "only escapes, marks, headings' signs and markers that touch text are left out" (
   tokens: List<Token>,
 ) {
   text = tokens.map(token => token.text).join("")
   var expected = List<(Char, Text)>()
-  for index, line in text.lines() {
+  for index, typed in text.lines() {
+    backslashes =
+      typed.trim_end().bytes.reversed().find_where(byte => byte != '\\') else typed.trim_end().size
+    line = if backslashes % 2 == 1 { typed[..typed.trim_end().size - 1] } else { typed }
     (first_word, rest) = line.cut(' ')
     is_heading = rest is not none and first_word.trim_chars("#").is_empty()
     var at = if is_heading { first_word.size } else { 0 }

@@ -36,6 +36,10 @@ test braille {
   "\u{200d} क \u{200d}ख\n\n\u{200c}\n\nग" => "¶⠅ ⠨¶⠛"
 }
 
+test "an ignored character passes a marked line end on, and is no letter between two" {
+  expect braille("\u{200d}\\\nक\\\n\u{200d}\\\n\u{200d} ख\\\n\u{200d}\n\nग") == "¶⠅↵⠨¶⠛"
+}
+
 fn problems_in(text: Str) -> Text {
   spelled(text).problems.map(problem => "{problem.position.text()} {problem.message}").join("|")
 }

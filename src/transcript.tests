@@ -110,6 +110,14 @@ test "a paragraph may end with the cells of the continuation sign" {
   expect braille("जल घर-", 8, hyphen) == "  ⠚⠇ ⠣⠗⠤\n"
 }
 
+test "a word can't seem to go on past a marked line end" {
+  hyphen = continuing_with("36")
+  expect refusal("जल घर-\\\nकलम", 40, hyphen)
+    .starts_with("1:6 a line of 40 cells that begins here could only end at a space")
+  expect braille("जल घर-\\\n\nकलम-\\", 40, hyphen) == "  ⠚⠇ ⠣⠗⠤\n  ⠅⠇⠍⠤\n"
+  expect braille("जल घर-,\\\nकलम", 40, continuing_with("36-2")) == "  ⠚⠇\n⠣⠗⠤⠤⠂\n⠂\n⠅⠇⠍\n"
+}
+
 test "a danda that stands alone only begins a line if its word has no room for it" {
   expect braille("म घर ।", 6) == "  ⠍\n⠣⠗ ⠲\n"
   expect braille("कलमा ।", 6) == "  ⠅⠇⠍⠜\n⠲\n"
@@ -162,4 +170,9 @@ test "an empty line goes before each heading but the book's first line" {
 
 test "a passage sign is repeated at a heading, but not on its later lines" {
   expect braille("*म\n# घर कलम\nम*", 11) == "  ⠸⠶⠍\n\n   ⠸⠶⠣⠗\n    ⠅⠇⠍\n  ⠸⠶⠍⠸⠄\n"
+}
+
+test "a mark is no letter for a heading, and no consonant for a halant" {
+  expect refusal("# \\\nम") == "1:1 this heading has no letters"
+  expect refusal("क\\\n\u{094d}") == "2:1 this halant doesn't follow a consonant"
 }
