@@ -45,3 +45,12 @@ pages=$(tr -cd '\f' < paged | wc -c)
 grep -q "^Page $pages, line 1: " proof
 awk 'NR > 1 && !/^\f/ && !/^\r$/' paged > paged_text
 awk '!/^\r$/' unpaged | cmp - paged_text
+
+# 300,000 words again, as one italic stanza of 100,000 lines, with each line's mark given twice.
+awk 'BEGIN { for (i = 0; i < 100000; i++) print "_हामी घर जान्छौं ।_\\\n\\" }' > poem
+braille poem --out braille --proof proof
+[ "$(wc -l < braille)" -eq 100000 ]
+[ "$(count ⠸⠶ braille)" -eq 1 ]
+[ "$(grep -c '^Line ' proof)" -eq 100000 ]
+braille poem --brf --page-lines 26 --out paged
+[ "$(tr -cd '\f' < paged | wc -c)" -eq 4000 ]

@@ -1,7 +1,7 @@
 // Books for the generated tests: what's typed, and the braille letters that it stands for.
 import ./house { Dots, Glyph, House }
 
-pub type Gap = joined | space | paragraph
+pub type Gap = joined | space | line_end | paragraph
 
 // What's typed before a letter. Most often that's nothing, so that words have several letters.
 pub table Before | text: Str    | gap: Gap {
@@ -18,6 +18,14 @@ pub table Block | signs: Str {
   text          | ""
   chapter       | "# "
   section       | "## "
+}
+
+// What's typed before a line break. All but the first mark a line end.
+pub table Ending | text: Str {
+  unmarked       | "  "
+  mark           | "\\"
+  spaced_mark    | " \\ \t"
+  several_marks  | "\\\n\\\n\u{200d}\\"
 }
 
 // Mostly emphasized, so that long spans are common. `again` closes a span and opens a neighbor.
@@ -43,13 +51,22 @@ pub data Book { text: Text, letters: List<Letter> }
 
 const markers: List<Text> = ["**", "_"]
 
-// `blocks` has the kinds of the first paragraphs, and any others are text.
-pub fn book_of(keys: [Typed], house: House, blocks: [Block] = []) -> Book {
-  var text = "", letters = List<Letter>(), paragraphs = 0
+// `blocks` has the kinds of the first paragraphs, and any others are text. The line breaks take
+// turns with the `endings`.
+pub fn book_of(keys: [Typed], house: House, blocks: [Block] = [], endings: [Ending] = []) -> Book {
+  var text = "", letters = List<Letter>(), paragraphs = 0, breaks = 0
   for at, typed in keys {
-    gap: Gap = if at == 0 { :paragraph } else { typed.before.gap }
+    var gap: Gap = if at == 0 { :paragraph } else { typed.before.gap }
     if gap == :paragraph { paragraphs += 1 }
     block = blocks.get(paragraphs - 1) else :text
+    ends_line = typed.before.text.starts_with("\n") and (block == :text or gap == :paragraph)
+    if ends_line and not endings.is_empty() {
+      ending = endings[breaks % endings.size]
+      text.add(ending.text)
+      if ending != :unmarked and gap == :space { gap = :line_end }
+      breaks += 1
+    }
+
     if block != :text {
       text.add(
         if gap == :paragraph { "\n{block.signs}" } else { typed.before.text.replace("\n", " ") }

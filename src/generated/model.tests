@@ -122,7 +122,7 @@ fn merit_of_break(book: Book, end: Size) -> Int {
 }
 
 fn seems_to_continue(book: Book, house: House, line: [Row], end: Size) -> Bool {
-  book.letters.get(end)?.gap == :space
+  book.letters.get(end)?.gap is some(:space | :line_end)
     and cells_of(line).last_items(house.continuation.size) == house.continuation
 }
 
@@ -139,7 +139,7 @@ pub fn lines_of(book: Book, house: House, width: Int) -> List<List<Row>> {
         ends.push(end)
       }
 
-      if book.letters.get(end)?.gap == :paragraph { break }
+      if book.letters.get(end)?.gap is some(:line_end | :paragraph) { break }
     }
 
     if ends.is_empty() {

@@ -1,7 +1,7 @@
 // Generates books with headings, and holds their pages against the plain transcriber's, against the
 // same run without pages, and against what a reader finds on them.
 import /src/transcript { Refused, Transcript }
-import ./books { Block, Book, Typed, book_of }
+import ./books { Block, Book, Ending, Typed, book_of }
 import ./house { Dots, Habits, House, cell_of, nepali, with_crowded_letters }
 import ./model { Row }
 import ./program
@@ -72,6 +72,7 @@ fn expect_paged(book: Book, house: House, width: Int, most: Int, first: Int) {
   expect_no_harm(done.braille(), program.transcribed(book, house, width).braille(), house, most)
   seen = reader.read(reader.text_of(pages_in(done.braille())), house)
   read_back.expect_same_book(seen.flat_map(line => line), book, house)
+  read_back.expect_lines_kept(seen, book)
   expect_same_cells(done)
 }
 
@@ -90,6 +91,19 @@ test "pages are as the model has them, and change nothing that's read" (
       expect_paged(book_of(keys, house, kinds), house, width, most, first)
     }
   }
+}
+
+test "marked lines are paged like any others" (
+  keys: List<Typed>,
+  blocks: List<Block>,
+  endings: List<Ending>,
+  habits: [Habits; 2],
+  width: Width,
+  most: PageLines,
+) {
+  house = nepali(habits)
+  kinds = blocks.flat_map(block => [Block.text, block])
+  expect_paged(book_of(keys, house, kinds, endings), house, width, most, 1)
 }
 
 table Paragraph | block: Block | letters: Size {

@@ -1,5 +1,5 @@
 // Compares the braille and every column of the proof copy with the plain transcriber's.
-import ./books { Block, Book, Typed, book_of }
+import ./books { Block, Book, Ending, Typed, book_of }
 import ./house {
   Habits, House, cell_of, dots_text, nepali, with_crowded_continuation, with_crowded_letters,
 }
@@ -77,6 +77,20 @@ test "headings are broken, centered and explained as the model has them" (
   for house in [nepali(habits), with_crowded_continuation(habits, seed)] {
     for cells in [width, width + 20] {
       expect_as_modeled(book_of(keys, house, blocks), house, cells)
+    }
+  }
+}
+
+test "marked lines are broken, refused and explained as the model has them" (
+  keys: List<Typed>,
+  endings: List<Ending>,
+  habits: [Habits; 2],
+  seed: u32,
+  width: Width,
+) {
+  for house in [nepali(habits), with_crowded_continuation(habits, seed)] {
+    for cells in [width, width + 14] {
+      expect_as_modeled(book_of(keys, house, endings: endings), house, cells)
     }
   }
 }

@@ -1,17 +1,24 @@
 // Generates books and houses, and reads the program's braille back from its cells.
-import ./books { Block, Book, Marking, Typed, book_of }
+import ./books { Block, Book, Ending, Gap, Marking, Typed, book_of }
 import ./house { Glyph, Habits, House, nepali, with_crowded_letters }
 import ./program
 import ./reader { Seen }
 
 type Width = Int where 15 <= it <= 28  // The widest letter and its signs take 15 cells.
 
-fn expect_reads_back(keys: [Typed], house: House, width: Int, blocks: [Block] = []) {
-  book = book_of(keys, house, blocks)
+fn expect_reads_back(
+  keys: [Typed],
+  house: House,
+  width: Int,
+  blocks: [Block] = [],
+  endings: [Ending] = [],
+) {
+  book = book_of(keys, house, blocks, endings)
   done = program.transcribed(book, house, width)
   braille = done.braille()
   page = reader.read(reader.lines_of(braille), house)
   expect_same_book(page.flat_map(line => line), book, house)
+  expect_lines_kept(page, book)
 
   proofs = program.explanations(done)
   for index, line in page {
@@ -33,7 +40,8 @@ fn expect_reads_back(keys: [Typed], house: House, width: Int, blocks: [Block] = 
 pub fn expect_same_book(page: [Seen], book: Book, house: House) {
   var next = 0
   for at, letter in book.letters {
-    var opens_passage = [false, false], gap = letter.gap
+    var opens_passage = [false, false]
+    var gap: Gap = if letter.gap == :line_end { :space } else { letter.gap }
     for part in letter.parts {
       for cell in part.dots {
         while page[next].role != :letter {
@@ -59,6 +67,20 @@ pub fn expect_same_book(page: [Seen], book: Book, house: House) {
   expect page[next..].all(seen => seen.role is :indicator(_, :plain))
 }
 
+// The letter after a marked line end is the first on a line that has no indent.
+pub fn expect_lines_kept(page: [List<Seen>], book: Book) {
+  var line_starts = Set<Int>(), written = 0, printed = 0
+  for line in page {
+    if line.first() is some(first) and first.role != :blank { line_starts.add(written) }
+    written += line.count(seen => seen.role == :letter)
+  }
+
+  for letter in book.letters {
+    if letter.gap == :line_end { expect line_starts.has(printed) }
+    printed += letter.dots().size
+  }
+}
+
 test "a book reads back as it was printed" (keys: List<Typed>, habits: [Habits; 2], width: Width) {
   expect_reads_back(keys, nepali(habits), width)
 }
@@ -82,6 +104,17 @@ test "a book reads back through its headings" (
   for house in [nepali(habits), with_crowded_letters(habits, seed)] {
     expect_reads_back(keys, house, width + 6, blocks)
   }
+}
+
+test "a book reads back with each line that it marks" (
+  keys: List<Typed>,
+  blocks: List<Block>,
+  endings: List<Ending>,
+  habits: [Habits; 2],
+  width: Width,
+) {
+  expect_reads_back(keys, nepali(habits), width, endings: endings)
+  expect_reads_back(keys, nepali(habits), width + 6, blocks, endings)
 }
 
 const usual = Habits { threshold: 3, marks_last_word: false, repeats: true }
