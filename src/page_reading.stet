@@ -15,6 +15,11 @@ pub data Found { symbols: Symbols, gap: Gap, mode: Mode, has_passage_sign: Bool 
 // `gap` and `has_passage_sign` are what has been seen since the last letter.
 pub spec data Reader { found: List<Found>, mode: Mode, gap: Gap, has_passage_sign: Bool }
 
+// A marked line end has no cells, so a reader takes it for a space, as at any other line's end.
+pub spec fn as_read(gap: Gap) -> Gap {
+  if gap == :line_end { :space } else { gap }
+}
+
 pub spec fn cross(reader: Reader, gap: Gap, policy: Policy) -> Reader {
   Reader {
     ..reader,

@@ -10,7 +10,7 @@ import ./layout { Line, Page, Piece }
 import ./letter_table { LetterTable, Symbol }
 import ./lookalikes
 import ./markup { Headings }
-import ./page_reading { Found, Reader, Token, cross, read_lines, read_pages, read_tokens }
+import ./page_reading { Found, Reader, Token, as_read, cross, read_lines, read_pages, read_tokens }
 import ./paging { Paging, Row, Sheet }
 import ./reading { Mode }
 import ./spelling { Letter, Spelling }
@@ -89,6 +89,11 @@ pub fn transcribe(
   // A paragraph is indented by two cells, and each line of a heading is centered.
   claim if succeeds {
     every line in result.lines { result.is_placed(line, width) }
+  }
+
+  // No line runs past a marked line end.
+  claim if succeeds {
+    every line in result.lines { result.keeps_line_ends(line) }
   }
 
   // A reader of the cells never joins two words, or takes one word for two.

@@ -61,6 +61,11 @@ spec fn Transcript.shows_division(self, line: Line) -> Bool {
     or cells.ends_with(@row(line), @rules.continuation) == (next.gap == :joined)
 }
 
+// The line doesn't have letters from both sides of a marked line end.
+spec fn Transcript.keeps_line_ends(self, line: Line) -> Bool {
+  every at in line.start + 1..line.end { @letters.get(at)?.gap != :line_end }
+}
+
 // The blank cells before a line: two for a paragraph, and for a heading as many as there's room for
 // after it, or one less. That's at least three, so it can't be taken for an indent.
 spec fn Transcript.is_placed(self, line: Line, width: Int) -> Bool {
@@ -99,7 +104,7 @@ spec fn Transcript.read_back(self, style: Style) -> Reader {
 spec fn reads_as(reader: Reader, letters: [Letter], style: Style) -> Bool {
   reader.mode == :plain and reader.found.size == letters.size and every at, found in reader.found {
     found.symbols == letters[at].symbols
-      and (at == 0 or found.gap == letters[at].gap)
+      and (at == 0 or found.gap == as_read(letters[at].gap))
       and (found.mode != :plain) == letters[at].emphasis.has(style)
   }
 }

@@ -14,8 +14,12 @@ pub spec fn may_ignore(table: LetterTable, char: Char) -> Bool {
   any print, entry in table.entries { entry is :ignored and print.has(char) }
 }
 
+// A marked line end outranks a space, and a paragraph break outranks both.
 pub spec fn with_gap(before: Wording, gap: Gap) -> Wording {
-  if gap == :joined or before.gap == :paragraph { before } else { Wording { ..before, gap } }
+  match (before.gap, gap) {
+    (_, :joined) | (:line_end, :space) | (:paragraph, _) => before
+    else => Wording { ..before, gap }
+  }
 }
 
 pub spec fn with_chars(

@@ -69,10 +69,11 @@ spec fn Marked.tokens_in(self, rows: [Row]) -> List<List<Token>> {
   rows.map(row => if row is :text(line) { @tokens_on(line) } else { [] })
 }
 
-// The line has letters of just one paragraph, and its margin shows what kind of line it is.
+// The line runs past no paragraph's end or marked line end, and its margin shows what kind of line
+// it is.
 spec fn is_line_of(line: Line, letters: [Letter]) -> Bool {
   line.start < line.end <= letters.size
-    and (every at in line.start + 1..line.end { letters[at].gap != :paragraph })
+    and (every at in line.start + 1..line.end { letters[at].gap is :joined | :space })
     and line.gap == letters[line.start].gap
     and if line.block == :text {
       line.margin == if line.gap == :paragraph { 2 } else { 0 }
@@ -104,7 +105,7 @@ spec fn Marked.found(self, style: Style, policy: Policy, count: Int) -> List<Fou
   @found(style, policy, at) + [
     Found {
       symbols: @letters[at].symbols,
-      gap: if at == 0 { :paragraph } else { @letters[at].gap },
+      gap: if at == 0 { :paragraph } else { as_read(@letters[at].gap) },
       mode: @mode_at(style, policy, at),
       has_passage_sign: @marks(style)[at].opening == :passage,
     },
@@ -150,13 +151,13 @@ proof fn reads_openings(reader: Reader, own: Style, marks: Marks, style: Style, 
 proof fn reads_letter(book: Marked, at: Int, style: Style, policy: Policy) {
   require book.is_whole() and 0 <= at < book.letters.size
   claim read_tokens(
-    cross(book.reader_at(style, policy, at), book.letters[at].gap, policy),
+    cross(book.reader_at(style, policy, at), as_read(book.letters[at].gap), policy),
     book.tokens_of(at),
     style,
     policy,
   ) == book.reader_at(style, policy, at + 1)
 
-  start = cross(book.reader_at(style, policy, at), book.letters[at].gap, policy)
+  start = cross(book.reader_at(style, policy, at), as_read(book.letters[at].gap), policy)
   bold = opening_tokens(:bold, book.bold[at])
   reads_openings(start, :bold, book.bold[at], style, policy)
   reads_in_two(start, bold, opening_tokens(:italic, book.italic[at]), style, policy)
@@ -165,9 +166,9 @@ proof fn reads_letter(book: Marked, at: Int, style: Style, policy: Policy) {
 
 proof fn reads_between(book: Marked, start: Int, end: Int, style: Style, policy: Policy) {
   require book.is_whole() and 0 <= start < end <= book.letters.size
-  require every at in start + 1..end { book.letters[at].gap != :paragraph }
+  require every at in start + 1..end { book.letters[at].gap is :joined | :space }
   claim read_tokens(
-    cross(book.reader_at(style, policy, start), book.letters[start].gap, policy),
+    cross(book.reader_at(style, policy, start), as_read(book.letters[start].gap), policy),
     book.tokens_between(start, end),
     style,
     policy,
@@ -175,7 +176,7 @@ proof fn reads_between(book: Marked, start: Int, end: Int, style: Style, policy:
   decreases end - start
 
   at = end - 1
-  first = cross(book.reader_at(style, policy, start), book.letters[start].gap, policy)
+  first = cross(book.reader_at(style, policy, start), as_read(book.letters[start].gap), policy)
   earlier = book.tokens_between(start, at)
   blanks = blank_tokens(book.letters[at].gap, at == start)
   if at > start { reads_between(book, start, at, style, policy) }
@@ -205,7 +206,7 @@ proof fn shows_its_margin(book: Marked, line: Line) {
 proof fn reads_line(book: Marked, line: Line, reader: Reader, style: Style, policy: Policy) {
   require book.is_whole() and is_line_of(line, book.letters)
   require (if line.margin == 2 { cross(reader, :paragraph, policy) } else { reader })
-    == cross(book.reader_at(style, policy, line.start), line.gap, policy)
+    == cross(book.reader_at(style, policy, line.start), as_read(line.gap), policy)
   claim page_reading.read_line(reader, book.tokens_on(line), style, policy)
     == book.reader_after_line(style, policy, line.end)
 
@@ -257,7 +258,7 @@ spec fn matches_marks(
     and count <= book.letters.size
     and every at, found in letters {
       found.symbols == book.letters[at].symbols
-        and (at == 0 or found.gap == book.letters[at].gap)
+        and (at == 0 or found.gap == as_read(book.letters[at].gap))
         and found.mode == book.mode_at(style, policy, at)
         and found.has_passage_sign == (book.marks(style)[at].opening == :passage)
     }
