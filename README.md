@@ -2,8 +2,8 @@
 
 `braille` writes a book in uncontracted braille, using a printing house's own letter table and
 indicator rules. It merges neighboring spans of bold or italics, counts their words, and gives each
-span letter, word or passage signs. It centers headings, and can make numbered pages for an
-embosser, and a proof copy that explains every sign.
+span letter, word or passage signs. It centers headings and keeps the lines of a poem. It can make
+numbered pages for an embosser, and a proof copy that explains every sign.
 
     stet build -o tmp/braille
     tmp/braille -l samples/nepali.letters -r samples/house.rules samples/book.txt --proof tmp/proof.txt
@@ -75,6 +75,29 @@ It's broken into lines with no indent and six cells less of width, and each of t
 any odd cell on the right. An empty line goes before it, except at the top of the book or of a page.
 Any other `#` is a character.
 
+A backslash that's last on a line, apart from spaces or tabs, marks a line end, as in a poem or a
+list. The braille line ends there, and the next letter begins a new one with no indent, even if it's a
+lone danda. This stanza is one paragraph, and its first two lines are one italic passage:
+
+    *हिमाल हाँस्छ,\
+    खोला गाउँछ,*\
+    हामी घर जान्छौं ।
+
+It's written as:
+
+    ⠀⠀⠸⠶⠓⠊⠍⠜⠇⠀⠓⠜⠄⠈⠎⠡⠂
+    ⠨⠕⠇⠜⠀⠛⠜⠥⠄⠡⠂⠸⠄
+    ⠓⠜⠍⠔⠀⠣⠗⠀⠚⠜⠈⠝⠡⠪⠰⠀⠲
+
+- The mark has no cells, and needs no entry in the table. In all else it's a space between two words,
+  so spans run on and merge over it, no passage sign is repeated after it, and a page may end there.
+- A line that's too long is broken as usual.
+- Several marks with no letter between them count as one, and a line that has only a mark doesn't end
+  its paragraph. A mark before the first letter of a paragraph or a heading, or after its last, does
+  nothing.
+- `\\` is one backslash and no mark, so a line that ends in `\\\` has a backslash and then a mark.
+  Spaces at the end of a line mark nothing.
+
 **The letter table** has an entry on each line, and the longest one that matches is used. Cells are
 dot numbers, with hyphens between cells. A line that begins with # is a comment.
 
@@ -113,7 +136,9 @@ The table has two limits:
 They also have one `continuation 5`, the sign that divides a word when the line can't end at any
 space. Letters may share its cells, as a hyphen does with `continuation 36`. A line then never ends
 at a space after those cells, so even a short word may be divided. If that leaves a line no place to
-end, the book is refused at the line's first letter, and needs another width or another sign.
+end, the book is refused at the line's first letter, and needs another width or another sign. Nor can
+a line end at a mark after those cells. So with `continuation 36`, a poem's line that ends in a hyphen
+or a dash is refused at any width, unless it's the last of its stanza. That needs another sign.
 
 ## How sure it is
 **Proved,** for every book, table and set of rules that the program accepts:
@@ -121,7 +146,8 @@ end, the book is refused at the line's first letter, and needs another width or 
   same words and paragraphs, and with the same emphasis, through headings and pages. Every passage is
   closed. That reader skips each page's number, and is told where each letter begins and ends, which
   letter it is, and which cells are the continuation sign. The cells alone may not tell letters apart
-  (see the table's limits). The emphasis and gaps are as the markup was read.
+  (see the table's limits). The emphasis and gaps are as the markup was read, and a marked line end
+  reads as a space.
 - Those letters are the table's own entries for the book's characters. The proof leaves out any
   character that's in an `ignore` entry.
 - A span has passage signs on those lines exactly when its word count reaches the threshold.
@@ -131,6 +157,7 @@ end, the book is refused at the line's first letter, and needs another width or 
   character for each.
 - A line that isn't the last of its paragraph ends with the continuation sign's cells exactly when it
   divides a word.
+- No line has letters from both sides of a marked line end. Finding the marks is only tested.
 - Each line ends at the last place that fits, of the best kind that has one (NOTES.md lists them).
   That's proved of the line breaker, which is told the width, and which letters are punctuation or in a
   heading.
@@ -158,8 +185,8 @@ checks are proved to miss nothing. Page numbers are no part of the text.
 
 **Only tested:**
 - That a good book is accepted, since a program that refused every book would meet the claims above.
-- Reading the table and the rules, and what the markup means: its emphasis, gaps, headings, escapes
-  and problems.
+- Reading the table and the rules, and what the markup means: its emphasis, gaps, marked line ends,
+  headings, escapes and problems.
 - Choosing the longest entry, and placing halants and helper signs.
 - Telling the line breaker the width, the punctuation and the headings, and the line and column of
   its refusal.
@@ -173,4 +200,5 @@ The tests in src/generated/ make books, tables and rules, some with letters that
 or spell indicators or the continuation sign. They read the braille back from its cells alone. They
 also compare it, its pages, each refusal and each column of the proof copy with those of a plain
 transcriber. Neither that nor the reader shares code with the program. A script runs a book of
-300,000 words, with and without pages, which takes about a second with its proof copy.
+300,000 words, with and without pages, and a poem as long. Each takes about a second with its proof
+copy.
