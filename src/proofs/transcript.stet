@@ -241,7 +241,6 @@ proof fn reads_lines(book: Marked, lines: [Line], count: Int, style: Style, poli
     reads_lines(book, earlier, line.start, style, policy)
     is_set_off = lines.size > 1 and line.block != :text and line.gap == :paragraph
     above = if is_set_off { paging.spaced(earlier) + [Row.empty] } else { paging.spaced(earlier) }
-    reads_one_more(book, above, :text(line), style, policy)
     reads_line(book, line, book.read_rows(above, style, policy), style, policy)
   }
 }
