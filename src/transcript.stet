@@ -203,6 +203,7 @@ fn Transcript.break_lines(self, headings: Headings, width: Int) -> List<Line> {
 
   var pieces = List<Piece>(), block = Block.text
   for at, letter in @letters {
+    // Each letter so far has a piece, with its gap and its cells.
     invariant pieces.size == at and measures(pieces, @marked(), @rules)
     invariant keeps_blocks(pieces) and (at == 0 or pieces[at - 1].block == block)
 
