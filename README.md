@@ -141,60 +141,65 @@ a line end at a mark after those cells. So with `continuation 36`, a poem's line
 or a dash is refused at any width, unless it's the last of its stanza. That needs another sign.
 
 ## How sure it is
+The proofs rely on the program having understood the table, the rules and the markup. That's only
+tested, and it includes finding the book's emphasis, headings and marked line ends.
+
 **Proved,** for every book, table and set of rules that the program accepts:
-- A reader who sees only the signs on the written lines finds every letter once and in order, in the
-  same words and paragraphs, and with the same emphasis, through headings and pages. Every passage is
-  closed. That reader skips each page's number, and is told where each letter begins and ends, which
-  letter it is, and which cells are the continuation sign. The cells alone may not tell letters apart
-  (see the table's limits). The emphasis and gaps are as the markup was read, and a marked line end
-  reads as a space.
+- Reading the braille back gives every letter once and in order, in the same words and paragraphs,
+  and with the same emphasis, through headings and pages. Every passage is closed. A marked line end
+  reads as a space, and page numbers are skipped. The proof takes it that a reader knows where each
+  letter begins and ends, which letter it is, and which cells are the continuation sign. The cells
+  alone may not tell letters apart (see the table's limits).
 - Those letters are the table's own entries for the book's characters. The proof leaves out any
   character that's in an `ignore` entry.
-- A span has passage signs on those lines exactly when its word count reaches the threshold.
-- Among a line's signs, an opening indicator is never last, or before a blank or a continuation sign.
-- The braille text is exactly the cells of those signs and of any page numbers, with a form feed after
-  each page, and no line has more cells than the width. BRF has the same cells, and a different
-  character for each.
+- A span has passage signs exactly when its word count reaches the threshold.
+- An opening indicator never ends a line, or comes right before a blank or a continuation sign.
+- The braille has just the cells of those signs and of any page numbers, with a form feed after each
+  page. No line is wider than the width. BRF has the same cells, and a different character for each.
 - A line that isn't the last of its paragraph ends with the continuation sign's cells exactly when it
   divides a word.
-- No line has letters from both sides of a marked line end. Finding the marks is only tested.
+- No line has letters from both sides of a marked line end.
 - Each line ends at the last place that fits, of the best kind that has one (NOTES.md lists them).
-  That's proved of the line breaker, which is told the width, and which letters are punctuation or in a
-  heading.
 - Each line of a heading is centered, with at least three cells on each side. The heading has one
-  empty line before it, except at the top of the book or of a page. Finding which paragraphs are
-  headings, and of which kind, is only tested.
+  empty line before it, except at the top of the book or of a page.
 - The pages have the book's lines once and in order, apart from an empty one at a page's top. No page
   is too long, and none but the last ends with a heading's line, an empty line or half a word.
-- A chapter heading begins a page unless it follows a heading, and each page takes all that it may.
-- The numbers count up from the first, in decimal, and end at the right edge.
+- A chapter heading begins a page unless it directly follows a heading, and each page takes as many
+  lines as it may.
+- Page numbers count up from the first, in decimal, and end at the right edge.
 
 **Proved,** for any input:
-- Reading the markup hands over every character in order, with its line and column. The proof leaves
-  out spaces, tabs, `*`, `_`, `\` and the `#`s that begin a heading.
-- Such a character that's in no entry of the table is reported at its line and column. Nothing is
-  written for that book, or for one in whose markup a problem was found.
-- The line breaker only gives up at a letter if a line that begins there has no place to end. The
-  page cutter only refuses a line if a page that begins there has none.
-- A file is only saved after the system has said that it isn't the book, the table or the rules.
-  Nothing is written until it has said that standard output isn't redirected to one of those files.
+- Reading the markup loses no character, and keeps their order, lines and columns. The proof leaves
+  out spaces, tabs, the `#`s that begin a heading, and every `*`, `_` and `\`, even one that's text.
+- Apart from those, a character that's nowhere in the table gets the book refused, with a problem at
+  its line and column. No braille or proof copy is written for that book, or for one in whose markup a
+  problem was found.
+- Breaking lines only gives up at a letter if a line that begins there has no place to end. The same
+  goes for cutting pages.
+- The braille and the proof copy are only written once the system has said that they won't go into
+  the file of the book, the table or the rules, by name or through standard output. That can't protect
+  a file that's piped in, as with `cat book |`.
 
 **Checked on every run:** the cells of the text spell no indicator but those that were meant, and two
 indicators only share cells if they read alike. If not, the book or the rules are refused. Both
-checks are proved to miss nothing. Page numbers are no part of the text.
+checks are proved to miss nothing. Page numbers aren't checked, since they're no part of the text.
 
 **Only tested:**
 - That a good book is accepted, since a program that refused every book would meet the claims above.
-- Reading the table and the rules, and what the markup means: its emphasis, gaps, marked line ends,
-  headings, escapes and problems.
-- Choosing the longest entry, and placing halants and helper signs.
-- Telling the line breaker the width, the punctuation and the headings, and the line and column of
-  its refusal.
-- Passing on the options for pages and BRF, choosing the digits for page numbers, the line and column
-  of a page's refusal, and that BRF's characters are those listed above.
-- That a letter sign's reach can be told from the cells.
-- The proof copy, that it never takes the braille's place, and that the command prints or saves the
-  text that was made.
+- Reading the table, the rules and the options, and giving bold and italics each its own threshold and
+  other settings.
+- What the markup means: its emphasis, spaces, paragraphs, marked line ends, headings and their kinds,
+  escapes and problems.
+- Choosing the longest entry, and placing halants and the table's `sign` entries.
+- Reporting a character that the table has only inside a longer entry, such as a nukta by itself.
+- Choosing between a letter sign and a word sign, and that a letter sign's reach can be told from the
+  cells.
+- That the search for the best place to end a line is given the right width, punctuation and headings.
+- The line and column that are reported when a line or a page can't be made.
+- Choosing the digits for page numbers, and that BRF's characters are those listed above.
+- The proof copy, and that it never takes the braille's place.
+- That the command prints or saves the text that was made, lists every problem that was found, and
+  gives the right exit code.
 
 The tests in src/generated/ make books, tables and rules, some with letters that begin one another
 or spell indicators or the continuation sign. They read the braille back from its cells alone. They
