@@ -231,6 +231,17 @@ test "reports every unknown character, and leaves the old braille alone" with sc
   })
 }
 
+test "refuses a vowel that's typed in two parts, unless the table has it" with scenarios {
+  with_book("काे को अामा आमा कमाए माँ\n", () => {
+    expect run_command(command)
+      == CommandResult { stdout: with_blanks("  ⠅⠕ ⠅⠕ ⠜⠍⠜ ⠜⠍⠜ ⠅⠍⠜⠑ ⠍⠜⠄\n") }
+    write_file("letters", nepali.replace("letter ाे 135", ""))
+    write_file("book", "जल\nकाे घर\n")
+    message = "this vowel sign follows a vowel, so it needs retyping or an entry for both"
+    expect_nothing_written("-w 40", failure(1, "book:2:3: {message}"))
+  })
+}
+
 test "refuses a book with a line that has no place to end, and writes nothing" with scenarios {
   with_book("जल\n\n— *कलम*\n", () => {
     write_file("rules", house.replace("continuation 5", "continuation 36"))
