@@ -41,6 +41,16 @@ pub spec fn is_from_table(table: LetterTable, letter: Letter) -> Bool {
       == any symbol in letter.symbols { symbol.meaning is :printed(:punctuation, _) }
 }
 
+// No vowel is written as two letters: one that ends in a vowel is never joined to one that begins
+// with a vowel sign.
+pub spec fn keeps_vowels_whole(letters: [Letter]) -> Bool {
+  every at in 1..letters.size {
+    not (letters[at].gap == :joined
+      and wording.ends_in_vowel(wording.print_of(letters[at - 1].symbols))
+      and wording.begins_with_vowel_sign(wording.print_of(letters[at].symbols)))
+  }
+}
+
 pub fn spell(table: LetterTable, printed: [Printed]) -> Spelling {
   // Each character that's in none of the table's entries is reported where it stands.
   claim every one in printed {
@@ -53,6 +63,7 @@ pub fn spell(table: LetterTable, printed: [Printed]) -> Spelling {
   }
 
   claim every letter in result.letters { is_from_table(table, letter) }
+  claim if result.problems.is_empty() { keeps_vowels_whole(result.letters) }
 
   var letters = List<Letter>(), problems = List<Problem>()
   var at = 0, gap = Gap.joined, follows_unknown = false

@@ -65,6 +65,9 @@ pub fn transcribe(
       and every letter in result.letters { spelling.is_from_table(table, letter) }
   }
 
+  // No vowel that was typed in parts is written as two letters.
+  claim if succeeds { spelling.keeps_vowels_whole(result.letters) }
+
   // Reading the written lines back gives every letter the emphasis that it had.
   claim if succeeds {
     every style: Style { reads_as(result.read_back(style), result.letters, style) }
@@ -152,6 +155,7 @@ fn read_letters(text: Str, table: LetterTable) -> (List<Letter>, Headings) {
       and every letter in result.0 { spelling.is_from_table(table, letter) }
   }
 
+  claim if succeeds { spelling.keeps_vowels_whole(result.0) }
   claim if succeeds { markup.parse(text).1.is_empty() }
 
   (printed, markup_problems, headings) = markup.parse(text)

@@ -52,3 +52,12 @@ pub spec fn of_letters(table: LetterTable, letters: [Letter]) -> Wording {
   before = of_letters(table, letters[..letters.size - 1])
   with_chars(table, with_gap(before, last.gap), print_of(last.symbols), last.emphasis)
 }
+
+pub spec fn begins_with_vowel_sign(print: [Char]) -> Bool {
+  print.first() is some(first) and 0x093E <= Int(first) <= 0x094C
+}
+
+// That's a vowel sign or a full vowel.
+pub spec fn ends_in_vowel(print: [Char]) -> Bool {
+  print.last() is some(last) and (0x093E <= Int(last) <= 0x094C or 0x0905 <= Int(last) <= 0x0914)
+}
