@@ -23,8 +23,9 @@ None.
 12. BRF has exactly the Unicode braille's cells.
 13. No refusal of a book or of its pages writes anything.
 14. No braille line has letters from both sides of a marked line end.
-15. A book with no marked line ends gives the braille and proof copy that it did before there were
-    any.
+15. With the same table and rules, a book that's still accepted gives the same braille and proof copy
+    as it did before.
+16. A vowel sign directly after a vowel is reported, unless one entry covers both.
 
 ## Other rules
 - The formats of the letter table, the rules and the markup are those in README.md, and so are their
@@ -61,6 +62,8 @@ None.
   So is `*a**b*`, whose middle opens bold.
 - Print is matched exactly, with no Unicode normalization, so a table lists each spelling it wants.
 - An entry of several characters isn't used across a change of emphasis.
+- A vowel sign after a vowel is reported even if the table ignores or lacks either of them. An unknown
+  sign then has two problems at one place.
 - A consonant and its halant are one letter, and can't differ in emphasis. A vowel sign is a letter
   of its own.
 - The number sign is written again after punctuation, and where emphasis changes inside a number.

@@ -112,6 +112,12 @@ dot numbers, with hyphens between cells. A line that begins with # is a comment.
 | `sign after-number 56` | Optional. Written between a number and a letter that looks like a digit. |
 | `sign inherent-vowel 1` | Optional. Written between a consonant and a full vowel. |
 
+A vowel that's typed in parts can look like one vowel, as क, ा, े does like को. So a vowel sign (U+093E
+to U+094C) directly after another, or after a full vowel (U+0905 to U+0914), is a problem unless one
+entry is used for both, such as `letter ाे 135`. The sample table has the usual six: ाे, ाै, अा, अाे, अाै
+and एे. Markers and ignored characters between the two don't excuse it. No entry reaches over a change
+of emphasis, or over an ignored character that it doesn't list, so retype those.
+
 The table has two limits:
 - A nukta has to be listed with its consonant, so give each pair an entry, as in `consonant ड़ 12456`.
   If the nukta is a `letter` of its own, a halant after it is refused, and a full vowel after it gets
@@ -152,6 +158,8 @@ tested, and it includes finding the book's emphasis, headings and marked line en
   alone may not tell letters apart (see the table's limits).
 - Those letters are the table's own entries for the book's characters. The proof leaves out any
   character that's in an `ignore` entry.
+- No vowel is written in two parts: within a word, an entry that begins with a vowel sign never comes
+  right after one that ends in a vowel.
 - A span has passage signs exactly when its word count reaches the threshold.
 - An opening indicator never ends a line, or comes right before a blank or a continuation sign.
 - The braille has just the cells of those signs and of any page numbers, with a form feed after each
@@ -192,6 +200,7 @@ checks are proved to miss nothing. Page numbers aren't checked, since they're no
   escapes and problems.
 - Choosing the longest entry, and placing halants and the table's `sign` entries.
 - Reporting a character that the table has only inside a longer entry, such as a nukta by itself.
+- The place and message for a vowel in parts, and reporting one of which the table ignores a part.
 - Choosing between a letter sign and a word sign, and that a letter sign's reach can be told from the
   cells.
 - That the search for the best place to end a line is given the right width, punctuation and headings.

@@ -33,6 +33,14 @@ letter ँ 3
 letter ऽ 2
 halant ् 4
 
+# Vowels that are often typed in parts, written as they look
+letter ाे 135
+letter ाै 246
+vowel अा 345
+vowel अाे 135
+vowel अाै 246
+vowel एे 34
+
 consonant क 13
 consonant ख 46
 consonant ग 1245

@@ -66,7 +66,7 @@ pub fn spell(table: LetterTable, printed: [Printed]) -> Spelling {
   claim if result.problems.is_empty() { keeps_vowels_whole(result.letters) }
 
   var letters = List<Letter>(), problems = List<Problem>()
-  var at = 0, gap = Gap.joined, follows_unknown = false
+  var at = 0, gap = Gap.joined, follows_unknown = false, follows_vowel = false
   while at < printed.size {
     invariant if follows_unknown { not problems.is_empty() }
     invariant if problems.is_empty() {
@@ -74,20 +74,35 @@ pub fn spell(table: LetterTable, printed: [Printed]) -> Spelling {
         == wording.of_print(table, printed[..at])
     }
 
+    invariant if problems.is_empty() { keeps_vowels_whole(letters) }
+    invariant if problems.is_empty() and letters.last() is some(last) {
+      wording.print_of(last.symbols).size > 0
+        and if gap == :joined and wording.ends_in_vowel(wording.print_of(last.symbols)) {
+          follows_vowel
+        }
+    }
+
     first = printed[at]
     gap = gap.widest(first.gap)  // An ignored character passes its gap on to the next letter.
-    if first.gap != :joined { follows_unknown = false }
+    if first.gap != :joined {
+      follows_unknown = false
+      follows_vowel = false
+    }
+
     found = longest_match(table, printed[at..]) else {
       problems.push(Problem { position: first.position, message: unknown_message(first.char) })
+      check_vowels(edit problems, edit follows_vowel, printed[at..at + 1])
       gap = :space  // No halant may reach back over a problem to an earlier consonant.
       follows_unknown = true
       at += 1
       continue
     }
 
-    spec print = printed[at..at + found.size].map(one => one.char)
+    used = printed[at..at + found.size]
+    spec print = used.map(one => one.char)
     proof reads_entry(table, printed, at, print)
     if found.entry is :written(symbol) {
+      check_vowels(edit problems, edit follows_vowel, used)
       stray_halant = add_symbol(table, edit letters, symbol, Printed { ..first, gap })
 
       // An unknown character may well be a consonant, so a halant on it isn't blamed.
@@ -95,6 +110,8 @@ pub fn spell(table: LetterTable, printed: [Printed]) -> Spelling {
       gap = if stray_halant is none { :joined } else { :space }
       follows_unknown = false
     } else {
+      // Ignored characters don't keep two vowels apart.
+      check_vowels(edit problems, edit follows_vowel, used.filter(one => is_vowel(one.char)))
       proof skips_ignored(
         table,
         wording.with_gap(wording.of_letters(table, letters), gap),
@@ -136,6 +153,22 @@ fn longest_match(table: LetterTable, rest: [Printed]) -> Match? {
 fn unknown_message(char: Char) -> Text {
   code = "U+{Int(char).hex(4).upper_ascii()}"
   "unknown character " + if unicode.is_printable(char) { "{char} ({code})" } else { code }
+}
+
+fn is_vowel_sign(char: Char) -> Bool { char is '\u{093e}'..='\u{094c}' }
+
+fn is_vowel(char: Char) -> Bool { is_vowel_sign(char) or char is '\u{0905}'..='\u{0914}' }
+
+// A vowel that's typed in two parts can look like one, as काे does like को. `used` has the
+// characters of one entry, so only its first can be a part that's cut off from the vowel before it.
+fn check_vowels(edit problems: List<Problem>, edit follows_vowel: Bool, used: [Printed]) {
+  first = used.first() else return
+  if follows_vowel and is_vowel_sign(first.char) {
+    message = "this vowel sign follows a vowel, so it needs retyping or an entry for both"
+    problems.push(Problem { position: first.position, message })
+  }
+
+  follows_vowel = is_vowel(used[used.size - 1].char)
 }
 
 // `table` is only there for the claims.

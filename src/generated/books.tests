@@ -51,9 +51,22 @@ pub data Book { text: Text, letters: List<Letter> }
 
 const markers: List<Text> = ["**", "_"]
 
+// A vowel sign right after a vowel gets a book refused, as vowels.tests shows, so it's retyped.
+fn without_split_vowels(drawn: [Typed]) -> List<Typed> {
+  var keys = List<Typed>()
+  for typed in drawn {
+    follows_vowel = typed.before.gap == :joined and keys.last()?.glyph is some(:a | :ri | :aa_sign)
+    is_split = follows_vowel and typed.glyph == :aa_sign
+    keys.push(if is_split { Typed { ..typed, glyph: :anusvara } } else { typed })
+  }
+
+  keys
+}
+
 // `blocks` has the kinds of the first paragraphs, and any others are text. The line breaks take
 // turns with the `endings`.
-pub fn book_of(keys: [Typed], house: House, blocks: [Block] = [], endings: [Ending] = []) -> Book {
+pub fn book_of(drawn: [Typed], house: House, blocks: [Block] = [], endings: [Ending] = []) -> Book {
+  keys = without_split_vowels(drawn)
   var text = "", letters = List<Letter>(), paragraphs = 0, breaks = 0
   for at, typed in keys {
     var gap: Gap = if at == 0 { :paragraph } else { typed.before.gap }
