@@ -83,6 +83,20 @@ test "markup that would quietly mean something else is reported" {
     .starts_with("1:3 this ** opens bold that outlasts the * at 1:1")
 }
 
+test "emphasis nested in the same marker is reported after a quote or bracket" {
+  says = "follows an opening quote or bracket, but the"
+  expect problems_in("_घर “__जल__” कलम_").starts_with("1:6 this _ {says} _ at 1:1 is still open")
+  expect problems_in("*घर “*जल*” कलम*").starts_with("1:6 this * {says} * at 1:1 is still open")
+  expect problems_in("**घर\n(**जल**) कलम**").starts_with("2:2 this ** {says} ** at 1:1")
+}
+
+test "a marker after a quote may still open a span, or close one elsewhere" {
+  expect marked("*a “**b**” c*") == "¶a' “'b'!”' c'"
+  expect marked("*a ।*b *“*c”") == "¶a' ।'b “'c”"
+  expect marked("*a (* b *c \"*\\\nd") == "¶a' (' b c' \"'↵d"
+  expect marked("*a—*b*—c*") == "¶a'—'b—'c'"
+}
+
 table Token  | text: Str {
   letter     | "a"
   space      | " "
