@@ -157,6 +157,10 @@ table Wrapping      | opening: Str | shown: Str {
   bold_inside       | "_**"        | "'!"
 }
 
+fn Wrapping.closing(self) -> Text {
+  @opening.char_list().reversed().map(char => "{char}").join("")
+}
+
 data Wrapped { follows_space: Bool, wrapping: Wrapping }
 
 fn expect_own_emphasis(letters: [Wrapped]) {
@@ -165,9 +169,7 @@ fn expect_own_emphasis(letters: [Wrapped]) {
     // The stars of *a**b* and ***a****b* are bold's, as NOTES.md says, so those need a space.
     needs_space = letter.wrapping == :star and previous is :star | :three_stars
     gap = if letter.follows_space or needs_space { " " } else { "" }
-    opening = letter.wrapping.opening
-    closing = opening.char_list().reversed().map(char => "{char}").join("")
-    text.add("{gap}{opening}a{closing}")
+    text.add("{gap}{letter.wrapping.opening}a{letter.wrapping.closing()}")
     expected.add("{gap}a{letter.wrapping.shown}")
     previous = letter.wrapping
   }
@@ -182,4 +184,62 @@ test "any span may touch any other" {
 
 test "a span has its own emphasis, whatever its neighbors" (letters: List<Wrapped>) {
   expect_own_emphasis(letters)
+}
+
+table Lead     | text: Str | is_opening: Bool {
+  parenthesis  | "("       | true
+  bracket      | "["       | true
+  double_quote | "“"       | true
+  single_quote | "‘"       | true
+  plain_double | "\""      | true
+  plain_single | "'"       | true
+  letter       | "a"       | false
+  dash         | "—"       | false
+  danda        | "।"       | false
+  closing      | "”"       | false
+  escaped_star | "\\*"     | false
+}
+
+fn is_reported_within(text: Str, line: Int, first: Int, last: Int) -> Bool {
+  parse(text).1
+    .any(problem => problem.position.line == line and first <= problem.position.column <= last)
+}
+
+// Where a word's own opening punctuation is all that's before them, markers were meant to open.
+test "a span inside one of its style is reported, whatever quotes and brackets it's in" (
+  leads: List<Lead>,
+) {
+  before = leads.filter(lead => lead.is_opening).map(lead => lead.text).join("")
+  for gap in [" ", "\t", "\u{a0}", "\n", "\\\n", "\n\n", "\n# "] {
+    for outer in Wrapping.all {
+      for inner in Wrapping.all {
+        start = "{outer.opening}a{gap}{before}"
+        text = "{start}{inner.opening}b{inner.closing()}) c{outer.closing()}"
+        if inner.shown.chars.any(style => outer.shown.char_list().has(style)) {
+          lines = "{start}*".lines()
+          column = lines[lines.size - 1].char_count()
+          expect is_reported_within(text, lines.size, column, column + inner.opening.size - 1)
+        } else {
+          styles = ["'", "!"].filter(style => "{outer.shown}{inner.shown}".contains(style))
+          expect marked(text).contains("b{styles.join("")})")
+        }
+      }
+    }
+  }
+}
+
+test "a marker closes its span unless it's between a word's opening punctuation and text" (
+  leads: List<Lead>,
+) {
+  for count in 1..=min(leads.size, 4) {
+    before = leads[..count].map(lead => lead.text).join("")
+    is_opening = leads[..count].all(lead => lead.is_opening)
+    for marker in ["*", "_", "**"] {
+      expect parse("{marker}a {before}{marker}b").1.is_empty() == not is_opening
+      expect marked("{marker}{before}{marker}b").ends_with("b")
+      for gap in [" ", "\n", "\\\n"] {
+        expect marked("{marker}a {before}{marker}{gap}b").ends_with("b")
+      }
+    }
+  }
 }
