@@ -29,8 +29,8 @@ None.
 
 ## Other rules
 - The formats of the letter table, the rules and the markup are those in README.md, and so are their
-  four limits: `*a**b**c*`, footnote stars, nuktas, and different print with the same cells. It also
-  has the rules for headings, marked line ends, pages and BRF.
+  five limits: nesting such as `*a—*b*—c*`, `*a**b**c*`, footnote stars, nuktas, and different print
+  with the same cells. It also has the rules for headings, marked line ends, pages and BRF.
 - A span of exactly the threshold is a passage.
 - A word is whatever stands between spaces, if the span covers at least one of its letters or digits.
   So a hyphenated compound counts once, a partly covered word counts, and a lone danda doesn't.
@@ -60,6 +60,8 @@ None.
 - An escaped character, such as `\#`, has the column of its backslash.
 - A marker that's never closed, closes nothing, or makes an empty span such as `__a__` is a problem.
   So is `*a**b*`, whose middle opens bold.
+- A marker or an ignored character among a word's opening quotes and brackets counts as text, so a
+  marker after those may close a span, as in `*“*a”`.
 - Print is matched exactly, with no Unicode normalization, so a table lists each spelling it wants.
 - An entry of several characters isn't used across a change of emphasis.
 - A vowel sign after a vowel is reported even if the table ignores or lacks either of them. An unknown

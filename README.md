@@ -62,7 +62,14 @@ All three are UTF-8. The ones in samples/ are illustrations, and not an official
 **The book** has `**bold**` and `*italic*` or `_italic_`, with blank lines between paragraphs. A span
 may begin or end inside a word, and may run over paragraphs. A marker has to touch the text that it
 opens or closes. One with spaces on both sides is ordinary text, as are `\*`, `\_`, `\#` and `\\`.
-Two things can give emphasis that wasn't meant, with no warning:
+
+A style can't be nested in itself, so a marker that would close a span where a word begins is a
+problem. That's after a space, or in a run of markers that has text directly after it, and before it
+just `(`, `[`, `“`, `‘`, `"` or `'`, back to a space or the line's start. So `*घर “*जल*” कलम*` is
+refused, but `*घर “**जल**” कलम*` has a bold word, since a marker may open a span there.
+
+Three things can give emphasis that wasn't meant, with no warning:
+- Other nesting can't be told from two spans. In `*घर—*जल*—कलम*`, जल is plain and the rest is italic.
 - `*a**b**c*` has a bold b, as in Markdown, and `***a****b****c***` is all bold italic. Where an italic
   span begins right after a starred one, write it with `_`, as in `*a*_b_*c*`. Check any converter's
   output for this.

@@ -19,6 +19,13 @@ table Marker | text: Str | style: Style {
   underscore | "_"       | :italic
 }
 
+// What a run of markers follows. It can only close a span after text, and not where a word begins.
+table Preceding | label: Str {
+  text          | "text"
+  space         | "a space"
+  opening_marks | "an opening quote or bracket"
+}
+
 // `start` is the number of characters that were printed before the span.
 data OpenSpan { marker: Marker, position: Position, start: Size }
 
@@ -91,6 +98,12 @@ fn is_space(char: Char) -> Bool { char == '\t' or unicode.category(char) == :spa
 
 fn is_marker(char: Char) -> Bool { char is '*' | '_' }
 
+// Back to a space or the line's start, there's nothing but opening quotes and brackets.
+fn ends_with_opening_marks(chars: [Char]) -> Bool {
+  other = chars.last_where(char => char is not '(' | '[' | '“' | '‘' | '"' | '\'') else return true
+  is_space(other)
+}
+
 // A backslash that's last on its line, apart from spaces. The caller has passed over any escapes.
 fn marks_line_end(chars: [Char], at: Size) -> Bool {
   chars[at] == '\\' and chars[at + 1..].all(is_space)
@@ -158,12 +171,20 @@ fn Reader.read_markers(edit self, chars: [Char], start: Size, line: Int) -> Int 
     return end
   }
 
+  preceding: Preceding = if not follows_text {
+    :space
+  } else if precedes_text and ends_with_opening_marks(chars[..start]) {
+    :opening_marks
+  } else {
+    :text
+  }
+
   var at = start
   while at < end {
     marker = @first_marker(chars[at..end])
     position = Position { line, column: at + 1 }
     if @open.swap_remove(marker.style) is some(span) {
-      @close(span, marker, position, follows_text)
+      @close(span, marker, position, preceding)
     } else if precedes_text {
       @open[marker.style] = OpenSpan { marker, position, start: @printed.size }
     } else {
@@ -193,12 +214,18 @@ fn Reader.is_between_italics(self) -> Bool {
     and italic.start < @printed.size
 }
 
-fn Reader.close(edit self, span: OpenSpan, marker: Marker, position: Position, follows_text: Bool) {
+fn Reader.close(
+  edit self,
+  span: OpenSpan,
+  marker: Marker,
+  position: Position,
+  preceding: Preceding,
+) {
   opener = "the {span.marker.text} at {span.position.text()}"
   if span.start == @printed.size {
     @report(span.position, "this span is empty; write **bold** or _italic_")
-  } else if not follows_text {
-    @report(position, "this {marker.text} follows a space, but {opener} is still open")
+  } else if preceding != :text {
+    @report(position, "this {marker.text} follows {preceding.label}, but {opener} is still open")
 
     // It was most likely meant to open the next span.
     @open[marker.style] = OpenSpan { marker, position, start: @printed.size }
