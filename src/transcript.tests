@@ -110,10 +110,27 @@ test "a paragraph may end with the cells of the continuation sign" {
   expect braille("जल घर-", 8, hyphen) == "  ⠚⠇ ⠣⠗⠤\n"
 }
 
+const stuck_at_mark =
+  "the line that begins here can't stop at its marked line end, since the cells "
+    + "before the mark are the continuation sign's; the rules need another sign"
+
+test "a line that can't end at its mark isn't blamed on a space or the width" {
+  hyphen = continuing_with("36")
+  expect refusal("घर—\\\nजल", each(5, 40, 1000), hyphen) == "1:3 {stuck_at_mark}"
+  expect refusal("— —\\\nजल", 7, hyphen) == "1:1 {stuck_at_mark}"
+}
+
+test "a line that doesn't fit as far as its mark is refused like any other" {
+  hyphen = continuing_with("36")
+  expect refusal("— —\\\nजल", 6, hyphen)
+    .starts_with("1:1 a line of 6 cells that begins here could only end at a space")
+  expect refusal("—\\\nजल", 3, hyphen)
+    == "1:1 this letter and its signs don't fit on a line of 3 cells"
+}
+
 test "a word can't seem to go on past a marked line end" {
   hyphen = continuing_with("36")
-  expect refusal("जल घर-\\\nकलम", 40, hyphen)
-    .starts_with("1:6 a line of 40 cells that begins here could only end at a space")
+  expect refusal("जल घर-\\\nकलम", 40, hyphen) == "1:6 {stuck_at_mark}"
   expect braille("जल घर-\\\n\nकलम-\\", 40, hyphen) == "  ⠚⠇ ⠣⠗⠤\n  ⠅⠇⠍⠤\n"
   expect braille("जल घर-,\\\nकलम", 40, continuing_with("36-2")) == "  ⠚⠇\n⠣⠗⠤⠤⠂\n⠂\n⠅⠇⠍\n"
 }
