@@ -106,6 +106,15 @@ spec fn has_no_end(pieces: [Piece], page: Page, start: Int) -> Bool {
   start < pieces.size and every end: Int { not is_good_line(pieces, page, start, end) }
 }
 
+// The line that begins at `start` has room for all that comes before a marked line end.
+spec fn fits_to_mark(pieces: [Piece], page: Page, start: Int) -> Bool {
+  0 <= start and any end in start + 1..pieces.size {
+    pieces[end].gap == :line_end
+      and (every at in start + 1..end { pieces[at].gap is :joined | :space })
+      and filled_row(pieces, start, end).size <= room_for(pieces[start], page)
+  }
+}
+
 pub fn break_lines(pieces: [Piece], page: Page) -> List<Line> {
   // Every piece is on just one line, in order.
   claim if succeeds {
@@ -133,6 +142,11 @@ pub fn break_lines(pieces: [Piece], page: Page) -> List<Line> {
   // A piece is only called too wide if it leaves its line no room for a continuation sign.
   claim if fails Stuck { piece, reason: :too_wide } {
     pieces[piece].cells.size + page.continuation.size > room_for(pieces[piece], page)
+  }
+
+  // Neither the width nor a space is blamed for a line that fits as far as its mark.
+  claim if fails Stuck { piece, reason } {
+    (reason is :too_wide | :false_continuation) == not fits_to_mark(pieces, page, piece)
   }
 
   var lines = List<Line>(), start = 0
@@ -176,6 +190,10 @@ fn line_end(pieces: [Piece], page: Page, start: Size) -> Size {
   claim if fails Stuck { piece, .. } { piece == start and has_no_end(pieces, page, start) }
   claim if fails Stuck { reason: :too_wide, .. } {
     pieces[start].cells.size + page.continuation.size > room_for(pieces[start], page)
+  }
+
+  claim if fails Stuck { reason, .. } {
+    (reason is :too_wide | :false_continuation) == not fits_to_mark(pieces, page, start)
   }
 
   proof only_grows(pieces, start, pieces.size)

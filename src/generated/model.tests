@@ -142,18 +142,23 @@ pub fn lines_of(book: Book, house: House, width: Int) -> List<List<Row>> {
       if book.letters.get(end)?.gap is some(:line_end | :paragraph) { break }
     }
 
-    if ends.is_empty() {
-      fail Stuck { letter: start, says: "this letter and its signs don't fit" }
+    kind = if is_heading { "heading's line" } else { "line" }
+    name = "a {kind} of {max(room, 0).with_noun("cell", "cells")}"
+    says = if ends.is_empty() {
+      "this letter and its signs don't fit on {name}"
+    } else if ends.any(end => book.letters.get(end)?.gap == :line_end) {
+      "the line that begins here can't stop at its marked line end, since the cells "
+        + "before the mark are the continuation sign's; the rules need another sign"
+    } else {
+      "{name} that begins here could only end at a space, "
+        + "with cells that would be read as the continuation sign"
     }
 
     ends.retain(
       end => not seems_to_continue(book, house, line_of(book, house, signs, start, end), end)
     )
-    kind = if is_heading { "heading's line" } else { "line" }
-    end = ends.max_by(end => (merit_of_break(book, end), end)) else fail Stuck {
-      letter: start,
-      says: "a {kind} of {room.with_noun("cell", "cells")} that begins here could only end",
-    }
+    end = ends.max_by(end => (merit_of_break(book, end), end))
+      else fail Stuck { letter: start, says }
 
     if is_heading and book.letters[start].gap == :paragraph and start > 0 { lines.push([]) }
     line = line_of(book, house, signs, start, end)
@@ -220,8 +225,11 @@ pub fn pages_of(
     }
 
     while not left.is_empty() {
-      last = page.last()
-        else fail Stuck { letter: left[0][0].letter, says: "a page of {most} lines" }
+      last = page.last() else fail Stuck {
+        letter: left[0][0].letter,
+        says: "a page of {most} lines that begins here could only end with a heading or a divided word",
+      }
+
       if not (last.is_empty() or is_heading(book, last) or last.last()?.role == :continuation) {
         break
       }

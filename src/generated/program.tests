@@ -40,5 +40,5 @@ pub fn problems(book: Book, house: House, width: Int, pages: Pages? = none) -> L
 pub fn expect_stuck(book: Book, house: House, width: Int, stuck: Stuck, pages: Pages? = none) {
   [problem] = problems(book, house, width, pages) else panic("one letter is reported")
   expect problem.position.text() == book.letters[stuck.letter].place
-  expect problem.message.starts_with(stuck.says)
+  expect problem.message == stuck.says
 }

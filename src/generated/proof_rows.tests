@@ -1,7 +1,7 @@
 // Compares the braille and every column of the proof copy with the plain transcriber's.
-import ./books { Block, Book, Ending, Typed, book_of }
+import ./books { Before, Block, Book, Ending, Typed, book_of }
 import ./house {
-  Habits, House, cell_of, dots_text, nepali, with_crowded_continuation, with_crowded_letters,
+  Glyph, Habits, House, cell_of, dots_text, nepali, with_crowded_continuation, with_crowded_letters,
 }
 import ./model { Row }
 import ./program
@@ -92,5 +92,22 @@ test "marked lines are broken, refused and explained as the model has them" (
     for cells in [width, width + 14] {
       expect_as_modeled(book_of(keys, house, endings: endings), house, cells)
     }
+  }
+}
+
+// Drawn books seldom have the continuation sign's cells right before a mark.
+test "a short poem of dandas is refused for the right reason, if they continue a word" {
+  var house = nepali([Habits { threshold: 2, marks_last_word: false, repeats: true }; 2])
+  house.continuation = List.filled(each(1, 2), 256)
+  befores = [Before.nothing, :space, :line_break]
+  keys = [Before.nothing, each(befores), each(befores), :line_break].map(before => Typed {
+    before,
+    glyph: each(Glyph.danda, :double_danda),
+    has_halant: false,
+    markings: [:plain, :plain],
+  })
+
+  for width in 1..=10 {
+    expect_as_modeled(book_of(keys, house, endings: [:mark]), house, width)
   }
 }
