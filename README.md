@@ -151,7 +151,8 @@ space. Letters may share its cells, as a hyphen does with `continuation 36`. A l
 at a space after those cells, so even a short word may be divided. If that leaves a line no place to
 end, the book is refused at the line's first letter, and needs another width or another sign. Nor can
 a line end at a mark after those cells. So with `continuation 36`, a poem's line that ends in a hyphen
-or a dash is refused at any width, unless it's the last of its stanza. That needs another sign.
+or a dash is refused at any width, unless it's the last of its stanza. If the refused line fits as far
+as its mark, the message names the marked line end, and says that another sign is needed.
 
 ## How sure it is
 The proofs rely on the program having understood the table, the rules and the markup. That's only
@@ -190,7 +191,7 @@ tested, and it includes finding the book's emphasis, headings and marked line en
   its line and column. No braille or proof copy is written for that book, or for one in whose markup a
   problem was found.
 - Breaking lines only gives up at a letter if a line that begins there has no place to end. The same
-  goes for cutting pages.
+  goes for cutting pages. It gives a mark as its reason exactly when the line fits as far as one.
 - The braille and the proof copy are only written once the system has said that they won't go into
   the file of the book, the table or the rules, by name or through standard output. That can't protect
   a file that's piped in, as with `cat book |`.
@@ -211,7 +212,7 @@ checks are proved to miss nothing. Page numbers aren't checked, since they're no
 - Choosing between a letter sign and a word sign, and that a letter sign's reach can be told from the
   cells.
 - That the search for the best place to end a line is given the right width, punctuation and headings.
-- The line and column that are reported when a line or a page can't be made.
+- The line, column and wording that are reported when a line or a page can't be made.
 - Choosing the digits for page numbers, and that BRF's characters are those listed above.
 - The proof copy, and that it never takes the braille's place.
 - That the command prints or saves the text that was made, lists every problem that was found, and

@@ -15,9 +15,9 @@ pub data Page { width: Int, continuation: Cells }
 pub data Line { start: Size, end: Size, margin: Margin, gap: Gap, block: Block }
 
 // The line that would begin with `piece` has no place to end. Either nothing fits, or all that does
-// would end at a space or a marked line end with the cells of the continuation sign.
+// would end with the cells of the continuation sign, and the last such place is a space or a mark.
 pub data Stuck { piece: Size, reason: Reason }
-pub type Reason = too_wide | false_continuation
+pub type Reason = too_wide | false_continuation | false_continuation_at_mark
 
 // The number of blank cells between a piece and the one before it on its line.
 pub table blanks_before(gap: Gap, starts_line: Bool) -> Size {
@@ -214,7 +214,9 @@ fn line_end(pieces: [Piece], page: Page, start: Size) -> Size {
     if row.size > room { break }
     is_at_space = pieces.get(at + 1)?.gap is some(:space | :line_end)
     if is_at_space and row.last_items(page.continuation.size) == page.continuation {
-      reason = :false_continuation  // A reader would join this word to the next.
+      // A reader would join this word to the next.
+      is_at_mark = pieces[at + 1].gap == :line_end
+      reason = if is_at_mark { :false_continuation_at_mark } else { :false_continuation }
     } else if begins_lone_marks(pieces, at + 1) {
       before_marks = at + 1
     } else if ends_word(pieces, at) {

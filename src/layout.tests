@@ -48,7 +48,7 @@ test "a line can't seem to go on past a mark" {
   first = Piece { gap: :paragraph, cells: [2] }
   expect break_lines([first, Piece { gap: :line_end, cells: [1] }], page) fails Stuck {
     piece: 0,
-    reason: :false_continuation,
+    reason: :false_continuation_at_mark,
   }
 
   expect break_lines([first, Piece { gap: :paragraph, cells: [1] }], page).size == 2

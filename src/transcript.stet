@@ -249,6 +249,8 @@ fn stuck_message(reason: layout.Reason, first: Piece, width: Int) -> Text {
     :too_wide => "this letter and its signs don't fit on {line}"
     :false_continuation => "{line} that begins here could only end at a space, "
       + "with cells that would be read as the continuation sign"
+    :false_continuation_at_mark => "the line that begins here can't stop at its marked line end, "
+      + "since the cells before the mark are the continuation sign's; the rules need another sign"
   }
 }
 
