@@ -252,6 +252,17 @@ test "refuses a book with a line that has no place to end, and writes nothing" w
   })
 }
 
+test "refuses a divided word that spells an indicator, with or without pages" with scenarios {
+  with_book("**कलभँम**\n", () => {
+    write_file("rules", house.replace("456-45-", "45-").replace("456-", "46-"))
+    message = "book:1:5: the cells 45-3 here would be read as the bold word-end sign"
+    expect_nothing_written(
+      "-w 8 {each("", "--page-lines 2", "--page-lines 3")}",
+      failure(1, message),
+    )
+  })
+}
+
 test "names the file that can't be used" with scenarios {
   with_book("म", () => {
     expect run_command("gone -l letters -r rules") == failure(2, "gone: no such file or folder")

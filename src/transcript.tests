@@ -55,6 +55,29 @@ test "letters that spell an indicator are refused" {
     == "1:2 the cells 1235 here would be read as the italic letter sign"
 }
 
+test "letters that spell an indicator are refused wherever their word is divided" {
+  english = house.replace("456-45-", "45-").replace("456-", "46-")
+  says = "the cells 45-3 here would be read as the bold word-end sign"
+  expect refusal("**कलभँम**", each(7, 8, 9, 40), english) == "1:5 {says}"
+  expect refusal("# **कलभँम**", each(11, 12, 13), english) == "1:7 {says}"
+  expect refusal("भँकभँकभँ भँ", each(4..12), english) == "1:1 {says}|1:4 {says}|1:7 {says}|1:10 {says}"
+}
+
+test "an indicator can be spelled over three lines, or by a shorter one and the next line" {
+  expect refusal("घ मकलमघ", each(3, 40), house.replace("456-23\n", "13-123-134-126\n"))
+    == "1:4 the cells 13-123-134-126 here would be read as the italic letter sign"
+  expect refusal("*कल*मक", each(9, 40), house.replace("456-23\n", "456-3-134\n"))
+    == "1:3 the cells 456-3-134 here would be read as the italic letter sign"
+}
+
+test "the continuation sign can complete an indicator too" {
+  english = continuing_with("3").replace("456-45-", "45-")
+  says = "the cells 45-3 here would be read as the bold word-end sign"
+  expect refusal("कभकलभँ", 40, english) == "1:5 {says}"
+  expect refusal("कभकलभँ", 5, english) == "1:2 {says}|1:5 {says}"
+  expect refusal("कभँकल", 5, english) == "1:2 {says}"
+}
+
 test "one indicator may begin another, unless the next letter completes it" {
   doubled = house.replace("456-2\n", "46\n").replace("456-2356", "46-46")
   expect braille("*म म म* वा *घर*", rules: doubled) == "  ⠨⠨⠍ ⠍ ⠍⠸⠄ ⠧⠜ ⠨⠣⠗\n"
