@@ -35,11 +35,36 @@ pub spec fn is_clear_line(transcript: Transcript, line: Line) -> Bool {
   is_clear(transcript.rules, transcript.line_signs(line), transcript.line_signs(line).size)
 }
 
+spec fn divides_word(transcript: Transcript, index: Int) -> Bool {
+  transcript.lines.get(index) is some(line) and transcript.letters.get(line.end)?.gap == :joined
+}
+
+// Divided words link the lines from `first` to `last` with one another, and with no others.
+spec fn are_linked(transcript: Transcript, first: Int, last: Int) -> Bool {
+  not divides_word(transcript, first - 1)
+    and (every index in first..last { divides_word(transcript, index) })
+    and not divides_word(transcript, last)
+}
+
+// Among the first `count` lines, those that are linked are also clear when they're read as one.
+pub spec fn is_clear_rejoined(transcript: Transcript, count: Int) -> Bool {
+  lines = transcript.lines
+  count <= lines.size and every last in 0..count {
+    every first in 0..last {
+      if are_linked(transcript, first, last) {
+        is_clear_line(transcript, Line { ..lines[first], end: lines[last].end })
+      }
+    }
+  }
+}
+
 pub fn problems_in(transcript: Transcript) -> List<Problem> {
   // No lookalike is missed.
   claim if result.is_empty() {
     every line in transcript.lines { is_clear_line(transcript, line) }
   }
+
+  claim if result.is_empty() { is_clear_rejoined(transcript, transcript.lines.size) }
 
   var problems = List<Problem>()
   for line in transcript.lines { problems.append(problems_on(transcript, line)) }

@@ -109,6 +109,9 @@ pub fn transcribe(
     every line in result.lines { lookalikes.is_clear_line(result, line) }
   }
 
+  // Nor do they once each divided word is rejoined, without its continuation signs and margins.
+  claim if succeeds { lookalikes.is_clear_rejoined(result, result.lines.size) }
+
   // The rows are those lines, with or without pages. The pages hold them all, and are numbered.
   claim if succeeds { result.rows == paging.spaced(result.lines) }
   claim if succeeds { is_paged(result.rows, pages, result.sheets) }

@@ -1,5 +1,5 @@
 // Tries the check for lookalikes on houses whose letters can spell their indicators.
-import ./books { Book, Typed, book_of }
+import ./books { Block, Book, Typed, book_of }
 import ./house { Habits, House, with_crowded_signs }
 import ./model { Row }
 import ./program
@@ -20,6 +20,21 @@ fn first_misread(rows: [Row], house: House) -> Size? {
   }
 
   none
+}
+
+// What a reader has after taking out each continuation sign, and the margin that follows it.
+fn rejoined(lines: [List<Row>]) -> List<List<Row>> {
+  var whole = List<List<Row>>()
+  for rows in lines {
+    if edit whole.last() is some(last) and last.last()?.role == :continuation {
+      _ = last.pop()
+      last.extend(rows[reader.margin_of(model.cells_of(rows))..])
+    } else {
+      whole.push(rows)
+    }
+  }
+
+  whole
 }
 
 // The harm: a book is accepted, and then read with other indicators, emphasis or words.
@@ -54,7 +69,7 @@ fn expect_refused_only_if_unclear(book: Book, house: House, width: Int) {
   problems = program.problems(book, house, width)
   if problems.is_empty() { expect_read_as_meant(lines, book, house, width) }
 
-  misread = lines.filter_map(rows => first_misread(rows, house))
+  misread = (rejoined(lines) + lines).filter_map(rows => first_misread(rows, house))
   places = problems
     .filter(problem => problem.message.starts_with("the cells"))
     .map(problem => problem.position.text())
@@ -75,5 +90,23 @@ test "a book is refused just if it could be misread" (
   for index, piece in [keys[..]] + keys.chunks(5).list() {
     house = with_crowded_signs(habits, seed +% u32.wrap(index))
     expect_refused_only_if_unclear(book_of(piece, house), house, width)
+  }
+}
+
+test "whatever is reported in whole words is reported wherever they're divided" (
+  keys: List<Typed>,
+  block: Block,
+  habits: [Habits; 2],
+  seed: u32,
+) {
+  // With no spaces, each width divides the word somewhere else.
+  word = keys.first_items(8).map(typed => Typed { ..typed, before: :nothing })
+  house = with_crowded_signs(habits, seed)
+  book = book_of(word, house, [block])
+  whole = program.problems(book, house, 1000)
+  for width in 8..=30 {
+    _ = model.lines_of(book, house, width) catch _ { continue }
+    divided = program.problems(book, house, width, (2, 1))
+    expect divided.filter(problem => whole.has(problem)) == whole
   }
 }
