@@ -26,6 +26,7 @@ None.
 15. With the same table and rules, a book that's still accepted gives the same braille and proof copy
     as it did before.
 16. A vowel sign directly after a vowel is reported, unless one entry covers both.
+17. No word's letters spell an indicator, even once its parts are rejoined.
 
 ## Other rules
 - The formats of the letter table, the rules and the markup are those in README.md, and so are their
@@ -40,7 +41,9 @@ None.
   after-number sign before it. Where that would be too far, as in `*।*।`, whose dandas are the cells
   of ॥, the letter gets a word sign and an ending instead.
 - If the house's letters spell one of its indicators, the book is refused and the place is reported.
-  With English indicators, for example, भँ is the same two cells as the end of bold.
+  With English indicators, for example, भँ is the same two cells as the end of bold. A divided word
+  has the problems that it would have whole, and any more that its lines have with their continuation
+  signs.
 - A line that has just a joiner looks blank, but doesn't end a paragraph. And क्ष with a joiner in it
   is written as क्, ष and not by its own entry.
 - A paragraph that isn't a heading begins with two blank cells, and the blank cell is U+2800.

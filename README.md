@@ -196,9 +196,10 @@ tested, and it includes finding the book's emphasis, headings and marked line en
   the file of the book, the table or the rules, by name or through standard output. That can't protect
   a file that's piped in, as with `cat book |`.
 
-**Checked on every run:** the cells of the text spell no indicator but those that were meant, and two
-indicators only share cells if they read alike. If not, the book or the rules are refused. Both
-checks are proved to miss nothing. Page numbers aren't checked, since they're no part of the text.
+**Checked on every run:** the cells of the text spell no indicator but those that were meant, either
+on a line or once a divided word is rejoined without its continuation signs. And two indicators only
+share cells if they read alike. If not, the book or the rules are refused. Both checks are proved to
+miss nothing. Page numbers aren't checked, since they're no part of the text.
 
 **Only tested:**
 - That a good book is accepted, since a program that refused every book would meet the claims above.

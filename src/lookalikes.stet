@@ -3,7 +3,7 @@
 // The house chooses both its letters and its indicators, and nothing keeps them apart: भँ is dots
 // 45-3, which is also how English braille ends bold. A reader goes from left to right, and takes
 // the longest indicator that the cells spell. That has to find just the indicators that were
-// written.
+// written, both line by line and once the reader has rejoined each divided word.
 import ./book { Problem }
 import ./cells { Cell }
 import ./indicator_rules { Indicator, Rules }
@@ -66,8 +66,33 @@ pub fn problems_in(transcript: Transcript) -> List<Problem> {
 
   claim if result.is_empty() { is_clear_rejoined(transcript, transcript.lines.size) }
 
-  var problems = List<Problem>()
-  for line in transcript.lines { problems.append(problems_on(transcript, line)) }
+  var problems = problems_when_rejoined(transcript)
+  known = Set.of(problems)
+  for line in transcript.lines {
+    problems.append(problems_on(transcript, line).filter(problem => not known.has(problem)))
+  }
+
+  problems.sorted_by(problem => (problem.position.line, problem.position.column))
+}
+
+// Lines that divided words link are checked as one long line, which has no continuation sign.
+fn problems_when_rejoined(transcript: Transcript) -> List<Problem> {
+  claim if result.is_empty() { is_clear_rejoined(transcript, transcript.lines.size) }
+
+  var problems = List<Problem>(), first = 0
+  for last, line in transcript.lines {
+    invariant 0 <= first <= last and not divides_word(transcript, first - 1)
+    invariant every index in first..last { divides_word(transcript, index) }
+    invariant if problems.is_empty() { is_clear_rejoined(transcript, last) }
+
+    if transcript.letters.get(line.end)?.gap == :joined { continue }
+    if first < last {
+      problems.append(problems_on(transcript, Line { ..transcript.lines[first], end: line.end }))
+    }
+
+    first = last + 1
+  }
+
   problems
 }
 
