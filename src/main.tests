@@ -271,7 +271,14 @@ test "names the file that can't be used" with scenarios {
     write_file("empty", "")
     expect run_command("book -l letters -r empty") == failure(2, "empty: bold letter is missing")
     write_file("book", [0xff])
-    expect run_command(command) == failure(2, "book: it isn't UTF-8 text")
+    expect run_command(command) == failure(2, "book:1:1: it isn't UTF-8 text")
+  })
+}
+
+test "gives the place of a Windows quote" with scenarios {
+  with_book("", () => {
+    write_file("book", concat(["जल\n".repeat(5000), "घर ", [0x93]]))
+    expect_nothing_written("-w 40", failure(2, "book:5001:4: it isn't UTF-8 text"))
   })
 }
 
