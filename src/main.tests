@@ -282,6 +282,55 @@ test "gives the place of a Windows quote" with scenarios {
   })
 }
 
+// Each is one character, or a line's end.
+table Good    | text: Str {
+  ascii       | "a"
+  tab         | "\t"
+  two_bytes   | "é"
+  three_bytes | "घ"
+  vowel_sign  | "\u{093e}"
+  four_bytes  | "😀"
+  replacement | "\u{fffd}"
+  lf          | "\n"
+  cr_lf       | "\r\n"
+}
+
+// A stray byte, a character that's cut off, one that's too long, a surrogate, and UTF-16's mark.
+const damage: List<List<u8>> = [
+  [0x93],
+  [0xe0, 0xa4],
+  [0xc0, 0x80],
+  [0xed, 0xa0, 0x80],
+  [0xff, 0xfe],
+]
+
+test "the first bad byte of any file has its line and column" (
+  before: List<Good>,
+  after: List<u8>,
+  has_byte_order_mark: Bool,
+) with scenarios {
+  var text = if has_byte_order_mark { "\u{feff}" } else { "" }, line = 1, column = 1
+  for good in before {
+    text.add(good.text)
+    if good is :lf | :cr_lf {
+      line += 1
+      column = 1
+    } else {
+      column += 1
+    }
+  }
+
+  with_book("म", () => {
+    // The files are read in the opposite order, so each one's damage hides the last one's.
+    for file in ["book", "rules", "letters"] {
+      for bad in damage {
+        write_file(file, concat([text, bad, if after.is_empty() { "" } else { " " }, after]))
+        expect run_command(command) == failure(2, "{file}:{line}:{column}: it isn't UTF-8 text")
+      }
+    }
+  })
+}
+
 test "refuses a wrong command line" with scenarios {
   with_book("म", () => {
     expect run_command(each("book", "{command} --width 0")).exit_code == 2
