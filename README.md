@@ -57,7 +57,8 @@ blank cell is a space, and U+2801 to U+283F are, in order:
 pages, each is headed like `Page 12, line 3:`, where the number's line is line 1.
 
 ## The files
-All three are UTF-8. The ones in samples/ are illustrations, and not an official standard.
+All three are UTF-8. If one isn't, the first bad byte is reported by its line and column, with exit
+code 2. The ones in samples/ are illustrations, and not an official standard.
 
 **The book** has `**bold**` and `*italic*` or `_italic_`, with blank lines between paragraphs. A span
 may begin or end inside a word, and may run over paragraphs. A marker has to touch the text that it
@@ -203,6 +204,7 @@ miss nothing. Page numbers aren't checked, since they're no part of the text.
 
 **Only tested:**
 - That a good book is accepted, since a program that refused every book would meet the claims above.
+- The place of a byte that isn't UTF-8.
 - Reading the table, the rules and the options, and giving bold and italics each its own threshold and
   other settings.
 - What the markup means: its emphasis, spaces, paragraphs, marked line ends, headings and their kinds,

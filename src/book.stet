@@ -5,6 +5,13 @@ pub data Position { line: Int, column: Int }
 
 pub fn Position.text(self) -> Text { "{@line}:{@column}" }
 
+// Where the next character would be. One is added so that a line with nothing on it yet counts.
+pub fn position_after(text: Str) -> Position {
+  longer = "{text}."
+  lines = longer.lines()
+  Position { line: lines.size, column: lines[lines.size - 1].char_count() }
+}
+
 // What separates a character from the one before it. A book's first character has `paragraph`.
 // A `line_end` is a space at which the book says that the braille line has to end.
 pub type Gap = joined | space | line_end | paragraph

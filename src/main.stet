@@ -1,6 +1,7 @@
 // The braille command. This is the only module that reads or writes anything.
 import cli
 import io
+import ./book { position_after }
 import ./indicator_rules
 import ./letter_table { LetterTable }
 import ./page_numbers { TooWide }
@@ -48,7 +49,16 @@ fn unusable(error: io.Error) -> Failure {
 }
 
 fn read(file: cli.File) -> Text {
-  io.read_text(file.path()) catch e { fail unusable(e) }
+  bytes = io.read(file.path()) catch e { fail unusable(e) }
+  if bytes.find_invalid_utf8() is some(bad) {
+    place = position_after(bytes[..bad].utf8() else panic("all before the first bad byte is text"))
+    fail Failure {
+      trouble: :setup,
+      messages: ["{file.text()}:{place.text()}: it isn't UTF-8 text"],
+    }
+  }
+
+  bytes.into_text() else panic("no byte is bad")
 }
 
 fn mistake_in(file: cli.File, mistake: Mistake) -> Failure {
