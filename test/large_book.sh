@@ -54,3 +54,20 @@ braille poem --out braille --proof proof
 [ "$(grep -c '^Line ' proof)" -eq 100000 ]
 braille poem --brf --page-lines 26 --out paged
 [ "$(tr -cd '\f' < paged | wc -c)" -eq 4000 ]
+
+# 100,000 vowels in two parts, which are all reported.
+awk 'BEGIN { for (i = 0; i < 100000; i++) print "आे" }' > vowels
+if braille vowels 2> errors; then exit 1; fi
+[ "$(count 'needs retyping' errors)" -eq 100000 ]
+
+# 100,000 spans after brackets, on one line.
+awk 'BEGIN { for (i = 0; i < 100000; i++) printf "((*घर*)) " }' > brackets
+braille brackets --out braille
+[ "$(count ⠸⠂ braille)" -eq 100000 ]
+
+# One word that spells an indicator 100,000 times, often where it's divided. Each is reported once.
+sed 's/456-45-/45-/' "$samples/house.rules" > english
+awk 'BEGIN { for (i = 0; i < 100000; i++) printf "भँ" }' > lookalikes
+if "$PROGRAM" -l "$samples/nepali.letters" -r english lookalikes 2> errors; then exit 1; fi
+[ "$(count 'bold word-end sign' errors)" -eq 100000 ]
+[ "$(sort -u errors | wc -l)" -eq 100000 ]
