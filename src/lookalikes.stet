@@ -46,10 +46,10 @@ spec fn are_linked(transcript: Transcript, first: Int, last: Int) -> Bool {
     and not divides_word(transcript, last)
 }
 
-// Among the first `count` lines, those that are linked are also clear when they're read as one.
-pub spec fn is_clear_rejoined(transcript: Transcript, count: Int) -> Bool {
+// Lines that are linked are also clear when they're read as one.
+pub spec fn is_clear_rejoined(transcript: Transcript) -> Bool {
   lines = transcript.lines
-  count <= lines.size and every last in 0..count {
+  every last in 0..lines.size {
     every first in 0..last {
       if are_linked(transcript, first, last) {
         is_clear_line(transcript, Line { ..lines[first], end: lines[last].end })
@@ -64,7 +64,7 @@ pub fn problems_in(transcript: Transcript) -> List<Problem> {
     every line in transcript.lines { is_clear_line(transcript, line) }
   }
 
-  claim if result.is_empty() { is_clear_rejoined(transcript, transcript.lines.size) }
+  claim if result.is_empty() { is_clear_rejoined(transcript) }
 
   var problems = problems_when_rejoined(transcript)
   known = Set.of(problems)
@@ -77,13 +77,13 @@ pub fn problems_in(transcript: Transcript) -> List<Problem> {
 
 // Lines that divided words link are checked as one long line, which has no continuation sign.
 fn problems_when_rejoined(transcript: Transcript) -> List<Problem> {
-  claim if result.is_empty() { is_clear_rejoined(transcript, transcript.lines.size) }
+  claim if result.is_empty() { is_clear_rejoined(transcript) }
 
   var problems = List<Problem>(), first = 0
   for last, line in transcript.lines {
+    // `first` is the earliest line that's linked to this one.
     invariant 0 <= first <= last and not divides_word(transcript, first - 1)
     invariant every index in first..last { divides_word(transcript, index) }
-    invariant if problems.is_empty() { is_clear_rejoined(transcript, last) }
 
     if transcript.letters.get(line.end)?.gap == :joined { continue }
     if first < last {

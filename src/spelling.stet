@@ -74,6 +74,7 @@ pub fn spell(table: LetterTable, printed: [Printed]) -> Spelling {
         == wording.of_print(table, printed[..at])
     }
 
+    // No vowel is split so far, and one that ends the last letter hasn't been forgotten.
     invariant if problems.is_empty() { keeps_vowels_whole(letters) }
     invariant if problems.is_empty() and letters.last() is some(last) {
       wording.print_of(last.symbols).size > 0

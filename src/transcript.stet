@@ -110,7 +110,7 @@ pub fn transcribe(
   }
 
   // Nor do they once each divided word is rejoined, without its continuation signs and margins.
-  claim if succeeds { lookalikes.is_clear_rejoined(result, result.lines.size) }
+  claim if succeeds { lookalikes.is_clear_rejoined(result) }
 
   // The rows are those lines, with or without pages. The pages hold them all, and are numbered.
   claim if succeeds { result.rows == paging.spaced(result.lines) }
