@@ -167,8 +167,8 @@ tested, and it includes finding the book's emphasis, headings and marked line en
   alone may not tell letters apart (see the table's limits).
 - Those letters are the table's own entries for the book's characters. The proof leaves out any
   character that's in an `ignore` entry.
-- No vowel is written in two parts: within a word, an entry that begins with a vowel sign never comes
-  right after one that ends in a vowel.
+- No vowel is written in two parts: within a word, a letter whose print begins with a vowel sign never
+  comes right after one whose print ends in a vowel.
 - A span has passage signs exactly when its word count reaches the threshold.
 - An opening indicator never ends a line, or comes right before a blank or a continuation sign.
 - The braille has just the cells of those signs and of any page numbers, with a form feed after each
@@ -192,7 +192,8 @@ tested, and it includes finding the book's emphasis, headings and marked line en
   its line and column. No braille or proof copy is written for that book, or for one in whose markup a
   problem was found.
 - Breaking lines only gives up at a letter if a line that begins there has no place to end. The same
-  goes for cutting pages. It gives a mark as its reason exactly when the line fits as far as one.
+  goes for cutting pages.
+- A marked line end is the reason for giving up on a line exactly when the line fits as far as a mark.
 - The braille and the proof copy are only written once the system has said that they won't go into
   the file of the book, the table or the rules, by name or through standard output. That can't protect
   a file that's piped in, as with `cat book |`.
