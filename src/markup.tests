@@ -166,7 +166,7 @@ data Wrapped { follows_space: Bool, wrapping: Wrapping }
 fn expect_own_emphasis(letters: [Wrapped]) {
   var text = "x", expected = "¶x", previous = Wrapping.plain
   for letter in letters {
-    // The stars of *a**b* and ***a****b* are bold's, as NOTES.md says, so those need a space.
+    // The stars of *a**b* and ***a****b* are bold's, as README.md says, so those need a space.
     needs_space = letter.wrapping == :star and previous is :star | :three_stars
     gap = if letter.follows_space or needs_space { " " } else { "" }
     text.add("{gap}{letter.wrapping.opening}a{letter.wrapping.closing()}")
