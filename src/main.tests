@@ -63,15 +63,52 @@ test "writes headings, and a # that's a character" with scenarios {
 }
 
 // What's printed for this book, with blank cells shown as spaces and form feeds as |.
-fn expect_pages(book: Str, options: Str, pages: Str) {
+fn expect_printed(book: Str, options: Str, braille: Str) {
   with_book(book, () => {
     expect run_command("{command} {options}")
-      == CommandResult { stdout: with_blanks(pages).replace("|", "\u{c}") }
+      == CommandResult { stdout: with_blanks(braille).replace("|", "\u{c}") }
+  })
+}
+
+test "each style follows its own threshold, closing and habit at a paragraph" with scenarios {
+  with_book("*घर जल\n\nकलम घर*मा\n\n**घर\n\nजल**\n", () => {
+    rules = house
+      .replace("italic paragraphs   repeat", "italic paragraphs continue")
+      .replace("italic passage-end  456-3", "italic last-word 456-2")
+      .replace("bold threshold    3", "bold threshold 2")
+    write_file("rules", rules)
+    expect run_command(command)
+      == CommandResult { stdout: with_blanks("  ⠸⠶⠣⠗ ⠚⠇\n  ⠅⠇⠍ ⠸⠂⠣⠗⠸⠄⠍⠜\n  ⠸⠘⠶⠣⠗\n  ⠸⠘⠶⠚⠇⠸⠘⠄\n") }
+  })
+}
+
+test "places halants, inherent vowels and the signs of numbers" with scenarios {
+  expect_printed(
+    "कर्म क्षमा क्\u{200d}ष कए २०जल २,३ २*३*४\n",
+    "-w 40",
+    "  ⠅⠈⠗⠍ ⠟⠍⠜ ⠈⠅⠯ ⠅⠁⠑ ⠼⠃⠚⠰⠚⠇ ⠼⠃⠂⠼⠉ ⠼⠃⠸⠆⠼⠉⠼⠙\n",
+  )
+}
+
+test "bold goes outside italic, and plain punctuation keeps spans apart" with scenarios {
+  expect_printed(
+    "*।*। ***म*** ***घर***मा *घर*, *जल*, *कलम*\n",
+    "-w 40",
+    "  ⠸⠂⠲⠸⠄⠲ ⠸⠘⠆⠸⠆⠍ ⠸⠘⠂⠸⠂⠣⠗⠸⠄⠸⠘⠄⠍⠜ ⠸⠂⠣⠗⠸⠄⠂\n⠸⠂⠚⠇⠸⠄⠂ ⠸⠂⠅⠇⠍\n",
+  )
+}
+
+test "two times signs make a span, and an ignored separator joins two words" with scenarios {
+  with_book("२*३ र ४*५\n\n२\\*३ र ४\\*५\n\n*घर\u{2028}जल कलम*\n", () => {
+    write_file("letters", "{nepali}ignore U+2028\n")
+    expect run_command(command) == CommandResult {
+      stdout: with_blanks("  ⠼⠃⠸⠶⠼⠉ ⠗ ⠼⠙⠸⠄⠼⠑\n  ⠼⠃⠔⠔⠼⠉ ⠗ ⠼⠙⠔⠔⠼⠑\n  ⠸⠂⠣⠗⠚⠇ ⠸⠂⠅⠇⠍\n"),
+    }
   })
 }
 
 test "a passage runs on past a page's number" with scenarios {
-  expect_pages(
+  expect_printed(
     "*कलम घर जल कलम घर जल कलम* ।\n",
     "-w 10 --page-lines 3 --first-page 9",
     "        ⠼⠊\n  ⠸⠶⠅⠇⠍ ⠣⠗\n⠚⠇ ⠅⠇⠍ ⠣⠗\n|       ⠼⠁⠚\n⠚⠇ ⠅⠇⠍⠸⠄ ⠲\n|",
@@ -79,7 +116,7 @@ test "a passage runs on past a page's number" with scenarios {
 }
 
 test "a heading stays with its text, and a chapter begins a page" with scenarios {
-  expect_pages(
+  expect_printed(
     "# घर\n\nजल\n\n## कलम\n\nम\n\n# जल\n# म\n\nघर\n",
     "-w 12 --page-lines 5",
     "          ⠼⠁\n     ⠣⠗\n  ⠚⠇\n|          ⠼⠃\n    ⠅⠇⠍\n  ⠍\n|          ⠼⠉\n     ⠚⠇\n\n     ⠍\n  ⠣⠗\n|",
@@ -87,7 +124,7 @@ test "a heading stays with its text, and a chapter begins a page" with scenarios
 }
 
 test "a divided word stays on one page" with scenarios {
-  expect_pages(
+  expect_printed(
     "जल\n\nघर कलमकलमकलम म\n",
     "-w 8 --page-lines 4",
     "      ⠼⠁\n  ⠚⠇\n  ⠣⠗\n|      ⠼⠃\n⠅⠇⠍⠅⠇⠍⠅⠐\n⠇⠍ ⠍\n|",
@@ -95,7 +132,7 @@ test "a divided word stays on one page" with scenarios {
 }
 
 test "an empty book has no pages" with scenarios {
-  expect_pages(each("", "\n \n"), "--page-lines 2 --brf", "")
+  expect_printed(each("", "\n \n"), "--page-lines 2 --brf", "")
 }
 
 test "writes pages as BRF, with 0 to 9 if the table lacks the other digits" with scenarios {
@@ -110,6 +147,19 @@ test "writes pages as BRF, with 0 to 9 if the table lacks the other digits" with
 fn expect_nothing_written(options: Str, result: CommandResult) {
   expect run_command("{command} {options} --proof proof {each("", "--out out")}") == result
   expect read_file("out") is none and read_file("proof") is none
+}
+
+test "refuses a heading with no letters" with scenarios {
+  with_book("घर\n## \nजल\n", () => {
+    expect_nothing_written("-w 40", failure(1, "book:2:1: this heading has no letters"))
+  })
+}
+
+test "refuses a halant whose emphasis isn't its consonant's" with scenarios {
+  with_book("जल *क*\u{094d}म\n", () => {
+    message = "book:1:7: emphasis changes between a consonant and its halant"
+    expect_nothing_written("-w 40", failure(1, message))
+  })
 }
 
 test "refuses a book that would have a page with no text" with scenarios {
@@ -164,11 +214,11 @@ test "the proof copy gives each line's page, and explains the numbers" with scen
 }
 
 test "keeps the lines of a poem" with scenarios {
-  expect_pages("घर जल\\\nकलम\\\nम ।\n\nजल  \nघर\n", "-w 20", "  ⠣⠗ ⠚⠇\n⠅⠇⠍\n⠍ ⠲\n  ⠚⠇ ⠣⠗\n")
+  expect_printed("घर जल\\\nकलम\\\nम ।\n\nजल  \nघर\n", "-w 20", "  ⠣⠗ ⠚⠇\n⠅⠇⠍\n⠍ ⠲\n  ⠚⠇ ⠣⠗\n")
 }
 
 test "spans run on and merge over marked line ends" with scenarios {
-  expect_pages(
+  expect_printed(
     "*घर\\\nजल*\\\n*कलम* म\n\n**घर\\\nजल**\n",
     "-w 20",
     "  ⠸⠶⠣⠗\n⠚⠇\n⠅⠇⠍⠸⠄ ⠍\n  ⠸⠘⠂⠣⠗\n⠸⠘⠂⠚⠇\n",
@@ -176,7 +226,7 @@ test "spans run on and merge over marked line ends" with scenarios {
 }
 
 test "the text between marks is broken as usual, and a danda may follow one" with scenarios {
-  expect_pages(
+  expect_printed(
     "कलम घर जल\\\nम कलमकलमकलम\\\n। घर\n",
     "-w 8",
     "  ⠅⠇⠍ ⠣⠗\n⠚⠇\n⠍\n⠅⠇⠍⠅⠇⠍⠅⠐\n⠇⠍\n⠲ ⠣⠗\n",
@@ -184,7 +234,7 @@ test "the text between marks is broken as usual, and a danda may follow one" wit
 }
 
 test "marks make no empty line, and do nothing at a paragraph's edge" with scenarios {
-  expect_pages(
+  expect_printed(
     "\\\nघर \\ \t\r\n\\\n  जल\\\n\n## म\\\nकलम\\",
     "-w 12",
     "  ⠣⠗\n⠚⠇\n\n     ⠍\n  ⠅⠇⠍\n",
@@ -342,8 +392,9 @@ test "never overwrites an input" with scenarios {
   with_book("म", () => {
     input = each("book", "letters", "rules")
     before = read_file(input)
-    expect run_command("{command} {each("--out", "--proof")} ./{input}")
-      == failure(2, "./{input} would overwrite {input}")
+    output = each(input, "./{input}")
+    expect run_command("{command} {each("--out", "--proof")} {output}")
+      == failure(2, "{output} would overwrite {input}")
     expect read_file(input) == before
   })
 }

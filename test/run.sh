@@ -25,6 +25,23 @@ echo '*म घर* _गए_' > book
 expect_exit 0 braille book
 echo '⠀⠀⠸⠶⠍⠀⠣⠗⠀⠛⠁⠑⠸⠄' | diff - out
 
+# The proof copy may be printed too, after the braille.
+echo '*घर* म' > short
+expect_exit 0 braille short --proof /dev/stdout
+diff - out << 'END'
+⠀⠀⠸⠂⠣⠗⠀⠍
+Line 1: ⠀⠀⠸⠂⠣⠗⠀⠍
+cell  sign  dots   book  meaning
+   1  ⠀     0            paragraph indent
+   2  ⠀     0            paragraph indent
+   3  ⠸⠂    456-2  1:2   italic word begins: 1 word in 1:2-1:3, threshold 3
+   5  ⠣     126    1:2   घ consonant (italic)
+   6  ⠗     1235   1:3   र consonant (italic)
+   7  ⠀     0            space
+   8  ⠍     134    1:6   म consonant
+
+END
+
 ln -s book link
 expect_exit 2 braille book --out link
 expect_text err 'link would overwrite book'
