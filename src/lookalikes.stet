@@ -66,13 +66,14 @@ pub fn problems_in(transcript: Transcript) -> List<Problem> {
 
   claim if result.is_empty() { is_clear_rejoined(transcript) }
 
-  var problems = problems_when_rejoined(transcript)
-  known = Set.of(problems)
-  for line in transcript.lines {
-    problems.append(problems_on(transcript, line).filter(problem => not known.has(problem)))
-  }
+  rejoined = problems_when_rejoined(transcript)
+  var on_lines = List<Problem>()
+  for line in transcript.lines { on_lines.append(problems_on(transcript, line)) }
 
-  problems.sorted_by(problem => (problem.position.line, problem.position.column))
+  // Each check finds lookalikes that the other can't. But both find one that's in a divided word
+  // and all on one line, and it should be reported once.
+  known = Set.of(rejoined)
+  rejoined + on_lines.filter(problem => not known.has(problem))
 }
 
 // Lines that divided words link are checked as one long line, which has no continuation sign.

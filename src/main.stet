@@ -7,8 +7,9 @@ import ./letter_table { LetterTable }
 import ./page_numbers { TooWide }
 import ./paging { FirstPage, PageLines, Paging }
 import ./proof_copy
+import ./refusals { Refused }
 import ./settings_file { Mistake }
-import ./transcript { Refused }
+import ./transcript
 
 // Writes a book in uncontracted braille, with indicators for its bold and italics.
 data Options {

@@ -1,7 +1,7 @@
 // A book in braille: its letters, their indicators, and the signs on each line.
 part transcript_terms, proofs/transcript, proofs/pages
 
-import ./book { Block, Gap, Position, Problem }
+import ./book { Block, Gap }
 import ./cells { Cell, Format }
 import ./emphasis { Style }
 import ./indicator_rules { Form, Indicator, Policy, Rules }
@@ -9,11 +9,13 @@ import ./indicators { Choice, Marks, Slot, Span }
 import ./layout { Line, Page, Piece }
 import ./letter_table { LetterTable, Symbol }
 import ./lookalikes
+import ./manuscript
 import ./markup { Headings }
 import ./page_reading { Found, Reader, Token, as_read, cross, read_lines, read_pages, read_tokens }
 import ./paging { Paging, Row, Sheet }
 import ./reading { Mode }
-import ./spelling { Letter, Spelling }
+import ./refusals { Refused }
+import ./spelling { Letter }
 import ./wording
 
 pub type Sign = blank | symbol(Frozen<Symbol>) | indicator(Indicator) | continuation
@@ -30,9 +32,6 @@ pub type Transcript {
   bold: Choice,
   italic: Choice,
 }
-
-// The problems are in the book's order.
-pub data Refused { problems: List<Problem> }
 
 pub fn transcribe(
   text: Str,
@@ -124,67 +123,19 @@ pub fn transcribe(
 
   claim if succeeds { identical(result.rules, old rules) }
 
-  (letters, headings) = read_letters(text, table)
+  (letters, headings) = manuscript.read_letters(text, table)
   bold = indicators.choose(slots_of(letters, :bold), rules.policy(:bold))
   italic = indicators.choose(slots_of(letters, :italic), rules.policy(:italic))
   var transcript = Transcript { rules, letters, lines: [], rows: [], sheets: [], bold, italic }
   transcript.lines = transcript.break_lines(headings, width)
   transcript.rows = paging.rows_of(transcript.lines)
 
-  problems = lookalikes.problems_in(transcript)
-  if not problems.is_empty() { fail Refused { problems } }
+  refusals.refuse_if_any(lookalikes.problems_in(transcript))
   transcript.sheets = transcript.break_pages(pages, width)
   proof reads_book(transcript, pages, :bold)
   proof reads_book(transcript, pages, :italic)
   proof ends_pages_well(transcript, pages)
   transcript
-}
-
-fn read_letters(text: Str, table: LetterTable) -> (List<Letter>, Headings) {
-  claim if succeeds {
-    every one in markup.parse(text).0 { spelling.is_known(table, one.char) }
-  }
-
-  claim every (char, line, column) in markup.text_in(text.lines(), text.lines().size) {
-    if not spelling.is_known(table, char) {
-      fails Refused { problems } and any problem in problems {
-        problem.position.line == line and problem.position.column == column
-      }
-    }
-  }
-
-  claim if succeeds {
-    wording.of_letters(table, result.0).chars == wording.of_print(table, markup.parse(text).0).chars
-      and every letter in result.0 { spelling.is_from_table(table, letter) }
-  }
-
-  claim if succeeds { spelling.keeps_vowels_whole(result.0) }
-  claim if succeeds { markup.parse(text).1.is_empty() }
-
-  (printed, markup_problems, headings) = markup.parse(text)
-  spelled = spelling.spell(table, printed)
-  problems = markup_problems + spelled.problems + empty_headings(headings, spelled)
-  if not problems.is_empty() {
-    fail Refused {
-      problems: problems.sorted_by(problem => (problem.position.line, problem.position.column)),
-    }
-  }
-
-  (take spelled.letters, headings)
-}
-
-// An unknown character may well be a letter, so a heading with such a problem isn't blamed.
-fn empty_headings(headings: Headings, spelled: Spelling) -> List<Problem> {
-  var empty = Set.of(headings.keys())
-  for letter in spelled.letters {
-    if letter.gap == :paragraph { _ = empty.swap_remove(letter.position.line) }
-  }
-
-  for problem in spelled.problems { _ = empty.swap_remove(problem.position.line) }
-  empty.map(line => Problem {
-    position: Position { line, column: 1 },
-    message: "this heading has no letters",
-  })
 }
 
 fn slots_of(letters: [Letter], style: Style) -> List<Slot> {
@@ -223,8 +174,7 @@ fn Transcript.break_lines(self, headings: Headings, width: Int) -> List<Line> {
 
   page = Page { width, continuation: @rules.continuation }
   lines = layout.break_lines(pieces, page) catch layout.Stuck { piece, reason } {
-    message = stuck_message(reason, pieces[piece], width)
-    fail Refused { problems: [Problem { position: @letters[piece].position, message }] }
+    fail refusals.stuck_line(@letters[piece].position, pieces[piece], reason, width)
   }
 
   prove every line in lines {
@@ -240,23 +190,6 @@ fn Transcript.break_lines(self, headings: Headings, width: Int) -> List<Line> {
   lines
 }
 
-fn stuck_message(reason: layout.Reason, first: Piece, width: Int) -> Text {
-  line = if first.block == :text {
-    "a line of {width.with_noun("cell", "cells")}"
-  } else {
-    room = max(width - layout.spare_cells(first.block, first.gap), 0)
-    "a heading's line of {room.with_noun("cell", "cells")}"
-  }
-
-  match reason {
-    :too_wide => "this letter and its signs don't fit on {line}"
-    :false_continuation => "{line} that begins here could only end at a space, "
-      + "with cells that would be read as the continuation sign"
-    :false_continuation_at_mark => "the line that begins here can't stop at its marked line end, "
-      + "since the cells before the mark are the continuation sign's; the rules need another sign"
-  }
-}
-
 fn Transcript.break_pages(self, pages: Paging?, width: Int) -> List<Sheet> {
   claim if succeeds { is_paged(@rows, pages, result) }
   claim if succeeds and pages is some(asked) { paging.is_numbered(result, asked, width) }
@@ -264,9 +197,7 @@ fn Transcript.break_pages(self, pages: Paging?, width: Int) -> List<Sheet> {
   asked = pages else return [Sheet { number: none, start: 0, end: @rows.size }]
   paging.break_pages(@rows, asked, width) catch paging.Stuck { row } {
     :text(line) = @rows[row] else panic("a page doesn't begin with an empty line")
-    message = "a page of {asked.lines} lines that begins here could only end "
-      + "with a heading or a divided word"
-    fail Refused { problems: [Problem { position: @letters[line.start].position, message }] }
+    fail refusals.stuck_page(@letters[line.start].position, asked.lines)
   }
 }
 

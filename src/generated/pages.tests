@@ -1,6 +1,6 @@
 // Generates books with headings, and holds their pages against the plain transcriber's, against the
 // same run without pages, and against what a reader finds on them.
-import /src/transcript { Refused, Transcript }
+import /src/transcript { Transcript }
 import ./books { Block, Book, Ending, Typed, book_of }
 import ./house { Dots, Habits, House, cell_of, nepali, with_crowded_letters }
 import ./model { Row }

@@ -5,7 +5,8 @@ import /src/letter_table
 import /src/page_numbers
 import /src/paging { Paging }
 import /src/proof_copy
-import /src/transcript { Refused, Transcript }
+import /src/refusals { Refused }
+import /src/transcript { Transcript }
 import ./books { Book }
 import ./house { House }
 import ./model { Stuck }
