@@ -2,6 +2,8 @@
 import cli
 import io
 import ./book { position_after }
+import ./braille_text
+import ./cells { Format }
 import ./indicator_rules
 import ./letter_table { LetterTable }
 import ./page_numbers { TooWide }
@@ -173,7 +175,8 @@ fn run(options: Options) {
     }
   }
 
-  write(options.out, add => add(done.braille(if options.brf { :brf } else { :unicode })))
+  format: Format = if options.brf { :brf } else { :unicode }
+  write(options.out, add => add(braille_text.write(done, format)))
   if options.proof is none { return }
 
   // Two names for one new file can only be noticed now that it exists.

@@ -2,7 +2,7 @@
 part transcript_terms, proofs/transcript, proofs/pages
 
 import ./book { Block, Gap }
-import ./cells { Cell, Format }
+import ./cells { Cell }
 import ./emphasis { Style }
 import ./indicator_rules { Form, Indicator, Policy, Rules }
 import ./indicators { Choice, Marks, Slot, Span }
@@ -325,29 +325,4 @@ pub fn Transcript.cells_on(self, line: Line) -> List<Cell> {
     sign => cells_for(@rules, sign),
   )
   row
-}
-
-pub fn Transcript.braille(self, format: Format = :unicode) -> Text {
-  // The text is each sheet's lines, and a form feed after a page. The cells are the same in either
-  // format.
-  claim utf8_chars(result) == @sheets.flat_map(sheet => @sheet_codes(sheet, format))
-
-  var text = ""
-  for sheet in @sheets { text.add(@sheet_text(sheet, format)) }
-  text
-}
-
-fn Transcript.sheet_text(self, sheet: Sheet, format: Format) -> Text {
-  claim utf8_chars(result) == @sheet_codes(sheet, format)
-
-  var text = ""
-  rows = @rows[sheet.start..sheet.end]
-  for at, row in rows {
-    invariant utf8_chars(text) == @codes_of(rows[..at], format)
-
-    text.add(cells.as_line(if row is :text(line) { @cells_on(line) } else { [] }, format))
-  }
-
-  number = sheet.number else return text
-  cells.as_line(number.cells(), format) + text + "\u{c}"
 }

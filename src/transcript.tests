@@ -1,3 +1,4 @@
+import ./braille_text
 import ./indicator_rules
 import ./letter_table
 
@@ -7,7 +8,7 @@ const house: Str = embed "../samples/house.rules"
 // Blank cells are shown as spaces.
 fn braille(text: Str, width: Size = 40, rules: Str = house) -> Text {
   transcript = transcribe(text, letter_table.parse(nepali), indicator_rules.parse(rules), width)
-  transcript.braille().replace("\u{2800}", " ")
+  braille_text.write(transcript).replace("\u{2800}", " ")
 }
 
 fn refusal(text: Str, width: Size = 40, rules: Str = house) -> Text {

@@ -28,29 +28,11 @@ pub spec fn Transcript.line_signs(self, line: Line) -> List<Sign> {
   @marked().tokens_on(line).flat_map(signs_in)
 }
 
-// The cells of a line, which `braille` is proved to write.
+// The cells of a line, which `braille_text.write` is proved to write.
 pub spec fn Transcript.row(self, line: Line) -> List<Cell> { row_for(@rules, @line_signs(line)) }
-
-spec fn Transcript.cells_in(self, row: Row) -> List<Cell> {
-  if row is :text(line) { @row(line) } else { [] }
-}
 
 pub spec fn Transcript.rows_on(self, sheet: Sheet) -> [Row] {
   if sheet.start <= sheet.end <= @rows.size { @rows[sheet.start..sheet.end] } else { [] }
-}
-
-spec fn Transcript.codes_of(self, rows: [Row], format: Format) -> List<Int> {
-  rows.flat_map(row => cells.line_codes(@cells_in(row), format))
-}
-
-// A page has its number's line before its rows, and a form feed after them.
-spec fn Transcript.sheet_codes(self, sheet: Sheet, format: Format) -> List<Int> {
-  text = @codes_of(@rows_on(sheet), format)
-  if sheet.number is some(number) {
-    cells.line_codes(number.row(), format) + text + [12]
-  } else {
-    text
-  }
 }
 
 // Unless it's the last of its paragraph, the line ends with the cells of the continuation sign

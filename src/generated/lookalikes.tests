@@ -1,4 +1,5 @@
 // Tries the check for lookalikes on houses whose letters can spell their indicators.
+import /src/braille_text
 import ./books { Block, Book, Typed, book_of }
 import ./house { Habits, House, with_crowded_signs }
 import ./model { Row }
@@ -39,7 +40,7 @@ fn rejoined(lines: [List<Row>]) -> List<List<Row>> {
 
 // The harm: a book is accepted, and then read with other indicators, emphasis or words.
 fn expect_read_as_meant(lines: [List<Row>], book: Book, house: House, width: Int) {
-  braille = program.transcribed(book, house, width).braille()
+  braille = braille_text.write(program.transcribed(book, house, width))
   expect reader.lines_of(braille) == lines.map(model.cells_of)
   page = reader.read(reader.lines_of(braille), house)
   for index, rows in lines {

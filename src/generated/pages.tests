@@ -1,5 +1,6 @@
 // Generates books with headings, and holds their pages against the plain transcriber's, against the
 // same run without pages, and against what a reader finds on them.
+import /src/braille_text
 import /src/transcript { Transcript }
 import ./books { Block, Book, Ending, Typed, book_of }
 import ./house { Dots, Habits, House, cell_of, nepali, with_crowded_letters }
@@ -22,7 +23,7 @@ fn pages_in(braille: Str) -> List<List<Dots>> {
 }
 
 fn expect_as_modeled(done: Transcript, pages: [List<List<Row>>], book: Book, first: Int) {
-  expect pages_in(done.braille()) == pages.map(page => page.map(model.cells_of))
+  expect pages_in(braille_text.write(done)) == pages.map(page => page.map(model.cells_of))
   proofs = program.explanations(done)
   var count = 0
   for at, page in pages {
@@ -53,13 +54,13 @@ fn expect_no_harm(paged: Str, unpaged: Str, house: House, most: Int) {
 const brf: Str = ` A1B'K2L@CIF/MSP"E3H9O6R^DJG>NTQ,*5<-U8V.%[$+X!&;:4\0Z7(_?W]#Y)=`
 
 fn expect_same_cells(done: Transcript) {
-  expected = done.braille().char_list().map(char => match char {
+  expected = braille_text.write(done).char_list().map(char => match char {
     '\n' => "\r\n"
     '\u{c}' => "\u{c}"
     else => "{Char(brf[Int(char) - 0x2800])}"
   })
 
-  expect done.braille(:brf) == expected.join("")
+  expect braille_text.write(done, :brf) == expected.join("")
 }
 
 fn expect_paged(book: Book, house: House, width: Int, most: Int, first: Int) {
@@ -69,8 +70,13 @@ fn expect_paged(book: Book, house: House, width: Int, most: Int, first: Int) {
 
   done = program.transcribed(book, house, width, (most, first))
   expect_as_modeled(done, pages, book, first)
-  expect_no_harm(done.braille(), program.transcribed(book, house, width).braille(), house, most)
-  seen = reader.read(reader.text_of(pages_in(done.braille())), house)
+  expect_no_harm(
+    braille_text.write(done),
+    braille_text.write(program.transcribed(book, house, width)),
+    house,
+    most,
+  )
+  seen = reader.read(reader.text_of(pages_in(braille_text.write(done))), house)
   read_back.expect_same_book(seen.flat_map(line => line), book, house)
   read_back.expect_lines_kept(seen, book)
   expect_same_cells(done)

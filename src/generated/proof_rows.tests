@@ -1,4 +1,5 @@
 // Compares the braille and every column of the proof copy with the plain transcriber's.
+import /src/braille_text
 import ./books { Before, Block, Book, Ending, Typed, book_of }
 import ./house {
   Glyph, Habits, House, cell_of, dots_text, nepali, with_crowded_continuation, with_crowded_letters,
@@ -42,7 +43,7 @@ fn expect_as_modeled(book: Book, house: House, width: Int) {
   }
 
   done = program.transcribed(book, house, width)
-  expect reader.lines_of(done.braille()) == lines.map(model.cells_of)
+  expect reader.lines_of(braille_text.write(done)) == lines.map(model.cells_of)
   proofs = program.explanations(done)
   expect proofs.size == lines.size
   for index, rows in lines {

@@ -1,4 +1,5 @@
 // Generates books and houses, and reads the program's braille back from its cells.
+import /src/braille_text
 import ./books { Block, Book, Ending, Gap, Marking, Typed, book_of }
 import ./house { Glyph, Habits, House, nepali, with_crowded_letters }
 import ./program
@@ -15,7 +16,7 @@ fn expect_reads_back(
 ) {
   book = book_of(keys, house, blocks, endings)
   done = program.transcribed(book, house, width)
-  braille = done.braille()
+  braille = braille_text.write(done)
   page = reader.read(reader.lines_of(braille), house)
   expect_same_book(page.flat_map(line => line), book, house)
   expect_lines_kept(page, book)
