@@ -4,7 +4,7 @@ import ./paging { Row, Sheet }
 import ./transcript { Transcript }
 
 spec fn cells_in(transcript: Transcript, row: Row) -> List<Cell> {
-  if row is :text(line) { transcript.row(line) } else { [] }
+  if row is :text(line) { transcript.draft.row(line) } else { [] }
 }
 
 spec fn codes_of(transcript: Transcript, rows: [Row], format: Format) -> List<Int> {
@@ -40,7 +40,9 @@ fn sheet_text(transcript: Transcript, sheet: Sheet, format: Format) -> Text {
   for at, row in rows {
     invariant utf8_chars(text) == codes_of(transcript, rows[..at], format)
 
-    text.add(cells.as_line(if row is :text(line) { transcript.cells_on(line) } else { [] }, format))
+    text.add(
+      cells.as_line(if row is :text(line) { transcript.draft.cells_on(line) } else { [] }, format)
+    )
   }
 
   number = sheet.number else return text

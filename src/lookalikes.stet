@@ -8,7 +8,7 @@ import ./book { Problem }
 import ./cells { Cell }
 import ./indicator_rules { Indicator, Rules }
 import ./layout { Line }
-import ./transcript { Placed, Sign, Transcript, cells_for, row_for }
+import ./signs { Draft, Placed, Sign, cells_for, row_for }
 
 // Whether an indicator of more than `size` cells is spelled from the cell `at` on.
 pub spec fn spells_indicator(rules: Rules, row: [Cell], at: Int, size: Int) -> Bool {
@@ -31,44 +31,43 @@ pub spec fn is_clear(rules: Rules, signs: [Sign], count: Int) -> Bool {
   }
 }
 
-pub spec fn is_clear_line(transcript: Transcript, line: Line) -> Bool {
-  is_clear(transcript.rules, transcript.line_signs(line), transcript.line_signs(line).size)
+pub spec fn is_clear_line(draft: Draft, line: Line) -> Bool {
+  is_clear(draft.rules, draft.line_signs(line), draft.line_signs(line).size)
 }
 
-spec fn divides_word(transcript: Transcript, index: Int) -> Bool {
-  transcript.lines.get(index) is some(line) and transcript.letters.get(line.end)?.gap == :joined
+spec fn divides_word(draft: Draft, lines: [Line], index: Int) -> Bool {
+  lines.get(index) is some(line) and draft.letters.get(line.end)?.gap == :joined
 }
 
 // Divided words link the lines from `first` to `last` with one another, and with no others.
-spec fn are_linked(transcript: Transcript, first: Int, last: Int) -> Bool {
-  not divides_word(transcript, first - 1)
-    and (every index in first..last { divides_word(transcript, index) })
-    and not divides_word(transcript, last)
+spec fn are_linked(draft: Draft, lines: [Line], first: Int, last: Int) -> Bool {
+  not divides_word(draft, lines, first - 1)
+    and (every index in first..last { divides_word(draft, lines, index) })
+    and not divides_word(draft, lines, last)
 }
 
 // Lines that are linked are also clear when they're read as one.
-pub spec fn is_clear_rejoined(transcript: Transcript) -> Bool {
-  lines = transcript.lines
+pub spec fn is_clear_rejoined(draft: Draft, lines: [Line]) -> Bool {
   every last in 0..lines.size {
     every first in 0..last {
-      if are_linked(transcript, first, last) {
-        is_clear_line(transcript, Line { ..lines[first], end: lines[last].end })
+      if are_linked(draft, lines, first, last) {
+        is_clear_line(draft, Line { ..lines[first], end: lines[last].end })
       }
     }
   }
 }
 
-pub fn problems_in(transcript: Transcript) -> List<Problem> {
+pub fn problems_in(draft: Draft, lines: [Line]) -> List<Problem> {
   // No lookalike is missed.
   claim if result.is_empty() {
-    every line in transcript.lines { is_clear_line(transcript, line) }
+    every line in lines { is_clear_line(draft, line) }
   }
 
-  claim if result.is_empty() { is_clear_rejoined(transcript) }
+  claim if result.is_empty() { is_clear_rejoined(draft, lines) }
 
-  rejoined = problems_when_rejoined(transcript)
+  rejoined = problems_when_rejoined(draft, lines)
   var on_lines = List<Problem>()
-  for line in transcript.lines { on_lines.append(problems_on(transcript, line)) }
+  for line in lines { on_lines.append(problems_on(draft, line)) }
 
   // Each check finds lookalikes that the other can't. But both find one that's in a divided word
   // and all on one line, and it should be reported once.
@@ -77,18 +76,18 @@ pub fn problems_in(transcript: Transcript) -> List<Problem> {
 }
 
 // Lines that divided words link are checked as one long line, which has no continuation sign.
-fn problems_when_rejoined(transcript: Transcript) -> List<Problem> {
-  claim if result.is_empty() { is_clear_rejoined(transcript) }
+fn problems_when_rejoined(draft: Draft, lines: [Line]) -> List<Problem> {
+  claim if result.is_empty() { is_clear_rejoined(draft, lines) }
 
   var problems = List<Problem>(), first = 0
-  for last, line in transcript.lines {
+  for last, line in lines {
     // `first` is the earliest line that's linked to this one.
-    invariant 0 <= first <= last and not divides_word(transcript, first - 1)
-    invariant every index in first..last { divides_word(transcript, index) }
+    invariant 0 <= first <= last and not divides_word(draft, lines, first - 1)
+    invariant every index in first..last { divides_word(draft, lines, index) }
 
-    if transcript.letters.get(line.end)?.gap == :joined { continue }
+    if draft.letters.get(line.end)?.gap == :joined { continue }
     if first < last {
-      problems.append(problems_on(transcript, Line { ..transcript.lines[first], end: line.end }))
+      problems.append(problems_on(draft, Line { ..lines[first], end: line.end }))
     }
 
     first = last + 1
@@ -97,22 +96,20 @@ fn problems_when_rejoined(transcript: Transcript) -> List<Problem> {
   problems
 }
 
-fn problems_on(transcript: Transcript, line: Line) -> List<Problem> {
-  claim if result.is_empty() { is_clear_line(transcript, line) }
+fn problems_on(draft: Draft, line: Line) -> List<Problem> {
+  claim if result.is_empty() { is_clear_line(draft, line) }
 
-  signs = transcript.signs_on(line)
-  row = transcript.cells_on(line)
+  signs = draft.signs_on(line)
+  row = draft.cells_on(line)
   var problems = List<Problem>(), start = 0
   for index, placed in signs {
-    invariant start == row_for(transcript.rules, transcript.line_signs(line)[..index]).size
-    invariant if problems.is_empty() {
-      is_clear(transcript.rules, transcript.line_signs(line), index)
-    }
+    invariant start == row_for(draft.rules, draft.line_signs(line)[..index]).size
+    invariant if problems.is_empty() { is_clear(draft.rules, draft.line_signs(line), index) }
 
-    size = transcript.cells_of(placed.sign).size
-    if misreading(transcript.rules, row, start, placed, size) is some((indicator, sign)) {
+    size = draft.cells_of(placed.sign).size
+    if misreading(draft.rules, row, start, placed, size) is some((indicator, sign)) {
       problems.push(Problem {
-        position: transcript.letters[placed.letter].position,
+        position: draft.letters[placed.letter].position,
         message: "the cells {cells.as_dots(sign)} here would be read as the {indicator.name()} sign",
       })
     }

@@ -5,8 +5,9 @@ import ./indicator_rules { Indicator }
 import ./layout { Line }
 import ./letter_table { Symbol }
 import ./page_numbers { PageNumber }
+import ./signs { Draft, Placed }
 import ./spelling { Letter }
-import ./transcript { Placed, Transcript }
+import ./transcript { Transcript }
 
 // Passes on each line's part in turn, since the whole is far larger than the book.
 pub fn explain<E>(transcript: Transcript, add: fn(Str) fails E) {
@@ -20,7 +21,7 @@ pub fn explain<E>(transcript: Transcript, add: fn(Str) fails E) {
 
       match row {
         :empty => add("{title}: \nempty line before a heading\n\n")
-        :text(line) => add("{title}: {explain_line(transcript, line)}")
+        :text(line) => add("{title}: {explain_line(transcript.draft, line)}")
       }
     }
   }
@@ -42,18 +43,14 @@ fn tabulate(line: [Cell], take signs: List<Explained>) -> Text {
   "{cells.as_braille(line)}\n{unicode.format_table(rows, [:right])}\n"
 }
 
-fn explain_line(transcript: Transcript, line: Line) -> Text {
-  signs = transcript.signs_on(line).map(placed => Explained {
-    sign: transcript.cells_of(placed.sign),
-    place: if placed.sign is :blank {
-      ""
-    } else {
-      transcript.letters[placed.letter].position.text()
-    },
-    meaning: meaning(transcript, line, placed),
+fn explain_line(draft: Draft, line: Line) -> Text {
+  signs = draft.signs_on(line).map(placed => Explained {
+    sign: draft.cells_of(placed.sign),
+    place: if placed.sign is :blank { "" } else { draft.letters[placed.letter].position.text() },
+    meaning: meaning(draft, line, placed),
   })
 
-  tabulate(transcript.cells_on(line), signs)
+  tabulate(draft.cells_on(line), signs)
 }
 
 fn explain_number(number: PageNumber) -> Text {
@@ -66,13 +63,13 @@ fn explain_number(number: PageNumber) -> Text {
   tabulate(number.cells(), List.filled(number.margin, blank) + symbols)
 }
 
-fn meaning(transcript: Transcript, line: Line, placed: Placed) -> Text {
-  letter = transcript.letters[placed.letter]
+fn meaning(draft: Draft, line: Line, placed: Placed) -> Text {
+  letter = draft.letters[placed.letter]
   match placed.sign {
     :blank if placed.letter != line.start => "space"
     :blank => if line.block == :text { "paragraph indent" } else { "centers the heading" }
     :symbol(symbol) => symbol_meaning(symbol, styles_of(letter))
-    :indicator(indicator) => indicator_meaning(transcript, indicator, placed.letter)
+    :indicator(indicator) => indicator_meaning(draft, indicator, placed.letter)
     :continuation => "the word goes on in the next line"
   }
 }
@@ -102,12 +99,12 @@ fn styles_of(letter: Letter) -> Str {
 }
 
 // Says what the indicator does and, for one that opens, why its form was chosen.
-fn indicator_meaning(transcript: Transcript, indicator: Indicator, letter: Size) -> Text {
+fn indicator_meaning(draft: Draft, indicator: Indicator, letter: Size) -> Text {
   style = indicator.style.name
-  span = transcript.span_at(indicator.style, letter)
-  first = transcript.letters[span.start].position.text()
-  last = transcript.letters[span.end - 1].position.text()
-  threshold = transcript.rules.policy(indicator.style).threshold
+  span = draft.span_at(indicator.style, letter)
+  first = draft.letters[span.start].position.text()
+  last = draft.letters[span.end - 1].position.text()
+  threshold = draft.rules.policy(indicator.style).threshold
   reason = "{span.words.with_noun("word", "words")} in {first}-{last}, threshold {threshold}"
 
   match indicator.form {

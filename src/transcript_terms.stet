@@ -2,35 +2,6 @@
 // merged with the code that it describes.
 part of transcript
 
-spec fn signs_in(token: Token) -> List<Sign> {
-  match token {
-    :blank => [Sign.blank]
-    :letter(symbols) => symbols.map(symbol => Sign.symbol(symbol))
-    :indicator(indicator) => [Sign.indicator(indicator)]
-    :continuation => [Sign.continuation]
-  }
-}
-
-pub spec fn cells_for(rules: Rules, sign: Sign) -> List<Cell> {
-  match sign {
-    :blank => [cells.blank]
-    :symbol(symbol) => symbol.cells
-    :indicator(indicator) => rules.signs.get(indicator) else []
-    :continuation => rules.continuation
-  }
-}
-
-pub spec fn row_for(rules: Rules, signs: [Sign]) -> List<Cell> {
-  signs.flat_map(sign => cells_for(rules, sign))
-}
-
-pub spec fn Transcript.line_signs(self, line: Line) -> List<Sign> {
-  @marked().tokens_on(line).flat_map(signs_in)
-}
-
-// The cells of a line, which `braille_text.write` is proved to write.
-pub spec fn Transcript.row(self, line: Line) -> List<Cell> { row_for(@rules, @line_signs(line)) }
-
 pub spec fn Transcript.rows_on(self, sheet: Sheet) -> [Row] {
   if sheet.start <= sheet.end <= @rows.size { @rows[sheet.start..sheet.end] } else { [] }
 }
@@ -38,21 +9,21 @@ pub spec fn Transcript.rows_on(self, sheet: Sheet) -> [Row] {
 // Unless it's the last of its paragraph, the line ends with the cells of the continuation sign
 // exactly when it divides a word.
 spec fn Transcript.shows_division(self, line: Line) -> Bool {
-  next = @letters.get(line.end) else return true
+  next = @draft.letters.get(line.end) else return true
   next.gap == :paragraph
-    or cells.ends_with(@row(line), @rules.continuation) == (next.gap == :joined)
+    or cells.ends_with(@draft.row(line), @draft.rules.continuation) == (next.gap == :joined)
 }
 
 // The line doesn't have letters from both sides of a marked line end.
 spec fn Transcript.keeps_line_ends(self, line: Line) -> Bool {
-  every at in line.start + 1..line.end { @letters.get(at)?.gap != :line_end }
+  every at in line.start + 1..line.end { @draft.letters.get(at)?.gap != :line_end }
 }
 
 // The blank cells before a line: two for a paragraph, and for a heading as many as there's room for
 // after it, or one less. That's at least three, so it can't be taken for an indent.
 spec fn Transcript.is_placed(self, line: Line, width: Int) -> Bool {
-  right = width - @row(line).size
-  line.gap == @letters.get(line.start)?.gap
+  right = width - @draft.row(line).size
+  line.gap == @draft.letters.get(line.start)?.gap
     and if line.block == :text {
       line.margin == if line.gap == :paragraph { 2 } else { 0 }
     } else {
@@ -69,15 +40,15 @@ spec fn is_paged(rows: [Row], pages: Paging?, sheets: [Sheet]) -> Bool {
 spec fn Transcript.ends_well(self, sheet: Sheet) -> Bool {
   @rows_on(sheet).last() is some(:text(line))
     and line.margin <= 2
-    and @letters.get(line.end)?.gap != :joined
+    and @draft.letters.get(line.end)?.gap != :joined
 }
 
 // What a reader makes of all the sheets. `signs_on` is proved to write just these tokens.
 spec fn Transcript.read_back(self, style: Style) -> Reader {
   read_pages(
-    @sheets.map(sheet => @marked().tokens_in(@rows_on(sheet))),
+    @sheets.map(sheet => @draft.tokens_in(@rows_on(sheet))),
     style,
-    @rules.policy(style),
+    @draft.rules.policy(style),
   )
 }
 
@@ -100,13 +71,4 @@ spec fn follows_threshold(reader: Reader, slots: [Slot], policy: Policy) -> Bool
       == (reading.is_in_passage(slots, policy, at)
         and (at == reading.span_start(slots, at) or is_repeated))
   }
-}
-
-spec fn slots_for(letters: [Letter], style: Style) -> List<Slot> {
-  letters.map(letter => Slot {
-    gap: letter.gap,
-    is_emphasized: if style == :bold { letter.emphasis.bold } else { letter.emphasis.italic },
-    is_punctuation: letter.is_punctuation,
-    runs_on: letter.runs_on,
-  })
 }

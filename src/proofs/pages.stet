@@ -3,8 +3,8 @@
 part of transcript
 
 spec fn Transcript.is_laid_out(self, pages: Paging?) -> Bool {
-  @marked().is_whole()
-    and takes_up(@lines, @letters, @letters.size)
+  is_whole(@draft)
+    and takes_up(@lines, @draft.letters, @draft.letters.size)
     and @rows == paging.spaced(@lines)
     and is_paged(@rows, pages, @sheets)
 }
@@ -39,7 +39,7 @@ proof fn spaces_in_order(lines: [Line], letters: [Letter], count: Int) {
 }
 
 proof fn reads_rows_in_two(
-  book: Marked,
+  draft: Draft,
   rows: [Row],
   start: Int,
   end: Int,
@@ -47,9 +47,9 @@ proof fn reads_rows_in_two(
   policy: Policy,
 ) {
   require 0 <= start <= end <= rows.size
-  claim book.read_rows(rows[..end], style, policy) == read_lines(
-    book.read_rows(rows[..start], style, policy),
-    book.tokens_in(rows[start..end]),
+  claim read_rows(draft, rows[..end], style, policy) == read_lines(
+    read_rows(draft, rows[..start], style, policy),
+    draft.tokens_in(rows[start..end]),
     style,
     policy,
   )
@@ -57,25 +57,26 @@ proof fn reads_rows_in_two(
 
 // What a reader makes of the first `count` sheets.
 spec fn Transcript.read_sheets(self, count: Int, style: Style) -> Reader {
-  pages = @sheets.first_items(max(count, 0)).map(sheet => @marked().tokens_in(@rows_on(sheet)))
-  read_pages(pages, style, @rules.policy(style))
+  pages = @sheets.first_items(max(count, 0)).map(sheet => @draft.tokens_in(@rows_on(sheet)))
+  read_pages(pages, style, @draft.rules.policy(style))
 }
 
 proof fn reads_sheets(transcript: Transcript, most: Int, count: Int, style: Style) {
-  require transcript.marked().is_whole() and is_in_order(transcript.rows, transcript.letters)
+  require is_whole(transcript.draft) and is_in_order(transcript.rows, transcript.draft.letters)
   require paging.is_cut(transcript.rows, most, transcript.sheets)
   require 0 <= count <= transcript.sheets.size
-  claim transcript.read_sheets(count, style) == transcript.marked().read_rows(
+  claim transcript.read_sheets(count, style) == read_rows(
+    transcript.draft,
     transcript.rows.first_items(transcript.sheets.get(count - 1)?.end else 0),
     style,
-    transcript.rules.policy(style),
+    transcript.draft.rules.policy(style),
   )
   decreases count
 
   if count > 0 {
-    book = transcript.marked()
+    draft = transcript.draft
     rows = transcript.rows
-    policy = transcript.rules.policy(style)
+    policy = transcript.draft.rules.policy(style)
     sheet = transcript.sheets[count - 1]
     end = transcript.sheets.get(count - 2)?.end else 0
     reads_sheets(transcript, most, count - 1, style)
@@ -85,27 +86,27 @@ proof fn reads_sheets(transcript: Transcript, most: Int, count: Int, style: Styl
     }
 
     before = transcript.read_sheets(count - 1, style)
-    page = book.tokens_in(rows[sheet.start..sheet.end])
-    if rows[sheet.start] is :text(line) { shows_its_margin(book, line) }
+    page = draft.tokens_in(rows[sheet.start..sheet.end])
+    if rows[sheet.start] is :text(line) { shows_its_margin(draft, line) }
     top = if page_reading.margin_of(page[0]) > 2 {
       cross(before, :paragraph, policy)
     } else {
       before
     }
 
-    reads_one_more(book, rows[..end], :empty, style, policy)
-    prove top == book.read_rows(rows[..sheet.start], style, policy)
+    reads_one_more(draft, rows[..end], :empty, style, policy)
+    prove top == read_rows(draft, rows[..sheet.start], style, policy)
     prove transcript.read_sheets(count, style) == read_lines(top, page, style, policy)
-    reads_rows_in_two(book, rows, sheet.start, sheet.end, style, policy)
+    reads_rows_in_two(draft, rows, sheet.start, sheet.end, style, policy)
   }
 }
 
 proof fn reads_past_pages(transcript: Transcript, pages: Paging?, style: Style) {
   require transcript.is_laid_out(pages)
   claim transcript.read_back(style)
-    == transcript.marked().read_rows(transcript.rows, style, transcript.rules.policy(style))
+    == read_rows(transcript.draft, transcript.rows, style, transcript.draft.rules.policy(style))
 
-  spaces_in_order(transcript.lines, transcript.letters, transcript.letters.size)
+  spaces_in_order(transcript.lines, transcript.draft.letters, transcript.draft.letters.size)
   if pages is some(asked) {
     reads_sheets(transcript, asked.lines, transcript.sheets.size, style)
   }
@@ -115,5 +116,5 @@ proof fn ends_pages_well(transcript: Transcript, pages: Paging?) {
   require transcript.is_laid_out(pages)
   claim every at in 0..transcript.sheets.size - 1 { transcript.ends_well(transcript.sheets[at]) }
 
-  spaces_in_order(transcript.lines, transcript.letters, transcript.letters.size)
+  spaces_in_order(transcript.lines, transcript.draft.letters, transcript.draft.letters.size)
 }
