@@ -1,22 +1,22 @@
-// A book in braille: its letters, their indicators, and the signs on each line.
+// Takes a book through each step from its markup to its pages. The claims on `transcribe` are what
+// the whole program promises, and transcript_terms.stet says where to look up their terms.
 part transcript_terms, proofs/transcript, proofs/pages
 
-import ./book { Block, Gap }
-import ./cells { Cell }
 import ./emphasis { Style }
 import ./indicator_rules { Policy, Rules }
 import ./indicators { Marks, Slot }
-import ./layout { Line, Page, Piece }
+import ./layout { Line }
 import ./letter_table { LetterTable }
 import ./lookalikes
 import ./manuscript
-import ./markup { Headings }
+import ./markup
 import ./page_reading { Found, Reader, Token, as_read, cross, read_lines, read_pages, read_tokens }
 import ./paging { Paging, Row, Sheet }
 import ./reading { Mode }
 import ./refusals { Refused }
-import ./signs { Draft, blank_tokens, cells_for, opening_tokens, row_for, signs_in, slots_for }
+import ./signs { Draft, blank_tokens, opening_tokens, slots_for }
 import ./spelling { Letter }
+import ./typesetting { is_line_of, is_paged, takes_up }
 import ./wording
 
 pub type Transcript {
@@ -85,7 +85,7 @@ pub fn transcribe(
 
   // A paragraph is indented by two cells, and each line of a heading is centered.
   claim if succeeds {
-    every line in result.lines { result.is_placed(line, width) }
+    every line in result.lines { typesetting.is_placed(result.draft, line, width) }
   }
 
   // No line runs past a marked line end.
@@ -95,7 +95,7 @@ pub fn transcribe(
 
   // A reader of the cells never joins two words, or takes one word for two.
   claim if succeeds {
-    every line in result.lines { result.shows_division(line) }
+    every line in result.lines { typesetting.shows_division(result.draft, line) }
   }
 
   // The cells spell no indicator but those that were written.
@@ -119,71 +119,15 @@ pub fn transcribe(
   claim if succeeds { identical(result.draft.rules, old rules) }
 
   (letters, headings) = manuscript.read_letters(text, table)
-  var transcript = Transcript { draft: Draft(letters, rules), lines: [], rows: [], sheets: [] }
-  transcript.lines = transcript.break_lines(headings, width)
-  transcript.rows = paging.rows_of(transcript.lines)
+  draft = Draft(letters, rules)
+  lines = typesetting.break_lines(draft, headings, width)
+  refusals.refuse_if_any(lookalikes.problems_in(draft, lines))
+  rows = paging.rows_of(lines)
+  sheets = typesetting.break_pages(draft, rows, pages, width)
 
-  refusals.refuse_if_any(lookalikes.problems_in(transcript.draft, transcript.lines))
-  transcript.sheets = transcript.break_pages(pages, width)
+  transcript = Transcript { draft, lines, rows, sheets }
   proof reads_book(transcript, pages, :bold)
   proof reads_book(transcript, pages, :italic)
   proof ends_pages_well(transcript, pages)
   transcript
-}
-
-fn Transcript.break_lines(self, headings: Headings, width: Int) -> List<Line> {
-  claim if succeeds { takes_up(result, @draft.letters, @draft.letters.size) }
-  claim if succeeds {
-    every line in result { @draft.row(line).size <= width and @shows_division(line) }
-  }
-
-  claim if succeeds {
-    every line in result { @is_placed(line, width) }
-  }
-
-  var pieces = List<Piece>(), block = Block.text
-  for at, letter in @draft.letters {
-    // Each letter so far has a piece, with its gap and its cells.
-    invariant pieces.size == at and measures(pieces, @draft, @draft.rules)
-    invariant keeps_blocks(pieces) and (at == 0 or pieces[at - 1].block == block)
-
-    if letter.gap == :paragraph { block = headings.get(letter.position.line) else :text }
-    signs = @draft.signs_of(at)
-    row = signs.flat_map(sign => @draft.cells_of(sign))
-    proof flat_map_same(
-      signs,
-      sign => @draft.cells_of(sign),
-      signs,
-      sign => cells_for(@draft.rules, sign),
-    )
-    pieces.push(Piece { gap: letter.gap, cells: row, is_punctuation: letter.is_punctuation, block })
-  }
-
-  page = Page { width, continuation: @draft.rules.continuation }
-  lines = layout.break_lines(pieces, page) catch layout.Stuck { piece, reason } {
-    fail refusals.stuck_line(@draft.letters[piece].position, pieces[piece], reason, width)
-  }
-
-  prove every line in lines {
-    @draft.row(line).size <= width and @shows_division(line) and @is_placed(line, width)
-  } by {
-    writes_as_measured(self, pieces, page, line)
-  }
-
-  prove every line in lines { pieces[line.end - 1].block == line.block } by {
-    has_one_block(pieces, line.start, line.end)
-  }
-
-  lines
-}
-
-fn Transcript.break_pages(self, pages: Paging?, width: Int) -> List<Sheet> {
-  claim if succeeds { is_paged(@rows, pages, result) }
-  claim if succeeds and pages is some(asked) { paging.is_numbered(result, asked, width) }
-
-  asked = pages else return [Sheet { number: none, start: 0, end: @rows.size }]
-  paging.break_pages(@rows, asked, width) catch paging.Stuck { row } {
-    :text(line) = @rows[row] else panic("a page doesn't begin with an empty line")
-    fail refusals.stuck_page(@draft.letters[line.start].position, asked.lines)
-  }
 }

@@ -1,39 +1,15 @@
-// The terms that a transcript's claims are stated in. Nothing here runs, and none of it may be
-// merged with the code that it describes.
+// The terms that the claims on `transcribe` are stated in. Those of a single step are in its own
+// module, and a line's tokens and cells are in signs_terms.stet. Nothing here runs, and none of it
+// may be merged with the code that it describes.
 part of transcript
 
 pub spec fn Transcript.rows_on(self, sheet: Sheet) -> [Row] {
   if sheet.start <= sheet.end <= @rows.size { @rows[sheet.start..sheet.end] } else { [] }
 }
 
-// Unless it's the last of its paragraph, the line ends with the cells of the continuation sign
-// exactly when it divides a word.
-spec fn Transcript.shows_division(self, line: Line) -> Bool {
-  next = @draft.letters.get(line.end) else return true
-  next.gap == :paragraph
-    or cells.ends_with(@draft.row(line), @draft.rules.continuation) == (next.gap == :joined)
-}
-
 // The line doesn't have letters from both sides of a marked line end.
 spec fn Transcript.keeps_line_ends(self, line: Line) -> Bool {
   every at in line.start + 1..line.end { @draft.letters.get(at)?.gap != :line_end }
-}
-
-// The blank cells before a line: two for a paragraph, and for a heading as many as there's room for
-// after it, or one less. That's at least three, so it can't be taken for an indent.
-spec fn Transcript.is_placed(self, line: Line, width: Int) -> Bool {
-  right = width - @draft.row(line).size
-  line.gap == @draft.letters.get(line.start)?.gap
-    and if line.block == :text {
-      line.margin == if line.gap == :paragraph { 2 } else { 0 }
-    } else {
-      line.margin >= 3 and (right == line.margin or right == line.margin + 1)
-    }
-}
-
-spec fn is_paged(rows: [Row], pages: Paging?, sheets: [Sheet]) -> Bool {
-  if pages is some(asked) { return paging.is_cut(rows, asked.lines, sheets) }
-  sheets is [all] and all.number is none and all.start == 0 and all.end == rows.size
 }
 
 // The sheet's last line has letters, isn't centered, and is followed by a new word.

@@ -1,28 +1,6 @@
-// Why the written lines read back. This shows that a reader
-// leaves each letter in the state that `reading.mode_at` gives for its marks.
+// Why the written lines read back. This shows that a reader leaves each letter in the state that
+// `reading.mode_at` gives for its marks.
 part of transcript
-
-// The line runs past no paragraph's end or marked line end, and its margin shows what kind of line
-// it is.
-spec fn is_line_of(line: Line, letters: [Letter]) -> Bool {
-  line.start < line.end <= letters.size
-    and (every at in line.start + 1..line.end { letters[at].gap is :joined | :space })
-    and line.gap == letters[line.start].gap
-    and if line.block == :text {
-      line.margin == if line.gap == :paragraph { 2 } else { 0 }
-    } else {
-      line.margin > 2
-    }
-}
-
-// The lines take up the first `count` letters in order, and a paragraph's are all of one kind.
-spec fn takes_up(lines: [Line], letters: [Letter], count: Int) -> Bool {
-  (lines.last()?.end else 0) == count and every index, line in lines {
-    line.start == (if index == 0 { 0 } else { lines[index - 1].end })
-      and is_line_of(line, letters)
-      and (index == 0 or line.gap == :paragraph or line.block == lines[index - 1].block)
-  }
-}
 
 spec fn mode_at(draft: Draft, style: Style, policy: Policy, at: Int) -> Mode {
   reading.mode_at(slots_for(draft.letters, style), marks_in(draft, style), policy, at)
@@ -242,84 +220,4 @@ proof fn reads_book(transcript: Transcript, pages: Paging?, style: Style) {
 spec fn is_read_as_marked(reader: Reader, draft: Draft, style: Style, policy: Policy) -> Bool {
   reader == cross(reader_at(draft, style, policy, draft.letters.size), :space, policy)
     and matches_marks(reader.found, draft, style, policy, draft.letters.size)
-}
-
-spec fn row_of(rules: Rules, tokens: [Token]) -> List<Cell> {
-  row_for(rules, tokens.flat_map(signs_in))
-}
-
-// Each piece has its letter's gap, and the cells of that letter and its indicators.
-spec fn measures(pieces: [Piece], draft: Draft, rules: Rules) -> Bool {
-  pieces.size <= draft.letters.size and every at, piece in pieces {
-    piece.gap == draft.letters[at].gap and piece.cells == row_of(rules, draft.tokens_of(at))
-  }
-}
-
-proof fn joins_rows(rules: Rules, a: [Token], b: [Token]) {
-  claim row_of(rules, a + b) == row_of(rules, a) + row_of(rules, b)
-}
-
-proof fn fills_as_measured(pieces: [Piece], draft: Draft, rules: Rules, start: Int, end: Int) {
-  require measures(pieces, draft, rules) and 0 <= start <= end <= pieces.size
-  claim row_of(rules, draft.tokens_between(start, end)) == layout.filled_row(pieces, start, end)
-  decreases end - start
-
-  if start < end {
-    blanks = blank_tokens(draft.letters[end - 1].gap, end - 1 == start)
-    fills_as_measured(pieces, draft, rules, start, end - 1)
-    prove row_of(rules, blanks)
-      == List.filled(layout.blanks_before(pieces[end - 1].gap, end - 1 == start), cells.blank)
-  }
-}
-
-// A paragraph's pieces are all of one kind.
-spec fn keeps_blocks(pieces: [Piece]) -> Bool {
-  every at in 1..pieces.size {
-    pieces[at].gap == :paragraph or pieces[at].block == pieces[at - 1].block
-  }
-}
-
-proof fn has_one_block(pieces: [Piece], start: Int, end: Int) {
-  require keeps_blocks(pieces) and 0 <= start < end <= pieces.size
-  require every at in start + 1..end { pieces[at].gap != :paragraph }
-  claim pieces[end - 1].block == pieces[start].block
-  decreases end - start
-
-  if end - 1 > start { has_one_block(pieces, start, end - 1) }
-}
-
-proof fn writes_blanks(rules: Rules, count: Int) {
-  claim row_of(rules, cells.repeated(count, Token.blank)) == cells.repeated(count, cells.blank)
-  decreases count
-
-  if count > 0 { writes_blanks(rules, count - 1) }
-}
-
-proof fn ends_past_margin(margin: Int, row: [Cell], sign: [Cell]) {
-  require not sign.has(cells.blank)
-  claim cells.ends_with(cells.repeated(margin, cells.blank) + row, sign)
-    == cells.ends_with(row, sign)
-}
-
-proof fn writes_as_measured(transcript: Transcript, pieces: [Piece], page: Page, line: Line) {
-  require measures(pieces, transcript.draft, transcript.draft.rules)
-  require pieces.size == transcript.draft.letters.size
-  require page.continuation == transcript.draft.rules.continuation
-  require layout.is_good_line(pieces, page, line.start, line.end)
-  require layout.is_placed(pieces, page, line)
-  claim transcript.draft.row(line).size <= page.width
-  claim transcript.shows_division(line)
-  claim transcript.is_placed(line, page.width)
-
-  rules = transcript.draft.rules
-  margin = cells.repeated(line.margin, Token.blank)
-  tokens = transcript.draft.tokens_between(line.start, line.end)
-  filled = layout.filled_row(pieces, line.start, line.end)
-  fills_as_measured(pieces, transcript.draft, rules, line.start, line.end)
-  writes_blanks(rules, line.margin)
-  joins_rows(rules, margin, tokens)
-  row = cells.repeated(line.margin, cells.blank) + filled
-  prove transcript.draft.row(line)
-    == if transcript.draft.divides_word(line.end) { row + rules.continuation } else { row }
-  ends_past_margin(line.margin, filled, rules.continuation)
 }

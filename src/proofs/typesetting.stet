@@ -1,0 +1,81 @@
+// Why a line's signs take up just the cells that the layout measured for it.
+part of typesetting
+
+spec fn row_of(rules: Rules, tokens: [Token]) -> List<Cell> {
+  row_for(rules, tokens.flat_map(signs_in))
+}
+
+// Each piece has its letter's gap, and the cells of that letter and its indicators.
+spec fn measures(pieces: [Piece], draft: Draft, rules: Rules) -> Bool {
+  pieces.size <= draft.letters.size and every at, piece in pieces {
+    piece.gap == draft.letters[at].gap and piece.cells == row_of(rules, draft.tokens_of(at))
+  }
+}
+
+proof fn joins_rows(rules: Rules, a: [Token], b: [Token]) {
+  claim row_of(rules, a + b) == row_of(rules, a) + row_of(rules, b)
+}
+
+proof fn fills_as_measured(pieces: [Piece], draft: Draft, rules: Rules, start: Int, end: Int) {
+  require measures(pieces, draft, rules) and 0 <= start <= end <= pieces.size
+  claim row_of(rules, draft.tokens_between(start, end)) == layout.filled_row(pieces, start, end)
+  decreases end - start
+
+  if start < end {
+    blanks = blank_tokens(draft.letters[end - 1].gap, end - 1 == start)
+    fills_as_measured(pieces, draft, rules, start, end - 1)
+    prove row_of(rules, blanks)
+      == List.filled(layout.blanks_before(pieces[end - 1].gap, end - 1 == start), cells.blank)
+  }
+}
+
+// A paragraph's pieces are all of one kind.
+spec fn keeps_blocks(pieces: [Piece]) -> Bool {
+  every at in 1..pieces.size {
+    pieces[at].gap == :paragraph or pieces[at].block == pieces[at - 1].block
+  }
+}
+
+proof fn has_one_block(pieces: [Piece], start: Int, end: Int) {
+  require keeps_blocks(pieces) and 0 <= start < end <= pieces.size
+  require every at in start + 1..end { pieces[at].gap != :paragraph }
+  claim pieces[end - 1].block == pieces[start].block
+  decreases end - start
+
+  if end - 1 > start { has_one_block(pieces, start, end - 1) }
+}
+
+proof fn writes_blanks(rules: Rules, count: Int) {
+  claim row_of(rules, cells.repeated(count, Token.blank)) == cells.repeated(count, cells.blank)
+  decreases count
+
+  if count > 0 { writes_blanks(rules, count - 1) }
+}
+
+proof fn ends_past_margin(margin: Int, row: [Cell], sign: [Cell]) {
+  require not sign.has(cells.blank)
+  claim cells.ends_with(cells.repeated(margin, cells.blank) + row, sign)
+    == cells.ends_with(row, sign)
+}
+
+proof fn writes_as_measured(draft: Draft, pieces: [Piece], page: Page, line: Line) {
+  require measures(pieces, draft, draft.rules)
+  require pieces.size == draft.letters.size
+  require page.continuation == draft.rules.continuation
+  require layout.is_good_line(pieces, page, line.start, line.end)
+  require layout.is_placed(pieces, page, line)
+  claim draft.row(line).size <= page.width
+  claim shows_division(draft, line)
+  claim is_placed(draft, line, page.width)
+
+  rules = draft.rules
+  margin = cells.repeated(line.margin, Token.blank)
+  tokens = draft.tokens_between(line.start, line.end)
+  filled = layout.filled_row(pieces, line.start, line.end)
+  fills_as_measured(pieces, draft, rules, line.start, line.end)
+  writes_blanks(rules, line.margin)
+  joins_rows(rules, margin, tokens)
+  row = cells.repeated(line.margin, cells.blank) + filled
+  prove draft.row(line) == if draft.divides_word(line.end) { row + rules.continuation } else { row }
+  ends_past_margin(line.margin, filled, rules.continuation)
+}
