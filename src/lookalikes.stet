@@ -66,13 +66,22 @@ pub fn problems_in(draft: Draft, lines: [Line]) -> List<Problem> {
   claim if result.is_empty() { is_clear_rejoined(draft, lines) }
 
   rejoined = problems_when_rejoined(draft, lines)
-  var on_lines = List<Problem>()
-  for line in lines { on_lines.append(problems_on(draft, line)) }
+  on_lines = problems_line_by_line(draft, lines)
 
   // Each check finds lookalikes that the other can't. But both find one that's in a divided word
   // and all on one line, and it should be reported once.
   known = Set.of(rejoined)
   rejoined + on_lines.filter(problem => not known.has(problem))
+}
+
+fn problems_line_by_line(draft: Draft, lines: [Line]) -> List<Problem> {
+  claim if result.is_empty() {
+    every line in lines { is_clear_line(draft, line) }
+  }
+
+  var problems = List<Problem>()
+  for line in lines { problems.append(problems_on(draft, line)) }
+  problems
 }
 
 // Lines that divided words link are checked as one long line, which has no continuation sign.

@@ -72,24 +72,7 @@ pub fn break_lines(draft: Draft, headings: Headings, width: Int) -> List<Line> {
     every line in result { is_placed(draft, line, width) }
   }
 
-  var pieces = List<Piece>(), block = Block.text
-  for at, letter in draft.letters {
-    // Each letter so far has a piece, with its gap and its cells.
-    invariant pieces.size == at and measures(pieces, draft, draft.rules)
-    invariant keeps_blocks(pieces) and (at == 0 or pieces[at - 1].block == block)
-
-    if letter.gap == :paragraph { block = headings.get(letter.position.line) else :text }
-    signs = draft.signs_of(at)
-    row = signs.flat_map(sign => draft.cells_of(sign))
-    proof flat_map_same(
-      signs,
-      sign => draft.cells_of(sign),
-      signs,
-      sign => cells_for(draft.rules, sign),
-    )
-    pieces.push(Piece { gap: letter.gap, cells: row, is_punctuation: letter.is_punctuation, block })
-  }
-
+  pieces = pieces_of(draft, headings)
   page = Page { width, continuation: draft.rules.continuation }
   lines = layout.break_lines(pieces, page) catch layout.Stuck { piece, reason } {
     fail refusals.stuck_line(draft.letters[piece].position, pieces[piece], reason, width)
@@ -106,6 +89,30 @@ pub fn break_lines(draft: Draft, headings: Headings, width: Int) -> List<Line> {
   }
 
   lines
+}
+
+fn pieces_of(draft: Draft, headings: Headings) -> List<Piece> {
+  claim result.size == draft.letters.size and measures(result, draft) and keeps_blocks(result)
+
+  var pieces = List<Piece>(), block = Block.text
+  for at, letter in draft.letters {
+    // Each letter so far has a piece, with its gap and its cells.
+    invariant pieces.size == at and measures(pieces, draft)
+    invariant keeps_blocks(pieces) and (at == 0 or pieces[at - 1].block == block)
+
+    if letter.gap == :paragraph { block = headings.get(letter.position.line) else :text }
+    signs = draft.signs_of(at)
+    row = signs.flat_map(sign => draft.cells_of(sign))
+    proof flat_map_same(
+      signs,
+      sign => draft.cells_of(sign),
+      signs,
+      sign => cells_for(draft.rules, sign),
+    )
+    pieces.push(Piece { gap: letter.gap, cells: row, is_punctuation: letter.is_punctuation, block })
+  }
+
+  pieces
 }
 
 pub fn break_pages(draft: Draft, rows: [Row], pages: Paging?, width: Int) -> List<Sheet> {

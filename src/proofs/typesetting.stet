@@ -6,9 +6,9 @@ spec fn row_of(rules: Rules, tokens: [Token]) -> List<Cell> {
 }
 
 // Each piece has its letter's gap, and the cells of that letter and its indicators.
-spec fn measures(pieces: [Piece], draft: Draft, rules: Rules) -> Bool {
+spec fn measures(pieces: [Piece], draft: Draft) -> Bool {
   pieces.size <= draft.letters.size and every at, piece in pieces {
-    piece.gap == draft.letters[at].gap and piece.cells == row_of(rules, draft.tokens_of(at))
+    piece.gap == draft.letters[at].gap and piece.cells == row_of(draft.rules, draft.tokens_of(at))
   }
 }
 
@@ -16,15 +16,16 @@ proof fn joins_rows(rules: Rules, a: [Token], b: [Token]) {
   claim row_of(rules, a + b) == row_of(rules, a) + row_of(rules, b)
 }
 
-proof fn fills_as_measured(pieces: [Piece], draft: Draft, rules: Rules, start: Int, end: Int) {
-  require measures(pieces, draft, rules) and 0 <= start <= end <= pieces.size
-  claim row_of(rules, draft.tokens_between(start, end)) == layout.filled_row(pieces, start, end)
+proof fn fills_as_measured(pieces: [Piece], draft: Draft, start: Int, end: Int) {
+  require measures(pieces, draft) and 0 <= start <= end <= pieces.size
+  claim row_of(draft.rules, draft.tokens_between(start, end))
+    == layout.filled_row(pieces, start, end)
   decreases end - start
 
   if start < end {
     blanks = blank_tokens(draft.letters[end - 1].gap, end - 1 == start)
-    fills_as_measured(pieces, draft, rules, start, end - 1)
-    prove row_of(rules, blanks)
+    fills_as_measured(pieces, draft, start, end - 1)
+    prove row_of(draft.rules, blanks)
       == List.filled(layout.blanks_before(pieces[end - 1].gap, end - 1 == start), cells.blank)
   }
 }
@@ -59,7 +60,7 @@ proof fn ends_past_margin(margin: Int, row: [Cell], sign: [Cell]) {
 }
 
 proof fn writes_as_measured(draft: Draft, pieces: [Piece], page: Page, line: Line) {
-  require measures(pieces, draft, draft.rules)
+  require measures(pieces, draft)
   require pieces.size == draft.letters.size
   require page.continuation == draft.rules.continuation
   require layout.is_good_line(pieces, page, line.start, line.end)
@@ -72,7 +73,7 @@ proof fn writes_as_measured(draft: Draft, pieces: [Piece], page: Page, line: Lin
   margin = cells.repeated(line.margin, Token.blank)
   tokens = draft.tokens_between(line.start, line.end)
   filled = layout.filled_row(pieces, line.start, line.end)
-  fills_as_measured(pieces, draft, rules, line.start, line.end)
+  fills_as_measured(pieces, draft, line.start, line.end)
   writes_blanks(rules, line.margin)
   joins_rows(rules, margin, tokens)
   row = cells.repeated(line.margin, cells.blank) + filled
