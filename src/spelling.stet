@@ -26,7 +26,15 @@ pub data Letter {
 
 pub data Spelling { letters: List<Letter>, problems: List<Problem> }
 
-data Match { size: Size, entry: Entry }
+// The characters that one entry of the table is used for. An unknown character stands by itself,
+// and has no entry.
+data Match { used: [Printed], entry: read Entry? }
+
+// What the rules need to know of the print before a match. They all look past ignored characters.
+data Before { gap: Gap = :joined, ends_in_vowel: Bool = false, base: Base = :nothing }
+
+// What a halant would apply to.
+type Base = consonant(Emphasis) | unknown | nothing
 
 pub spec fn is_known(table: LetterTable, char: Char) -> Bool {
   any print, _ in table.entries { print.has(char) }
@@ -65,63 +73,29 @@ pub fn spell(table: LetterTable, printed: [Printed]) -> Spelling {
   claim every letter in result.letters { is_from_table(table, letter) }
   claim if result.problems.is_empty() { keeps_vowels_whole(result.letters) }
 
-  var letters = List<Letter>(), problems = List<Problem>()
-  var at = 0, gap = Gap.joined, follows_unknown = false, follows_vowel = false
+  var letters = List<Letter>(), problems = List<Problem>(), before = Before {}
+  var at = 0, scratch = List<Char>()
   while at < printed.size {
-    invariant if follows_unknown { not problems.is_empty() }
     invariant if problems.is_empty() {
-      wording.with_gap(wording.of_letters(table, letters), gap)
+      wording.with_gap(wording.of_letters(table, letters), before.gap)
         == wording.of_print(table, printed[..at])
     }
 
-    // No vowel is split so far, and one that ends the last letter hasn't been forgotten.
-    invariant if problems.is_empty() { keeps_vowels_whole(letters) }
-    invariant if problems.is_empty() and letters.last() is some(last) {
-      wording.print_of(last.symbols).size > 0
-        and if gap == :joined and wording.ends_in_vowel(wording.print_of(last.symbols)) {
-          follows_vowel
-        }
+    invariant if problems.is_empty() { keeps_vowels_whole(letters) and describes(before, letters) }
+
+    found = longest_match(table, printed[at..], edit scratch)
+    before = before.across(printed[at].gap)
+    if unknown_character(found) is some(problem) { problems.push(problem) }
+    if split_vowel(before, found) is some(problem) { problems.push(problem) }
+    if stray_halant(before, found) is some(problem) { problems.push(problem) }
+
+    proof reads_match(table, printed, at, found)
+    if found.entry is some(:written(symbol)) {
+      add_symbol(table, edit letters, symbol, before, printed[at])
     }
 
-    first = printed[at]
-    gap = gap.widest(first.gap)  // An ignored character passes its gap on to the next letter.
-    if first.gap != :joined {
-      follows_unknown = false
-      follows_vowel = false
-    }
-
-    found = longest_match(table, printed[at..]) else {
-      problems.push(Problem { position: first.position, message: unknown_message(first.char) })
-      check_vowels(edit problems, edit follows_vowel, printed[at..at + 1])
-      gap = :space  // No halant may reach back over a problem to an earlier consonant.
-      follows_unknown = true
-      at += 1
-      continue
-    }
-
-    used = printed[at..at + found.size]
-    spec print = used.map(one => one.char)
-    proof reads_entry(table, printed, at, print)
-    if found.entry is :written(symbol) {
-      check_vowels(edit problems, edit follows_vowel, used)
-      stray_halant = add_symbol(table, edit letters, symbol, Printed { ..first, gap })
-
-      // An unknown character may well be a consonant, so a halant on it isn't blamed.
-      if stray_halant is some(problem) and not follows_unknown { problems.push(problem) }
-      gap = if stray_halant is none { :joined } else { :space }
-      follows_unknown = false
-    } else {
-      // Ignored characters don't keep two vowels apart.
-      check_vowels(edit problems, edit follows_vowel, used.filter(one => is_vowel(one.char)))
-      proof skips_ignored(
-        table,
-        wording.with_gap(wording.of_letters(table, letters), gap),
-        print,
-        first.emphasis,
-      )
-    }
-
-    at += found.size
+    before = before.past(found)
+    at += found.used.size
   }
 
   spec bare = letters
@@ -132,88 +106,114 @@ pub fn spell(table: LetterTable, printed: [Printed]) -> Spelling {
 }
 
 // An entry can't reach across a space or a change of emphasis, since a letter has just one.
-fn longest_match(table: LetterTable, rest: [Printed]) -> Match? {
-  claim if result is some(found) {
-    0 < found.size <= rest.size and every i in 0..found.size { is_known(table, rest[i].char) }
+// `print` is only room to work in, so that each match needn't allocate its own.
+fn longest_match(table: LetterTable, rest: [Printed], edit print: List<Char>) -> Match {
+  proved require not rest.is_empty()
+  claim is_match(table, rest, result)
+  claim if result.entry is not none {
+    every i in 0..result.used.size { is_known(table, rest[i].char) }
   }
 
-  claim if result is some(found) { is_match(table, rest, found) }
-
-  var print = List<Char>(), found: Match? = none
+  print.clear()
+  var found = Match { used: rest[..1], entry: none }
   for at, next in rest.first_items(table.longest_entry) {
     invariant is_spelled_at(rest, 0, print)
 
     if at > 0 and (next.gap != :joined or next.emphasis != rest[0].emphasis) { break }
     print.push(next.char)
-    if table.entries.get(print) is some(entry) { found = Match { size: at + 1, entry } }
+    if table.entries.get(print) is some(entry) { found = Match { used: rest[..at + 1], entry } }
   }
 
   found
 }
 
-fn unknown_message(char: Char) -> Text {
+// No rule reaches back over a space. An ignored character passes its gap on to the next letter.
+fn Before.across(self, gap: Gap) -> Before {
+  if gap == :joined { self } else { Before { gap: @gap.widest(gap) } }
+}
+
+fn Before.past(self, found: Match) -> Before {
+  last = found.used.last_where(one => found.counts_for_vowels(one)) else return self
+  ends_in_vowel = is_vowel(last.char)
+  match found.entry {
+    some(:ignored) => Before { ..self, ends_in_vowel }
+    some(:written(symbol)) if symbol.is_a(:consonant) => Before {
+      ends_in_vowel,
+      base: :consonant(last.emphasis),
+    }
+    some(:written(_)) => Before { ends_in_vowel }
+    none => Before { ends_in_vowel, base: :unknown }
+  }
+}
+
+fn unknown_character(found: Match) -> Problem? {
+  if found.entry is not none { return none }
+  Printed { char, position, .. } = found.used[0]
   code = "U+{Int(char).hex(4).upper_ascii()}"
-  "unknown character " + if unicode.is_printable(char) { "{char} ({code})" } else { code }
+  message = "unknown character " + if unicode.is_printable(char) { "{char} ({code})" } else { code }
+  Problem { position, message }
+}
+
+// A vowel that's typed in two parts can look like one, as काे does like को. An entry may cover
+// both, so only a match's first character can be a part that's cut off from the vowel before it.
+fn split_vowel(before: Before, found: Match) -> Problem? {
+  first = try found.used.first_where(one => found.counts_for_vowels(one))
+  if not (before.ends_in_vowel and is_vowel_sign(first.char)) { return none }
+  message = "this vowel sign follows a vowel, so it needs retyping or an entry for both"
+  Problem { position: first.position, message }
+}
+
+// Ignored characters don't keep two vowels apart, but a vowel is one even if it's ignored.
+fn Match.counts_for_vowels(self, one: Printed) -> Bool {
+  @entry is not some(:ignored) or is_vowel(one.char)
 }
 
 fn is_vowel_sign(char: Char) -> Bool { char is '\u{093e}'..='\u{094c}' }
 
 fn is_vowel(char: Char) -> Bool { is_vowel_sign(char) or char is '\u{0905}'..='\u{0914}' }
 
-// A vowel that's typed in two parts can look like one, as काे does like को. `used` has the
-// characters of one entry, so only its first can be a part that's cut off from the vowel before it.
-fn check_vowels(edit problems: List<Problem>, edit follows_vowel: Bool, used: [Printed]) {
-  first = used.first() else return
-  if follows_vowel and is_vowel_sign(first.char) {
-    message = "this vowel sign follows a vowel, so it needs retyping or an entry for both"
-    problems.push(Problem { position: first.position, message })
+fn stray_halant(before: Before, found: Match) -> Problem? {
+  if not (found.entry is some(:written(symbol)) and symbol.is_a(:halant)) { return none }
+  Printed { emphasis, position, .. } = found.used[0]
+  match before.base {
+    :consonant(own) if own == emphasis => none
+    :consonant(_) => Problem {
+      position,
+      message: "emphasis changes between a consonant and its halant",
+    }
+    :unknown => none  // It may well be a consonant, so a halant on it isn't blamed.
+    :nothing => Problem { position, message: "this halant doesn't follow a consonant" }
   }
-
-  follows_vowel = is_vowel(used[used.size - 1].char)
 }
 
-// `table` is only there for the claims.
+// A halant joins its consonant's letter, and any other symbol is a new one. `table` is only there
+// for the claims.
 fn add_symbol(
   table: LetterTable,
   edit letters: List<Letter>,
   symbol: Frozen<Symbol>,
-  printed: Printed,
-) -> Problem? {
+  before: Before,
+  first: Printed,
+) {
   proved require symbol.meaning is :printed(_, print)
     and table.entries.get(print) == Entry.written(symbol)
   proved require every letter in letters { is_from_table(table, letter) }
   claim every letter in letters { is_from_table(table, letter) }
-  claim if result is none and symbol.meaning is :printed(_, print) {
-    before = wording.with_gap(wording.of_letters(table, old letters), printed.gap)
-    wording.of_letters(table, letters) == wording.with_chars(table, before, print, printed.emphasis)
+  claim if describes(before, old letters)
+      and (not symbol.is_a(:halant) or before.base == :consonant(first.emphasis))
+      and symbol.meaning is :printed(_, print) {
+    so_far = wording.with_gap(wording.of_letters(table, old letters), before.gap)
+    wording.of_letters(table, letters) == wording.with_chars(table, so_far, print, first.emphasis)
   }
 
-  Printed { gap, emphasis, position, .. } = printed
+  Printed { emphasis, position, .. } = first
   if not symbol.is_a(:halant) {
     is_punctuation = symbol.is_a(:punctuation)
-    letters.push(Letter { symbols: [symbol], gap, emphasis, position, is_punctuation })
-    return none
+    letters.push(Letter { symbols: [symbol], gap: before.gap, emphasis, position, is_punctuation })
+  } else if before.base is :consonant(_) {
+    proof joins_halant(table, letters, symbol)
+    letters[letters.size - 1].symbols.insert(0, symbol)
   }
-
-  if gap == :joined and edit letters.last() is some(last) and last.is_bare_consonant() {
-    if last.emphasis != emphasis {
-      return Problem { position, message: "emphasis changes between a consonant and its halant" }
-    }
-
-    spec earlier = wording.of_letters(table, (old letters)[..(old letters).size - 1])
-    spec consonant = wording.print_of(last.symbols)
-    proof reads_in_two(
-      table,
-      wording.with_gap(earlier, last.gap),
-      consonant,
-      wording.print_of([symbol]),
-      emphasis,
-    )
-    last.symbols.insert(0, symbol)
-    return none
-  }
-
-  Problem { position, message: "this halant doesn't follow a consonant" }
 }
 
 fn add_helpers(table: LetterTable, edit letters: [Letter]) {

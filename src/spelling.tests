@@ -83,18 +83,18 @@ test "a gap in the table adds no problem but the unknown characters" (keys: List
     == unknown
 }
 
-const split_vowel = "this vowel sign follows a vowel, so it needs retyping or an entry for both"
+const needs_retyping = "this vowel sign follows a vowel, so it needs retyping or an entry for both"
 
 test "a vowel sign right after a vowel is reported" {
-  expect problems_in("जल\nकिे घर") == "2:3 {split_vowel}"
-  expect problems_in("आे @") == "1:2 {split_vowel}|1:4 unknown character @ (U+0040)"
-  expect problems_in("काेे") == "1:4 {split_vowel}"
+  expect problems_in("जल\nकिे घर") == "2:3 {needs_retyping}"
+  expect problems_in("आे @") == "1:2 {needs_retyping}|1:4 unknown character @ (U+0040)"
+  expect problems_in("काेे") == "1:4 {needs_retyping}"
   expect problems_in(each("कमाए माँ", "का \u{0947}", "अ\n\u{200d}\u{093e}")) == ""
 }
 
 test "neither a marker nor an ignored character excuses a vowel in two parts" {
-  expect problems_in("घर *अ*\u{093e}मा") == "1:7 {split_vowel}"
-  expect problems_in("का\u{200d}\u{200c}\u{0947}") == "1:5 {split_vowel}"
+  expect problems_in("घर *अ*\u{093e}मा") == "1:7 {needs_retyping}"
+  expect problems_in("का\u{200d}\u{200c}\u{0947}") == "1:5 {needs_retyping}"
 }
 
 test "the sample table writes six vowels in parts as they look" {

@@ -66,7 +66,72 @@ spec fn is_spelled_at(printed: [Printed], start: Int, print: [Char]) -> Bool {
 }
 
 spec fn is_match(table: LetterTable, rest: [Printed], found: Match) -> Bool {
-  if not (0 < found.size <= rest.size) { return false }
-  print = rest[..found.size].map(one => one.char)
-  is_spelled_at(rest, 0, print) and table.entries.get(print) == found.entry
+  size = found.used.size
+  if not (0 < size <= rest.size and found.used == rest[..size]) { return false }
+  entry = found.entry else return size == 1
+  print = rest[..size].map(one => one.char)
+  is_spelled_at(rest, 0, print) and table.entries.get(print) == entry
+}
+
+// While there's no problem, `before` forgets no vowel that ends the last letter, and only has a
+// consonant for a halant if that letter can take one.
+spec fn describes(before: Before, letters: [Letter]) -> Bool {
+  last = letters.last() else return before.base == :nothing
+  print = wording.print_of(last.symbols)
+  print.size > 0
+    and (if before.gap == :joined and wording.ends_in_vowel(print) {
+      before.ends_in_vowel
+    } else {
+      true
+    })
+    and (before.base == :nothing
+      or (before.gap == :joined and before.base == :consonant(last.emphasis)))
+}
+
+proof fn reads_match(table: LetterTable, printed: [Printed], start: Int, found: Match) {
+  require 0 <= start < printed.size and is_match(table, printed[start..], found)
+  claim if found.entry is some(entry) {
+    so_far = wording.with_gap(wording.of_print(table, printed[..start]), printed[start].gap)
+    wording.of_print(table, printed[..start + found.used.size]) == match entry {
+      :ignored => so_far
+      :written(symbol) =>
+        wording.with_chars(table, so_far, wording.print_of([symbol]), printed[start].emphasis)
+    }
+  }
+
+  if found.entry is some(entry) {
+    print = printed[start..][..found.used.size].map(one => one.char)
+    reads_entry(table, printed, start, print)
+    so_far = wording.with_gap(wording.of_print(table, printed[..start]), printed[start].gap)
+    if entry is :ignored { skips_ignored(table, so_far, print, printed[start].emphasis) }
+  }
+}
+
+proof fn joins_halant(table: LetterTable, letters: [Letter], halant: Frozen<Symbol>) {
+  claim if letters.last() is some(last) {
+    earlier = wording.with_gap(wording.of_letters(table, letters[..letters.size - 1]), last.gap)
+    wording.with_chars(
+      table,
+      earlier,
+      wording.print_of(last.symbols) + wording.print_of([halant]),
+      last.emphasis,
+    )
+      == wording.with_chars(
+        table,
+        wording.of_letters(table, letters),
+        wording.print_of([halant]),
+        last.emphasis,
+      )
+  }
+
+  if letters.last() is some(last) {
+    earlier = wording.with_gap(wording.of_letters(table, letters[..letters.size - 1]), last.gap)
+    reads_in_two(
+      table,
+      earlier,
+      wording.print_of(last.symbols),
+      wording.print_of([halant]),
+      last.emphasis,
+    )
+  }
 }
