@@ -13,7 +13,8 @@ pub fn position_after(text: Str) -> Position {
 }
 
 // What separates a character from the one before it. A book's first character has `paragraph`.
-// A `line_end` is a space at which the book says that the braille line has to end.
+// A `line_end` is a space at which the book says that the braille line has to end. The book
+// says so with a backslash, which is called a mark.
 pub type Gap = joined | space | line_end | paragraph
 
 // The gap that's left when two of them meet with nothing in between.

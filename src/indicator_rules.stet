@@ -23,7 +23,7 @@ pub data Policy {
   // The fewest words that make a passage.
   threshold: Threshold,
   // A passage is closed by a sign before its last word, and not by one after its last letter.
-  marks_last_word: Bool,
+  has_last_word_sign: Bool,
   // The passage sign is written again at the start of each paragraph.
   repeats_each_paragraph: Bool,
 }
@@ -110,12 +110,12 @@ fn Settings.required(self, name: Str) -> Setting {
 fn parse_style(settings: Settings, edit signs: Map<Indicator, Cells>, style: Style) -> Policy {
   claim if can_be_told_apart(old signs) { can_be_told_apart(signs) }
 
-  marks_last_word = settings.by_name.has("{style.name} last-word")
-  if marks_last_word and settings.by_name.get("{style.name} passage-end") is some(second) {
+  has_last_word_sign = settings.by_name.has("{style.name} last-word")
+  if has_last_word_sign and settings.by_name.get("{style.name} passage-end") is some(second) {
     fail second.row.mistake("{style.name} can have passage-end or last-word, but not both")
   }
 
-  closing: Form = if marks_last_word { :last_word } else { :passage_end }
+  closing: Form = if has_last_word_sign { :last_word } else { :passage_end }
   for form in [Form.letter, :word, :word_end, :passage, closing] {
     indicator = Indicator { style, form }
     add_sign(edit signs, indicator, settings.required(indicator.name()))
@@ -123,7 +123,7 @@ fn parse_style(settings: Settings, edit signs: Map<Indicator, Cells>, style: Sty
 
   Policy {
     threshold: parse_threshold(settings.required("{style.name} threshold")),
-    marks_last_word,
+    has_last_word_sign,
     repeats_each_paragraph: parse_repeats(settings.required("{style.name} paragraphs")),
   }
 }

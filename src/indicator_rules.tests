@@ -3,7 +3,7 @@ const house: Str = embed "../samples/house.rules"
 test "reads the sample rules" {
   rules = parse(house)
   expect rules.policy(each(Style.all))
-    == Policy { threshold: 3, marks_last_word: false, repeats_each_paragraph: true }
+    == Policy { threshold: 3, has_last_word_sign: false, repeats_each_paragraph: true }
   expect rules.signs.size == 10
   expect rules.signs.get(Indicator { style: :bold, form: :word }) is some(sign)
     and cells.as_dots(sign) == "456-45-2"
@@ -18,7 +18,7 @@ test "each style has its own policy, and the last word may share the word sign" 
       .replace("italic passage-end  456-3", "italic last-word 456-2")
   )
   expect rules.policy(:italic)
-    == Policy { threshold: 4, marks_last_word: true, repeats_each_paragraph: false }
+    == Policy { threshold: 4, has_last_word_sign: true, repeats_each_paragraph: false }
   expect rules.policy(:bold) == parse(house).policy(:bold)
 }
 

@@ -1,5 +1,6 @@
 // Chooses the indicators for one style. Spans aren't taken from the markup: a span is any longest
-// run of emphasized letters, so neighbors with only spaces or paragraph breaks between them merge.
+// run of emphasized letters, so neighbors merge if only spaces, marked line ends or paragraph
+// breaks are between them.
 part proofs/indicators
 
 import ./book { Gap }
@@ -19,22 +20,22 @@ pub type Opening = letter | word | passage
 pub type Ending = word | passage
 
 // The indicators around one letter, in the order that they're written.
-pub data Marks { opening: Opening? = none, is_last_word: Bool = false, ending: Ending? = none }
+pub data Indicators { opening: Opening? = none, is_last_word: Bool = false, ending: Ending? = none }
 
-pub data Choice { marks: List<Marks>, spans: List<Span> }
+pub data Choice { by_letter: List<Indicators>, spans: List<Span> }
 
 pub fn choose(slots: [Slot], policy: Policy) -> Choice {
-  claim result.marks.size == slots.size
+  claim result.by_letter.size == slots.size
 
   // Reading the indicators back gives every letter the emphasis that it had.
   claim every at, slot in slots {
-    (mode_at(slots, result.marks, policy, at) != :plain) == slot.is_emphasized
+    (mode_at(slots, result.by_letter, policy, at) != :plain) == slot.is_emphasized
   }
 
   // A passage sign begins each span that reaches the threshold, and each later paragraph of it if
   // the house asks for that. There are no others.
   claim every at, slot in slots {
-    (result.marks[at].opening == :passage)
+    (result.by_letter[at].opening == :passage)
       == (is_in_passage(slots, policy, at)
         and (at == span_start(slots, at)
           or (policy.repeats_each_paragraph and slot.gap == :paragraph)))
@@ -42,48 +43,50 @@ pub fn choose(slots: [Slot], policy: Policy) -> Choice {
 
   // A passage has no letter or word signs.
   claim every at in 0..slots.size {
-    if is_in_passage(slots, policy, at) { result.marks[at].opening is none | some(:passage) }
+    if is_in_passage(slots, policy, at) { result.by_letter[at].opening is none | some(:passage) }
   }
 
   // A letter sign is never left to cover more than its letter.
   claim every at, slot in slots {
-    if slot.runs_on { result.marks[at].opening != :letter }
+    if slot.runs_on { result.by_letter[at].opening != :letter }
   }
 
   // A passage is always closed by its last letter, even at the end of a paragraph or the book.
   claim every at in 0..slots.size {
-    if ends_span(slots, at) and mode_at(slots, result.marks, policy, at) == :passage {
-      result.marks[at].ending == :passage
+    if ends_span(slots, at) and mode_at(slots, result.by_letter, policy, at) == :passage {
+      result.by_letter[at].ending == :passage
     }
   }
 
   // An ending comes nowhere but at the end of a span.
   claim every at in 0..slots.size {
-    if result.marks[at].ending is not none { ends_span(slots, at) }
+    if result.by_letter[at].ending is not none { ends_span(slots, at) }
   }
 
-  var marks = List<Marks>(), spans = List<Span>()
+  var by_letter = List<Indicators>(), spans = List<Span>()
   spec var owners = List<Span>()  // The span that each emphasized letter is in.
   var span = Span { start: 0, end: 0, words: 0, last_word: 0 }
   for at, slot in slots {
-    invariant marks.size == at and owners.size == at
+    invariant by_letter.size == at and owners.size == at
     invariant if at < span.end { span.start < at and is_span(slots, span) }
     invariant if at > 0 and slots[at - 1].is_emphasized { owners[at - 1] == span }
-    invariant every i in 0..at { follows_span(slots, policy, owners[i], marks[i], i) }
+    invariant every i in 0..at { follows_span(slots, policy, owners[i], by_letter[i], i) }
 
     if slot.is_emphasized and at >= span.end {
       span = span_from(slots, at)
       spans.push(span)
     }
 
-    marks.push(if slot.is_emphasized { marks_at(slots, policy, span, at) } else { Marks {} })
+    by_letter.push(
+      if slot.is_emphasized { indicators_at(slots, policy, span, at) } else { Indicators {} }
+    )
     spec owners = owners + [span]
   }
 
   prove every at in 0..slots.size {
-    mode_at(slots, marks, policy, at) == expected_mode(slots, policy, owners[at], at)
+    mode_at(slots, by_letter, policy, at) == expected_mode(slots, policy, owners[at], at)
   } by {
-    reads_as_expected(slots, policy, owners, marks, at)
+    reads_as_expected(slots, policy, owners, by_letter, at)
   }
 
   prove every at in 0..slots.size {
@@ -94,7 +97,7 @@ pub fn choose(slots: [Slot], policy: Policy) -> Choice {
     if slots[at].is_emphasized { finds_bounds(slots, owners[at], at) }
   }
 
-  Choice { marks, spans }
+  Choice { by_letter, spans }
 }
 
 fn span_from(slots: [Slot], start: Size) -> Span {
@@ -125,19 +128,19 @@ fn span_from(slots: [Slot], start: Size) -> Span {
   Span { start, end, words, last_word }
 }
 
-fn marks_at(slots: [Slot], policy: Policy, span: Span, at: Size) -> Marks {
+fn indicators_at(slots: [Slot], policy: Policy, span: Span, at: Size) -> Indicators {
   if span.words >= policy.threshold {
-    passage_marks(slots, policy, span, at)
+    passage_indicators(slots, policy, span, at)
   } else {
-    word_marks(slots, span, at)
+    word_indicators(slots, span, at)
   }
 }
 
-fn passage_marks(slots: [Slot], policy: Policy, span: Span, at: Size) -> Marks {
+fn passage_indicators(slots: [Slot], policy: Policy, span: Span, at: Size) -> Indicators {
   opens = at == span.start or (policy.repeats_each_paragraph and slots[at].gap == :paragraph)
   ending: Ending? = if at + 1 < span.end {
     none
-  } else if not policy.marks_last_word {
+  } else if not policy.has_last_word_sign {
     :passage
   } else if ends_word(slots, at) {
     none
@@ -145,19 +148,19 @@ fn passage_marks(slots: [Slot], policy: Policy, span: Span, at: Size) -> Marks {
     :word
   }
 
-  Marks {
+  Indicators {
     opening: if opens { :passage } else { none },
-    is_last_word: policy.marks_last_word and at == span.last_word,
+    is_last_word: policy.has_last_word_sign and at == span.last_word,
     ending,
   }
 }
 
-// Each word of a short span is marked by itself.
-fn word_marks(slots: [Slot], span: Span, at: Size) -> Marks {
+// Each word of a short span has indicators of its own.
+fn word_indicators(slots: [Slot], span: Span, at: Size) -> Indicators {
   is_first = at == span.start or slots[at].gap != :joined
   is_last = at + 1 == span.end or ends_word(slots, at)
-  if is_first and is_last and not slots[at].runs_on { return Marks { opening: :letter } }
-  Marks {
+  if is_first and is_last and not slots[at].runs_on { return Indicators { opening: :letter } }
+  Indicators {
     opening: if is_first { :word } else { none },
     ending: if is_last and not ends_word(slots, at) { :word } else { none },
   }

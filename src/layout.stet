@@ -70,10 +70,10 @@ pub spec fn is_placed(pieces: [Piece], page: Page, line: Line) -> Bool {
 pub spec fn is_good_line(pieces: [Piece], page: Page, start: Int, end: Int) -> Bool {
   if not (0 <= start < end <= pieces.size) { return false }
   row = filled_row(pieces, start, end)
-  ends_at_space = end < pieces.size and pieces[end].gap is :space | :line_end
+  ends_between_words = end < pieces.size and pieces[end].gap is :space | :line_end
   (every at in start + 1..end { pieces[at].gap is :joined | :space })
     and filled_size(pieces, page, start, end) <= room_for(pieces[start], page)
-    and not (ends_at_space and cells.ends_with(row, page.continuation))
+    and not (ends_between_words and cells.ends_with(row, page.continuation))
 }
 
 // From `at` to the next space or the paragraph's end, there's nothing but punctuation.
@@ -151,7 +151,7 @@ pub fn break_lines(pieces: [Piece], page: Page) -> List<Line> {
 
   var lines = List<Line>(), start = 0
   while start < pieces.size {
-    end = line_end(pieces, page, start)
+    end = best_end(pieces, page, start)
     Piece { gap, block, .. } = pieces[start]
     margin: Margin = if block == :text {
       spare_cells(block, gap)
@@ -183,7 +183,7 @@ fn centering(pieces: [Piece], page: Page, start: Size, end: Size) -> Margin {
 }
 
 // Takes as many whole words as fit. A word is only divided if no space will do.
-fn line_end(pieces: [Piece], page: Page, start: Size) -> Size {
+fn best_end(pieces: [Piece], page: Page, start: Size) -> Size {
   proved require start < pieces.size
   claim if succeeds { is_good_line(pieces, page, start, result) }
   claim if succeeds { is_best_end(pieces, page, start, result) }
@@ -198,13 +198,13 @@ fn line_end(pieces: [Piece], page: Page, start: Size) -> Size {
 
   proof only_grows(pieces, start, pieces.size)
   room = page.width - spare_cells(pieces[start].block, pieces[start].gap)
-  var after_word: Size? = none, before_marks: Size? = none, inside_word: Size? = none
+  var after_word: Size? = none, before_punctuation: Size? = none, inside_word: Size? = none
   var row = List<Cell>(), reason = Reason.too_wide
   for at in start..pieces.size {
     // `row` is the line so far, and the last good place of each kind has been kept.
     invariant row == filled_row(pieces, start, at)
     invariant is_last_of_kind(pieces, page, start, at, 1, after_word)
-    invariant is_last_of_kind(pieces, page, start, at, 2, before_marks)
+    invariant is_last_of_kind(pieces, page, start, at, 2, before_punctuation)
     invariant is_last_of_kind(pieces, page, start, at, 3, inside_word)
 
     piece = pieces[at]
@@ -212,13 +212,13 @@ fn line_end(pieces: [Piece], page: Page, start: Size) -> Size {
     row.grow_by(blanks_before(piece.gap, at == start), cells.blank)
     row.extend(piece.cells)
     if row.size > room { break }
-    is_at_space = pieces.get(at + 1)?.gap is some(:space | :line_end)
-    if is_at_space and row.last_items(page.continuation.size) == page.continuation {
+    is_between_words = pieces.get(at + 1)?.gap is some(:space | :line_end)
+    if is_between_words and row.last_items(page.continuation.size) == page.continuation {
       // A reader would join this word to the next.
       is_at_mark = pieces[at + 1].gap == :line_end
       reason = if is_at_mark { :false_continuation_at_mark } else { :false_continuation }
-    } else if begins_lone_marks(pieces, at + 1) {
-      before_marks = at + 1
+    } else if begins_lone_punctuation(pieces, at + 1) {
+      before_punctuation = at + 1
     } else if ends_word(pieces, at) {
       after_word = at + 1
     } else if row.size + page.continuation.size <= room {
@@ -226,7 +226,7 @@ fn line_end(pieces: [Piece], page: Page, start: Size) -> Size {
     }
   }
 
-  after_word else before_marks else inside_word else fail Stuck { piece: start, reason }
+  after_word else before_punctuation else inside_word else fail Stuck { piece: start, reason }
 }
 
 fn ends_word(pieces: [Piece], at: Size) -> Bool {
@@ -234,7 +234,7 @@ fn ends_word(pieces: [Piece], at: Size) -> Bool {
 }
 
 // Nepali often has a space before its danda, and neither that nor ।” should begin a line.
-fn begins_lone_marks(pieces: [Piece], start: Size) -> Bool {
+fn begins_lone_punctuation(pieces: [Piece], start: Size) -> Bool {
   claim result == (kind_of_end(pieces, start) == 2)
 
   if pieces.get(start)?.gap != :space { return false }

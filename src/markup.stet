@@ -20,10 +20,10 @@ table Marker | text: Str | style: Style {
 }
 
 // What a run of markers follows. It can only close a span after text, and not where a word begins.
-table Preceding | label: Str {
-  text          | "text"
-  space         | "a space"
-  opening_marks | "an opening quote or bracket"
+table Preceding       | label: Str {
+  text                | "text"
+  space               | "a space"
+  opening_punctuation | "an opening quote or bracket"
 }
 
 // `start` is the number of characters that were printed before the span.
@@ -99,7 +99,7 @@ fn is_space(char: Char) -> Bool { char == '\t' or unicode.category(char) == :spa
 fn is_marker(char: Char) -> Bool { char is '*' | '_' }
 
 // Back to a space or the line's start, there's nothing but opening quotes and brackets.
-fn ends_with_opening_marks(chars: [Char]) -> Bool {
+fn ends_with_opening_punctuation(chars: [Char]) -> Bool {
   other = chars.last_where(char => char is not '(' | '[' | '“' | '‘' | '"' | '\'') else return true
   is_space(other)
 }
@@ -173,8 +173,8 @@ fn Reader.read_markers(edit self, chars: [Char], start: Size, line: Int) -> Int 
 
   preceding: Preceding = if not follows_text {
     :space
-  } else if precedes_text and ends_with_opening_marks(chars[..start]) {
-    :opening_marks
+  } else if precedes_text and ends_with_opening_punctuation(chars[..start]) {
+    :opening_punctuation
   } else {
     :text
   }

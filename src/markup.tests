@@ -1,6 +1,6 @@
 // Shows each character, then ' if it's italic and ! if it's bold. A paragraph begins with ¶,
 // and a marked line end is ↵.
-fn marked(text: Str) -> Text {
+fn as_read(text: Str) -> Text {
   (printed, problems, _) = parse(text)
   expect problems.is_empty()
   var shown = ""
@@ -20,7 +20,7 @@ fn marked(text: Str) -> Text {
   shown
 }
 
-test marked {
+test as_read {
   ""                                        => ""
   "\u{feff}\n a \t b\r\nc\u{a0}d\n \n\ne\n" => "¶a b c d¶e"
   "*a* _b_ **c** ***d*** _**e**_"           => "¶a' b' c! d'! e'!"
@@ -36,32 +36,32 @@ test marked {
 }
 
 test "a heading is a paragraph of its own, with emphasis like any other" {
-  expect marked("a\n# b c\nd\ne\n## f") == "¶a¶b c¶d e¶f"
-  expect marked("_a\n# b\n## c_ **d\ne**") == "¶a'¶b'¶c' d!¶e!"
+  expect as_read("a\n# b c\nd\ne\n## f") == "¶a¶b c¶d e¶f"
+  expect as_read("_a\n# b\n## c_ **d\ne**") == "¶a'¶b'¶c' d!¶e!"
 }
 
 test "only #s that begin a line and come before a space make a heading" {
   expect parse("\u{feff}# a\r\n##\tb\nc\n#######\u{a0}# d #").2
     == Map.of_pairs([(1, Block.chapter_heading), (2, :heading), (4, :heading)])
-  expect marked("# # a #") == "¶# a #"
-  expect marked("a\n#b\n # c\n#\n##\n\\# d\n*# e*\n#*f*") == "¶a #b # c # ## # d #' e' #f'"
+  expect as_read("# # a #") == "¶# a #"
+  expect as_read("a\n#b\n # c\n#\n##\n\\# d\n*# e*\n#*f*") == "¶a #b # c # ## # d #' e' #f'"
 }
 
 test "a backslash that's last on its line marks a line end" {
   after = each("", " \t", "\r", "\u{a0}")
-  expect marked("a\\{after}\nb \\{after}\n c\nd  \ne") == "¶a↵b↵c d e"
-  expect marked("a\\\\{after}\nb\\\\\\{after}\nc\\ d\\\u{200d}\ne") == "¶a\\ b\\↵c\\ d\\\u{200d} e"
+  expect as_read("a\\{after}\nb \\{after}\n c\nd  \ne") == "¶a↵b↵c d e"
+  expect as_read("a\\\\{after}\nb\\\\\\{after}\nc\\ d\\\u{200d}\ne") == "¶a\\ b\\↵c\\ d\\\u{200d} e"
 }
 
 test "marks count as one, and do nothing at a paragraph's edge" {
-  expect marked("a\\\n\\\n \\ \nb\n\\\nc") == "¶a↵b↵c"
-  expect marked("\\\na\\\n\n\\\nb\\") == "¶a¶b"
-  expect marked("a\\\n# b\\\nc\n#\\\nd") == "¶a¶b¶c #↵d"
+  expect as_read("a\\\n\\\n \\ \nb\n\\\nc") == "¶a↵b↵c"
+  expect as_read("\\\na\\\n\n\\\nb\\") == "¶a¶b"
+  expect as_read("a\\\n# b\\\nc\n#\\\nd") == "¶a¶b¶c #↵d"
 }
 
 test "a mark is a space to the markers beside it" {
-  expect marked("*a\\\nb*\\\n**c**\\\nd") == "¶a'↵b'↵c!↵d"
-  expect marked("a *\\\n_\\\n*\\\\\nb*") == "¶a *↵_↵\\' b'"
+  expect as_read("*a\\\nb*\\\n**c**\\\nd") == "¶a'↵b'↵c!↵d"
+  expect as_read("a *\\\n_\\\n*\\\\\nb*") == "¶a *↵_↵\\' b'"
   expect problems_in("a*\\\nb") == "1:2 this * has no span to close"
 }
 
@@ -91,10 +91,10 @@ test "emphasis nested in the same marker is reported after a quote or bracket" {
 }
 
 test "a marker after a quote may still open a span, or close one elsewhere" {
-  expect marked("*a “**b**” c*") == "¶a' “'b'!”' c'"
-  expect marked("*a ।*b *“*c”") == "¶a' ।'b “'c”"
-  expect marked("*a (* b *c \"*\\\nd") == "¶a' (' b c' \"'↵d"
-  expect marked("*a—*b*—c*") == "¶a'—'b—'c'"
+  expect as_read("*a “**b**” c*") == "¶a' “'b'!”' c'"
+  expect as_read("*a ।*b *“*c”") == "¶a' ।'b “'c”"
+  expect as_read("*a (* b *c \"*\\\nd") == "¶a' (' b c' \"'↵d"
+  expect as_read("*a—*b*—c*") == "¶a'—'b—'c'"
 }
 
 table Token  | text: Str {
@@ -174,7 +174,7 @@ fn expect_own_emphasis(letters: [Wrapped]) {
     previous = letter.wrapping
   }
 
-  expect marked(text) == expected
+  expect as_read(text) == expected
 }
 
 test "any span may touch any other" {
@@ -221,7 +221,7 @@ test "a span inside one of its style is reported, whatever quotes and brackets i
           expect is_reported_within(text, lines.size, column, column + inner.opening.size - 1)
         } else {
           styles = ["'", "!"].filter(style => "{outer.shown}{inner.shown}".contains(style))
-          expect marked(text).contains("b{styles.join("")})")
+          expect as_read(text).contains("b{styles.join("")})")
         }
       }
     }
@@ -236,9 +236,9 @@ test "a marker closes its span unless it's between a word's opening punctuation 
     is_opening = leads[..count].all(lead => lead.is_opening)
     for marker in ["*", "_", "**"] {
       expect parse("{marker}a {before}{marker}b").1.is_empty() == not is_opening
-      expect marked("{marker}{before}{marker}b").ends_with("b")
+      expect as_read("{marker}{before}{marker}b").ends_with("b")
       for gap in [" ", "\n", "\\\n"] {
-        expect marked("{marker}a {before}{marker}{gap}b").ends_with("b")
+        expect as_read("{marker}a {before}{marker}{gap}b").ends_with("b")
       }
     }
   }

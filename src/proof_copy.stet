@@ -83,10 +83,10 @@ fn symbol_meaning(symbol: Symbol, styles: Str) -> Text {
 
 // A vowel sign is shown on a dotted circle, or it would attach to whatever came before it.
 fn visible(print: [Char]) -> Text {
-  is_mark =
+  is_combining =
     print.first() is some(first) and unicode.category(first) is :nonspacing_mark | :spacing_mark
   text = letter_table.text_of(print)
-  if is_mark { "◌{text}" } else { text }
+  if is_combining { "◌{text}" } else { text }
 }
 
 fn styles_of(letter: Letter) -> Str {

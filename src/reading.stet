@@ -2,7 +2,7 @@
 // `indicators.choose` are stated in these terms, and nothing here runs.
 import ./book { Gap }
 import ./indicator_rules { Policy }
-import ./indicators { Marks, Slot }
+import ./indicators { Indicators, Slot }
 
 pub type Mode = plain | letter | word | passage
 
@@ -16,9 +16,9 @@ pub spec fn across(mode: Mode, gap: Gap, policy: Policy) -> Mode {
 }
 
 // The sign for a passage's last word may have the same cells as the word sign, and is read as one.
-pub spec fn opened(mode: Mode, marks: Marks) -> Mode {
-  if marks.is_last_word { return :word }
-  match marks.opening {
+pub spec fn opened(mode: Mode, around: Indicators) -> Mode {
+  if around.is_last_word { return :word }
+  match around.opening {
     some(:letter) => :letter
     some(:word) => :word
     some(:passage) => :passage
@@ -26,12 +26,12 @@ pub spec fn opened(mode: Mode, marks: Marks) -> Mode {
   }
 }
 
-// The mode in which the letter `at` is read. The reader sees only the gaps and the marks.
-pub spec fn mode_at(slots: [Slot], marks: [Marks], policy: Policy, at: Int) -> Mode {
-  if not (0 <= at < min(slots.size, marks.size)) { return :plain }
-  has_ended = at == 0 or marks[at - 1].ending is not none
-  before: Mode = if has_ended { :plain } else { mode_at(slots, marks, policy, at - 1) }
-  opened(across(before, slots[at].gap, policy), marks[at])
+// The mode in which the letter `at` is read. The reader sees only the gaps and the indicators.
+pub spec fn mode_at(slots: [Slot], by_letter: [Indicators], policy: Policy, at: Int) -> Mode {
+  if not (0 <= at < min(slots.size, by_letter.size)) { return :plain }
+  has_ended = at == 0 or by_letter[at - 1].ending is not none
+  before: Mode = if has_ended { :plain } else { mode_at(slots, by_letter, policy, at - 1) }
+  opened(across(before, slots[at].gap, policy), by_letter[at])
 }
 
 // Where the run of emphasized letters that leads up to `at` begins.
@@ -57,7 +57,7 @@ pub spec fn ends_with_word(slots: [Slot], start: Int, end: Int) -> Bool {
     or (slots[end - 1].gap == :joined and ends_with_word(slots, start, end - 1))
 }
 
-// The words in `start..end` that a space or a paragraph break follows there.
+// The words in `start..end` that a space, a marked line end or a paragraph break follows there.
 pub spec fn finished_words(slots: [Slot], start: Int, end: Int) -> Int {
   if not (0 <= start < end <= slots.size) { return 0 }
   finishes_one = slots[end - 1].gap != :joined and ends_with_word(slots, start, end - 1)

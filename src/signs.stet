@@ -5,7 +5,7 @@ import ./book { Gap }
 import ./cells { Cell }
 import ./emphasis { Style }
 import ./indicator_rules { Form, Indicator, Rules }
-import ./indicators { Choice, Marks, Slot, Span }
+import ./indicators { Choice, Indicators, Slot, Span }
 import ./layout { Line }
 import ./letter_table { Symbol }
 import ./page_reading { Token }
@@ -45,8 +45,8 @@ pub fn Draft.signs_of(self, letter: Size) -> List<Sign> {
 
   claim result == @tokens_of(letter).flat_map(signs_in)
 
-  bold = @bold.marks[letter]
-  italic = @italic.marks[letter]
+  bold = @bold.by_letter[letter]
+  italic = @italic.by_letter[letter]
   var signs = List<Sign>()
   add_openings(edit signs, :bold, bold)
   add_openings(edit signs, :italic, italic)
@@ -59,10 +59,10 @@ pub fn Draft.signs_of(self, letter: Size) -> List<Sign> {
   signs
 }
 
-fn add_openings(edit signs: List<Sign>, style: Style, marks: Marks) {
-  claim signs == old signs + opening_tokens(style, marks).flat_map(signs_in)
+fn add_openings(edit signs: List<Sign>, style: Style, around: Indicators) {
+  claim signs == old signs + opening_tokens(style, around).flat_map(signs_in)
 
-  if marks.opening is some(opening) {
+  if around.opening is some(opening) {
     form: Form = match opening {
       :letter => :letter
       :word => :word
@@ -72,15 +72,15 @@ fn add_openings(edit signs: List<Sign>, style: Style, marks: Marks) {
     signs.push(:indicator(Indicator { style, form }))
   }
 
-  if marks.is_last_word {
+  if around.is_last_word {
     signs.push(:indicator(Indicator { style, form: :last_word }))
   }
 }
 
-fn add_ending(edit signs: List<Sign>, style: Style, marks: Marks) {
-  claim signs == old signs + ending_tokens(style, marks).flat_map(signs_in)
+fn add_ending(edit signs: List<Sign>, style: Style, around: Indicators) {
+  claim signs == old signs + ending_tokens(style, around).flat_map(signs_in)
 
-  if marks.ending is some(ending) {
+  if around.ending is some(ending) {
     form: Form = match ending {
       :word => :word_end
       :passage => :passage_end

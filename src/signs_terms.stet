@@ -7,19 +7,19 @@ spec fn indicator_token(style: Style, form: Form) -> List<Token> {
   [Token.indicator(Indicator { style, form })]
 }
 
-pub spec fn opening_tokens(style: Style, marks: Marks) -> List<Token> {
-  first: List<Token> = match marks.opening {
+pub spec fn opening_tokens(style: Style, around: Indicators) -> List<Token> {
+  first: List<Token> = match around.opening {
     some(:letter) => indicator_token(style, :letter)
     some(:word) => indicator_token(style, :word)
     some(:passage) => indicator_token(style, :passage)
     none => []
   }
 
-  if marks.is_last_word { first + indicator_token(style, :last_word) } else { first }
+  if around.is_last_word { first + indicator_token(style, :last_word) } else { first }
 }
 
-pub spec fn ending_tokens(style: Style, marks: Marks) -> List<Token> {
-  match marks.ending {
+pub spec fn ending_tokens(style: Style, around: Indicators) -> List<Token> {
+  match around.ending {
     some(:word) => indicator_token(style, :word_end)
     some(:passage) => indicator_token(style, :passage_end)
     none => []
@@ -27,12 +27,15 @@ pub spec fn ending_tokens(style: Style, marks: Marks) -> List<Token> {
 }
 
 pub spec fn Draft.tokens_of(self, at: Int) -> List<Token> {
-  if not (0 <= at < min(@letters.size, min(@bold.marks.size, @italic.marks.size))) { return [] }
-  opening_tokens(:bold, @bold.marks[at])
-    + opening_tokens(:italic, @italic.marks[at])
+  if not (0 <= at < min(@letters.size, min(@bold.by_letter.size, @italic.by_letter.size))) {
+    return []
+  }
+
+  opening_tokens(:bold, @bold.by_letter[at])
+    + opening_tokens(:italic, @italic.by_letter[at])
     + [Token.letter(@letters[at].symbols)]
-    + ending_tokens(:italic, @italic.marks[at])
-    + ending_tokens(:bold, @bold.marks[at])
+    + ending_tokens(:italic, @italic.by_letter[at])
+    + ending_tokens(:bold, @bold.by_letter[at])
 }
 
 pub spec fn blank_tokens(gap: Gap, starts_line: Bool) -> List<Token> {

@@ -4,7 +4,7 @@ part transcript_terms, proofs/transcript, proofs/pages
 
 import ./emphasis { Style }
 import ./indicator_rules { Policy, Rules }
-import ./indicators { Marks, Slot }
+import ./indicators { Indicators, Slot }
 import ./layout { Line }
 import ./letter_table { LetterTable }
 import ./lookalikes

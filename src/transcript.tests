@@ -165,13 +165,13 @@ test "a danda that stands alone only begins a line if its word has no room for i
   expect braille("म घर (म)", 6) == "  ⠍ ⠣⠗\n⠶⠍⠶\n"
 }
 
-test "several marks that stand alone stay with their word, as one does" {
+test "a stretch of punctuation alone stays with its word, as one danda does" {
   expect braille("“कलम कलम ।” घर", 10) == "  ⠦⠅⠇⠍\n⠅⠇⠍ ⠲⠴ ⠣⠗\n"
   expect braille("म घर ?!”", 8) == "  ⠍\n⠣⠗ ⠦⠖⠴\n"
   expect braille("म घर ।”\n\nम", 7) == "  ⠍\n⠣⠗ ⠲⠴\n  ⠍\n"
 }
 
-test "marks may begin a line if their word has no room, or if they begin a word or a paragraph" {
+test "punctuation may begin a line if its word has no room, or if it begins a word or a paragraph" {
   expect braille("कलमकलम ।” घर", 10) == "  ⠅⠇⠍⠅⠇⠍\n⠲⠴ ⠣⠗\n"
   expect braille("म घर (“म", 7) == "  ⠍ ⠣⠗\n⠶⠦⠍\n"
   expect braille("म घर\n\n।”", 7) == "  ⠍ ⠣⠗\n  ⠲⠴\n"

@@ -20,9 +20,10 @@ awk 'BEGIN { for (i = 0; i < 250000; i++) printf "क*म*" }' > word
 braille word --out braille
 [ "$(count ⠸⠆⠍ braille)" -eq 250000 ]
 
-# One stretch of 500,000 marks, which begins the second line and is divided after every 39.
-awk 'BEGIN { printf "क "; for (i = 0; i < 250000; i++) printf "।”" }' > marks
-braille marks --out braille
+# One stretch of punctuation, of 500,000 cells, which begins the second line and is divided after
+# every 39.
+awk 'BEGIN { printf "क "; for (i = 0; i < 250000; i++) printf "।”" }' > punctuation
+braille punctuation --out braille
 [ "$(wc -l < braille)" -eq 12822 ]
 
 # 100,000 unknown characters, which are all reported.

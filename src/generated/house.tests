@@ -22,7 +22,7 @@ pub table Glyph | print: Str | kind: Str     | dots: Str {
 }
 
 pub type SmallThreshold = Int where 1 <= it <= 5
-pub data Habits { threshold: SmallThreshold, marks_last_word: Bool, repeats: Bool }
+pub data Habits { threshold: SmallThreshold, has_last_word_sign: Bool, repeats: Bool }
 
 // `closing` is the last-word sign or the passage-end sign, as the habits have it.
 pub data Signs { letter: Dots, word: Dots, passage: Dots, word_end: Dots, closing: Dots }
@@ -61,7 +61,7 @@ fn signs_from(cells: [Int; 4], habits: Habits) -> Signs {
     word: [cells[1]],
     passage: [cells[2]],
     word_end: [cells[3]],
-    closing: [if habits.marks_last_word { cells[1] } else { cells[3] }],
+    closing: [if habits.has_last_word_sign { cells[1] } else { cells[3] }],
   }
 }
 
@@ -102,7 +102,7 @@ pub fn with_crowded_signs(habits: [Habits; 2], seed: u32) -> House {
   for style in 0..2 {
     [letter, word, passage, word_end, own] =
       drawn[style * 5..style * 5 + 5] else panic("each style has five signs")
-    shared = if habits[style].marks_last_word { word } else { word_end }
+    shared = if habits[style].has_last_word_sign { word } else { word_end }
     closing = if rng.below(2) == 0 { own } else { shared }
     house.signs[style] = Signs { letter, word, passage, word_end, closing }
   }
@@ -157,7 +157,7 @@ pub fn House.rules_file(self) -> Text {
   for style, name in style_names {
     habits = @habits[style]
     signs = @signs[style]
-    closing = if habits.marks_last_word { "last-word" } else { "passage-end" }
+    closing = if habits.has_last_word_sign { "last-word" } else { "passage-end" }
     text.add("""
       {name} threshold {habits.threshold}
       {name} paragraphs {if habits.repeats { "repeat" } else { "continue" }}

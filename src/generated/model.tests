@@ -34,7 +34,7 @@ fn indicators(book: Book, house: House, at: Size, style: Size) -> (List<Row>, Li
       before.push((signs.passage, :passage, "passage goes on in this paragraph: {reason}"))
     }
 
-    if not habits.marks_last_word {
+    if not habits.has_last_word_sign {
       if at == span.last { after.push((signs.closing, :plain, "passage ends")) }
     } else {
       if starts and book.letters[at + 1..span.last + 1].all(letter => letter.gap == :joined) {
@@ -116,9 +116,9 @@ fn rest_of_word(book: Book, at: Size) -> [Letter] {
 // A line is best ended after a word, then before punctuation alone, and last inside a word.
 fn merit_of_break(book: Book, end: Size) -> Int {
   if not ends_word(book, end - 1) { return 0 }
-  strands_marks = book.letters.get(end)?.gap == :space
+  strands_punctuation = book.letters.get(end)?.gap == :space
     and rest_of_word(book, end).all(letter => letter.glyph.kind == "punctuation")
-  if strands_marks { 1 } else { 2 }
+  if strands_punctuation { 1 } else { 2 }
 }
 
 fn seems_to_continue(book: Book, house: House, line: [Row], end: Size) -> Bool {

@@ -122,7 +122,7 @@ table Paragraph | block: Block | letters: Size {
 
 test "any four paragraphs are paged as the model has them" {
   kinds = [each(Paragraph.all), each(Paragraph.all), each(Paragraph.all), each(Paragraph.all)]
-  house = nepali([Habits { threshold: 2, marks_last_word: false, repeats: true }; 2])
+  house = nepali([Habits { threshold: 2, has_last_word_sign: false, repeats: true }; 2])
   keys = kinds.flat_map(kind => List.filled_by(kind.letters, at => Typed {
     before: if at == 0 { :blank_line } else { :nothing },
     glyph: :ka,

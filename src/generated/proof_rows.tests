@@ -98,7 +98,7 @@ test "marked lines are broken, refused and explained as the model has them" (
 
 // Drawn books seldom have the continuation sign's cells right before a mark.
 test "a short poem of dandas is refused for the right reason, if they continue a word" {
-  var house = nepali([Habits { threshold: 2, marks_last_word: false, repeats: true }; 2])
+  var house = nepali([Habits { threshold: 2, has_last_word_sign: false, repeats: true }; 2])
   house.continuation = List.filled(each(1, 2), 256)
   befores = [Before.nothing, :space, :line_break]
   keys = [Before.nothing, each(befores), each(befores), :line_break].map(before => Typed {

@@ -118,7 +118,7 @@ test "a book reads back with each line that it marks" (
   expect_reads_back(keys, nepali(habits), width + 6, blocks, endings)
 }
 
-const usual = Habits { threshold: 3, marks_last_word: false, repeats: true }
+const usual = Habits { threshold: 3, has_last_word_sign: false, repeats: true }
 
 test "one italic letter reads back before any other letter" {
   house = each(nepali([usual; 2]), with_crowded_letters([usual; 2], 1))

@@ -18,7 +18,7 @@ pub fn lines_of(braille: Str) -> List<Dots> {
 fn indicators_of(house: House) -> List<(Dots, Role)> {
   var found = List<(Dots, Role)>()
   for style, signs in copy house.signs {
-    closing: State = if house.habits[style].marks_last_word { :word } else { :plain }
+    closing: State = if house.habits[style].has_last_word_sign { :word } else { :plain }
     found.push((copy signs.letter, :indicator(style, :letter)))
     found.push((copy signs.word, :indicator(style, :word)))
     found.push((copy signs.passage, :indicator(style, :passage)))

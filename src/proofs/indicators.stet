@@ -1,5 +1,5 @@
-// Why the claims on `choose` hold: each letter's marks follow from its span, and so does the mode
-// in which it's read.
+// Why the claims on `choose` hold: each letter's indicators follow from its span, and so does the
+// mode in which it's read.
 part of indicators
 
 spec fn is_span(slots: [Slot], span: Span) -> Bool {
@@ -11,21 +11,27 @@ spec fn is_span(slots: [Slot], span: Span) -> Bool {
     and (every i in span.last_word + 1..span.end { slots[i].gap == :joined })
 }
 
-spec fn follows_span(slots: [Slot], policy: Policy, span: Span, marks: Marks, at: Int) -> Bool {
+spec fn follows_span(
+  slots: [Slot],
+  policy: Policy,
+  span: Span,
+  around: Indicators,
+  at: Int,
+) -> Bool {
   0 <= at < slots.size
     and if slots[at].is_emphasized {
       is_span(slots, span)
         and span.start <= at < span.end
-        and marks == marks_at(slots, policy, span, at)
+        and around == indicators_at(slots, policy, span, at)
     } else {
-      marks == Marks {}
+      around == Indicators {}
     }
 }
 
 spec fn expected_mode(slots: [Slot], policy: Policy, span: Span, at: Int) -> reading.Mode {
   if not (0 <= at < slots.size and slots[at].is_emphasized) { return :plain }
   if span.words >= policy.threshold {
-    return if policy.marks_last_word and at >= span.last_word { :word } else { :passage }
+    return if policy.has_last_word_sign and at >= span.last_word { :word } else { :passage }
   }
 
   is_first = at == span.start or slots[at].gap != :joined
@@ -33,16 +39,22 @@ spec fn expected_mode(slots: [Slot], policy: Policy, span: Span, at: Int) -> rea
   if is_first and is_last and not slots[at].runs_on { :letter } else { :word }
 }
 
-proof fn reads_as_expected(slots: [Slot], policy: Policy, owners: [Span], marks: [Marks], at: Int) {
-  require marks.size == slots.size and owners.size == slots.size and 0 <= at < slots.size
-  require every i in 0..slots.size { follows_span(slots, policy, owners[i], marks[i], i) }
+proof fn reads_as_expected(
+  slots: [Slot],
+  policy: Policy,
+  owners: [Span],
+  by_letter: [Indicators],
+  at: Int,
+) {
+  require by_letter.size == slots.size and owners.size == slots.size and 0 <= at < slots.size
+  require every i in 0..slots.size { follows_span(slots, policy, owners[i], by_letter[i], i) }
   require every i in 1..slots.size {
     if slots[i - 1].is_emphasized and slots[i].is_emphasized { owners[i - 1] == owners[i] }
   }
 
-  claim mode_at(slots, marks, policy, at) == expected_mode(slots, policy, owners[at], at)
+  claim mode_at(slots, by_letter, policy, at) == expected_mode(slots, policy, owners[at], at)
 
-  if at > 0 { reads_as_expected(slots, policy, owners, marks, at - 1) }
+  if at > 0 { reads_as_expected(slots, policy, owners, by_letter, at - 1) }
 }
 
 proof fn finds_bounds(slots: [Slot], span: Span, at: Int) {

@@ -2,19 +2,21 @@
 part of signs
 
 proof fn splits_signs_of(draft: Draft, at: Int) {
-  require 0 <= at < min(draft.letters.size, min(draft.bold.marks.size, draft.italic.marks.size))
+  require 0
+    <= at
+    < min(draft.letters.size, min(draft.bold.by_letter.size, draft.italic.by_letter.size))
   claim draft.tokens_of(at).flat_map(signs_in)
-    == opening_tokens(:bold, draft.bold.marks[at]).flat_map(signs_in)
-      + opening_tokens(:italic, draft.italic.marks[at]).flat_map(signs_in)
+    == opening_tokens(:bold, draft.bold.by_letter[at]).flat_map(signs_in)
+      + opening_tokens(:italic, draft.italic.by_letter[at]).flat_map(signs_in)
       + signs_in(:letter(draft.letters[at].symbols))
-      + ending_tokens(:italic, draft.italic.marks[at]).flat_map(signs_in)
-      + ending_tokens(:bold, draft.bold.marks[at]).flat_map(signs_in)
+      + ending_tokens(:italic, draft.italic.by_letter[at]).flat_map(signs_in)
+      + ending_tokens(:bold, draft.bold.by_letter[at]).flat_map(signs_in)
 
-  bold = opening_tokens(:bold, draft.bold.marks[at])
-  openings = bold + opening_tokens(:italic, draft.italic.marks[at])
+  bold = opening_tokens(:bold, draft.bold.by_letter[at])
+  openings = bold + opening_tokens(:italic, draft.italic.by_letter[at])
   letter = openings + [Token.letter(draft.letters[at].symbols)]
-  flat_map_join(bold, opening_tokens(:italic, draft.italic.marks[at]), signs_in)
-  flat_map_join(letter, ending_tokens(:italic, draft.italic.marks[at]), signs_in)
+  flat_map_join(bold, opening_tokens(:italic, draft.italic.by_letter[at]), signs_in)
+  flat_map_join(letter, ending_tokens(:italic, draft.italic.by_letter[at]), signs_in)
 }
 
 proof fn splits_signs_between(draft: Draft, start: Int, at: Int) {

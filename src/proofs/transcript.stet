@@ -1,17 +1,18 @@
 // Why the written lines read back. This shows that a reader leaves each letter in the state that
-// `reading.mode_at` gives for its marks.
+// `reading.mode_at` gives for its indicators.
 part of transcript
 
 spec fn mode_at(draft: Draft, style: Style, policy: Policy, at: Int) -> Mode {
-  reading.mode_at(slots_for(draft.letters, style), marks_in(draft, style), policy, at)
+  reading.mode_at(slots_for(draft.letters, style), indicators_in(draft, style), policy, at)
 }
 
-spec fn marks_in(draft: Draft, style: Style) -> List<Marks> {
-  if style == :bold { draft.bold.marks } else { draft.italic.marks }
+spec fn indicators_in(draft: Draft, style: Style) -> List<Indicators> {
+  if style == :bold { draft.bold.by_letter } else { draft.italic.by_letter }
 }
 
 spec fn is_whole(draft: Draft) -> Bool {
-  draft.bold.marks.size == draft.letters.size and draft.italic.marks.size == draft.letters.size
+  draft.bold.by_letter.size == draft.letters.size
+    and draft.italic.by_letter.size == draft.letters.size
 }
 
 spec fn found_in(draft: Draft, style: Style, policy: Policy, count: Int) -> List<Found> {
@@ -22,15 +23,15 @@ spec fn found_in(draft: Draft, style: Style, policy: Policy, count: Int) -> List
       symbols: draft.letters[at].symbols,
       gap: if at == 0 { :paragraph } else { as_read(draft.letters[at].gap) },
       mode: mode_at(draft, style, policy, at),
-      has_passage_sign: marks_in(draft, style)[at].opening == :passage,
+      has_passage_sign: indicators_in(draft, style)[at].opening == :passage,
     },
   ]
 }
 
 // A reader who has passed `count` letters and their endings.
 spec fn reader_at(draft: Draft, style: Style, policy: Policy, count: Int) -> Reader {
-  is_open =
-    0 < count <= marks_in(draft, style).size and marks_in(draft, style)[count - 1].ending is none
+  is_open = 0 < count <= indicators_in(draft, style).size
+    and indicators_in(draft, style)[count - 1].ending is none
   Reader {
     found: found_in(draft, style, policy, count),
     mode: if is_open {
@@ -51,13 +52,19 @@ proof fn reads_in_two(reader: Reader, a: [Token], b: [Token], style: Style, poli
   if b.size > 0 { reads_in_two(reader, a, b[..b.size - 1], style, policy) }
 }
 
-proof fn reads_openings(reader: Reader, own: Style, marks: Marks, style: Style, policy: Policy) {
-  claim read_tokens(reader, opening_tokens(own, marks), style, policy)
+proof fn reads_openings(
+  reader: Reader,
+  own: Style,
+  around: Indicators,
+  style: Style,
+  policy: Policy,
+) {
+  claim read_tokens(reader, opening_tokens(own, around), style, policy)
     == if own == style {
       Reader {
         ..reader,
-        mode: reading.opened(reader.mode, marks),
-        has_passage_sign: reader.has_passage_sign or marks.opening == :passage,
+        mode: reading.opened(reader.mode, around),
+        has_passage_sign: reader.has_passage_sign or around.opening == :passage,
       }
     } else {
       reader
@@ -74,13 +81,13 @@ proof fn reads_letter(draft: Draft, at: Int, style: Style, policy: Policy) {
   ) == reader_at(draft, style, policy, at + 1)
 
   start = cross(reader_at(draft, style, policy, at), as_read(draft.letters[at].gap), policy)
-  bold = opening_tokens(:bold, draft.bold.marks[at])
-  reads_openings(start, :bold, draft.bold.marks[at], style, policy)
-  reads_in_two(start, bold, opening_tokens(:italic, draft.italic.marks[at]), style, policy)
+  bold = opening_tokens(:bold, draft.bold.by_letter[at])
+  reads_openings(start, :bold, draft.bold.by_letter[at], style, policy)
+  reads_in_two(start, bold, opening_tokens(:italic, draft.italic.by_letter[at]), style, policy)
   reads_openings(
     read_tokens(start, bold, style, policy),
     :italic,
-    draft.italic.marks[at],
+    draft.italic.by_letter[at],
     style,
     policy,
   )
@@ -171,7 +178,7 @@ proof fn reads_lines(draft: Draft, lines: [Line], count: Int, style: Style, poli
   }
 }
 
-spec fn matches_marks(
+spec fn matches_choice(
   letters: [Found],
   draft: Draft,
   style: Style,
@@ -185,20 +192,20 @@ spec fn matches_marks(
       found.symbols == draft.letters[at].symbols
         and (at == 0 or found.gap == as_read(draft.letters[at].gap))
         and found.mode == mode_at(draft, style, policy, at)
-        and found.has_passage_sign == (marks_in(draft, style)[at].opening == :passage)
+        and found.has_passage_sign == (indicators_in(draft, style)[at].opening == :passage)
     }
 }
 
 proof fn finds_each(draft: Draft, style: Style, policy: Policy, count: Int) {
   require is_whole(draft) and 0 <= count <= draft.letters.size
-  claim matches_marks(found_in(draft, style, policy, count), draft, style, policy, count)
+  claim matches_choice(found_in(draft, style, policy, count), draft, style, policy, count)
 
   if count > 0 { finds_each(draft, style, policy, count - 1) }
 }
 
 proof fn reads_book(transcript: Transcript, pages: Paging?, style: Style) {
   require transcript.is_laid_out(pages)
-  claim is_read_as_marked(
+  claim is_read_as_chosen(
     transcript.read_back(style),
     transcript.draft,
     style,
@@ -217,7 +224,7 @@ proof fn reads_book(transcript: Transcript, pages: Paging?, style: Style) {
   finds_each(draft, style, transcript.draft.rules.policy(style), draft.letters.size)
 }
 
-spec fn is_read_as_marked(reader: Reader, draft: Draft, style: Style, policy: Policy) -> Bool {
+spec fn is_read_as_chosen(reader: Reader, draft: Draft, style: Style, policy: Policy) -> Bool {
   reader == cross(reader_at(draft, style, policy, draft.letters.size), :space, policy)
-    and matches_marks(reader.found, draft, style, policy, draft.letters.size)
+    and matches_choice(reader.found, draft, style, policy, draft.letters.size)
 }
