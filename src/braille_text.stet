@@ -1,6 +1,6 @@
 // Writes a transcript as text, in Unicode braille or as BRF.
 import ./cells { Cell, Format }
-import ./paging { Row, Sheet }
+import ./paging { Row, Page }
 import ./transcript { Transcript }
 
 spec fn cells_in(transcript: Transcript, row: Row) -> List<Cell> {
@@ -12,9 +12,9 @@ spec fn codes_of(transcript: Transcript, rows: [Row], format: Format) -> List<In
 }
 
 // A page has its number's line before its rows, and a form feed after them.
-spec fn sheet_codes(transcript: Transcript, sheet: Sheet, format: Format) -> List<Int> {
-  text = codes_of(transcript, transcript.rows_on(sheet), format)
-  if sheet.number is some(number) {
+spec fn page_codes(transcript: Transcript, page: Page, format: Format) -> List<Int> {
+  text = codes_of(transcript, transcript.rows_on(page), format)
+  if page.number is some(number) {
     cells.line_codes(number.row(), format) + text + [12]
   } else {
     text
@@ -22,21 +22,21 @@ spec fn sheet_codes(transcript: Transcript, sheet: Sheet, format: Format) -> Lis
 }
 
 pub fn write(transcript: Transcript, format: Format = :unicode) -> Text {
-  // The text is each sheet's lines, and a form feed after a page. The cells are the same in either
-  // format.
+  // The text is each page's lines, and a form feed after a numbered one. The cells are the same in
+  // either format.
   claim utf8_chars(result)
-    == transcript.sheets.flat_map(sheet => sheet_codes(transcript, sheet, format))
+    == transcript.pages.flat_map(page => page_codes(transcript, page, format))
 
   var text = ""
-  for sheet in transcript.sheets { text.add(sheet_text(transcript, sheet, format)) }
+  for page in transcript.pages { text.add(page_text(transcript, page, format)) }
   text
 }
 
-fn sheet_text(transcript: Transcript, sheet: Sheet, format: Format) -> Text {
-  claim utf8_chars(result) == sheet_codes(transcript, sheet, format)
+fn page_text(transcript: Transcript, page: Page, format: Format) -> Text {
+  claim utf8_chars(result) == page_codes(transcript, page, format)
 
   var text = ""
-  rows = transcript.rows[sheet.start..sheet.end]
+  rows = transcript.rows[page.start..page.end]
   for at, row in rows {
     invariant utf8_chars(text) == codes_of(transcript, rows[..at], format)
 
@@ -45,6 +45,6 @@ fn sheet_text(transcript: Transcript, sheet: Sheet, format: Format) -> Text {
     )
   }
 
-  number = sheet.number else return text
+  number = page.number else return text
   cells.as_line(number.cells(), format) + text + "\u{c}"
 }

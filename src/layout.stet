@@ -7,8 +7,8 @@ import ./cells { Cell, Cells, Margin }
 // A letter with all of its indicators, which always stay on its line.
 pub data Piece { gap: Gap, cells: List<Cell>, is_punctuation: Bool = false, block: Block = :text }
 
-// `continuation` is the sign that ends a line in the middle of a word.
-pub data Page { width: Int, continuation: Cells }
+// What every line has to fit. `continuation` is the sign that ends a line in the middle of a word.
+pub data LineShape { width: Int, continuation: Cells }
 
 // `margin` blank cells, and then the pieces from `start` up to, but not including, `end`. The
 // gap and the block are the first piece's.
@@ -32,9 +32,9 @@ pub table spare_cells(block: Block, gap: Gap) -> Size {
   :text                        | _          => 0
 }
 
-spec fn room_for(first: Piece, page: Page) -> Int {
-  if first.block != :text { return page.width - 6 }
-  if first.gap == :paragraph { page.width - 2 } else { page.width }
+spec fn room_for(first: Piece, shape: LineShape) -> Int {
+  if first.block != :text { return shape.width - 6 }
+  if first.gap == :paragraph { shape.width - 2 } else { shape.width }
 }
 
 pub spec fn filled_row(pieces: [Piece], start: Int, end: Int) -> List<Cell> {
@@ -45,16 +45,16 @@ pub spec fn filled_row(pieces: [Piece], start: Int, end: Int) -> List<Cell> {
 }
 
 // The cells of a line after its margin, with any continuation sign.
-pub spec fn filled_size(pieces: [Piece], page: Page, start: Int, end: Int) -> Int {
+pub spec fn filled_size(pieces: [Piece], shape: LineShape, start: Int, end: Int) -> Int {
   divides_word = 0 <= end < pieces.size and pieces[end].gap == :joined
-  filled_row(pieces, start, end).size + if divides_word { page.continuation.size } else { 0 }
+  filled_row(pieces, start, end).size + if divides_word { shape.continuation.size } else { 0 }
 }
 
 // A paragraph is indented by two cells. A heading's line is centered, with any odd cell on the
 // right.
-pub spec fn is_placed(pieces: [Piece], page: Page, line: Line) -> Bool {
+pub spec fn is_placed(pieces: [Piece], shape: LineShape, line: Line) -> Bool {
   first = pieces.get(line.start) else return false
-  right = page.width - line.margin - filled_size(pieces, page, line.start, line.end)
+  right = shape.width - line.margin - filled_size(pieces, shape, line.start, line.end)
   line.gap == first.gap
     and line.block == first.block
     and if line.block == :text {
@@ -67,13 +67,13 @@ pub spec fn is_placed(pieces: [Piece], page: Page, line: Line) -> Bool {
 // The line has something on it, runs past no paragraph's end or marked line end, and fits with any
 // continuation sign. If it ends between two words of a paragraph, it doesn't seem to have that
 // sign.
-pub spec fn is_good_line(pieces: [Piece], page: Page, start: Int, end: Int) -> Bool {
+pub spec fn is_good_line(pieces: [Piece], shape: LineShape, start: Int, end: Int) -> Bool {
   if not (0 <= start < end <= pieces.size) { return false }
   row = filled_row(pieces, start, end)
   ends_between_words = end < pieces.size and pieces[end].gap is :space | :line_end
   (every at in start + 1..end { pieces[at].gap is :joined | :space })
-    and filled_size(pieces, page, start, end) <= room_for(pieces[start], page)
-    and not (ends_between_words and cells.ends_with(row, page.continuation))
+    and filled_size(pieces, shape, start, end) <= room_for(pieces[start], shape)
+    and not (ends_between_words and cells.ends_with(row, shape.continuation))
 }
 
 // From `at` to the next space or the paragraph's end, there's nothing but punctuation.
@@ -93,29 +93,29 @@ spec fn kind_of_end(pieces: [Piece], end: Int) -> Int {
 }
 
 // Any other place where the line could end is of a worse kind, or of the same kind and earlier.
-spec fn is_best_end(pieces: [Piece], page: Page, start: Int, end: Int) -> Bool {
+spec fn is_best_end(pieces: [Piece], shape: LineShape, start: Int, end: Int) -> Bool {
   kind = kind_of_end(pieces, end)
   every other: Int {
-    if is_good_line(pieces, page, start, other) {
+    if is_good_line(pieces, shape, start, other) {
       kind < kind_of_end(pieces, other) or (kind == kind_of_end(pieces, other) and other <= end)
     }
   }
 }
 
-spec fn has_no_end(pieces: [Piece], page: Page, start: Int) -> Bool {
-  start < pieces.size and every end: Int { not is_good_line(pieces, page, start, end) }
+spec fn has_no_end(pieces: [Piece], shape: LineShape, start: Int) -> Bool {
+  start < pieces.size and every end: Int { not is_good_line(pieces, shape, start, end) }
 }
 
 // The line that begins at `start` has room for all that comes before a marked line end.
-spec fn fits_to_mark(pieces: [Piece], page: Page, start: Int) -> Bool {
+spec fn fits_to_mark(pieces: [Piece], shape: LineShape, start: Int) -> Bool {
   0 <= start and any end in start + 1..pieces.size {
     pieces[end].gap == :line_end
       and (every at in start + 1..end { pieces[at].gap is :joined | :space })
-      and filled_row(pieces, start, end).size <= room_for(pieces[start], page)
+      and filled_row(pieces, start, end).size <= room_for(pieces[start], shape)
   }
 }
 
-pub fn break_lines(pieces: [Piece], page: Page) -> List<Line> {
+pub fn break_lines(pieces: [Piece], shape: LineShape) -> List<Line> {
   // Every piece is on just one line, in order.
   claim if succeeds {
     (result.last()?.end else 0) == pieces.size and every at, line in result {
@@ -124,39 +124,39 @@ pub fn break_lines(pieces: [Piece], page: Page) -> List<Line> {
   }
 
   claim if succeeds {
-    every line in result { is_good_line(pieces, page, line.start, line.end) }
+    every line in result { is_good_line(pieces, shape, line.start, line.end) }
   }
 
   // Each line ends at the last place that fits, of the best kind that has one.
   claim if succeeds {
-    every line in result { is_best_end(pieces, page, line.start, line.end) }
+    every line in result { is_best_end(pieces, shape, line.start, line.end) }
   }
 
   claim if succeeds {
-    every line in result { is_placed(pieces, page, line) }
+    every line in result { is_placed(pieces, shape, line) }
   }
 
   // It only gives up at a piece that no good line begins with.
-  claim if fails Stuck { piece, .. } { has_no_end(pieces, page, piece) }
+  claim if fails Stuck { piece, .. } { has_no_end(pieces, shape, piece) }
 
   // A piece is only called too wide if it leaves its line no room for a continuation sign.
   claim if fails Stuck { piece, reason: :too_wide } {
-    pieces[piece].cells.size + page.continuation.size > room_for(pieces[piece], page)
+    pieces[piece].cells.size + shape.continuation.size > room_for(pieces[piece], shape)
   }
 
   // Neither the width nor a space is blamed for a line that fits as far as its mark.
   claim if fails Stuck { piece, reason } {
-    (reason is :too_wide | :false_continuation) == not fits_to_mark(pieces, page, piece)
+    (reason is :too_wide | :false_continuation) == not fits_to_mark(pieces, shape, piece)
   }
 
   var lines = List<Line>(), start = 0
   while start < pieces.size {
-    end = best_end(pieces, page, start)
+    end = best_end(pieces, shape, start)
     Piece { gap, block, .. } = pieces[start]
     margin: Margin = if block == :text {
       spare_cells(block, gap)
     } else {
-      centering(pieces, page, start, end)
+      centering(pieces, shape, start, end)
     }
 
     lines.push(Line { start, end, margin, gap, block })
@@ -167,9 +167,9 @@ pub fn break_lines(pieces: [Piece], page: Page) -> List<Line> {
 }
 
 // The margin that centers these pieces, along with any continuation sign.
-fn centering(pieces: [Piece], page: Page, start: Size, end: Size) -> Margin {
+fn centering(pieces: [Piece], shape: LineShape, start: Size, end: Size) -> Margin {
   proved require start < end <= pieces.size
-  claim result == (page.width - filled_size(pieces, page, start, end)) / 2
+  claim result == (shape.width - filled_size(pieces, shape, start, end)) / 2
 
   var size = 0
   for at in start..end {
@@ -178,34 +178,34 @@ fn centering(pieces: [Piece], page: Page, start: Size, end: Size) -> Margin {
     size += blanks_before(pieces[at].gap, at == start) + pieces[at].cells.size
   }
 
-  if not ends_word(pieces, end - 1) { size += page.continuation.size }
-  (page.width - size) / 2
+  if not ends_word(pieces, end - 1) { size += shape.continuation.size }
+  (shape.width - size) / 2
 }
 
 // Takes as many whole words as fit. A word is only divided if no space will do.
-fn best_end(pieces: [Piece], page: Page, start: Size) -> Size {
+fn best_end(pieces: [Piece], shape: LineShape, start: Size) -> Size {
   proved require start < pieces.size
-  claim if succeeds { is_good_line(pieces, page, start, result) }
-  claim if succeeds { is_best_end(pieces, page, start, result) }
-  claim if fails Stuck { piece, .. } { piece == start and has_no_end(pieces, page, start) }
+  claim if succeeds { is_good_line(pieces, shape, start, result) }
+  claim if succeeds { is_best_end(pieces, shape, start, result) }
+  claim if fails Stuck { piece, .. } { piece == start and has_no_end(pieces, shape, start) }
   claim if fails Stuck { reason: :too_wide, .. } {
-    pieces[start].cells.size + page.continuation.size > room_for(pieces[start], page)
+    pieces[start].cells.size + shape.continuation.size > room_for(pieces[start], shape)
   }
 
   claim if fails Stuck { reason, .. } {
-    (reason is :too_wide | :false_continuation) == not fits_to_mark(pieces, page, start)
+    (reason is :too_wide | :false_continuation) == not fits_to_mark(pieces, shape, start)
   }
 
   proof only_grows(pieces, start, pieces.size)
-  room = page.width - spare_cells(pieces[start].block, pieces[start].gap)
+  room = shape.width - spare_cells(pieces[start].block, pieces[start].gap)
   var after_word: Size? = none, before_punctuation: Size? = none, inside_word: Size? = none
   var row = List<Cell>(), reason = Reason.too_wide
   for at in start..pieces.size {
     // `row` is the line so far, and the last good place of each kind has been kept.
     invariant row == filled_row(pieces, start, at)
-    invariant is_last_of_kind(pieces, page, start, at, 1, after_word)
-    invariant is_last_of_kind(pieces, page, start, at, 2, before_punctuation)
-    invariant is_last_of_kind(pieces, page, start, at, 3, inside_word)
+    invariant is_last_of_kind(pieces, shape, start, at, 1, after_word)
+    invariant is_last_of_kind(pieces, shape, start, at, 2, before_punctuation)
+    invariant is_last_of_kind(pieces, shape, start, at, 3, inside_word)
 
     piece = pieces[at]
     if at > start and piece.gap is :line_end | :paragraph { break }
@@ -213,7 +213,7 @@ fn best_end(pieces: [Piece], page: Page, start: Size) -> Size {
     row.extend(piece.cells)
     if row.size > room { break }
     is_between_words = pieces.get(at + 1)?.gap is some(:space | :line_end)
-    if is_between_words and row.last_items(page.continuation.size) == page.continuation {
+    if is_between_words and row.last_items(shape.continuation.size) == shape.continuation {
       // A reader would join this word to the next.
       is_at_mark = pieces[at + 1].gap == :line_end
       reason = if is_at_mark { :false_continuation_at_mark } else { :false_continuation }
@@ -221,7 +221,7 @@ fn best_end(pieces: [Piece], page: Page, start: Size) -> Size {
       before_punctuation = at + 1
     } else if ends_word(pieces, at) {
       after_word = at + 1
-    } else if row.size + page.continuation.size <= room {
+    } else if row.size + shape.continuation.size <= room {
       inside_word = at + 1
     }
   }

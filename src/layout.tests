@@ -15,7 +15,7 @@ fn broken(text: Str, width: Size) -> Text {
     }
   }
 
-  lines = break_lines(pieces, Page { width, continuation: [2] })
+  lines = break_lines(pieces, LineShape { width, continuation: [2] })
   lines
     .map(line => pieces[line.start..line.end].map(piece => "{piece.cells.size}").join(""))
     .join("|")
@@ -44,12 +44,12 @@ test "a letter that can't fit beside an indent or a continuation sign is refused
 }
 
 test "a line can't seem to go on past a mark" {
-  page = Page { width: 10, continuation: [2] }
+  shape = LineShape { width: 10, continuation: [2] }
   first = Piece { gap: :paragraph, cells: [2] }
-  expect break_lines([first, Piece { gap: :line_end, cells: [1] }], page) fails Stuck {
+  expect break_lines([first, Piece { gap: :line_end, cells: [1] }], shape) fails Stuck {
     piece: 0,
     reason: :false_continuation_at_mark,
   }
 
-  expect break_lines([first, Piece { gap: :paragraph, cells: [1] }], page).size == 2
+  expect break_lines([first, Piece { gap: :paragraph, cells: [1] }], shape).size == 2
 }

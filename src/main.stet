@@ -164,11 +164,11 @@ fn run(options: Options) {
 
   letters_text = read(options.letters)
   table = letter_table.parse(letters_text) catch e { fail mistake_in(options.letters, e) }
-  pages = paging_for(options, table)
+  pagination = paging_for(options, table)
   rules_text = read(options.rules)
   rules = indicator_rules.parse(rules_text) catch e { fail mistake_in(options.rules, e) }
   text = read(options.book)
-  done = transcript.transcribe(text, table, rules, options.width, pages) catch e {
+  done = transcript.transcribe(text, table, rules, options.width, pagination) catch e {
     fail match e {
       Refused(refused) => refusal_of(options.book, refused)
       TooWide(number) => unfit_number(number, options.width)

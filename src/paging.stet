@@ -9,9 +9,9 @@ pub type PageLines = Int where it >= 2
 pub type FirstPage = Int where it >= 1
 pub data Paging { lines: PageLines, first: FirstPage, numerals: Numerals }
 
-// A page: its number's line, and then the rows from `start` up to, but not including, `end`. A book
-// without pages is one sheet that has no number.
-pub data Sheet { number: PageNumber?, start: Size, end: Size }
+// Its number's line, and then the rows from `start` up to, but not including, `end`. A book
+// without pages has one of these, with all of its rows and no number.
+pub data Page { number: PageNumber?, start: Size, end: Size }
 
 // The page that would begin with `row` has no place to end.
 pub data Stuck { row: Size }
@@ -71,46 +71,45 @@ spec fn has_no_end(rows: [Row], most: Int, start: Int) -> Bool {
 }
 
 // Where the page after the first `count` begins. An empty line at its top is dropped.
-pub spec fn top_after(rows: [Row], sheets: [Sheet], count: Int) -> Int {
-  end = sheets.get(count - 1)?.end else return 0
+pub spec fn top_after(rows: [Row], pages: [Page], count: Int) -> Int {
+  end = pages.get(count - 1)?.end else return 0
   if rows.get(end) is some(:empty) { end + 1 } else { end }
 }
 
 // Every row is on just one page, in order, apart from an empty one at a page's top. Each page takes
 // as many as it may.
-pub spec fn is_cut(rows: [Row], most: Int, sheets: [Sheet]) -> Bool {
-  top_after(rows, sheets, sheets.size) == rows.size and every at, sheet in sheets {
-    sheet.start == top_after(rows, sheets, at)
-      and is_fullest_page(rows, most, sheet.start, sheet.end)
+pub spec fn is_cut(rows: [Row], most: Int, pages: [Page]) -> Bool {
+  top_after(rows, pages, pages.size) == rows.size and every at, page in pages {
+    page.start == top_after(rows, pages, at) and is_fullest_page(rows, most, page.start, page.end)
   }
 }
 
 // The numbers count up from the first, and each ends at the right edge.
-pub spec fn is_numbered(sheets: [Sheet], paging: Paging, width: Int) -> Bool {
-  every at, sheet in sheets {
-    sheet.number is some(number)
+pub spec fn is_numbered(pages: [Page], paging: Paging, width: Int) -> Bool {
+  every at, page in pages {
+    page.number is some(number)
       and number.value == paging.first + at
       and number.symbols == paging.numerals.spelling(paging.first + at)
       and number.row().size == width
   }
 }
 
-pub fn break_pages(rows: [Row], paging: Paging, width: Int) -> List<Sheet> {
+pub fn break_pages(rows: [Row], paging: Paging, width: Int) -> List<Page> {
   claim if succeeds { is_cut(rows, paging.lines, result) }
   claim if succeeds { is_numbered(result, paging, width) }
 
   // It only gives up at a row that no good page begins with.
   claim if fails Stuck { row } { has_no_end(rows, paging.lines, row) }
 
-  var sheets = List<Sheet>(), start = 0
+  var pages = List<Page>(), start = 0
   while start < rows.size {
-    number = paging.numerals.write(u64(paging.first) + u64(sheets.size), width)
+    number = paging.numerals.write(u64(paging.first) + u64(pages.size), width)
     end = page_end(rows, paging.lines, start)
-    sheets.push(Sheet { number, start, end })
+    pages.push(Page { number, start, end })
     start = if rows.get(end) is some(:empty) { end + 1 } else { end }
   }
 
-  sheets
+  pages
 }
 
 fn page_end(rows: [Row], most: PageLines, start: Size) -> Size {

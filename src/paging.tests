@@ -29,7 +29,7 @@ fn paged(kinds: Str, lines: PageLines, first: FirstPage = 1) -> Text {
   rows = rows_of(lines_for(kinds))
   shown = rows.map(row => if row is :text(line) { "{kinds[line.start..line.end]}" } else { "." })
   break_pages(rows, Paging { lines, first, numerals }, 40)
-    .map(sheet => "{sheet.number?.value else 0}{shown[sheet.start..sheet.end].join("")}")
+    .map(page => "{page.number?.value else 0}{shown[page.start..page.end].join("")}")
     .join(" ")
 }
 

@@ -11,10 +11,10 @@ import ./transcript { Transcript }
 
 // Passes on each line's part in turn, since the whole is far larger than the book.
 pub fn explain<E>(transcript: Transcript, add: fn(Str) fails E) {
-  for sheet in transcript.sheets {
-    if sheet.number is some(number) { add("Page {number.value}, line 1: {explain_number(number)}") }
-    for index, row in transcript.rows[sheet.start..sheet.end] {
-      title = match sheet.number {
+  for page in transcript.pages {
+    if page.number is some(number) { add("Page {number.value}, line 1: {explain_number(number)}") }
+    for index, row in transcript.rows[page.start..page.end] {
+      title = match page.number {
         some(number) => "Page {number.value}, line {index + 2}"
         none => "Line {index + 1}"
       }

@@ -11,7 +11,7 @@ import ./lookalikes
 import ./manuscript
 import ./markup
 import ./page_reading { Found, Reader, Token, as_read, cross, read_lines, read_pages, read_tokens }
-import ./paging { Paging, Row, Sheet }
+import ./paging { Paging, Row, Page }
 import ./reading { Mode }
 import ./refusals { Refused }
 import ./signs { Draft, blank_tokens, opening_tokens, slots_for }
@@ -23,7 +23,7 @@ pub type Transcript {
   pub readonly draft: Draft,
   pub readonly lines: List<Line>,
   pub readonly rows: List<Row>,
-  pub readonly sheets: List<Sheet>,
+  pub readonly pages: List<Page>,
 }
 
 pub fn transcribe(
@@ -31,7 +31,7 @@ pub fn transcribe(
   table: LetterTable,
   take rules: Rules,
   width: Int,
-  pages: Paging? = none,
+  pagination: Paging? = none,
 ) -> Transcript {
   // A book with an unknown character is never transcribed.
   claim if succeeds {
@@ -78,7 +78,7 @@ pub fn transcribe(
     }
   }
 
-  // No line has more cells than the page is wide.
+  // No line has more cells than the width.
   claim if succeeds {
     every line in result.lines { result.draft.row(line).size <= width }
   }
@@ -108,12 +108,12 @@ pub fn transcribe(
 
   // The rows are those lines, with or without pages. The pages hold them all, and are numbered.
   claim if succeeds { result.rows == paging.spaced(result.lines) }
-  claim if succeeds { is_paged(result.rows, pages, result.sheets) }
-  claim if succeeds and pages is some(asked) { paging.is_numbered(result.sheets, asked, width) }
+  claim if succeeds { is_paged(result.rows, pagination, result.pages) }
+  claim if succeeds and pagination is some(asked) { paging.is_numbered(result.pages, asked, width) }
 
   // A reader never has to turn the page after a heading, an empty line or half a word.
   claim if succeeds {
-    every at in 0..result.sheets.size - 1 { result.ends_well(result.sheets[at]) }
+    every at in 0..result.pages.size - 1 { result.ends_well(result.pages[at]) }
   }
 
   claim if succeeds { identical(result.draft.rules, old rules) }
@@ -123,11 +123,11 @@ pub fn transcribe(
   lines = typesetting.break_lines(draft, headings, width)
   refusals.refuse_if_any(lookalikes.problems_in(draft, lines))
   rows = paging.rows_of(lines)
-  sheets = typesetting.break_pages(draft, rows, pages, width)
+  pages = typesetting.break_pages(draft, rows, pagination, width)
 
-  transcript = Transcript { draft, lines, rows, sheets }
-  proof reads_book(transcript, pages, :bold)
-  proof reads_book(transcript, pages, :italic)
-  proof ends_pages_well(transcript, pages)
+  transcript = Transcript { draft, lines, rows, pages }
+  proof reads_book(transcript, pagination, :bold)
+  proof reads_book(transcript, pagination, :italic)
+  proof ends_pages_well(transcript, pagination)
   transcript
 }

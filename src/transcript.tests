@@ -43,7 +43,7 @@ test "broken markup doesn't hide an unknown character" {
     == "1:1 unknown character @ (U+0040)|1:3 this * is never closed|2:1 unknown character % (U+0025)"
 }
 
-test "a page that's too narrow is reported" {
+test "a width that's too small is reported" {
   expect refusal("क ***म***", 5) == "1:6 this letter and its signs don't fit on a line of 5 cells"
 }
 

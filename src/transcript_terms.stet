@@ -3,8 +3,8 @@
 // may be merged with the code that it describes.
 part of transcript
 
-pub spec fn Transcript.rows_on(self, sheet: Sheet) -> [Row] {
-  if sheet.start <= sheet.end <= @rows.size { @rows[sheet.start..sheet.end] } else { [] }
+pub spec fn Transcript.rows_on(self, page: Page) -> [Row] {
+  if page.start <= page.end <= @rows.size { @rows[page.start..page.end] } else { [] }
 }
 
 // The line doesn't have letters from both sides of a marked line end.
@@ -12,17 +12,17 @@ spec fn Transcript.keeps_line_ends(self, line: Line) -> Bool {
   every at in line.start + 1..line.end { @draft.letters.get(at)?.gap != :line_end }
 }
 
-// The sheet's last line has letters, isn't centered, and is followed by a new word.
-spec fn Transcript.ends_well(self, sheet: Sheet) -> Bool {
-  @rows_on(sheet).last() is some(:text(line))
+// The page's last line has letters, isn't centered, and is followed by a new word.
+spec fn Transcript.ends_well(self, page: Page) -> Bool {
+  @rows_on(page).last() is some(:text(line))
     and line.margin <= 2
     and @draft.letters.get(line.end)?.gap != :joined
 }
 
-// What a reader makes of all the sheets. `signs_on` is proved to write just these tokens.
+// What a reader makes of all the pages. `signs_on` is proved to write just these tokens.
 spec fn Transcript.read_back(self, style: Style) -> Reader {
   read_pages(
-    @sheets.map(sheet => @draft.tokens_in(@rows_on(sheet))),
+    @pages.map(page => @draft.tokens_in(@rows_on(page))),
     style,
     @draft.rules.policy(style),
   )

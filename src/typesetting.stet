@@ -5,10 +5,10 @@ part proofs/typesetting
 import ./book { Block }
 import ./cells { Cell }
 import ./indicator_rules { Rules }
-import ./layout { Line, Page, Piece }
+import ./layout { Line, LineShape, Piece }
 import ./markup { Headings }
 import ./page_reading { Token }
-import ./paging { Paging, Row, Sheet }
+import ./paging { Paging, Row, Page }
 import ./refusals
 import ./signs { Draft, blank_tokens, cells_for, row_for, signs_in }
 import ./spelling { Letter }
@@ -55,9 +55,9 @@ pub spec fn is_placed(draft: Draft, line: Line, width: Int) -> Bool {
     }
 }
 
-pub spec fn is_paged(rows: [Row], pages: Paging?, sheets: [Sheet]) -> Bool {
-  if pages is some(asked) { return paging.is_cut(rows, asked.lines, sheets) }
-  sheets is [all] and all.number is none and all.start == 0 and all.end == rows.size
+pub spec fn is_paged(rows: [Row], pagination: Paging?, pages: [Page]) -> Bool {
+  if pagination is some(asked) { return paging.is_cut(rows, asked.lines, pages) }
+  pages is [all] and all.number is none and all.start == 0 and all.end == rows.size
 }
 
 pub fn break_lines(draft: Draft, headings: Headings, width: Int) -> List<Line> {
@@ -73,15 +73,15 @@ pub fn break_lines(draft: Draft, headings: Headings, width: Int) -> List<Line> {
   }
 
   pieces = pieces_of(draft, headings)
-  page = Page { width, continuation: draft.rules.continuation }
-  lines = layout.break_lines(pieces, page) catch layout.Stuck { piece, reason } {
+  shape = LineShape { width, continuation: draft.rules.continuation }
+  lines = layout.break_lines(pieces, shape) catch layout.Stuck { piece, reason } {
     fail refusals.stuck_line(draft.letters[piece].position, pieces[piece], reason, width)
   }
 
   prove every line in lines {
     draft.row(line).size <= width and shows_division(draft, line) and is_placed(draft, line, width)
   } by {
-    writes_as_measured(draft, pieces, page, line)
+    writes_as_measured(draft, pieces, shape, line)
   }
 
   prove every line in lines { pieces[line.end - 1].block == line.block } by {
@@ -115,11 +115,11 @@ fn pieces_of(draft: Draft, headings: Headings) -> List<Piece> {
   pieces
 }
 
-pub fn break_pages(draft: Draft, rows: [Row], pages: Paging?, width: Int) -> List<Sheet> {
-  claim if succeeds { is_paged(rows, pages, result) }
-  claim if succeeds and pages is some(asked) { paging.is_numbered(result, asked, width) }
+pub fn break_pages(draft: Draft, rows: [Row], pagination: Paging?, width: Int) -> List<Page> {
+  claim if succeeds { is_paged(rows, pagination, result) }
+  claim if succeeds and pagination is some(asked) { paging.is_numbered(result, asked, width) }
 
-  asked = pages else return [Sheet { number: none, start: 0, end: rows.size }]
+  asked = pagination else return [Page { number: none, start: 0, end: rows.size }]
   paging.break_pages(rows, asked, width) catch paging.Stuck { row } {
     :text(line) = rows[row] else panic("a page doesn't begin with an empty line")
     fail refusals.stuck_page(draft.letters[line.start].position, asked.lines)

@@ -42,14 +42,14 @@ fn rejoined(lines: [List<Row>]) -> List<List<Row>> {
 fn expect_read_as_meant(lines: [List<Row>], book: Book, house: House, width: Int) {
   braille = braille_text.write(program.transcribed(book, house, width))
   expect reader.lines_of(braille) == lines.map(model.cells_of)
-  page = reader.read(reader.lines_of(braille), house)
+  seen_lines = reader.read(reader.lines_of(braille), house)
   for index, rows in lines {
-    first = page[index].first_where(seen => seen.role == :letter)
+    first = seen_lines[index].first_where(seen => seen.role == :letter)
     expect first?.gap == book.letters[rows[0].letter].gap
 
     var at = 0
     for row in rows {
-      for seen in page[index][at..at + row.dots.size] {
+      for seen in seen_lines[index][at..at + row.dots.size] {
         if row.role is :indicator(_, _) {
           expect seen.role == row.role
         } else if row.role == :letter and not row.meaning.starts_with("inherent vowel") {

@@ -17,14 +17,14 @@ fn expect_reads_back(
   book = book_of(keys, house, blocks, endings)
   done = program.transcribed(book, house, width)
   braille = braille_text.write(done)
-  page = reader.read(reader.lines_of(braille), house)
-  expect_same_book(page.flat_map(line => line), book, house)
-  expect_lines_kept(page, book)
+  seen_lines = reader.read(reader.lines_of(braille), house)
+  expect_same_book(seen_lines.flat_map(line => line), book, house)
+  expect_lines_kept(seen_lines, book)
 
   proofs = program.explanations(done)
-  for index, line in page {
+  for index, line in seen_lines {
     if line.is_empty() {
-      expect reader.margin_of(page[index + 1].map(seen => seen.cell)) > 2
+      expect reader.margin_of(seen_lines[index + 1].map(seen => seen.cell)) > 2
       continue
     }
 
@@ -38,20 +38,20 @@ fn expect_reads_back(
 }
 
 // Every cell of every letter is there in order, with its gap, its emphasis and any passage sign.
-pub fn expect_same_book(page: [Seen], book: Book, house: House) {
+pub fn expect_same_book(cells: [Seen], book: Book, house: House) {
   var next = 0
   for at, letter in book.letters {
     var opens_passage = [false, false]
     var gap: Gap = if letter.gap == :line_end { :space } else { letter.gap }
     for part in letter.parts {
       for cell in part.dots {
-        while page[next].role != :letter {
-          if page[next].role is :indicator(style, :passage) { opens_passage[style] = true }
+        while cells[next].role != :letter {
+          if cells[next].role is :indicator(style, :passage) { opens_passage[style] = true }
           next += 1
         }
 
-        expect page[next].cell == cell and page[next].gap == gap
-        if part.has_emphasis { expect page[next].styles == letter.styles }
+        expect cells[next].cell == cell and cells[next].gap == gap
+        if part.has_emphasis { expect cells[next].styles == letter.styles }
         gap = :joined
         next += 1
       }
@@ -65,13 +65,13 @@ pub fn expect_same_book(page: [Seen], book: Book, house: House) {
     }
   }
 
-  expect page[next..].all(seen => seen.role is :indicator(_, :plain))
+  expect cells[next..].all(seen => seen.role is :indicator(_, :plain))
 }
 
 // The letter after a marked line end is the first on a line that has no indent.
-pub fn expect_lines_kept(page: [List<Seen>], book: Book) {
+pub fn expect_lines_kept(seen_lines: [List<Seen>], book: Book) {
   var line_starts = Set<Int>(), written = 0, printed = 0
-  for line in page {
+  for line in seen_lines {
     if line.first() is some(first) and first.role != :blank { line_starts.add(written) }
     written += line.count(seen => seen.role == :letter)
   }

@@ -72,7 +72,7 @@ pub fn text_of(pages: [List<Dots>]) -> List<Dots> {
 fn begins_paragraph(line: [Int]) -> Bool { line.is_empty() or margin_of(line) == 2 }
 
 pub fn read(lines: [Dots], house: House) -> List<List<Seen>> {
-  var page = List<List<Seen>>(), states = [State.plain; 2], gap = Gap.paragraph
+  var seen_lines = List<List<Seen>>(), states = [State.plain; 2], gap = Gap.paragraph
   var covered = 0  // How many more cells a letter sign covers.
   for index, line in lines {
     if begins_paragraph(line) {
@@ -112,11 +112,11 @@ pub fn read(lines: [Dots], house: House) -> List<List<Seen>> {
       cross(edit states, gap, house)
     }
 
-    page.push(seen)
+    seen_lines.push(seen)
   }
 
   expect states == [:plain, :plain]
-  page
+  seen_lines
 }
 
 fn cross(edit states: [State; 2], gap: Gap, house: House) {

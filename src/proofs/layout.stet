@@ -4,19 +4,19 @@ part of layout
 // Of the good places of this kind up to `limit`, `found` is the last, or none if there are none.
 spec fn is_last_of_kind(
   pieces: [Piece],
-  page: Page,
+  shape: LineShape,
   start: Int,
   limit: Int,
   kind: Int,
   found: Size?,
 ) -> Bool {
   (if found is some(end) {
-    end <= limit and is_good_line(pieces, page, start, end) and kind_of_end(pieces, end) == kind
+    end <= limit and is_good_line(pieces, shape, start, end) and kind_of_end(pieces, end) == kind
   } else {
     true
   })
     and every other in (found else start) + 1..=limit {
-      not (is_good_line(pieces, page, start, other) and kind_of_end(pieces, other) == kind)
+      not (is_good_line(pieces, shape, start, other) and kind_of_end(pieces, other) == kind)
     }
 }
 

@@ -2,11 +2,11 @@
 // so a centered line at its top stands just where an empty one was dropped.
 part of transcript
 
-spec fn Transcript.is_laid_out(self, pages: Paging?) -> Bool {
+spec fn Transcript.is_laid_out(self, pagination: Paging?) -> Bool {
   is_whole(@draft)
     and takes_up(@lines, @draft.letters, @draft.letters.size)
     and @rows == paging.spaced(@lines)
-    and is_paged(@rows, pages, @sheets)
+    and is_paged(@rows, pagination, @pages)
 }
 
 // An empty row leads to a heading, and a heading's line follows that or another of its lines. A
@@ -55,19 +55,19 @@ proof fn reads_rows_in_two(
   )
 }
 
-// What a reader makes of the first `count` sheets.
-spec fn Transcript.read_sheets(self, count: Int, style: Style) -> Reader {
-  pages = @sheets.first_items(max(count, 0)).map(sheet => @draft.tokens_in(@rows_on(sheet)))
-  read_pages(pages, style, @draft.rules.policy(style))
+// What a reader makes of the first `count` pages.
+spec fn Transcript.read_pages(self, count: Int, style: Style) -> Reader {
+  tokens = @pages.first_items(max(count, 0)).map(page => @draft.tokens_in(@rows_on(page)))
+  read_pages(tokens, style, @draft.rules.policy(style))
 }
 
-proof fn reads_sheets(transcript: Transcript, most: Int, count: Int, style: Style) {
+proof fn reads_pages(transcript: Transcript, most: Int, count: Int, style: Style) {
   require is_whole(transcript.draft) and is_in_order(transcript.rows, transcript.draft.letters)
-  require paging.is_cut(transcript.rows, most, transcript.sheets)
-  require 0 <= count <= transcript.sheets.size
-  claim transcript.read_sheets(count, style) == read_rows(
+  require paging.is_cut(transcript.rows, most, transcript.pages)
+  require 0 <= count <= transcript.pages.size
+  claim transcript.read_pages(count, style) == read_rows(
     transcript.draft,
-    transcript.rows.first_items(transcript.sheets.get(count - 1)?.end else 0),
+    transcript.rows.first_items(transcript.pages.get(count - 1)?.end else 0),
     style,
     transcript.draft.rules.policy(style),
   )
@@ -77,44 +77,44 @@ proof fn reads_sheets(transcript: Transcript, most: Int, count: Int, style: Styl
     draft = transcript.draft
     rows = transcript.rows
     policy = transcript.draft.rules.policy(style)
-    sheet = transcript.sheets[count - 1]
-    end = transcript.sheets.get(count - 2)?.end else 0
-    reads_sheets(transcript, most, count - 1, style)
-    prove paging.is_good_page(rows, most, sheet.start, sheet.end)
+    page = transcript.pages[count - 1]
+    end = transcript.pages.get(count - 2)?.end else 0
+    reads_pages(transcript, most, count - 1, style)
+    prove paging.is_good_page(rows, most, page.start, page.end)
     if count > 1 {
-      prove paging.is_good_page(rows, most, transcript.sheets[count - 2].start, end)
+      prove paging.is_good_page(rows, most, transcript.pages[count - 2].start, end)
     }
 
-    before = transcript.read_sheets(count - 1, style)
-    page = draft.tokens_in(rows[sheet.start..sheet.end])
-    if rows[sheet.start] is :text(line) { shows_its_margin(draft, line) }
-    top = if page_reading.margin_of(page[0]) > 2 {
+    before = transcript.read_pages(count - 1, style)
+    tokens = draft.tokens_in(rows[page.start..page.end])
+    if rows[page.start] is :text(line) { shows_its_margin(draft, line) }
+    top = if page_reading.margin_of(tokens[0]) > 2 {
       cross(before, :paragraph, policy)
     } else {
       before
     }
 
     reads_one_more(draft, rows[..end], :empty, style, policy)
-    prove top == read_rows(draft, rows[..sheet.start], style, policy)
-    prove transcript.read_sheets(count, style) == read_lines(top, page, style, policy)
-    reads_rows_in_two(draft, rows, sheet.start, sheet.end, style, policy)
+    prove top == read_rows(draft, rows[..page.start], style, policy)
+    prove transcript.read_pages(count, style) == read_lines(top, tokens, style, policy)
+    reads_rows_in_two(draft, rows, page.start, page.end, style, policy)
   }
 }
 
-proof fn reads_past_pages(transcript: Transcript, pages: Paging?, style: Style) {
-  require transcript.is_laid_out(pages)
+proof fn reads_past_pages(transcript: Transcript, pagination: Paging?, style: Style) {
+  require transcript.is_laid_out(pagination)
   claim transcript.read_back(style)
     == read_rows(transcript.draft, transcript.rows, style, transcript.draft.rules.policy(style))
 
   spaces_in_order(transcript.lines, transcript.draft.letters, transcript.draft.letters.size)
-  if pages is some(asked) {
-    reads_sheets(transcript, asked.lines, transcript.sheets.size, style)
+  if pagination is some(asked) {
+    reads_pages(transcript, asked.lines, transcript.pages.size, style)
   }
 }
 
-proof fn ends_pages_well(transcript: Transcript, pages: Paging?) {
-  require transcript.is_laid_out(pages)
-  claim every at in 0..transcript.sheets.size - 1 { transcript.ends_well(transcript.sheets[at]) }
+proof fn ends_pages_well(transcript: Transcript, pagination: Paging?) {
+  require transcript.is_laid_out(pagination)
+  claim every at in 0..transcript.pages.size - 1 { transcript.ends_well(transcript.pages[at]) }
 
   spaces_in_order(transcript.lines, transcript.draft.letters, transcript.draft.letters.size)
 }

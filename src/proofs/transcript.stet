@@ -203,8 +203,8 @@ proof fn finds_each(draft: Draft, style: Style, policy: Policy, count: Int) {
   if count > 0 { finds_each(draft, style, policy, count - 1) }
 }
 
-proof fn reads_book(transcript: Transcript, pages: Paging?, style: Style) {
-  require transcript.is_laid_out(pages)
+proof fn reads_book(transcript: Transcript, pagination: Paging?, style: Style) {
+  require transcript.is_laid_out(pagination)
   claim is_read_as_chosen(
     transcript.read_back(style),
     transcript.draft,
@@ -220,7 +220,7 @@ proof fn reads_book(transcript: Transcript, pages: Paging?, style: Style) {
     style,
     transcript.draft.rules.policy(style),
   )
-  reads_past_pages(transcript, pages, style)
+  reads_past_pages(transcript, pagination, style)
   finds_each(draft, style, transcript.draft.rules.policy(style), draft.letters.size)
 }
 

@@ -59,15 +59,15 @@ proof fn ends_past_margin(margin: Int, row: [Cell], sign: [Cell]) {
     == cells.ends_with(row, sign)
 }
 
-proof fn writes_as_measured(draft: Draft, pieces: [Piece], page: Page, line: Line) {
+proof fn writes_as_measured(draft: Draft, pieces: [Piece], shape: LineShape, line: Line) {
   require measures(pieces, draft)
   require pieces.size == draft.letters.size
-  require page.continuation == draft.rules.continuation
-  require layout.is_good_line(pieces, page, line.start, line.end)
-  require layout.is_placed(pieces, page, line)
-  claim draft.row(line).size <= page.width
+  require shape.continuation == draft.rules.continuation
+  require layout.is_good_line(pieces, shape, line.start, line.end)
+  require layout.is_placed(pieces, shape, line)
+  claim draft.row(line).size <= shape.width
   claim shows_division(draft, line)
-  claim is_placed(draft, line, page.width)
+  claim is_placed(draft, line, shape.width)
 
   rules = draft.rules
   margin = cells.repeated(line.margin, Token.blank)
