@@ -1,10 +1,10 @@
 // Writes a transcript as text, in Unicode braille or as BRF.
 import ./cells { Cell, Format }
-import ./paging { Row, Page }
+import ./paging { Page, Row }
 import ./transcript { Transcript }
 
 spec fn cells_in(transcript: Transcript, row: Row) -> List<Cell> {
-  if row is :text(line) { transcript.draft.row(line) } else { [] }
+  if row is :text(line) { transcript.draft.line_cells(line) } else { [] }
 }
 
 spec fn codes_of(transcript: Transcript, rows: [Row], format: Format) -> List<Int> {
@@ -15,7 +15,7 @@ spec fn codes_of(transcript: Transcript, rows: [Row], format: Format) -> List<In
 spec fn page_codes(transcript: Transcript, page: Page, format: Format) -> List<Int> {
   text = codes_of(transcript, transcript.rows_on(page), format)
   if page.number is some(number) {
-    cells.line_codes(number.row(), format) + text + [12]
+    cells.line_codes(number.line_cells(), format) + text + [12]
   } else {
     text
   }

@@ -53,8 +53,8 @@ pub spec fn repeated<T: Exact>(count: Int, item: T) -> List<T> {
   if count <= 0 { [] } else { repeated(count - 1, item) + [item] }
 }
 
-pub spec fn ends_with(row: [Cell], sign: [Cell]) -> Bool {
-  sign.size <= row.size and row[row.size - sign.size..] == sign
+pub spec fn ends_with(cells: [Cell], sign: [Cell]) -> Bool {
+  sign.size <= cells.size and cells[cells.size - sign.size..] == sign
 }
 
 pub spec fn codes_of(cells: [Cell]) -> List<Int> { cells.map(cell => 0x2800 + Int(cell)) }

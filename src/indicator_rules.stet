@@ -1,7 +1,7 @@
 // The printing house's indicator rules: the signs for each style, and when to use them.
 import ./cells { Cells }
 import ./emphasis { Style }
-import ./settings_file { Mistake, Row }
+import ./settings_file { Mistake, Statement }
 
 // What an indicator tells a reader to do, which is all that its cells have to show.
 pub type Effect = one_letter | until_space | until_ended | stop
@@ -64,7 +64,7 @@ pub fn Indicator.reads_like(self, other: Indicator) -> Bool {
   @style == other.style and @form.effect == other.form.effect
 }
 
-data Setting { row: Row, value: Text }
+data Setting { statement: Statement, value: Text }
 
 // The file's settings, by names such as "bold threshold".
 type Settings { by_name: Map<Text, Setting> = Map() }
@@ -76,7 +76,7 @@ pub fn parse(text: Str) -> Rules {
   italic = parse_style(settings, edit signs, :italic)
   continuation = settings.required("continuation")
 
-  Rules { continuation: continuation.row.cells(continuation.value), signs, bold, italic }
+  Rules { continuation: continuation.statement.cells(continuation.value), signs, bold, italic }
 }
 
 fn is_setting(name: Str) -> Bool {
@@ -88,16 +88,16 @@ fn is_setting(name: Str) -> Bool {
 
 fn read_settings(text: Str) -> Settings {
   var settings = Settings {}
-  for row in settings_file.rows(text) {
-    (name, value) = match row.fields[..] {
+  for statement in settings_file.statements(text) {
+    (name, value) = match statement.fields[..] {
       [key, only] => ("{key}", "{only}")
       [style, key, only] => ("{style} {key}", "{only}")
-      else => fail row.mistake("expected a setting and its value, as in bold threshold 3")
+      else => fail statement.mistake("expected a setting and its value, as in bold threshold 3")
     }
 
-    if not is_setting(name) { fail row.mistake("{name} isn't a setting") }
-    if settings.by_name.has(name) { fail row.mistake("{name} is already set") }
-    settings.by_name[name] = Setting { row, value }
+    if not is_setting(name) { fail statement.mistake("{name} isn't a setting") }
+    if settings.by_name.has(name) { fail statement.mistake("{name} is already set") }
+    settings.by_name[name] = Setting { statement, value }
   }
 
   settings
@@ -112,7 +112,7 @@ fn parse_style(settings: Settings, edit signs: Map<Indicator, Cells>, style: Sty
 
   has_last_word_sign = settings.by_name.has("{style.name} last-word")
   if has_last_word_sign and settings.by_name.get("{style.name} passage-end") is some(second) {
-    fail second.row.mistake("{style.name} can have passage-end or last-word, but not both")
+    fail second.statement.mistake("{style.name} can have passage-end or last-word, but not both")
   }
 
   closing: Form = if has_last_word_sign { :last_word } else { :passage_end }
@@ -131,10 +131,10 @@ fn parse_style(settings: Settings, edit signs: Map<Indicator, Cells>, style: Sty
 fn add_sign(edit signs: Map<Indicator, Cells>, indicator: Indicator, setting: Setting) {
   claim if can_be_told_apart(old signs) { can_be_told_apart(signs) }
 
-  cells = setting.row.cells(setting.value)
+  cells = setting.statement.cells(setting.value)
   for other, other_cells in signs {
     if other_cells == cells and not other.reads_like(indicator) {
-      fail setting.row.mistake("{indicator.name()} can't be told from {other.name()}")
+      fail setting.statement.mistake("{indicator.name()} can't be told from {other.name()}")
     }
   }
 
@@ -146,13 +146,13 @@ fn parse_threshold(setting: Setting) -> Threshold {
     return threshold
   }
 
-  fail setting.row.mistake("expected a number of words from 1 up, but found {setting.value}")
+  fail setting.statement.mistake("expected a number of words from 1 up, but found {setting.value}")
 }
 
 fn parse_repeats(setting: Setting) -> Bool {
   match setting.value[..] {
     "repeat" => true
     "continue" => false
-    else => fail setting.row.mistake("expected repeat or continue, but found {setting.value}")
+    else => fail setting.statement.mistake("expected repeat or continue, but found {setting.value}")
   }
 }

@@ -37,17 +37,17 @@ spec fn room_for(first: Piece, shape: LineShape) -> Int {
   if first.gap == :paragraph { shape.width - 2 } else { shape.width }
 }
 
-pub spec fn filled_row(pieces: [Piece], start: Int, end: Int) -> List<Cell> {
+pub spec fn filled_cells(pieces: [Piece], start: Int, end: Int) -> List<Cell> {
   if not (0 <= start < end <= pieces.size) { return [] }
   last = pieces[end - 1]
   blanks = List.filled(blanks_before(last.gap, end - 1 == start), cells.blank)
-  filled_row(pieces, start, end - 1) + blanks + last.cells
+  filled_cells(pieces, start, end - 1) + blanks + last.cells
 }
 
 // The cells of a line after its margin, with any continuation sign.
 pub spec fn filled_size(pieces: [Piece], shape: LineShape, start: Int, end: Int) -> Int {
   divides_word = 0 <= end < pieces.size and pieces[end].gap == :joined
-  filled_row(pieces, start, end).size + if divides_word { shape.continuation.size } else { 0 }
+  filled_cells(pieces, start, end).size + if divides_word { shape.continuation.size } else { 0 }
 }
 
 // A paragraph is indented by two cells. A heading's line is centered, with any odd cell on the
@@ -69,11 +69,11 @@ pub spec fn is_placed(pieces: [Piece], shape: LineShape, line: Line) -> Bool {
 // sign.
 pub spec fn is_good_line(pieces: [Piece], shape: LineShape, start: Int, end: Int) -> Bool {
   if not (0 <= start < end <= pieces.size) { return false }
-  row = filled_row(pieces, start, end)
+  filled = filled_cells(pieces, start, end)
   ends_between_words = end < pieces.size and pieces[end].gap is :space | :line_end
   (every at in start + 1..end { pieces[at].gap is :joined | :space })
     and filled_size(pieces, shape, start, end) <= room_for(pieces[start], shape)
-    and not (ends_between_words and cells.ends_with(row, shape.continuation))
+    and not (ends_between_words and cells.ends_with(filled, shape.continuation))
 }
 
 // From `at` to the next space or the paragraph's end, there's nothing but punctuation.
@@ -111,7 +111,7 @@ spec fn fits_to_mark(pieces: [Piece], shape: LineShape, start: Int) -> Bool {
   0 <= start and any end in start + 1..pieces.size {
     pieces[end].gap == :line_end
       and (every at in start + 1..end { pieces[at].gap is :joined | :space })
-      and filled_row(pieces, start, end).size <= room_for(pieces[start], shape)
+      and filled_cells(pieces, start, end).size <= room_for(pieces[start], shape)
   }
 }
 
@@ -173,7 +173,7 @@ fn centering(pieces: [Piece], shape: LineShape, start: Size, end: Size) -> Margi
 
   var size = 0
   for at in start..end {
-    invariant size == filled_row(pieces, start, at).size
+    invariant size == filled_cells(pieces, start, at).size
 
     size += blanks_before(pieces[at].gap, at == start) + pieces[at].cells.size
   }
@@ -199,21 +199,21 @@ fn best_end(pieces: [Piece], shape: LineShape, start: Size) -> Size {
   proof only_grows(pieces, start, pieces.size)
   room = shape.width - spare_cells(pieces[start].block, pieces[start].gap)
   var after_word: Size? = none, before_punctuation: Size? = none, inside_word: Size? = none
-  var row = List<Cell>(), reason = Reason.too_wide
+  var filled = List<Cell>(), reason = Reason.too_wide
   for at in start..pieces.size {
-    // `row` is the line so far, and the last good place of each kind has been kept.
-    invariant row == filled_row(pieces, start, at)
+    // `filled` is the line so far, and the last good place of each kind has been kept.
+    invariant filled == filled_cells(pieces, start, at)
     invariant is_last_of_kind(pieces, shape, start, at, 1, after_word)
     invariant is_last_of_kind(pieces, shape, start, at, 2, before_punctuation)
     invariant is_last_of_kind(pieces, shape, start, at, 3, inside_word)
 
     piece = pieces[at]
     if at > start and piece.gap is :line_end | :paragraph { break }
-    row.grow_by(blanks_before(piece.gap, at == start), cells.blank)
-    row.extend(piece.cells)
-    if row.size > room { break }
+    filled.grow_by(blanks_before(piece.gap, at == start), cells.blank)
+    filled.extend(piece.cells)
+    if filled.size > room { break }
     is_between_words = pieces.get(at + 1)?.gap is some(:space | :line_end)
-    if is_between_words and row.last_items(shape.continuation.size) == shape.continuation {
+    if is_between_words and filled.last_items(shape.continuation.size) == shape.continuation {
       // A reader would join this word to the next.
       is_at_mark = pieces[at + 1].gap == :line_end
       reason = if is_at_mark { :false_continuation_at_mark } else { :false_continuation }
@@ -221,7 +221,7 @@ fn best_end(pieces: [Piece], shape: LineShape, start: Size) -> Size {
       before_punctuation = at + 1
     } else if ends_word(pieces, at) {
       after_word = at + 1
-    } else if row.size + shape.continuation.size <= room {
+    } else if filled.size + shape.continuation.size <= room {
       inside_word = at + 1
     }
   }

@@ -1,6 +1,6 @@
 // The printing house's letter table, which gives the cells for each piece of print.
 import ./cells { Cell, Cells }
-import ./settings_file { Row }
+import ./settings_file { Statement }
 
 pub table Kind | label: Str {
   letter       | "letter"
@@ -38,12 +38,12 @@ spec fn is_entry_for(print: [Char], entry: Entry) -> Bool {
 
 pub fn parse(text: Str) -> LetterTable {
   var letters = LetterTable {}
-  for row in settings_file.rows(text) {
-    match row.fields[..] {
-      ["ignore", print] => letters.add(row, parse_print(row, print), :ignored)
-      ["sign", key, dots] => letters.add_helper(row, key, row.cells(dots))
-      [kind, print, dots] if kind != "ignore" => letters.add_symbol(row, kind, print, dots)
-      else => fail row.mistake("expected KIND PRINT DOTS, sign NAME DOTS or ignore PRINT")
+  for statement in settings_file.statements(text) {
+    match statement.fields[..] {
+      ["ignore", print] => letters.add(statement, parse_print(statement, print), :ignored)
+      ["sign", key, dots] => letters.add_helper(statement, key, statement.cells(dots))
+      [kind, print, dots] if kind != "ignore" => letters.add_symbol(statement, kind, print, dots)
+      else => fail statement.mistake("expected KIND PRINT DOTS, sign NAME DOTS or ignore PRINT")
     }
   }
 
@@ -56,36 +56,39 @@ pub fn LetterTable.looks_like_digit(self, cells: [Cell]) -> Bool { @digit_starts
 
 pub fn Symbol.is_a(self, kind: Kind) -> Bool { @meaning is :printed(own, _) and own == kind }
 
-fn LetterTable.add_symbol(edit self, row: Row, kind_name: Str, print: Str, dots: Str) {
+fn LetterTable.add_symbol(edit self, statement: Statement, kind_name: Str, print: Str, dots: Str) {
   kinds = Kind.all.map(kind => kind.name).join(", ")
   kind = Kind.from_name(kind_name)
-    else fail row.mistake("{kind_name} isn't one of {kinds}, sign or ignore")
-  chars = parse_print(row, print)
-  symbol = Symbol { meaning: :printed(kind, chars), cells: row.cells(dots) }
+    else fail statement.mistake("{kind_name} isn't one of {kinds}, sign or ignore")
+  chars = parse_print(statement, print)
+  symbol = Symbol { meaning: :printed(kind, chars), cells: statement.cells(dots) }
   if kind == :digit { @digit_starts.add(symbol.cells[0]) }
-  @add(row, chars, :written(Frozen.of(symbol)))
+  @add(statement, chars, :written(Frozen.of(symbol)))
 }
 
-fn LetterTable.add(edit self, row: Row, print: [Char], take entry: Entry) {
+fn LetterTable.add(edit self, statement: Statement, print: [Char], take entry: Entry) {
   proved require is_entry_for(print, entry)
 
-  if @entries.has(print) { fail row.mistake("{text_of(print)} is already in the table") }
+  if @entries.has(print) {
+    fail statement.mistake("{text_of(print)} is already in the table")
+  }
+
   @entries[copy print] = entry
   @longest_entry = max(@longest_entry, print.size)
 }
 
-fn LetterTable.add_helper(edit self, row: Row, key: Str, take cells: Cells) {
+fn LetterTable.add_helper(edit self, statement: Statement, key: Str, take cells: Cells) {
   keys = Helper.all.map(helper => helper.key).join(", ")
   helper = Helper.all.first_where(helper => helper.key == key)
-    else fail row.mistake("{key} isn't one of {keys}")
-  if @helpers.has(helper) { fail row.mistake("sign {key} is already in the table") }
+    else fail statement.mistake("{key} isn't one of {keys}")
+  if @helpers.has(helper) { fail statement.mistake("sign {key} is already in the table") }
   @helpers[helper] = Frozen.of(Symbol { meaning: :helper(helper), cells })
 }
 
 // Print is written as itself, or as a code such as U+200D for a character that can't be seen.
-fn parse_print(row: Row, print: Str) -> List<Char> {
+fn parse_print(statement: Statement, print: Str) -> List<Char> {
   digits = print.strip_prefix("U+") else return print.char_list()
-  char = parse_code(digits) else fail row.mistake("{print} isn't a character's code")
+  char = parse_code(digits) else fail statement.mistake("{print} isn't a character's code")
   [char]
 }
 

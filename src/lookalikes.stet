@@ -8,26 +8,31 @@ import ./book { Problem }
 import ./cells { Cell }
 import ./indicator_rules { Indicator, Rules }
 import ./layout { Line }
-import ./signs { Draft, Placed, Sign, cells_for, row_for }
+import ./signs { Draft, Placed, Sign, cells_for, cells_for_all }
 
 // Whether an indicator of more than `size` cells is spelled from the cell `at` on.
-pub spec fn spells_indicator(rules: Rules, row: [Cell], at: Int, size: Int) -> Bool {
+pub spec fn spells_indicator(rules: Rules, written: [Cell], at: Int, size: Int) -> Bool {
   any _, sign in rules.signs {
-    sign.size > size and 0 <= at <= row.size - sign.size and row[at..at + sign.size] == sign
+    sign.size > size and 0 <= at <= written.size - sign.size and written[at..at + sign.size] == sign
   }
 }
 
 // An indicator doesn't begin a longer one, and no indicator begins inside any other sign.
-pub spec fn is_clear_at(rules: Rules, row: [Cell], sign: Sign, start: Int) -> Bool {
+pub spec fn is_clear_at(rules: Rules, written: [Cell], sign: Sign, start: Int) -> Bool {
   size = cells_for(rules, sign).size
-  if sign is :indicator(_) { return not spells_indicator(rules, row, start, size) }
-  every at in start..start + size { not spells_indicator(rules, row, at, 0) }
+  if sign is :indicator(_) { return not spells_indicator(rules, written, start, size) }
+  every at in start..start + size { not spells_indicator(rules, written, at, 0) }
 }
 
 // The same, for the first `count` signs of a line.
 pub spec fn is_clear(rules: Rules, signs: [Sign], count: Int) -> Bool {
   count <= signs.size and every index in 0..count {
-    is_clear_at(rules, row_for(rules, signs), signs[index], row_for(rules, signs[..index]).size)
+    is_clear_at(
+      rules,
+      cells_for_all(rules, signs),
+      signs[index],
+      cells_for_all(rules, signs[..index]).size,
+    )
   }
 }
 
@@ -109,14 +114,14 @@ fn problems_on(draft: Draft, line: Line) -> List<Problem> {
   claim if result.is_empty() { is_clear_line(draft, line) }
 
   signs = draft.signs_on(line)
-  row = draft.cells_on(line)
+  written = draft.cells_on(line)
   var problems = List<Problem>(), start = 0
   for index, placed in signs {
-    invariant start == row_for(draft.rules, draft.line_signs(line)[..index]).size
+    invariant start == cells_for_all(draft.rules, draft.line_signs(line)[..index]).size
     invariant if problems.is_empty() { is_clear(draft.rules, draft.line_signs(line), index) }
 
     size = draft.cells_of(placed.sign).size
-    if misreading(draft.rules, row, start, placed, size) is some((indicator, sign)) {
+    if misreading(draft.rules, written, start, placed, size) is some((indicator, sign)) {
       problems.push(Problem {
         position: draft.letters[placed.letter].position,
         message: "the cells {cells.as_dots(sign)} here would be read as the {indicator.name()} sign",
@@ -129,20 +134,23 @@ fn problems_on(draft: Draft, line: Line) -> List<Problem> {
   problems
 }
 
-// `placed` has the `size` cells of the row that begin at `start`.
+// `placed` has the `size` cells of the line that begin at `start`.
 fn misreading(
   rules: Rules,
-  row: [Cell],
+  written: [Cell],
   start: Size,
   placed: Placed,
   size: Size,
 ) -> (Indicator, [Cell])? {
   proved require size == cells_for(rules, placed.sign).size
-  claim (result is none) == is_clear_at(rules, row, placed.sign, start)
+  claim (result is none) == is_clear_at(rules, written, placed.sign, start)
 
-  if placed.sign is :indicator(_) { return indicator_at(rules, row, start, longer_than: size) }
+  if placed.sign is :indicator(_) {
+    return indicator_at(rules, written, start, longer_than: size)
+  }
+
   for at in start..start + size {
-    if indicator_at(rules, row, at) is some(found) { return found }
+    if indicator_at(rules, written, at) is some(found) { return found }
   }
 
   none
@@ -150,13 +158,13 @@ fn misreading(
 
 fn indicator_at(
   rules: Rules,
-  row: [Cell],
+  written: [Cell],
   at: Size,
   longer_than: Size = 0,
 ) -> (Indicator, [Cell])? {
-  claim (result is not none) == spells_indicator(rules, row, at, longer_than)
+  claim (result is not none) == spells_indicator(rules, written, at, longer_than)
 
-  rest = row[at..]
+  rest = written[at..]
   for indicator, sign in rules.signs {
     if sign.size > longer_than and rest.first_items(sign.size) == sign { return (indicator, sign) }
   }

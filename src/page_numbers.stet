@@ -43,19 +43,21 @@ fn Numerals.spell(self, value: u64) -> List<Frozen<Symbol>> {
   symbols
 }
 
-pub spec fn PageNumber.row(self) -> List<Cell> {
+pub spec fn PageNumber.line_cells(self) -> List<Cell> {
   cells.repeated(@margin, cells.blank) + @symbols.flat_map(symbol => symbol.cells)
 }
 
 pub fn PageNumber.cells(self) -> List<Cell> {
-  claim result == @row()
+  claim result == @line_cells()
 
   List.filled(@margin, cells.blank) + @symbols.flat_map(symbol => symbol.cells)
 }
 
 pub fn Numerals.write(self, value: u64, width: Int) -> PageNumber {
   claim if succeeds {
-    result.value == value and result.symbols == @spelling(value) and result.row().size == width
+    result.value == value
+      and result.symbols == @spelling(value)
+      and result.line_cells().size == width
   }
 
   claim fails == (@spelling(value).flat_map(symbol => symbol.cells).size > width)

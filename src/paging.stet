@@ -2,6 +2,7 @@
 import ./layout { Line }
 import ./page_numbers { Numerals, PageNumber }
 
+// What stands at one height on a page: a line of the book, or the empty one before a heading.
 pub type Row = empty | text(Line)
 
 // The most lines that a page has, with its number's.
@@ -90,7 +91,7 @@ pub spec fn is_numbered(pages: [Page], paging: Paging, width: Int) -> Bool {
     page.number is some(number)
       and number.value == paging.first + at
       and number.symbols == paging.numerals.spelling(paging.first + at)
-      and number.row().size == width
+      and number.line_cells().size == width
   }
 }
 

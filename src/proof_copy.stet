@@ -30,17 +30,17 @@ pub fn explain<E>(transcript: Transcript, add: fn(Str) fails E) {
 // `place` is empty for a sign that's nowhere in the book.
 data Explained { sign: List<Cell>, place: Text = "", meaning: Text }
 
-// A line of braille, and then a row for each of its signs. The meaning comes last, since
+// A line of braille, and then a table of its signs. The meaning comes last, since
 // Devanagari has no fixed width and would push later columns out of line.
 fn tabulate(line: [Cell], take signs: List<Explained>) -> Text {
-  var rows: List<List<Text>> = [["cell", "sign", "dots", "book", "meaning"]], cell = 1
+  var grid: List<List<Text>> = [["cell", "sign", "dots", "book", "meaning"]], cell = 1
   for one in take signs {
     Explained { sign, place, meaning } = take one
-    rows.push(["{cell}", cells.as_braille(sign), cells.as_dots(sign), place, meaning])
+    grid.push(["{cell}", cells.as_braille(sign), cells.as_dots(sign), place, meaning])
     cell += sign.size
   }
 
-  "{cells.as_braille(line)}\n{unicode.format_table(rows, [:right])}\n"
+  "{cells.as_braille(line)}\n{unicode.format_table(grid, [:right])}\n"
 }
 
 fn explain_line(draft: Draft, line: Line) -> Text {

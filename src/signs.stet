@@ -144,15 +144,15 @@ pub fn Draft.cells_of(self, sign: Sign) -> List<Cell> {
 }
 
 pub fn Draft.cells_on(self, line: Line) -> List<Cell> {
-  claim result == @row(line)
+  claim result == @line_cells(line)
 
   signs = @signs_on(line)
-  row = signs.flat_map(placed => @cells_of(placed.sign))
+  written = signs.flat_map(placed => @cells_of(placed.sign))
   proof flat_map_same(
     signs,
     placed => @cells_of(placed.sign),
     @line_signs(line),
     sign => cells_for(@rules, sign),
   )
-  row
+  written
 }

@@ -80,14 +80,16 @@ pub spec fn cells_for(rules: Rules, sign: Sign) -> List<Cell> {
   }
 }
 
-pub spec fn row_for(rules: Rules, signs: [Sign]) -> List<Cell> {
+pub spec fn cells_for_all(rules: Rules, signs: [Sign]) -> List<Cell> {
   signs.flat_map(sign => cells_for(rules, sign))
 }
 
 pub spec fn Draft.line_signs(self, line: Line) -> List<Sign> { @tokens_on(line).flat_map(signs_in) }
 
 // The cells of a line, which `braille_text.write` is proved to write.
-pub spec fn Draft.row(self, line: Line) -> List<Cell> { row_for(@rules, @line_signs(line)) }
+pub spec fn Draft.line_cells(self, line: Line) -> List<Cell> {
+  cells_for_all(@rules, @line_signs(line))
+}
 
 spec fn is_opening(sign: Sign) -> Bool {
   sign is :indicator(indicator) and indicator.form is not :word_end | :passage_end

@@ -11,7 +11,7 @@ import ./lookalikes
 import ./manuscript
 import ./markup
 import ./page_reading { Found, Reader, Token, as_read, cross, read_lines, read_pages, read_tokens }
-import ./paging { Paging, Row, Page }
+import ./paging { Page, Paging, Row }
 import ./reading { Mode }
 import ./refusals { Refused }
 import ./signs { Draft, blank_tokens, opening_tokens, slots_for }
@@ -80,7 +80,7 @@ pub fn transcribe(
 
   // No line has more cells than the width.
   claim if succeeds {
-    every line in result.lines { result.draft.row(line).size <= width }
+    every line in result.lines { result.draft.line_cells(line).size <= width }
   }
 
   // A paragraph is indented by two cells, and each line of a heading is centered.

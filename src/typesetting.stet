@@ -8,9 +8,9 @@ import ./indicator_rules { Rules }
 import ./layout { Line, LineShape, Piece }
 import ./markup { Headings }
 import ./page_reading { Token }
-import ./paging { Paging, Row, Page }
+import ./paging { Page, Paging, Row }
 import ./refusals
-import ./signs { Draft, blank_tokens, cells_for, row_for, signs_in }
+import ./signs { Draft, blank_tokens, cells_for, cells_for_all, signs_in }
 import ./spelling { Letter }
 
 // The line runs past no paragraph's end or marked line end, and its margin shows what kind of line
@@ -40,13 +40,13 @@ pub spec fn takes_up(lines: [Line], letters: [Letter], count: Int) -> Bool {
 pub spec fn shows_division(draft: Draft, line: Line) -> Bool {
   next = draft.letters.get(line.end) else return true
   next.gap == :paragraph
-    or cells.ends_with(draft.row(line), draft.rules.continuation) == (next.gap == :joined)
+    or cells.ends_with(draft.line_cells(line), draft.rules.continuation) == (next.gap == :joined)
 }
 
 // The blank cells before a line: two for a paragraph, and for a heading as many as there's room for
 // after it, or one less. That's at least three, so it can't be taken for an indent.
 pub spec fn is_placed(draft: Draft, line: Line, width: Int) -> Bool {
-  right = width - draft.row(line).size
+  right = width - draft.line_cells(line).size
   line.gap == draft.letters.get(line.start)?.gap
     and if line.block == :text {
       line.margin == if line.gap == :paragraph { 2 } else { 0 }
@@ -64,7 +64,7 @@ pub fn break_lines(draft: Draft, headings: Headings, width: Int) -> List<Line> {
   claim if succeeds { takes_up(result, draft.letters, draft.letters.size) }
   claim if succeeds {
     every line in result {
-      draft.row(line).size <= width and shows_division(draft, line)
+      draft.line_cells(line).size <= width and shows_division(draft, line)
     }
   }
 
@@ -79,7 +79,9 @@ pub fn break_lines(draft: Draft, headings: Headings, width: Int) -> List<Line> {
   }
 
   prove every line in lines {
-    draft.row(line).size <= width and shows_division(draft, line) and is_placed(draft, line, width)
+    draft.line_cells(line).size <= width
+      and shows_division(draft, line)
+      and is_placed(draft, line, width)
   } by {
     writes_as_measured(draft, pieces, shape, line)
   }
@@ -102,14 +104,19 @@ fn pieces_of(draft: Draft, headings: Headings) -> List<Piece> {
 
     if letter.gap == :paragraph { block = headings.get(letter.position.line) else :text }
     signs = draft.signs_of(at)
-    row = signs.flat_map(sign => draft.cells_of(sign))
+    written = signs.flat_map(sign => draft.cells_of(sign))
     proof flat_map_same(
       signs,
       sign => draft.cells_of(sign),
       signs,
       sign => cells_for(draft.rules, sign),
     )
-    pieces.push(Piece { gap: letter.gap, cells: row, is_punctuation: letter.is_punctuation, block })
+    pieces.push(Piece {
+      gap: letter.gap,
+      cells: written,
+      is_punctuation: letter.is_punctuation,
+      block,
+    })
   }
 
   pieces

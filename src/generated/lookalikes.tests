@@ -2,21 +2,21 @@
 import /src/braille_text
 import ./books { Block, Book, Typed, book_of }
 import ./house { Habits, House, with_crowded_signs }
-import ./model { Row }
+import ./model { Written }
 import ./program
 import ./reader { Sign }
 
 // The first letter at which a reader would find an indicator that isn't there, or another one.
-fn first_misread(rows: [Row], house: House) -> Size? {
-  seen = reader.signs_on(model.cells_of(rows), house, may_continue: false)
+fn first_misread(written: [Written], house: House) -> Size? {
+  seen = reader.signs_on(model.cells_of(written), house, may_continue: false)
   var start = 0
-  for row in rows {
-    meant: List<Sign> = match row.role {
-      :indicator(_, _) | :blank => [Sign { role: row.role, size: row.dots.size }]
-      :letter | :continuation => List.filled(row.dots.size, Sign { role: :letter, size: 1 })
+  for sign in written {
+    meant: List<Sign> = match sign.role {
+      :indicator(_, _) | :blank => [Sign { role: sign.role, size: sign.dots.size }]
+      :letter | :continuation => List.filled(sign.dots.size, Sign { role: :letter, size: 1 })
     }
 
-    if seen[start..].first_items(meant.size) != meant { return row.letter }
+    if seen[start..].first_items(meant.size) != meant { return sign.letter }
     start += meant.size
   }
 
@@ -24,14 +24,14 @@ fn first_misread(rows: [Row], house: House) -> Size? {
 }
 
 // What a reader has after taking out each continuation sign, and the margin that follows it.
-fn rejoined(lines: [List<Row>]) -> List<List<Row>> {
-  var whole = List<List<Row>>()
-  for rows in lines {
+fn rejoined(lines: [List<Written>]) -> List<List<Written>> {
+  var whole = List<List<Written>>()
+  for written in lines {
     if edit whole.last() is some(last) and last.last()?.role == :continuation {
       _ = last.pop()
-      last.extend(rows[reader.margin_of(model.cells_of(rows))..])
+      last.extend(written[reader.margin_of(model.cells_of(written))..])
     } else {
-      whole.push(rows)
+      whole.push(written)
     }
   }
 
@@ -39,25 +39,25 @@ fn rejoined(lines: [List<Row>]) -> List<List<Row>> {
 }
 
 // The harm: a book is accepted, and then read with other indicators, emphasis or words.
-fn expect_read_as_meant(lines: [List<Row>], book: Book, house: House, width: Int) {
+fn expect_read_as_meant(lines: [List<Written>], book: Book, house: House, width: Int) {
   braille = braille_text.write(program.transcribed(book, house, width))
   expect reader.lines_of(braille) == lines.map(model.cells_of)
   seen_lines = reader.read(reader.lines_of(braille), house)
-  for index, rows in lines {
+  for index, written in lines {
     first = seen_lines[index].first_where(seen => seen.role == :letter)
-    expect first?.gap == book.letters[rows[0].letter].gap
+    expect first?.gap == book.letters[written[0].letter].gap
 
     var at = 0
-    for row in rows {
-      for seen in seen_lines[index][at..at + row.dots.size] {
-        if row.role is :indicator(_, _) {
-          expect seen.role == row.role
-        } else if row.role == :letter and not row.meaning.starts_with("inherent vowel") {
-          expect seen.styles == book.letters[row.letter].styles
+    for sign in written {
+      for seen in seen_lines[index][at..at + sign.dots.size] {
+        if sign.role is :indicator(_, _) {
+          expect seen.role == sign.role
+        } else if sign.role == :letter and not sign.meaning.starts_with("inherent vowel") {
+          expect seen.styles == book.letters[sign.letter].styles
         }
       }
 
-      at += row.dots.size
+      at += sign.dots.size
     }
   }
 }
@@ -70,7 +70,7 @@ fn expect_refused_only_if_unclear(book: Book, house: House, width: Int) {
   problems = program.problems(book, house, width)
   if problems.is_empty() { expect_read_as_meant(lines, book, house, width) }
 
-  misread = (rejoined(lines) + lines).filter_map(rows => first_misread(rows, house))
+  misread = (rejoined(lines) + lines).filter_map(written => first_misread(written, house))
   places = problems
     .filter(problem => problem.message.starts_with("the cells"))
     .map(problem => problem.position.text())

@@ -6,7 +6,13 @@ import ./reader { Role, State }
 
 // One sign, as the proof copy should give it. `letter` is the index of the letter that it goes
 // with, unless it's in a page's number.
-pub data Row { dots: Dots, role: Role, meaning: Text, letter: Size = 0, is_in_book: Bool = true }
+pub data Written {
+  dots: Dots,
+  role: Role,
+  meaning: Text,
+  letter: Size = 0,
+  is_in_book: Bool = true,
+}
 
 // The letter that would begin a line or a page with no place to end, and what its report should
 // say.
@@ -15,7 +21,7 @@ pub data Stuck { letter: Size, says: Text }
 fn ends_word(book: Book, at: Size) -> Bool { book.letters.get(at + 1)?.gap != :joined }
 
 // One style's indicators before a letter, and after it.
-fn indicators(book: Book, house: House, at: Size, style: Size) -> (List<Row>, List<Row>) {
+fn indicators(book: Book, house: House, at: Size, style: Size) -> (List<Written>, List<Written>) {
   if not book.letters[at].styles[style] { return ([], []) }
   span = book.span_at(at, style)
   habits = house.habits[style]
@@ -54,11 +60,11 @@ fn indicators(book: Book, house: House, at: Size, style: Size) -> (List<Row>, Li
     }
   }
 
-  (rows_for(before, at, style), rows_for(after, at, style))
+  (written_for(before, at, style), written_for(after, at, style))
 }
 
-fn rows_for(signs: [(Dots, State, Text)], letter: Size, style: Size) -> List<Row> {
-  signs.map(((dots, state, says)) => Row {
+fn written_for(signs: [(Dots, State, Text)], letter: Size, style: Size) -> List<Written> {
+  signs.map(((dots, state, says)) => Written {
     dots,
     role: :indicator(style, state),
     meaning: "{style_names[style]} {says}",
@@ -71,10 +77,10 @@ fn runs_on(book: Book, house: House, at: Size) -> Bool {
   house.reach(word) > book.letters[at].dots().size
 }
 
-fn rows_of(book: Book, house: House, at: Size) -> List<Row> {
+fn written_at(book: Book, house: House, at: Size) -> List<Written> {
   (opens_bold, ends_bold) = indicators(book, house, at, 0)
   (opens_italic, ends_italic) = indicators(book, house, at, 1)
-  own = book.letters[at].parts.map(part => Row {
+  own = book.letters[at].parts.map(part => Written {
     dots: part.dots,
     role: :letter,
     meaning: part.meaning,
@@ -85,25 +91,31 @@ fn rows_of(book: Book, house: House, at: Size) -> List<Row> {
 }
 
 // The letters from `start` up to `end` as one line, whether or not they fit.
-fn line_of(book: Book, house: House, signs: [List<Row>], start: Size, end: Size) -> List<Row> {
-  var rows = List<Row>()
+fn line_of(
+  book: Book,
+  house: House,
+  signs: [List<Written>],
+  start: Size,
+  end: Size,
+) -> List<Written> {
+  var written = List<Written>()
   for letter in start..end {
     gap = book.letters[letter].gap
     if gap == :paragraph and book.letters[letter].block == :text {
-      rows.grow_by(2, Row { dots: [0], role: :blank, meaning: "paragraph indent", letter })
+      written.grow_by(2, Written { dots: [0], role: :blank, meaning: "paragraph indent", letter })
     } else if gap == :space and letter > start {
-      rows.push(Row { dots: [0], role: :blank, meaning: "space", letter })
+      written.push(Written { dots: [0], role: :blank, meaning: "space", letter })
     }
 
-    rows.extend(signs[letter])
+    written.extend(signs[letter])
   }
 
   if not ends_word(book, end - 1) {
     meaning = "the word goes on in the next line"
-    rows.push(Row { dots: house.continuation, role: :continuation, meaning, letter: end })
+    written.push(Written { dots: house.continuation, role: :continuation, meaning, letter: end })
   }
 
-  rows
+  written
 }
 
 // The letters from `at` to the next space or the paragraph's end.
@@ -121,21 +133,21 @@ fn merit_of_break(book: Book, end: Size) -> Int {
   if strands_punctuation { 1 } else { 2 }
 }
 
-fn seems_to_continue(book: Book, house: House, line: [Row], end: Size) -> Bool {
+fn seems_to_continue(book: Book, house: House, line: [Written], end: Size) -> Bool {
   book.letters.get(end)?.gap is some(:space | :line_end)
     and cells_of(line).last_items(house.continuation.size) == house.continuation
 }
 
-// An empty line has no rows.
-pub fn lines_of(book: Book, house: House, width: Int) -> List<List<Row>> {
-  signs = List.filled_by(book.letters.size, at => rows_of(book, house, at))
-  var lines = List<List<Row>>(), start = 0
+// An empty line has no signs.
+pub fn lines_of(book: Book, house: House, width: Int) -> List<List<Written>> {
+  signs = List.filled_by(book.letters.size, at => written_at(book, house, at))
+  var lines = List<List<Written>>(), start = 0
   while start < book.letters.size {
     is_heading = book.letters[start].block != :text
     room = if is_heading { width - 6 } else { width }
     var ends = List<Int>()
     for end in start + 1..=book.letters.size {
-      if line_of(book, house, signs, start, end).sum(row => row.dots.size) <= room {
+      if line_of(book, house, signs, start, end).sum(sign => sign.dots.size) <= room {
         ends.push(end)
       }
 
@@ -169,14 +181,20 @@ pub fn lines_of(book: Book, house: House, width: Int) -> List<List<Row>> {
   lines
 }
 
-fn centered(line: [Row], width: Int) -> List<Row> {
-  blank = Row { dots: [0], role: :blank, meaning: "centers the heading", letter: line[0].letter }
+fn centered(line: [Written], width: Int) -> List<Written> {
+  blank = Written {
+    dots: [0],
+    role: :blank,
+    meaning: "centers the heading",
+    letter: line[0].letter,
+  }
+
   List.filled((width - cells_of(line).size) / 2, blank) + line
 }
 
-pub fn cells_of(line: [Row]) -> Dots { line.flat_map(row => row.dots) }
+pub fn cells_of(line: [Written]) -> Dots { line.flat_map(sign => sign.dots) }
 
-fn number_line(house: House, number: Int, width: Int) -> List<Row> {
+fn number_line(house: House, number: Int, width: Int) -> List<Written> {
   var parts = List<(Dots, Text)>()
   if not house.number.is_empty() { parts.push((house.number, "number sign")) }
   for byte in "{number}".bytes {
@@ -184,22 +202,22 @@ fn number_line(house: House, number: Int, width: Int) -> List<Row> {
     parts.push((house.digit_dots(digit), "{digit_print(digit)} digit"))
   }
 
-  rows = parts.map(((dots, name)) => Row {
+  written = parts.map(((dots, name)) => Written {
     dots,
     role: :letter,
     meaning: "{name} of page number {number}",
     is_in_book: false,
   })
 
-  blank = Row { dots: [0], role: :blank, meaning: "sets the page number at the right edge" }
-  List.filled(width - cells_of(rows).size, blank) + rows
+  blank = Written { dots: [0], role: :blank, meaning: "sets the page number at the right edge" }
+  List.filled(width - cells_of(written).size, blank) + written
 }
 
-fn is_heading(book: Book, line: [Row]) -> Bool {
-  line.first() is some(row) and book.letters[row.letter].block != :text
+fn is_heading(book: Book, line: [Written]) -> Bool {
+  line.first() is some(sign) and book.letters[sign.letter].block != :text
 }
 
-fn begins_chapter_page(book: Book, line: [Row]) -> Bool {
+fn begins_chapter_page(book: Book, line: [Written]) -> Bool {
   first = line.first() else return false
   letter = book.letters[first.letter]
   follows_heading = book.letters.get(first.letter - 1) is some(before) and before.block != :text
@@ -213,11 +231,11 @@ pub fn pages_of(
   width: Int,
   most: Int,
   first: Int,
-) -> List<List<List<Row>>> {
-  var left = lines_of(book, house, width), pages = List<List<List<Row>>>()
+) -> List<List<List<Written>>> {
+  var left = lines_of(book, house, width), pages = List<List<List<Written>>>()
   while not left.is_empty() {
     if left[0].is_empty() { _ = left.remove(0) }
-    var page: List<List<Row>> = [left.remove(0)]
+    var page: List<List<Written>> = [left.remove(0)]
     while page.size + 1 < most
         and left.first() is some(next)
         and not begins_chapter_page(book, next) {

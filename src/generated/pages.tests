@@ -4,9 +4,9 @@ import /src/braille_text
 import /src/transcript { Transcript }
 import ./books { Block, Book, Ending, Typed, book_of }
 import ./house { Dots, Habits, House, cell_of, nepali, with_crowded_letters }
-import ./model { Row }
+import ./model { Written }
 import ./program
-import ./proof_rows
+import ./as_modeled
 import ./read_back
 import ./reader
 
@@ -22,14 +22,14 @@ fn pages_in(braille: Str) -> List<List<Dots>> {
   pages[..pages.size - 1].map(reader.lines_of)
 }
 
-fn expect_as_modeled(done: Transcript, pages: [List<List<Row>>], book: Book, first: Int) {
+fn expect_as_modeled(done: Transcript, pages: [List<List<Written>>], book: Book, first: Int) {
   expect pages_in(braille_text.write(done)) == pages.map(page => page.map(model.cells_of))
   proofs = program.explanations(done)
   var count = 0
   for at, page in pages {
-    for index, rows in page {
+    for index, written in page {
       title = "Page {first + at}, line {index + 1}"
-      proof_rows.expect_explained(proofs[count], title, rows, book)
+      as_modeled.expect_explained(proofs[count], title, written, book)
       count += 1
     }
   }

@@ -32,7 +32,7 @@ fn expect_reads_back(
     expect last.role is :letter | :indicator(_, :plain)
     expect line.size <= width
 
-    explained = proofs[index].trim().lines()[2..].map(row => row.words().get(1) else "")
+    explained = proofs[index].trim().lines()[2..].map(entry => entry.words().get(1) else "")
     expect explained.join("") == braille.lines()[index]
   }
 }

@@ -87,7 +87,7 @@ test "a vowel sign is reported just if it follows a vowel of another entry" (
 ) {
   printed = markup.parse(keys.map(key => key.text).join("")).0
   treatments = treatments_for(printed, listings)
-  rows = treatments.map((print, treatment) => match treatment {
+  entries = treatments.map((print, treatment) => match treatment {
     :written => "letter {print} 1\n"
     :ignored => "ignore {print}\n"
     :missing => ""
@@ -99,7 +99,7 @@ test "a vowel sign is reported just if it follows a vowel of another entry" (
     if is_split(printed, uses, at) { expected.push(one.position.text()) }
   }
 
-  reported = spelling.spell(letter_table.parse(rows.join("")), printed).problems
+  reported = spelling.spell(letter_table.parse(entries.join("")), printed).problems
     .filter(problem => problem.message.contains("retyping"))
   expect reported.map(problem => problem.position.text()) == expected
 }

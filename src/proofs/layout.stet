@@ -25,7 +25,7 @@ proof fn only_grows(pieces: [Piece], start: Int, last: Int) {
   require 0 <= start <= last <= pieces.size
   claim every end in start..=last {
     every earlier in start..=end {
-      filled_row(pieces, start, earlier).size <= filled_row(pieces, start, end).size
+      filled_cells(pieces, start, earlier).size <= filled_cells(pieces, start, end).size
     }
   }
 

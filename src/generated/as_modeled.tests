@@ -4,17 +4,17 @@ import ./books { Before, Block, Book, Ending, Typed, book_of }
 import ./house {
   Glyph, Habits, House, cell_of, dots_text, nepali, with_crowded_continuation, with_crowded_letters,
 }
-import ./model { Row }
+import ./model { Written }
 import ./program
 import ./reader
 
 type Width = Int where 1 <= it <= 40
 
-pub fn expect_explained(proof: Str, name: Str, rows: [Row], book: Book) {
+pub fn expect_explained(proof: Str, name: Str, written: [Written], book: Book) {
   [title, heading, ..] = proof.lines() else panic("a line has a title and a heading")
   braille = title.strip_prefix("{name}: ") else panic("the title has the line's number")
-  expect braille.char_list().map(cell_of) == model.cells_of(rows)
-  if rows.is_empty() {
+  expect braille.char_list().map(cell_of) == model.cells_of(written)
+  if written.is_empty() {
     expect proof.trim_end().lines()[1..] == ["empty line before a heading"]
     return
   }
@@ -22,18 +22,18 @@ pub fn expect_explained(proof: Str, name: Str, rows: [Row], book: Book) {
   expect heading.words().list() == ["cell", "sign", "dots", "book", "meaning"]
 
   explained = proof.trim_end().lines()[2..]
-  expect explained.size == rows.size
-  for at, row in rows {
+  expect explained.size == written.size
+  for at, sign in written {
     columns = explained[at].words().list()
-    place = if row.role == :blank or not row.is_in_book {
+    place = if sign.role == :blank or not sign.is_in_book {
       ""
     } else {
-      "{book.letters[row.letter].place} "
+      "{book.letters[sign.letter].place} "
     }
 
-    expect columns[0] == "{model.cells_of(rows[..at]).size + 1}"
-    expect columns[1].char_list().map(cell_of) == row.dots
-    expect columns[2..].join(" ") == "{dots_text(row.dots)} {place}{row.meaning}"
+    expect columns[0] == "{model.cells_of(written[..at]).size + 1}"
+    expect columns[1].char_list().map(cell_of) == sign.dots
+    expect columns[2..].join(" ") == "{dots_text(sign.dots)} {place}{sign.meaning}"
   }
 }
 
@@ -46,8 +46,8 @@ fn expect_as_modeled(book: Book, house: House, width: Int) {
   expect reader.lines_of(braille_text.write(done)) == lines.map(model.cells_of)
   proofs = program.explanations(done)
   expect proofs.size == lines.size
-  for index, rows in lines {
-    expect_explained(proofs[index], "Line {index + 1}", rows, book)
+  for index, written in lines {
+    expect_explained(proofs[index], "Line {index + 1}", written, book)
   }
 }
 
