@@ -1,4 +1,4 @@
-const house: Str = embed "../samples/house.rules"
+import ./helpers { house }
 
 test "reads the sample rules" {
   rules = parse(house)

@@ -1,6 +1,5 @@
+import ./helpers { nepali }
 import ./settings_file { Mistake }
-
-const nepali: Str = embed "../samples/nepali.letters"
 
 fn dots_for(letters: LetterTable, print: Str) -> Text? {
   :written(symbol) = try letters.entries.get(print.char_list()) else return none

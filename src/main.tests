@@ -1,8 +1,7 @@
 // These tests run the real main on a simulated machine.
 import server/scenarios { CommandResult, read_file, run_command, start_command, write_file }
+import ./helpers { house, nepali }
 
-const nepali: Str = embed "../samples/nepali.letters"
-const house: Str = embed "../samples/house.rules"
 const command = "book --letters letters --rules rules"
 
 fn with_book(book: Str, scene: fn()) {

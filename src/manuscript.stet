@@ -1,14 +1,14 @@
 // Reads a book into braille letters, or refuses it with every problem of its markup and characters.
-import ./book { Position, Problem }
+import ./book { Problem }
 import ./letter_table { LetterTable }
-import ./markup { Headings }
+import ./markup { Printed }
 import ./refusals { Refused }
-import ./spelling { Letter, Spelling }
+import ./spelling { Letter }
 import ./wording
 
-pub fn read_letters(text: Str, table: LetterTable) -> (List<Letter>, Headings) {
+pub fn read_letters(text: Str, table: LetterTable) -> List<Letter> {
   claim if succeeds {
-    every one in markup.parse(text).0 { spelling.is_known(table, one.char) }
+    every one in markup.parse(text).printed { spelling.is_known(table, one.char) }
   }
 
   claim every (char, line, column) in markup.text_in(text.lines(), text.lines().size) {
@@ -20,29 +20,37 @@ pub fn read_letters(text: Str, table: LetterTable) -> (List<Letter>, Headings) {
   }
 
   claim if succeeds {
-    wording.of_letters(table, result.0).chars == wording.of_print(table, markup.parse(text).0).chars
-      and every letter in result.0 { spelling.is_from_table(table, letter) }
+    wording.of_letters(table, result).chars
+        == wording.of_print(table, markup.parse(text).printed).chars
+      and every letter in result { spelling.is_from_table(table, letter) }
   }
 
-  claim if succeeds { spelling.keeps_vowels_whole(result.0) }
-  claim if succeeds { markup.parse(text).1.is_empty() }
+  claim if succeeds { spelling.keeps_vowels_whole(result) }
+  claim if succeeds { markup.parse(text).problems.is_empty() }
 
-  (printed, markup_problems, headings) = markup.parse(text)
-  spelled = spelling.spell(table, printed)
-  refusals.refuse_if_any(markup_problems + spelled.problems + empty_headings(headings, spelled))
-  (take spelled.letters, headings)
+  parsed = markup.parse(text)
+  spelled = spelling.spell(table, parsed.printed)
+  refusals.refuse_if_any(
+    parsed.problems + spelled.problems + ignored_headings(table, parsed.printed)
+  )
+  take spelled.letters
 }
 
-// An unknown character may well be a letter, so a heading with such a problem isn't blamed.
-fn empty_headings(headings: Headings, spelled: Spelling) -> List<Problem> {
-  var empty = Set.of(headings.keys())
-  for letter in spelled.letters {
-    if letter.gap == :paragraph { _ = empty.swap_remove(letter.position.line) }
+// An unknown character may well be a letter, so a heading with any other problem isn't blamed.
+fn ignored_headings(table: LetterTable, printed: [Printed]) -> List<Problem> {
+  var problems = List<Problem>()
+  for at, first in printed {
+    begins_heading = first.gap == :paragraph and first.block != :text
+    if begins_heading and spelling.is_ignored(table, paragraph_at(printed, at)) {
+      problems.push(refusals.empty_heading(first.position.line))
+    }
   }
 
-  for problem in spelled.problems { _ = empty.swap_remove(problem.position.line) }
-  empty.map(line => Problem {
-    position: Position { line, column: 1 },
-    message: "this heading has no letters",
-  })
+  problems
+}
+
+fn paragraph_at(printed: [Printed], start: Size) -> [Printed] {
+  var end = start + 1
+  while end < printed.size and printed[end].gap != :paragraph { end += 1 }
+  printed[start..end]
 }

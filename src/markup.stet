@@ -6,12 +6,12 @@
 import unicode
 import ./book { Block, Gap, Position, Problem }
 import ./emphasis { Emphasis, Style }
+import ./refusals
 
-// A character of the book that's neither markup nor a space.
-pub data Printed { char: Char, gap: Gap, emphasis: Emphasis, position: Position }
+// A character of the book that's neither markup nor a space. `block` is its paragraph's kind.
+pub data Printed { char: Char, gap: Gap, block: Block, emphasis: Emphasis, position: Position }
 
-// The kind of each heading, by its line of the book.
-pub type Headings = Map<Int, Block>
+pub data Parsed { printed: List<Printed>, problems: List<Problem> }
 
 table Marker | text: Str | style: Style {
   two_stars  | "**"      | :bold
@@ -32,9 +32,9 @@ data OpenSpan { marker: Marker, position: Position, start: Size }
 type Reader {
   printed: List<Printed> = [],
   problems: List<Problem> = [],
-  headings: Headings = Map(),
   open: Map<Style, OpenSpan> = Map(),
   gap: Gap = :paragraph,
+  block: Block = :text,
 }
 
 // A character that can't be markup or a space.
@@ -79,9 +79,9 @@ pub spec fn text_among(printed: [Printed]) -> List<(Char, Int, Int)> {
 }
 
 // Carries on after a problem, so that one run can report them all.
-pub fn parse(text: Str) -> (List<Printed>, List<Problem>, Headings) {
+pub fn parse(text: Str) -> Parsed {
   // All of the text is handed over, once, in order and with its place, however broken the markup.
-  claim text_among(result.0) == text_in(text.lines(), text.lines().size)
+  claim text_among(result.printed) == text_in(text.lines(), text.lines().size)
 
   var reader = Reader {}
   for index, line in text.lines() { reader.read_line(line.char_list(), index + 1) }
@@ -90,7 +90,7 @@ pub fn parse(text: Str) -> (List<Printed>, List<Problem>, Headings) {
     reader.report(span.position, "this {span.marker.text} is never closed")
   }
 
-  (take reader.printed, take reader.problems, take reader.headings)
+  Parsed { printed: take reader.printed, problems: take reader.problems }
 }
 
 // Other invisible characters, such as a form feed, are left for the letter table to know or not.
@@ -123,12 +123,16 @@ fn Reader.read_line(edit self, chars: [Char], line: Int) {
   claim text_among(@printed) == text_among(old @printed) + text_on(chars, line, chars.size)
 
   level = heading_level(chars)
-  if level > 0 {
-    @headings[line] = if level == 1 { :chapter_heading } else { :heading }
+  follows_heading = @block != :text
+  @block = match level {
+    0 => :text
+    1 => :chapter_heading
+    else => :heading
   }
 
-  begins_paragraph = level > 0 or @headings.has(line - 1) or chars.all(is_space)
+  begins_paragraph = level > 0 or follows_heading or chars.all(is_space)
   @gap = @gap.widest(if begins_paragraph { :paragraph } else { :space })
+  printed_before = @printed.size
   var at: Int = level
   while at < chars.size {
     invariant level <= at <= chars.size
@@ -152,6 +156,8 @@ fn Reader.read_line(edit self, chars: [Char], line: Int) {
       at += 1
     }
   }
+
+  if level > 0 and @printed.size == printed_before { @problems.push(refusals.empty_heading(line)) }
 }
 
 // Reads the run of markers that begins at `start`, and returns where it ends.
@@ -241,7 +247,7 @@ fn Reader.close(
 
 fn Reader.print(edit self, char: Char, position: Position) {
   emphasis = Emphasis { bold: @open.has(:bold), italic: @open.has(:italic) }
-  @printed.push(Printed { char, gap: @gap, emphasis, position })
+  @printed.push(Printed { char, gap: @gap, block: @block, emphasis, position })
   @gap = :joined
 }
 

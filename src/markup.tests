@@ -1,17 +1,12 @@
-// Shows each character, then ' if it's italic and ! if it's bold. A paragraph begins with ¶,
-// and a marked line end is ↵.
+import ./helpers { listed, shown_gap }
+
+// Shows each character after its gap, then ' if it's italic and ! if it's bold.
 fn as_read(text: Str) -> Text {
-  (printed, problems, _) = parse(text)
+  Parsed { printed, problems } = parse(text)
   expect problems.is_empty()
   var shown = ""
   for one in printed {
-    shown.add(match one.gap {
-      :joined => ""
-      :space => " "
-      :line_end => "↵"
-      :paragraph => "¶"
-    })
-
+    shown.add(shown_gap(one.gap))
     shown.push_char(one.char)
     if one.emphasis.italic { shown.add("'") }
     if one.emphasis.bold { shown.add("!") }
@@ -41,8 +36,9 @@ test "a heading is a paragraph of its own, with emphasis like any other" {
 }
 
 test "only #s that begin a line and come before a space make a heading" {
-  expect parse("\u{feff}# a\r\n##\tb\nc\n#######\u{a0}# d #").2
-    == Map.of_pairs([(1, Block.chapter_heading), (2, :heading), (4, :heading)])
+  printed = parse("\u{feff}# a\r\n##\tb\nc\n#######\u{a0}# d #").printed
+  expect printed.map(one => "{one.char} {one.block.name}").join("|")
+    == "a chapter_heading|b heading|c text|# heading|d heading|# heading"
   expect as_read("# # a #") == "¶# a #"
   expect as_read("a\n#b\n # c\n#\n##\n\\# d\n*# e*\n#*f*") == "¶a #b # c # ## # d #' e' #f'"
 }
@@ -65,9 +61,7 @@ test "a mark is a space to the markers beside it" {
   expect problems_in("a*\\\nb") == "1:2 this * has no span to close"
 }
 
-fn problems_in(text: Str) -> Text {
-  parse(text).1.map(problem => "{problem.position.text()} {problem.message}").join("|")
-}
+fn problems_in(text: Str) -> Text { listed(parse(text).problems) }
 
 test problems_in {
   "क *ख\n\n**ग" => "1:3 this * is never closed|3:1 this ** is never closed"
@@ -108,7 +102,7 @@ table Token  | text: Str {
 }
 
 test "no letter is lost, however broken the markup" (tokens: List<Token>) {
-  (printed, _, _) = parse(tokens.map(token => token.text).join(""))
+  printed = parse(tokens.map(token => token.text).join("")).printed
   expect printed.count(one => one.char == 'a') == tokens.count(token => token == :letter)
 }
 
@@ -141,7 +135,7 @@ test "only escapes, marks, headings' signs and markers that touch text are left 
     }
   }
 
-  expect parse(text).0.map(one => (one.char, one.position.text())) == expected
+  expect parse(text).printed.map(one => (one.char, one.position.text())) == expected
 }
 
 const markers = ascii_set("*_")
@@ -201,7 +195,7 @@ table Lead     | text: Str | is_opening: Bool {
 }
 
 fn is_reported_within(text: Str, line: Int, first: Int, last: Int) -> Bool {
-  parse(text).1
+  parse(text).problems
     .any(problem => problem.position.line == line and first <= problem.position.column <= last)
 }
 
@@ -235,7 +229,7 @@ test "a marker closes its span unless it's between a word's opening punctuation 
     before = leads[..count].map(lead => lead.text).join("")
     is_opening = leads[..count].all(lead => lead.is_opening)
     for marker in ["*", "_", "**"] {
-      expect parse("{marker}a {before}{marker}b").1.is_empty() == not is_opening
+      expect parse("{marker}a {before}{marker}b").problems.is_empty() == not is_opening
       expect as_read("{marker}{before}{marker}b").ends_with("b")
       for gap in [" ", "\n", "\\\n"] {
         expect as_read("{marker}a {before}{marker}{gap}b").ends_with("b")

@@ -1,7 +1,6 @@
 import ./book { Block, Gap }
+import ./helpers { nepali }
 import ./letter_table
-
-const nepali: Str = embed "../samples/nepali.letters"
 
 // Each character is a line. C begins a chapter heading, H another heading and P a paragraph. A
 // small letter goes on with one of those after a space, and - goes on with a word.

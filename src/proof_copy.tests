@@ -1,8 +1,6 @@
+import ./helpers { house, nepali }
 import ./indicator_rules
 import ./letter_table
-
-const nepali: Str = embed "../samples/nepali.letters"
-const house: Str = embed "../samples/house.rules"
 
 // Blank cells are shown as underscores.
 fn proof_of(text: Str, width: Size = 40, rules: Str = house) -> Text {

@@ -1,4 +1,5 @@
-// How a book is refused, and what it's told if a line or a page can't be made.
+// How a book is refused, and what it's told if a heading is empty, or a line or a page can't be
+// made.
 import ./book { Position, Problem }
 import ./layout { Piece, Reason }
 
@@ -43,4 +44,10 @@ pub fn stuck_page(position: Position, lines: Int) -> Refused {
   message =
     "a page of {lines} lines that begins here could only end " + "with a heading or a divided word"
   Refused { problems: [Problem { position, message }] }
+}
+
+// markup.stet finds a heading that has no characters, and manuscript.stet one whose characters are
+// all ignored.
+pub fn empty_heading(line: Int) -> Problem {
+  Problem { position: Position { line, column: 1 }, message: "this heading has no letters" }
 }

@@ -2,7 +2,7 @@
 part proofs/spelling
 
 import unicode
-import ./book { Gap, Position, Problem }
+import ./book { Block, Gap, Position, Problem }
 import ./cells { Cell }
 import ./emphasis { Emphasis }
 import ./letter_table { Entry, Helper, Kind, LetterTable, Symbol }
@@ -17,6 +17,7 @@ pub type Symbols = List<Frozen<Symbol>> where it.size > 0
 pub data Letter {
   symbols: Symbols,
   gap: Gap,
+  block: Block,
   emphasis: Emphasis,
   position: Position,
   is_punctuation: Bool,
@@ -73,6 +74,39 @@ pub fn spell(table: LetterTable, printed: [Printed]) -> Spelling {
   claim every letter in result.letters { is_from_table(table, letter) }
   claim if result.problems.is_empty() { keeps_vowels_whole(result.letters) }
 
+  var spelling = spell_entries(table, printed)
+  spec bare = spelling.letters
+  add_helpers(table, edit spelling.letters)
+  find_run_ons(Spellings(table), edit spelling.letters)
+  proof same_wording(table, bare, spelling.letters)
+  spelling
+}
+
+// Whether the table ignores all of this print, and there's no problem in it.
+pub fn is_ignored(table: LetterTable, printed: [Printed]) -> Bool {
+  var at = 0, scratch = List<Char>()
+  while at < printed.size {
+    found = longest_match(table, printed[at..], edit scratch)
+    if found.entry is not some(:ignored) { return false }
+    at += found.used.size
+  }
+
+  spell_entries(table, printed).problems.is_empty()  // Even an ignored vowel may be split.
+}
+
+// The letters with no helper signs yet.
+fn spell_entries(table: LetterTable, printed: [Printed]) -> Spelling {
+  claim every one in printed {
+    is_known(table, one.char) or any problem in result.problems { problem.position == one.position }
+  }
+
+  claim if result.problems.is_empty() {
+    wording.of_letters(table, result.letters).chars == wording.of_print(table, printed).chars
+  }
+
+  claim every letter in result.letters { is_from_table(table, letter) }
+  claim if result.problems.is_empty() { keeps_vowels_whole(result.letters) }
+
   var letters = List<Letter>(), problems = List<Problem>(), before = Before {}
   var at = 0, scratch = List<Char>()
   while at < printed.size {
@@ -98,16 +132,12 @@ pub fn spell(table: LetterTable, printed: [Printed]) -> Spelling {
     at += found.used.size
   }
 
-  spec bare = letters
-  add_helpers(table, edit letters)
-  find_run_ons(Spellings(table), edit letters)
-  proof same_wording(table, bare, letters)
   Spelling { letters, problems }
 }
 
 // An entry can't reach across a space or a change of emphasis, since a letter has just one.
 // `print` is only room to work in, so that each match needn't allocate its own.
-fn longest_match(table: LetterTable, rest: [Printed], edit print: List<Char>) -> Match {
+inline fn longest_match(table: LetterTable, rest: [Printed], edit print: List<Char>) -> Match {
   proved require not rest.is_empty()
   claim is_match(table, rest, result)
   claim if result.entry is not none {
@@ -206,10 +236,17 @@ fn add_symbol(
     wording.of_letters(table, letters) == wording.with_chars(table, so_far, print, first.emphasis)
   }
 
-  Printed { emphasis, position, .. } = first
+  Printed { block, emphasis, position, .. } = first
   if not symbol.is_a(:halant) {
     is_punctuation = symbol.is_a(:punctuation)
-    letters.push(Letter { symbols: [symbol], gap: before.gap, emphasis, position, is_punctuation })
+    letters.push(Letter {
+      symbols: [symbol],
+      gap: before.gap,
+      block,
+      emphasis,
+      position,
+      is_punctuation,
+    })
   } else if before.base is :consonant(_) {
     proof joins_halant(table, letters, symbol)
     letters[letters.size - 1].symbols.insert(0, symbol)

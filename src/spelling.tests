@@ -1,8 +1,9 @@
 import ./cells
+import ./helpers { listed, nepali, shown_gap }
 
-const nepali: Str = embed "../samples/nepali.letters"
-
-fn spelled(text: Str) -> Spelling { spell(letter_table.parse(nepali), markup.parse(text).0) }
+fn spelled(text: Str) -> Spelling {
+  spell(letter_table.parse(nepali), markup.parse(text).printed)
+}
 
 // Shows each letter's cells after its gap, which is . inside a word.
 fn braille(text: Str) -> Text {
@@ -10,13 +11,7 @@ fn braille(text: Str) -> Text {
   expect spelling.problems.is_empty()
   var shown = ""
   for letter in spelling.letters {
-    shown.add(match letter.gap {
-      :joined => "."
-      :space => " "
-      :line_end => "↵"
-      :paragraph => "¶"
-    })
-
+    shown.add(shown_gap(letter.gap, joined: "."))
     for symbol in letter.symbols { shown.add(cells.as_braille(symbol.cells)) }
   }
 
@@ -40,9 +35,7 @@ test "an ignored character passes a marked line end on, and is no letter between
   expect braille("\u{200d}\\\nक\\\n\u{200d}\\\n\u{200d} ख\\\n\u{200d}\n\nग") == "¶⠅↵⠨¶⠛"
 }
 
-fn problems_in(text: Str) -> Text {
-  spelled(text).problems.map(problem => "{problem.position.text()} {problem.message}").join("|")
-}
+fn problems_in(text: Str) -> Text { listed(spelled(text).problems) }
 
 test problems_in {
   "क@ख\n*@*"           => "1:2 unknown character @ (U+0040)|2:2 unknown character @ (U+0040)"
@@ -60,8 +53,8 @@ test "a halant isn't blamed for its unknown consonant" {
 
 test "a character that's only known inside a longer entry is unknown elsewhere" {
   table = letter_table.parse("letter a 1\nletter ab 2")
-  expect spell(table, markup.parse("ab").0).problems.is_empty()
-  expect spell(table, markup.parse(each("b", "a b", "a*b*", "abb")).0).problems.size == 1
+  expect spell(table, markup.parse("ab").printed).problems.is_empty()
+  expect spell(table, markup.parse(each("b", "a b", "a*b*", "abb")).printed).problems.size == 1
 }
 
 table Key    | text: Str {
@@ -75,7 +68,7 @@ table Key    | text: Str {
 }
 
 test "a gap in the table adds no problem but the unknown characters" (keys: List<Key>) {
-  printed = markup.parse(keys.map(key => key.text).join("")).0
+  printed = markup.parse(keys.map(key => key.text).join("")).printed
   real = spell(letter_table.parse("{nepali}consonant ळ 456"), printed).problems
   reported = spell(letter_table.parse(nepali), printed).problems
   unknown = printed.filter(one => one.char == 'ळ').map(one => one.position)

@@ -35,7 +35,7 @@ pub fn transcribe(
 ) -> Transcript {
   // A book with an unknown character is never transcribed.
   claim if succeeds {
-    every one in markup.parse(text).0 { spelling.is_known(table, one.char) }
+    every one in markup.parse(text).printed { spelling.is_known(table, one.char) }
   }
 
   // Each unknown character of the text is reported, at its own line and column.
@@ -48,12 +48,12 @@ pub fn transcribe(
   }
 
   // A book with broken markup is never transcribed.
-  claim if succeeds { markup.parse(text).1.is_empty() }
+  claim if succeeds { markup.parse(text).problems.is_empty() }
 
   // The letters are the table's, and say what the book does, with the same emphasis and gaps.
   claim if succeeds {
     wording.of_letters(table, result.draft.letters).chars
-        == wording.of_print(table, markup.parse(text).0).chars
+        == wording.of_print(table, markup.parse(text).printed).chars
       and every letter in result.draft.letters { spelling.is_from_table(table, letter) }
   }
 
@@ -118,9 +118,8 @@ pub fn transcribe(
 
   claim if succeeds { identical(result.draft.rules, old rules) }
 
-  (letters, headings) = manuscript.read_letters(text, table)
-  draft = Draft(letters, rules)
-  lines = typesetting.break_lines(draft, headings, width)
+  draft = Draft(manuscript.read_letters(text, table), rules)
+  lines = typesetting.break_lines(draft, width)
   refusals.refuse_if_any(lookalikes.problems_in(draft, lines))
   rows = paging.rows_of(lines)
   pages = typesetting.break_pages(draft, rows, pagination, width)

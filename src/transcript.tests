@@ -1,20 +1,18 @@
 import ./braille_text
+import ./helpers { house, listed, nepali }
 import ./indicator_rules
 import ./letter_table
 
-const nepali: Str = embed "../samples/nepali.letters"
-const house: Str = embed "../samples/house.rules"
-
 // Blank cells are shown as spaces.
-fn braille(text: Str, width: Size = 40, rules: Str = house) -> Text {
-  transcript = transcribe(text, letter_table.parse(nepali), indicator_rules.parse(rules), width)
+fn braille(text: Str, width: Size = 40, rules: Str = house, table: Str = nepali) -> Text {
+  transcript = transcribe(text, letter_table.parse(table), indicator_rules.parse(rules), width)
   braille_text.write(transcript).replace("\u{2800}", " ")
 }
 
-fn refusal(text: Str, width: Size = 40, rules: Str = house) -> Text {
-  _ = braille(text, width, rules) catch e {
+fn refusal(text: Str, width: Size = 40, rules: Str = house, table: Str = nepali) -> Text {
+  _ = braille(text, width, rules, table) catch e {
     Refused(refused) = e else panic("the table and the rules are valid")
-    return refused.problems.map(problem => "{problem.position.text()} {problem.message}").join("|")
+    return listed(refused.problems)
   }
 
   "none"
@@ -198,6 +196,14 @@ test "a heading with no letters is refused" {
   expect refusal("# \n# @\n## ")
     == "1:1 this heading has no letters|2:3 unknown character @ (U+0040)|3:1 this heading has no letters"
   expect braille("\u{200d}\n# \u{200d} ।", 7) == "   ⠲\n"
+}
+
+test "a heading of ignored characters is only blamed if it has no other problem or letter" {
+  table = "{nepali.replace("letter ा 345", "")}ignore U+093E"
+  expect refusal("# \u{200d} \u{093e}\n# \u{200d} म\n# \u{200d}\nम", table: table)
+    == "1:1 this heading has no letters|3:1 this heading has no letters"
+  expect refusal("# \u{200d}\u{094d}") == "1:4 this halant doesn't follow a consonant"
+  expect refusal("# \u{093e}\u{093e}", table: table).starts_with("1:4 this vowel sign follows")
 }
 
 test "any other # has to be in the table" {

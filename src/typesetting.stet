@@ -6,7 +6,6 @@ import ./book { Block }
 import ./cells { Cell }
 import ./indicator_rules { Rules }
 import ./layout { Line, LineShape, Piece }
-import ./markup { Headings }
 import ./page_reading { Token }
 import ./paging { Page, Paging, Row }
 import ./refusals
@@ -60,7 +59,7 @@ pub spec fn is_paged(rows: [Row], pagination: Paging?, pages: [Page]) -> Bool {
   pages is [all] and all.number is none and all.start == 0 and all.end == rows.size
 }
 
-pub fn break_lines(draft: Draft, headings: Headings, width: Int) -> List<Line> {
+pub fn break_lines(draft: Draft, width: Int) -> List<Line> {
   claim if succeeds { takes_up(result, draft.letters, draft.letters.size) }
   claim if succeeds {
     every line in result {
@@ -72,7 +71,7 @@ pub fn break_lines(draft: Draft, headings: Headings, width: Int) -> List<Line> {
     every line in result { is_placed(draft, line, width) }
   }
 
-  pieces = pieces_of(draft, headings)
+  pieces = pieces_of(draft)
   shape = LineShape { width, continuation: draft.rules.continuation }
   lines = layout.break_lines(pieces, shape) catch layout.Stuck { piece, reason } {
     fail refusals.stuck_line(draft.letters[piece].position, pieces[piece], reason, width)
@@ -93,7 +92,7 @@ pub fn break_lines(draft: Draft, headings: Headings, width: Int) -> List<Line> {
   lines
 }
 
-fn pieces_of(draft: Draft, headings: Headings) -> List<Piece> {
+fn pieces_of(draft: Draft) -> List<Piece> {
   claim result.size == draft.letters.size and measures(result, draft) and keeps_blocks(result)
 
   var pieces = List<Piece>(), block = Block.text
@@ -102,7 +101,7 @@ fn pieces_of(draft: Draft, headings: Headings) -> List<Piece> {
     invariant pieces.size == at and measures(pieces, draft)
     invariant keeps_blocks(pieces) and (at == 0 or pieces[at - 1].block == block)
 
-    if letter.gap == :paragraph { block = headings.get(letter.position.line) else :text }
+    if letter.gap == :paragraph { block = letter.block }
     signs = draft.signs_of(at)
     written = signs.flat_map(sign => draft.cells_of(sign))
     proof flat_map_same(

@@ -85,7 +85,7 @@ test "a vowel sign is reported just if it follows a vowel of another entry" (
   keys: List<Key>,
   listings: List<Listing>,
 ) {
-  printed = markup.parse(keys.map(key => key.text).join("")).0
+  printed = markup.parse(keys.map(key => key.text).join("")).printed
   treatments = treatments_for(printed, listings)
   entries = treatments.map((print, treatment) => match treatment {
     :written => "letter {print} 1\n"
