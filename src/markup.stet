@@ -98,6 +98,14 @@ fn is_space(char: Char) -> Bool { char == '\t' or unicode.category(char) == :spa
 
 fn is_marker(char: Char) -> Bool { char is '*' | '_' }
 
+// `before` is the line up to a run of markers. Quotes and brackets only open a word if text
+// follows.
+fn preceding_of(before: [Char], precedes_text: Bool) -> Preceding {
+  last = before.last() else return :space
+  if is_space(last) { return :space }
+  if precedes_text and ends_with_opening_punctuation(before) { :opening_punctuation } else { :text }
+}
+
 // Back to a space or the line's start, there's nothing but opening quotes and brackets.
 fn ends_with_opening_punctuation(chars: [Char]) -> Bool {
   other = chars.last_where(char => char is not '(' | '[' | '“' | '‘' | '"' | '\'') else return true
@@ -170,19 +178,11 @@ fn Reader.read_markers(edit self, chars: [Char], start: Size, line: Int) -> Int 
   claim result == chars.size or not is_marker(chars[result])
 
   end = start + (chars[start..].find_where(char => not is_marker(char)) else chars.size - start)
-  follows_text = start > 0 and not is_space(chars[start - 1])
   precedes_text = end < chars.size and not is_space(chars[end]) and not marks_line_end(chars, end)
-  if not follows_text and not precedes_text {
+  preceding = preceding_of(chars[..start], precedes_text)
+  if preceding == :space and not precedes_text {
     for at in start..end { @print(chars[at], Position { line, column: at + 1 }) }
     return end
-  }
-
-  preceding: Preceding = if not follows_text {
-    :space
-  } else if precedes_text and ends_with_opening_punctuation(chars[..start]) {
-    :opening_punctuation
-  } else {
-    :text
   }
 
   var at = start
