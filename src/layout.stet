@@ -11,8 +11,9 @@ pub data Piece { gap: Gap, cells: List<Cell>, is_punctuation: Bool = false, bloc
 pub data LineShape { width: Int, continuation: Cells }
 
 // `margin` blank cells, and then the pieces from `start` up to, but not including, `end`. The
-// gap and the block are the first piece's.
-pub data Line { start: Size, end: Size, margin: Margin, gap: Gap, block: Block }
+// gap and the block are the first piece's. A line that divides a word ends with the continuation
+// sign.
+pub data Line { start: Size, end: Size, margin: Margin, gap: Gap, block: Block, divides_word: Bool }
 
 // The line that would begin with `piece` has no place to end. Either nothing fits, or all that does
 // would end with the cells of the continuation sign, and the last such place is a space or a mark.
@@ -136,6 +137,10 @@ pub fn break_lines(pieces: [Piece], shape: LineShape) -> List<Line> {
     every line in result { is_placed(pieces, shape, line) }
   }
 
+  claim if succeeds {
+    every line in result { line.divides_word == (pieces.get(line.end)?.gap == :joined) }
+  }
+
   // It only gives up at a piece that no good line begins with.
   claim if fails Stuck { piece, .. } { has_no_end(pieces, shape, piece) }
 
@@ -152,14 +157,15 @@ pub fn break_lines(pieces: [Piece], shape: LineShape) -> List<Line> {
   var lines = List<Line>(), start = 0
   while start < pieces.size {
     end = best_end(pieces, shape, start)
+    divides_word = not ends_word(pieces, end - 1)
     Piece { gap, block, .. } = pieces[start]
     margin: Margin = if block == :text {
       spare_cells(block, gap)
     } else {
-      centering(pieces, shape, start, end)
+      centering(pieces, shape, start, end, divides_word)
     }
 
-    lines.push(Line { start, end, margin, gap, block })
+    lines.push(Line { start, end, margin, gap, block, divides_word })
     start = end
   }
 
@@ -167,8 +173,15 @@ pub fn break_lines(pieces: [Piece], shape: LineShape) -> List<Line> {
 }
 
 // The margin that centers these pieces, along with any continuation sign.
-fn centering(pieces: [Piece], shape: LineShape, start: Size, end: Size) -> Margin {
+fn centering(
+  pieces: [Piece],
+  shape: LineShape,
+  start: Size,
+  end: Size,
+  divides_word: Bool,
+) -> Margin {
   proved require start < end <= pieces.size
+  proved require divides_word == (pieces.get(end)?.gap == :joined)
   claim result == (shape.width - filled_size(pieces, shape, start, end)) / 2
 
   var size = 0
@@ -178,7 +191,7 @@ fn centering(pieces: [Piece], shape: LineShape, start: Size, end: Size) -> Margi
     size += blanks_before(pieces[at].gap, at == start) + pieces[at].cells.size
   }
 
-  if not ends_word(pieces, end - 1) { size += shape.continuation.size }
+  if divides_word { size += shape.continuation.size }
   (shape.width - size) / 2
 }
 

@@ -40,23 +40,23 @@ pub spec fn is_clear_line(draft: Draft, line: Line) -> Bool {
   is_clear(draft.rules, draft.line_signs(line), draft.line_signs(line).size)
 }
 
-spec fn divides_word(draft: Draft, lines: [Line], index: Int) -> Bool {
-  lines.get(index) is some(line) and draft.letters.get(line.end)?.gap == :joined
+spec fn divides_word(lines: [Line], index: Int) -> Bool {
+  lines.get(index) is some(line) and line.divides_word
 }
 
 // Divided words link the lines from `first` to `last` with one another, and with no others.
-spec fn are_linked(draft: Draft, lines: [Line], first: Int, last: Int) -> Bool {
-  not divides_word(draft, lines, first - 1)
-    and (every index in first..last { divides_word(draft, lines, index) })
-    and not divides_word(draft, lines, last)
+spec fn are_linked(lines: [Line], first: Int, last: Int) -> Bool {
+  not divides_word(lines, first - 1)
+    and (every index in first..last { divides_word(lines, index) })
+    and not divides_word(lines, last)
 }
 
 // Lines that are linked are also clear when they're read as one.
 pub spec fn is_clear_rejoined(draft: Draft, lines: [Line]) -> Bool {
   every last in 0..lines.size {
     every first in 0..last {
-      if are_linked(draft, lines, first, last) {
-        is_clear_line(draft, Line { ..lines[first], end: lines[last].end })
+      if are_linked(lines, first, last) {
+        is_clear_line(draft, Line { ..lines[first], end: lines[last].end, divides_word: false })
       }
     }
   }
@@ -96,12 +96,16 @@ fn problems_when_rejoined(draft: Draft, lines: [Line]) -> List<Problem> {
   var problems = List<Problem>(), first = 0
   for last, line in lines {
     // `first` is the earliest line that's linked to this one.
-    invariant 0 <= first <= last and not divides_word(draft, lines, first - 1)
-    invariant every index in first..last { divides_word(draft, lines, index) }
+    invariant 0 <= first <= last and not divides_word(lines, first - 1)
+    invariant every index in first..last { divides_word(lines, index) }
 
-    if draft.letters.get(line.end)?.gap == :joined { continue }
+    if line.divides_word { continue }
     if first < last {
-      problems.append(problems_on(draft, Line { ..lines[first], end: line.end }))
+      problems.append(problems_on(draft, Line {
+        ..lines[first],
+        end: line.end,
+        divides_word: false,
+      }))
     }
 
     first = last + 1

@@ -54,7 +54,7 @@ spec fn needs_new_page(rows: [Row], at: Int) -> Bool {
 // one. Unless it's the last, it doesn't end with a heading's line, an empty line or half a word.
 pub spec fn is_good_page(rows: [Row], most: Int, start: Int, end: Int) -> Bool {
   if not (0 <= start < end <= rows.size) { return false }
-  divides_word = rows.get(end) is some(:text(next)) and next.gap == :joined
+  divides_word = rows[end - 1] is :text(last) and last.divides_word
   1 + (end - start) <= most
     and (every at in start + 1..end { not needs_new_page(rows, at) })
     and (end == rows.size
@@ -142,10 +142,5 @@ fn begins_page(rows: [Row], at: Size) -> Bool {
 }
 
 fn may_end_page(rows: [Row], at: Size) -> Bool {
-  match rows[at..] {
-    [_] => true
-    [:text(line), :text(next), ..] => line.block == :text and next.gap != :joined
-    [:text(line), :empty, ..] => line.block == :text
-    else => false
-  }
+  at + 1 == rows.size or (rows[at] is :text(line) and line.block == :text and not line.divides_word)
 }

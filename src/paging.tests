@@ -16,7 +16,8 @@ fn lines_for(kinds: Str) -> List<Line> {
       else => :space
     }
 
-    lines.push(Line { start: at, end: at + 1, margin: 0, gap, block })
+    divides_word = kinds.get(at + 1) == '-'
+    lines.push(Line { start: at, end: at + 1, margin: 0, gap, block, divides_word })
   }
 
   lines

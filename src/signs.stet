@@ -124,7 +124,7 @@ pub fn Draft.signs_on(self, line: Line) -> List<Placed> {
     proof splits_signs_between(self, line.start, letter)
   }
 
-  if @letters.get(line.end) is some(next) and next.gap == :joined {
+  if line.divides_word {
     placed.push(Placed { sign: :continuation, letter: line.end })
   }
 

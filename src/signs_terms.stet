@@ -49,13 +49,9 @@ pub spec fn Draft.tokens_between(self, start: Int, end: Int) -> List<Token> {
     + @tokens_of(end - 1)
 }
 
-pub spec fn Draft.divides_word(self, end: Int) -> Bool {
-  0 <= end < @letters.size and @letters[end].gap == :joined
-}
-
 pub spec fn Draft.tokens_on(self, line: Line) -> List<Token> {
   tokens = cells.repeated(line.margin, Token.blank) + @tokens_between(line.start, line.end)
-  if @divides_word(line.end) { tokens + [Token.continuation] } else { tokens }
+  if line.divides_word { tokens + [Token.continuation] } else { tokens }
 }
 
 pub spec fn Draft.tokens_in(self, rows: [Row]) -> List<List<Token>> {

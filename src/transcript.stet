@@ -93,6 +93,14 @@ pub fn transcribe(
     every line in result.lines { result.keeps_line_ends(line) }
   }
 
+  // A line says that it divides a word exactly when it does. The terms for signs, lookalikes and
+  // pages all rely on that.
+  claim if succeeds {
+    every line in result.lines {
+      line.divides_word == (result.draft.letters.get(line.end)?.gap == :joined)
+    }
+  }
+
   // A reader of the cells never joins two words, or takes one word for two.
   claim if succeeds {
     every line in result.lines { typesetting.shows_division(result.draft, line) }

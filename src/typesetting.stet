@@ -12,12 +12,13 @@ import ./refusals
 import ./signs { Draft, blank_tokens, cells_for, cells_for_all, signs_in }
 import ./spelling { Letter }
 
-// The line runs past no paragraph's end or marked line end, and its margin shows what kind of line
-// it is.
+// The line runs past no paragraph's end or marked line end. It knows whether it divides a word, and
+// its margin shows what kind of line it is.
 pub spec fn is_line_of(line: Line, letters: [Letter]) -> Bool {
   line.start < line.end <= letters.size
     and (every at in line.start + 1..line.end { letters[at].gap is :joined | :space })
     and line.gap == letters[line.start].gap
+    and line.divides_word == (letters.get(line.end)?.gap == :joined)
     and if line.block == :text {
       line.margin == if line.gap == :paragraph { 2 } else { 0 }
     } else {

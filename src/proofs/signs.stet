@@ -38,7 +38,7 @@ proof fn splits_signs_on(draft: Draft, line: Line) {
   claim draft.tokens_on(line).flat_map(signs_in)
     == cells.repeated(line.margin, Sign.blank)
       + draft.tokens_between(line.start, line.end).flat_map(signs_in)
-      + if draft.divides_word(line.end) { [Sign.continuation] } else { [] }
+      + if line.divides_word { [Sign.continuation] } else { [] }
 
   signs_blanks(line.margin)
 }

@@ -146,7 +146,7 @@ proof fn reads_line(draft: Draft, line: Line, reader: Reader, style: Style, poli
 spec fn reader_after_line(draft: Draft, style: Style, policy: Policy, end: Int) -> Reader {
   cross(
     reader_at(draft, style, policy, end),
-    if draft.divides_word(end) { :joined } else { :space },
+    if draft.letters.get(end)?.gap == :joined { :joined } else { :space },
     policy,
   )
 }

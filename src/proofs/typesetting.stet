@@ -66,6 +66,7 @@ proof fn writes_as_measured(draft: Draft, pieces: [Piece], shape: LineShape, lin
   require shape.continuation == draft.rules.continuation
   require layout.is_good_line(pieces, shape, line.start, line.end)
   require layout.is_placed(pieces, shape, line)
+  require line.divides_word == (pieces.get(line.end)?.gap == :joined)
   claim draft.line_cells(line).size <= shape.width
   claim shows_division(draft, line)
   claim is_placed(draft, line, shape.width)
@@ -79,6 +80,6 @@ proof fn writes_as_measured(draft: Draft, pieces: [Piece], shape: LineShape, lin
   joins_cells(rules, margin, tokens)
   written = cells.repeated(line.margin, cells.blank) + filled
   prove draft.line_cells(line)
-    == if draft.divides_word(line.end) { written + rules.continuation } else { written }
+    == if line.divides_word { written + rules.continuation } else { written }
   ends_past_margin(line.margin, filled, rules.continuation)
 }
