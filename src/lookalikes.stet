@@ -118,7 +118,7 @@ fn problems_on(draft: Draft, line: Line) -> List<Problem> {
   claim if result.is_empty() { is_clear_line(draft, line) }
 
   signs = draft.signs_on(line)
-  written = draft.cells_on(line)
+  written = draft.cells_in(signs)
   var problems = List<Problem>(), start = 0
   for index, placed in signs {
     invariant start == cells_for_all(draft.rules, draft.line_signs(line)[..index]).size

@@ -146,12 +146,17 @@ pub fn Draft.cells_of(self, sign: Sign) -> List<Cell> {
 pub fn Draft.cells_on(self, line: Line) -> List<Cell> {
   claim result == @line_cells(line)
 
-  signs = @signs_on(line)
+  @cells_in(@signs_on(line))
+}
+
+pub fn Draft.cells_in(self, signs: [Placed]) -> List<Cell> {
+  claim result == cells_for_all(@rules, signs.map(placed => placed.sign))
+
   written = signs.flat_map(placed => @cells_of(placed.sign))
   proof flat_map_same(
     signs,
     placed => @cells_of(placed.sign),
-    @line_signs(line),
+    signs.map(placed => placed.sign),
     sign => cells_for(@rules, sign),
   )
   written
