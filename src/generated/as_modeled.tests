@@ -1,8 +1,9 @@
 // Compares the braille and every column of the proof copy with the plain transcriber's.
 import /src/braille_text
-import ./books { Before, Block, Book, Ending, Typed, book_of }
+import ./books { Before, Block, Book, Cover, Ending, Typed, book_of }
 import ./house {
-  Glyph, Habits, House, cell_of, dots_text, nepali, with_crowded_continuation, with_crowded_letters,
+  ByStyle, Glyph, Habits, House, both, cell_of, dots_text, nepali, with_crowded_continuation,
+  with_crowded_letters,
 }
 import ./model { Written }
 import ./program
@@ -53,7 +54,7 @@ fn expect_as_modeled(book: Book, house: House, width: Int) {
 
 test "each sign has its cell, dots, place and meaning" (
   keys: List<Typed>,
-  habits: [Habits; 2],
+  habits: ByStyle<Habits>,
   seed: u32,
   width: Width,
 ) {
@@ -71,7 +72,7 @@ test "each sign has its cell, dots, place and meaning" (
 test "headings are broken, centered and explained as the model has them" (
   keys: List<Typed>,
   blocks: List<Block>,
-  habits: [Habits; 2],
+  habits: ByStyle<Habits>,
   seed: u32,
   width: Width,
 ) {
@@ -85,7 +86,7 @@ test "headings are broken, centered and explained as the model has them" (
 test "marked lines are broken, refused and explained as the model has them" (
   keys: List<Typed>,
   endings: List<Ending>,
-  habits: [Habits; 2],
+  habits: ByStyle<Habits>,
   seed: u32,
   width: Width,
 ) {
@@ -98,14 +99,14 @@ test "marked lines are broken, refused and explained as the model has them" (
 
 // Drawn books seldom have the continuation sign's cells right before a mark.
 test "a short poem of dandas is refused for the right reason, if they continue a word" {
-  var house = nepali([Habits { threshold: 2, has_last_word_sign: false, repeats: true }; 2])
+  var house = nepali(both(Habits { threshold: 2, has_last_word_sign: false, repeats: true }))
   house.continuation = List.filled(each(1, 2), 256)
   befores = [Before.nothing, :space, :line_break]
   keys = [Before.nothing, each(befores), each(befores), :line_break].map(before => Typed {
     before,
     glyph: each(Glyph.danda, :double_danda),
     has_halant: false,
-    markings: [:plain, :plain],
+    covers: both(Cover.plain),
   })
 
   for width in 1..=10 {

@@ -1,5 +1,5 @@
 // Books for the generated tests: what's typed, and the braille letters that it stands for.
-import ./house { Dots, Glyph, House }
+import ./house { ByStyle, Dots, Glyph, House, Style }
 
 pub type Gap = joined | space | line_end | paragraph
 
@@ -28,11 +28,12 @@ pub table Ending | text: Str {
   several_marks  | "\\\n\\\n\u{200d}\\"
 }
 
-// Mostly emphasized, so that long spans are common. `again` closes a span and opens a neighbor.
-pub type Marking = plain | kept | also_kept | again
+// Whether a span covers a letter. Most do, so that long spans are common. `again` closes a span and
+// opens a neighbor.
+pub type Cover = plain | kept | also_kept | again
 
 // Only a consonant is given its halant.
-pub data Typed { before: Before, glyph: Glyph, has_halant: Bool, markings: [Marking; 2] }
+pub data Typed { before: Before, glyph: Glyph, has_halant: Bool, covers: ByStyle<Cover> }
 
 // An entry of the table, or a helper sign, with what the proof copy should say of it. The inherent
 // vowel isn't in print, so it `has_emphasis` of neither kind.
@@ -43,13 +44,11 @@ pub data Letter {
   glyph: Glyph,
   gap: Gap,
   block: Block,
-  styles: [Bool; 2],
+  styles: ByStyle<Bool>,
   place: Text,
 }
 
 pub data Book { text: Text, letters: List<Letter> }
-
-const markers: List<Text> = ["**", "_"]
 
 // A vowel sign right after a vowel gets a book refused, as vowels.tests shows, so it's retyped.
 fn without_split_vowels(drawn: [Typed]) -> List<Typed> {
@@ -90,9 +89,10 @@ pub fn book_of(drawn: [Typed], house: House, blocks: [Block] = [], endings: [End
       text.add(typed.before.text)
     }
 
-    for style, marking in typed.markings {
-      was_plain = at == 0 or keys[at - 1].markings[style] == :plain
-      if marking == :again or (marking != :plain and was_plain) { text.add(markers[style]) }
+    for style in Style.all {
+      cover = typed.covers.of(style)
+      was_plain = at == 0 or keys[at - 1].covers.of(style) == :plain
+      if cover == :again or (cover != :plain and was_plain) { text.add(style.marker) }
     }
 
     lines = text.split('\n').list()
@@ -107,9 +107,10 @@ pub fn book_of(drawn: [Typed], house: House, blocks: [Block] = [], endings: [End
 
     text.add(typed.glyph.print.replace("*", "\\*"))
     if typed.is_half() { text.add("\u{094d}") }
-    for style, marking in typed.markings {
-      closes = at + 1 == keys.size or keys[at + 1].markings[style] is :plain | :again
-      if marking != :plain and closes { text.add(markers[style]) }
+    for style in Style.all {
+      cover = typed.covers.of(style)
+      closes = at + 1 == keys.size or keys[at + 1].covers.of(style) is :plain | :again
+      if cover != :plain and closes { text.add(style.marker) }
     }
   }
 
@@ -118,14 +119,16 @@ pub fn book_of(drawn: [Typed], house: House, blocks: [Block] = [], endings: [End
 
 pub fn Letter.dots(self) -> Dots { @parts.flat_map(part => part.dots) }
 
-fn Typed.styles(self) -> [Bool; 2] { [@markings[0] != :plain, @markings[1] != :plain] }
+fn Typed.styles(self) -> ByStyle<Bool> {
+  ByStyle { bold: @covers.bold != :plain, italic: @covers.italic != :plain }
+}
 
 fn Typed.is_half(self) -> Bool { @has_halant and @glyph.kind == "consonant" }
 
 fn parts_of(keys: [Typed], at: Size, house: House) -> List<Part> {
   typed = keys[at]
   kind = typed.glyph.kind
-  styles = match (typed.styles()[0], typed.styles()[1]) {
+  styles = match (typed.styles().bold, typed.styles().italic) {
     (true, true) => " (bold italic)"
     (true, false) => " (bold)"
     (false, true) => " (italic)"
@@ -164,10 +167,10 @@ fn parts_of(keys: [Typed], at: Size, house: House) -> List<Part> {
 pub data Span { first: Size, last: Size, words: Size }
 
 // The span that an emphasized letter is in. Its words are counted by writing it out.
-pub fn Book.span_at(self, at: Size, style: Size) -> Span {
+pub fn Book.span_at(self, at: Size, style: Style) -> Span {
   var first = at, last = at, text = ""
-  while first > 0 and @letters[first - 1].styles[style] { first -= 1 }
-  while last + 1 < @letters.size and @letters[last + 1].styles[style] { last += 1 }
+  while first > 0 and @letters[first - 1].styles.of(style) { first -= 1 }
+  while last + 1 < @letters.size and @letters[last + 1].styles.of(style) { last += 1 }
   for letter in @letters[first..last + 1] {
     if letter.gap != :joined { text.add(" ") }
     text.add(if letter.glyph.kind == "punctuation" { "." } else { "w" })

@@ -21,13 +21,30 @@ pub table Glyph | print: Str | kind: Str     | dots: Str {
   star          | "*"        | "punctuation" | "35-35"
 }
 
+// The tests have their own styles, so that they share nothing with the program. Bold opens first.
+pub table Style | marker: Str {
+  bold          | "**"
+  italic        | "_"
+}
+
+pub data ByStyle<T> { bold: T, italic: T }
+
+pub fn both<T: Copy>(value: T) -> ByStyle<T> { ByStyle { bold: value, italic: value } }
+
+pub fn ByStyle.of(self, style: Style) -> edit T {
+  match style {
+    :bold => @bold
+    :italic => @italic
+  }
+}
+
 pub type SmallThreshold = Int where 1 <= it <= 5
 pub data Habits { threshold: SmallThreshold, has_last_word_sign: Bool, repeats: Bool }
 
 // `closing` is the last-word sign or the passage-end sign, as the habits have it.
 pub data Signs { letter: Dots, word: Dots, passage: Dots, word_end: Dots, closing: Dots }
 
-// Bold comes before italic in each pair. A helper sign that the house doesn't use is empty.
+// A helper sign that the house doesn't use is empty.
 pub data House {
   glyphs: List<Dots>,
   halant: Dots,
@@ -35,14 +52,12 @@ pub data House {
   after_number: Dots,
   inherent_vowel: Dots,
   continuation: Dots,
-  habits: [Habits; 2],
-  signs: List<Signs>,
+  habits: ByStyle<Habits>,
+  signs: ByStyle<Signs>,
 }
 
-pub const style_names: List<Text> = ["bold", "italic"]
-
 // No letter here has a cell of an indicator.
-pub fn nepali(habits: [Habits; 2]) -> House {
+pub fn nepali(habits: ByStyle<Habits>) -> House {
   House {
     glyphs: Glyph.all.map(glyph => glyph.dots.split('-').filter_map(cell => cell.to_int())),
     halant: [4],
@@ -51,7 +66,10 @@ pub fn nepali(habits: [Habits; 2]) -> House {
     inherent_vowel: [1],
     continuation: [6],
     habits,
-    signs: [signs_from([16, 45, 46, 456], habits[0]), signs_from([2, 23, 25, 26], habits[1])],
+    signs: ByStyle {
+      bold: signs_from([16, 45, 46, 456], habits.bold),
+      italic: signs_from([2, 23, 25, 26], habits.italic),
+    },
   }
 }
 
@@ -71,7 +89,7 @@ fn draw(edit rng: random.Rng, cells: [Int], most: Int) -> Dots {
 }
 
 // The letters are drawn from so few cells that they often begin one another.
-pub fn with_crowded_letters(habits: [Habits; 2], seed: u32) -> House {
+pub fn with_crowded_letters(habits: ByStyle<Habits>, seed: u32) -> House {
   var rng = random.new(seed), house = nepali(habits)
   cells = [1, 12, 14]
   for edit glyph in house.glyphs { glyph = draw(edit rng, cells, 2) }
@@ -83,14 +101,14 @@ pub fn with_crowded_letters(habits: [Habits; 2], seed: u32) -> House {
 }
 
 // The continuation sign is drawn from the letters' cells, so that many words end with it.
-pub fn with_crowded_continuation(habits: [Habits; 2], seed: u32) -> House {
+pub fn with_crowded_continuation(habits: ByStyle<Habits>, seed: u32) -> House {
   var house = with_crowded_letters(habits, seed), rng = random.new(~seed)
   house.continuation = draw(edit rng, [1, 12, 14], 3)
   house
 }
 
 // The indicators and the continuation sign may have letters' cells too, and begin one another.
-pub fn with_crowded_signs(habits: [Habits; 2], seed: u32) -> House {
+pub fn with_crowded_signs(habits: ByStyle<Habits>, seed: u32) -> House {
   var house = with_crowded_letters(habits, seed), rng = random.new(~seed), drawn = List<Dots>()
   while drawn.size < 10 {
     // Most begin with a cell of their own, or hardly any book would be accepted.
@@ -99,12 +117,12 @@ pub fn with_crowded_signs(habits: [Habits; 2], seed: u32) -> House {
     drawn.push_unique(dots)
   }
 
-  for style in 0..2 {
+  for index, style in Style.all {
     [letter, word, passage, word_end, own] =
-      drawn[style * 5..style * 5 + 5] else panic("each style has five signs")
-    shared = if habits[style].has_last_word_sign { word } else { word_end }
+      drawn[index * 5..index * 5 + 5] else panic("each style has five signs")
+    shared = if habits.of(style).has_last_word_sign { word } else { word_end }
     closing = if rng.below(2) == 0 { own } else { shared }
-    house.signs[style] = Signs { letter, word, passage, word_end, closing }
+    house.signs.of(style) = Signs { letter, word, passage, word_end, closing }
   }
 
   house.continuation = draw(edit rng, [1, 12, 14, 6], 3)
@@ -154,9 +172,10 @@ pub fn House.letters_file(self) -> Text {
 
 pub fn House.rules_file(self) -> Text {
   var text = "continuation {dots_text(@continuation)}\n"
-  for style, name in style_names {
-    habits = @habits[style]
-    signs = @signs[style]
+  for style in Style.all {
+    name = style.name
+    habits = @habits.of(style)
+    signs = @signs.of(style)
     closing = if habits.has_last_word_sign { "last-word" } else { "passage-end" }
     text.add("""
       {name} threshold {habits.threshold}

@@ -1,7 +1,7 @@
 // Tries the check for lookalikes on houses whose letters can spell their indicators.
 import /src/braille_text
 import ./books { Block, Book, Typed, book_of }
-import ./house { Habits, House, with_crowded_signs }
+import ./house { ByStyle, Habits, House, with_crowded_signs }
 import ./model { Written }
 import ./program
 import ./reader { Sign }
@@ -83,7 +83,7 @@ type Width = Int where 8 <= it <= 24
 
 test "a book is refused just if it could be misread" (
   keys: List<Typed>,
-  habits: [Habits; 2],
+  habits: ByStyle<Habits>,
   seed: u32,
   width: Width,
 ) {
@@ -97,7 +97,7 @@ test "a book is refused just if it could be misread" (
 test "whatever is reported in whole words is reported wherever they're divided" (
   keys: List<Typed>,
   block: Block,
-  habits: [Habits; 2],
+  habits: ByStyle<Habits>,
   seed: u32,
 ) {
   // With no spaces, each width divides the word somewhere else.

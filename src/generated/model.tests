@@ -1,7 +1,7 @@
 // A slow, plain transcriber, written from README.md and NOTES.md. It shares no code with the
 // program.
 import ./books { Book, Letter }
-import ./house { Dots, House, digit_print, style_names }
+import ./house { Dots, House, Style, digit_print }
 import ./reader { Role, State }
 
 // One sign, as the proof copy should give it. `letter` is the index of the letter that it goes
@@ -21,11 +21,11 @@ pub data Stuck { letter: Size, says: Text }
 fn ends_word(book: Book, at: Size) -> Bool { book.letters.get(at + 1)?.gap != :joined }
 
 // One style's indicators before a letter, and after it.
-fn indicators(book: Book, house: House, at: Size, style: Size) -> (List<Written>, List<Written>) {
-  if not book.letters[at].styles[style] { return ([], []) }
+fn indicators(book: Book, house: House, at: Size, style: Style) -> (List<Written>, List<Written>) {
+  if not book.letters[at].styles.of(style) { return ([], []) }
   span = book.span_at(at, style)
-  habits = house.habits[style]
-  signs = house.signs[style]
+  habits = house.habits.of(style)
+  signs = house.signs.of(style)
   places = "{book.letters[span.first].place}-{book.letters[span.last].place}"
   words = if span.words == 1 { "1 word" } else { "{span.words} words" }
   reason = "{words} in {places}, threshold {habits.threshold}"
@@ -63,11 +63,11 @@ fn indicators(book: Book, house: House, at: Size, style: Size) -> (List<Written>
   (written_for(before, at, style), written_for(after, at, style))
 }
 
-fn written_for(signs: [(Dots, State, Text)], letter: Size, style: Size) -> List<Written> {
+fn written_for(signs: [(Dots, State, Text)], letter: Size, style: Style) -> List<Written> {
   signs.map(((dots, state, says)) => Written {
     dots,
     role: :indicator(style, state),
-    meaning: "{style_names[style]} {says}",
+    meaning: "{style.name} {says}",
     letter,
   })
 }
@@ -78,8 +78,8 @@ fn runs_on(book: Book, house: House, at: Size) -> Bool {
 }
 
 fn written_at(book: Book, house: House, at: Size) -> List<Written> {
-  (opens_bold, ends_bold) = indicators(book, house, at, 0)
-  (opens_italic, ends_italic) = indicators(book, house, at, 1)
+  (opens_bold, ends_bold) = indicators(book, house, at, :bold)
+  (opens_italic, ends_italic) = indicators(book, house, at, :italic)
   own = book.letters[at].parts.map(part => Written {
     dots: part.dots,
     role: :letter,

@@ -3,7 +3,7 @@
 import /src/braille_text
 import /src/transcript { Transcript }
 import ./books { Block, Book, Ending, Typed, book_of }
-import ./house { Dots, Habits, House, cell_of, nepali, with_crowded_letters }
+import ./house { ByStyle, Dots, Habits, House, both, nepali, with_crowded_letters }
 import ./model { Written }
 import ./program
 import ./as_modeled
@@ -37,7 +37,7 @@ fn expect_as_modeled(done: Transcript, pages: [List<List<Written>>], book: Book,
   expect count == proofs.size
 }
 
-// The ticket's rules that must hold, judged from the cells alone.
+// What pages must never do to a book, judged from the cells alone.
 fn expect_no_harm(paged: Str, unpaged: Str, house: House, most: Int) {
   pages = pages_in(paged)
   expect reader.text_of(pages) == reader.lines_of(unpaged)
@@ -85,7 +85,7 @@ fn expect_paged(book: Book, house: House, width: Int, most: Int, first: Int) {
 test "pages are as the model has them, and change nothing that's read" (
   keys: List<Typed>,
   blocks: List<Block>,
-  habits: [Habits; 2],
+  habits: ByStyle<Habits>,
   seed: u32,
   width: Width,
   most: PageLines,
@@ -103,7 +103,7 @@ test "marked lines are paged like any others" (
   keys: List<Typed>,
   blocks: List<Block>,
   endings: List<Ending>,
-  habits: [Habits; 2],
+  habits: ByStyle<Habits>,
   width: Width,
   most: PageLines,
 ) {
@@ -122,12 +122,12 @@ table Paragraph | block: Block | letters: Size {
 
 test "any four paragraphs are paged as the model has them" {
   kinds = [each(Paragraph.all), each(Paragraph.all), each(Paragraph.all), each(Paragraph.all)]
-  house = nepali([Habits { threshold: 2, has_last_word_sign: false, repeats: true }; 2])
+  house = nepali(both(Habits { threshold: 2, has_last_word_sign: false, repeats: true }))
   keys = kinds.flat_map(kind => List.filled_by(kind.letters, at => Typed {
     before: if at == 0 { :blank_line } else { :nothing },
     glyph: :ka,
     has_halant: false,
-    markings: [:plain, :kept],
+    covers: ByStyle { bold: :plain, italic: :kept },
   }))
 
   book = book_of(keys, house, kinds.map(kind => kind.block))

@@ -1,7 +1,7 @@
 // Generates books and houses, and reads the program's braille back from its cells.
 import /src/braille_text
-import ./books { Block, Book, Ending, Gap, Marking, Typed, book_of }
-import ./house { Glyph, Habits, House, nepali, with_crowded_letters }
+import ./books { Block, Book, Cover, Ending, Gap, Typed, book_of }
+import ./house { ByStyle, Glyph, Habits, House, Style, both, nepali, with_crowded_letters }
 import ./program
 import ./reader { Seen }
 
@@ -41,12 +41,12 @@ fn expect_reads_back(
 pub fn expect_same_book(cells: [Seen], book: Book, house: House) {
   var next = 0
   for at, letter in book.letters {
-    var opens_passage = [false, false]
+    var opens_passage = both(false)
     var gap: Gap = if letter.gap == :line_end { :space } else { letter.gap }
     for part in letter.parts {
       for cell in part.dots {
         while cells[next].role != :letter {
-          if cells[next].role is :indicator(style, :passage) { opens_passage[style] = true }
+          if cells[next].role is :indicator(style, :passage) { opens_passage.of(style) = true }
           next += 1
         }
 
@@ -57,11 +57,12 @@ pub fn expect_same_book(cells: [Seen], book: Book, house: House) {
       }
     }
 
-    for style, habits in house.habits {
+    for style in Style.all {
+      habits = house.habits.of(style)
       span = book.span_at(at, style)
-      is_passage = letter.styles[style] and span.words >= habits.threshold
+      is_passage = letter.styles.of(style) and span.words >= habits.threshold
       is_repeated = habits.repeats and letter.gap == :paragraph
-      expect opens_passage[style] == (is_passage and (at == span.first or is_repeated))
+      expect opens_passage.of(style) == (is_passage and (at == span.first or is_repeated))
     }
   }
 
@@ -82,13 +83,17 @@ pub fn expect_lines_kept(seen_lines: [List<Seen>], book: Book) {
   }
 }
 
-test "a book reads back as it was printed" (keys: List<Typed>, habits: [Habits; 2], width: Width) {
+test "a book reads back as it was printed" (
+  keys: List<Typed>,
+  habits: ByStyle<Habits>,
+  width: Width,
+) {
   expect_reads_back(keys, nepali(habits), width)
 }
 
 test "a book reads back whatever cells its letters have" (
   keys: List<Typed>,
-  habits: [Habits; 2],
+  habits: ByStyle<Habits>,
   seed: u32,
   width: Width,
 ) {
@@ -98,7 +103,7 @@ test "a book reads back whatever cells its letters have" (
 test "a book reads back through its headings" (
   keys: List<Typed>,
   blocks: List<Block>,
-  habits: [Habits; 2],
+  habits: ByStyle<Habits>,
   seed: u32,
   width: Width,
 ) {
@@ -111,7 +116,7 @@ test "a book reads back with each line that it marks" (
   keys: List<Typed>,
   blocks: List<Block>,
   endings: List<Ending>,
-  habits: [Habits; 2],
+  habits: ByStyle<Habits>,
   width: Width,
 ) {
   expect_reads_back(keys, nepali(habits), width, endings: endings)
@@ -121,26 +126,26 @@ test "a book reads back with each line that it marks" (
 const usual = Habits { threshold: 3, has_last_word_sign: false, repeats: true }
 
 test "one italic letter reads back before any other letter" {
-  house = each(nepali([usual; 2]), with_crowded_letters([usual; 2], 1))
+  house = each(nepali(both(usual)), with_crowded_letters(both(usual), 1))
   first = each(Glyph.all)
   for lead in [Glyph.ka, :one] {
     var keys = List<Typed>()
     for second in Glyph.all {
       for halants in 0..4 {
-        plain = [Marking.plain; 2]
-        keys.push(Typed { before: :blank_line, glyph: lead, has_halant: false, markings: plain })
+        plain = both(Cover.plain)
+        keys.push(Typed { before: :blank_line, glyph: lead, has_halant: false, covers: plain })
         keys.push(Typed {
           before: :nothing,
           glyph: first,
           has_halant: halants >= 2,
-          markings: [:plain, :kept],
+          covers: ByStyle { bold: :plain, italic: :kept },
         })
 
         keys.push(Typed {
           before: :nothing,
           glyph: second,
           has_halant: halants % 2 == 1,
-          markings: plain,
+          covers: plain,
         })
       }
     }

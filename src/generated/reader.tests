@@ -1,15 +1,15 @@
 // Reads braille from its cells alone, as a person would who knows the house's table and rules.
 // It shares no code with the program.
 import ./books { Gap }
-import ./house { Dots, House, cell_of }
+import ./house { ByStyle, Dots, House, Style, both, cell_of }
 
 pub type State = plain | letter | word | passage
 
 // An indicator puts one style into a state.
-pub type Role = blank | letter | continuation | indicator(Size, State)
+pub type Role = blank | letter | continuation | indicator(Style, State)
 
 // What the reader makes of one cell. Only a letter's cells have a gap or any emphasis.
-pub data Seen { cell: Int, role: Role, gap: Gap = :joined, styles: [Bool; 2] = [false, false] }
+pub data Seen { cell: Int, role: Role, gap: Gap = :joined, styles: ByStyle<Bool> = both(false) }
 
 pub fn lines_of(braille: Str) -> List<Dots> {
   braille.lines().map(line => line.char_list().map(cell_of))
@@ -17,8 +17,9 @@ pub fn lines_of(braille: Str) -> List<Dots> {
 
 fn indicators_of(house: House) -> List<(Dots, Role)> {
   var found = List<(Dots, Role)>()
-  for style, signs in copy house.signs {
-    closing: State = if house.habits[style].has_last_word_sign { :word } else { :plain }
+  for style in Style.all {
+    signs = house.signs.of(style)
+    closing: State = if house.habits.of(style).has_last_word_sign { :word } else { :plain }
     found.push((copy signs.letter, :indicator(style, :letter)))
     found.push((copy signs.word, :indicator(style, :word)))
     found.push((copy signs.passage, :indicator(style, :passage)))
@@ -72,7 +73,7 @@ pub fn text_of(pages: [List<Dots>]) -> List<Dots> {
 fn begins_paragraph(line: [Int]) -> Bool { line.is_empty() or margin_of(line) == 2 }
 
 pub fn read(lines: [Dots], house: House) -> List<List<Seen>> {
-  var seen_lines = List<List<Seen>>(), states = [State.plain; 2], gap = Gap.paragraph
+  var seen_lines = List<List<Seen>>(), states = both(State.plain), gap = Gap.paragraph
   var covered = 0  // How many more cells a letter sign covers.
   for index, line in lines {
     if begins_paragraph(line) {
@@ -84,7 +85,7 @@ pub fn read(lines: [Dots], house: House) -> List<List<Seen>> {
     roles = signs_on(line, house, may_continue).flat_map(sign => List.filled(sign.size, sign.role))
     var seen = List<Seen>()
     for at, role in roles {
-      if role is :indicator(style, state) { states[style] = state }
+      if role is :indicator(style, state) { states.of(style) = state }
       if role == :blank and at > margin_of(line) {
         gap = :space
         cross(edit states, gap, house)
@@ -95,14 +96,14 @@ pub fn read(lines: [Dots], house: House) -> List<List<Seen>> {
         continue
       }
 
-      styles = [states[0] != :plain, states[1] != :plain]
+      styles = ByStyle { bold: states.bold != :plain, italic: states.italic != :plain }
       seen.push(Seen { cell: line[at], role, gap, styles })
       gap = :joined
-      if states.has(:letter) {
+      if Style.all.any(style => states.of(style) == :letter) {
         run = roles[at..].find_where(later => later != :letter) else roles.size - at
         covered = (if covered == 0 { house.reach(line[at..at + run]) } else { covered }) - 1
-        for edit state in states {
-          if state == :letter and covered == 0 { state = :plain }
+        for style in Style.all {
+          if states.of(style) == :letter and covered == 0 { states.of(style) = :plain }
         }
       }
     }
@@ -115,13 +116,13 @@ pub fn read(lines: [Dots], house: House) -> List<List<Seen>> {
     seen_lines.push(seen)
   }
 
-  expect states == [:plain, :plain]
+  expect states == both(State.plain)
   seen_lines
 }
 
-fn cross(edit states: [State; 2], gap: Gap, house: House) {
-  for style in 0..2 {
-    is_repeated = gap == :paragraph and house.habits[style].repeats
-    if states[style] == :word or is_repeated { states[style] = :plain }
+fn cross(edit states: ByStyle<State>, gap: Gap, house: House) {
+  for style in Style.all {
+    is_repeated = gap == :paragraph and house.habits.of(style).repeats
+    if states.of(style) == :word or is_repeated { states.of(style) = :plain }
   }
 }
