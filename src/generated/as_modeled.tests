@@ -1,8 +1,8 @@
 // Compares the braille and every column of the proof copy with the plain transcriber's.
 import /src/braille_text
-import ./books { Before, Block, Book, Cover, Ending, Typed, book_of }
+import ./books { Before, Book, Cover, Drawn, Features, Typed, book_of }
 import ./house {
-  ByStyle, Glyph, Habits, House, both, cell_of, dots_text, nepali, with_crowded_continuation,
+  Glyph, Habits, House, both, cell_of, dots_text, nepali, with_crowded_continuation,
   with_crowded_letters,
 }
 import ./model { Written }
@@ -52,49 +52,39 @@ fn expect_as_modeled(book: Book, house: House, width: Int) {
   }
 }
 
-test "each sign has its cell, dots, place and meaning" (
-  keys: List<Typed>,
-  habits: ByStyle<Habits>,
-  seed: u32,
-  width: Width,
-) {
+fn expect_drawn_as_modeled(drawn: Drawn, features: Features, width: Int) {
   houses = [
-    nepali(habits),
-    with_crowded_letters(habits, seed),
-    with_crowded_continuation(habits, seed),
+    nepali(drawn.habits),
+    with_crowded_letters(drawn.habits, drawn.seed),
+    with_crowded_continuation(drawn.habits, drawn.seed),
   ]
   for house in houses {
-    // The second width has room for any letter.
-    for cells in [width, width + 14] { expect_as_modeled(book_of(keys, house), house, cells) }
+    book = drawn.book(features, house)
+    expect_as_modeled(book, house, width)
+    expect_as_modeled(book, house, width + 14 + features.extra_width)  // Any letter fits on this.
   }
+}
+
+test "each sign has its cell, dots, place and meaning" (drawn: Drawn, width: Width) {
+  expect_drawn_as_modeled(drawn, :prose, width)
 }
 
 test "headings are broken, centered and explained as the model has them" (
-  keys: List<Typed>,
-  blocks: List<Block>,
-  habits: ByStyle<Habits>,
-  seed: u32,
+  drawn: Drawn,
   width: Width,
 ) {
-  for house in [nepali(habits), with_crowded_continuation(habits, seed)] {
-    for cells in [width, width + 20] {
-      expect_as_modeled(book_of(keys, house, blocks), house, cells)
-    }
-  }
+  expect_drawn_as_modeled(drawn, :headings, width)
 }
 
 test "marked lines are broken, refused and explained as the model has them" (
-  keys: List<Typed>,
-  endings: List<Ending>,
-  habits: ByStyle<Habits>,
-  seed: u32,
+  drawn: Drawn,
   width: Width,
 ) {
-  for house in [nepali(habits), with_crowded_continuation(habits, seed)] {
-    for cells in [width, width + 14] {
-      expect_as_modeled(book_of(keys, house, endings: endings), house, cells)
-    }
-  }
+  expect_drawn_as_modeled(drawn, :marks, width)
+}
+
+test "headings and marks together are as the model has them" (drawn: Drawn, width: Width) {
+  expect_drawn_as_modeled(drawn, :headings_and_marks, width)
 }
 
 // Drawn books seldom have the continuation sign's cells right before a mark.

@@ -1,5 +1,5 @@
 // Books for the generated tests: what's typed, and the braille letters that it stands for.
-import ./house { ByStyle, Dots, Glyph, House, Style }
+import ./house { ByStyle, Dots, Glyph, Habits, House, Style }
 
 pub type Gap = joined | space | line_end | paragraph
 
@@ -115,6 +115,31 @@ pub fn book_of(drawn: [Typed], house: House, blocks: [Block] = [], endings: [End
   }
 
   Book { text, letters }
+}
+
+// All that's drawn for a book and its houses.
+pub data Drawn {
+  keys: List<Typed>,
+  blocks: List<Block>,
+  endings: List<Ending>,
+  habits: ByStyle<Habits>,
+  seed: u32,
+}
+
+// What a drawn book may have besides prose. A heading's line has six cells less, so `extra_width`
+// gives its letters the same room. Give each mix a test of its own, and don't loop over them: a
+// test only gets so much work, so each mix would be tried on fewer books.
+pub table Features   | has_headings: Bool | has_marks: Bool | extra_width: Int {
+  prose              | false              | false           | 0
+  headings           | true               | false           | 6
+  marks              | false              | true            | 0
+  headings_and_marks | true               | true            | 6
+}
+
+pub fn Drawn.book(self, features: Features, house: House) -> Book {
+  blocks: [Block] = if features.has_headings { @blocks } else { [] }
+  endings: [Ending] = if features.has_marks { @endings } else { [] }
+  book_of(@keys, house, blocks, endings)
 }
 
 pub fn Letter.dots(self) -> Dots { @parts.flat_map(part => part.dots) }

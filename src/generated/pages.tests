@@ -2,7 +2,7 @@
 // same run without pages, and against what a reader finds on them.
 import /src/braille_text
 import /src/transcript { Transcript }
-import ./books { Block, Book, Ending, Typed, book_of }
+import ./books { Block, Book, Drawn, Features, Typed, book_of }
 import ./house { ByStyle, Dots, Habits, House, both, nepali, with_crowded_letters }
 import ./model { Written }
 import ./program
@@ -13,6 +13,7 @@ import ./reader
 type Width = Int where 12 <= it <= 28
 type PageLines = Int where 2 <= it <= 12
 type FirstPage = Int where 1 <= it <= 100
+data Options { width: Width, most: PageLines, first: FirstPage }
 
 // The lines of each page, with its number's first.
 fn pages_in(braille: Str) -> List<List<Dots>> {
@@ -82,34 +83,25 @@ fn expect_paged(book: Book, house: House, width: Int, most: Int, first: Int) {
   expect_same_cells(done)
 }
 
-test "pages are as the model has them, and change nothing that's read" (
-  keys: List<Typed>,
-  blocks: List<Block>,
-  habits: ByStyle<Habits>,
-  seed: u32,
-  width: Width,
-  most: PageLines,
-  first: FirstPage,
-) {
+fn expect_drawn_paged(drawn: Drawn, features: Features, options: Options) {
   // With text after each heading, fewer books are refused.
-  for kinds in [blocks, blocks.flat_map(block => [Block.text, block])] {
-    for house in [nepali(habits), with_crowded_letters(habits, seed)] {
-      expect_paged(book_of(keys, house, kinds), house, width, most, first)
+  spread = Drawn { ..drawn, blocks: drawn.blocks.flat_map(block => [Block.text, block]) }
+  for house in [nepali(drawn.habits), with_crowded_letters(drawn.habits, drawn.seed)] {
+    for book in [drawn.book(features, house), spread.book(features, house)] {
+      expect_paged(book, house, options.width, options.most, options.first)
     }
   }
 }
 
-test "marked lines are paged like any others" (
-  keys: List<Typed>,
-  blocks: List<Block>,
-  endings: List<Ending>,
-  habits: ByStyle<Habits>,
-  width: Width,
-  most: PageLines,
+test "pages are as the model has them, and change nothing that's read" (
+  drawn: Drawn,
+  options: Options,
 ) {
-  house = nepali(habits)
-  kinds = blocks.flat_map(block => [Block.text, block])
-  expect_paged(book_of(keys, house, kinds, endings), house, width, most, 1)
+  expect_drawn_paged(drawn, :headings, options)
+}
+
+test "marked lines are paged like any others" (drawn: Drawn, options: Options) {
+  expect_drawn_paged(drawn, :headings_and_marks, options)
 }
 
 table Paragraph | block: Block | letters: Size {

@@ -1,20 +1,13 @@
 // Generates books and houses, and reads the program's braille back from its cells.
 import /src/braille_text
-import ./books { Block, Book, Cover, Ending, Gap, Typed, book_of }
+import ./books { Book, Cover, Drawn, Features, Gap, Typed, book_of }
 import ./house { ByStyle, Glyph, Habits, House, Style, both, nepali, with_crowded_letters }
 import ./program
 import ./reader { Seen }
 
 type Width = Int where 15 <= it <= 28  // The widest letter and its signs take 15 cells.
 
-fn expect_reads_back(
-  keys: [Typed],
-  house: House,
-  width: Int,
-  blocks: [Block] = [],
-  endings: [Ending] = [],
-) {
-  book = book_of(keys, house, blocks, endings)
+fn expect_reads_back(book: Book, house: House, width: Int) {
   done = program.transcribed(book, house, width)
   braille = braille_text.write(done)
   seen_lines = reader.read(reader.lines_of(braille), house)
@@ -83,44 +76,26 @@ pub fn expect_lines_kept(seen_lines: [List<Seen>], book: Book) {
   }
 }
 
-test "a book reads back as it was printed" (
-  keys: List<Typed>,
-  habits: ByStyle<Habits>,
-  width: Width,
-) {
-  expect_reads_back(keys, nepali(habits), width)
-}
-
-test "a book reads back whatever cells its letters have" (
-  keys: List<Typed>,
-  habits: ByStyle<Habits>,
-  seed: u32,
-  width: Width,
-) {
-  expect_reads_back(keys, with_crowded_letters(habits, seed), width)
-}
-
-test "a book reads back through its headings" (
-  keys: List<Typed>,
-  blocks: List<Block>,
-  habits: ByStyle<Habits>,
-  seed: u32,
-  width: Width,
-) {
-  for house in [nepali(habits), with_crowded_letters(habits, seed)] {
-    expect_reads_back(keys, house, width + 6, blocks)
+fn expect_drawn_reads_back(drawn: Drawn, features: Features, width: Int) {
+  for house in [nepali(drawn.habits), with_crowded_letters(drawn.habits, drawn.seed)] {
+    expect_reads_back(drawn.book(features, house), house, width + features.extra_width)
   }
 }
 
-test "a book reads back with each line that it marks" (
-  keys: List<Typed>,
-  blocks: List<Block>,
-  endings: List<Ending>,
-  habits: ByStyle<Habits>,
-  width: Width,
-) {
-  expect_reads_back(keys, nepali(habits), width, endings: endings)
-  expect_reads_back(keys, nepali(habits), width + 6, blocks, endings)
+test "a book reads back as it was printed" (drawn: Drawn, width: Width) {
+  expect_drawn_reads_back(drawn, :prose, width)
+}
+
+test "a book reads back through its headings" (drawn: Drawn, width: Width) {
+  expect_drawn_reads_back(drawn, :headings, width)
+}
+
+test "a book reads back with each line that it marks" (drawn: Drawn, width: Width) {
+  expect_drawn_reads_back(drawn, :marks, width)
+}
+
+test "a book reads back with both headings and marks" (drawn: Drawn, width: Width) {
+  expect_drawn_reads_back(drawn, :headings_and_marks, width)
 }
 
 const usual = Habits { threshold: 3, has_last_word_sign: false, repeats: true }
@@ -150,6 +125,6 @@ test "one italic letter reads back before any other letter" {
       }
     }
 
-    expect_reads_back(keys, house, 20)
+    expect_reads_back(book_of(keys, house), house, 20)
   }
 }
