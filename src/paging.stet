@@ -10,8 +10,8 @@ pub type PageLines = Int where it >= 2
 pub type FirstPage = Int where it >= 1
 pub data Paging { lines: PageLines, first: FirstPage, numerals: Numerals }
 
-// Its number's line, and then the rows from `start` up to, but not including, `end`. A book
-// without pages has one of these, with all of its rows and no number.
+// A page has its number's line, and then the rows from `start` up to, but not including, `end`. A
+// book without pages has one of these, with all of its rows and no number.
 pub data Page { number: PageNumber?, start: Size, end: Size }
 
 // The page that would begin with `row` has no place to end.

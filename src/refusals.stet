@@ -1,5 +1,4 @@
-// How a book is refused, and what it's told if a heading is empty, or a line or a page can't be
-// made.
+// Refuses a book, and words the refusal for an empty heading, or a line or page that can't be made.
 import ./book { Position, Problem }
 import ./layout { Piece, Reason }
 

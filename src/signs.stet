@@ -18,7 +18,12 @@ pub type Sign = blank | symbol(Frozen<Symbol>) | indicator(Indicator) | continua
 pub data Placed { sign: Sign, letter: Size }
 
 // A book's letters and their indicators, which don't depend on where its lines will end.
-pub data Draft { rules: Rules, letters: List<Letter>, bold: Choice, italic: Choice }
+pub type Draft {
+  pub readonly rules: Rules,
+  pub readonly letters: List<Letter>,
+  pub readonly bold: Choice,
+  pub readonly italic: Choice,
+}
 
 pub fn Draft.new(take letters: List<Letter>, take rules: Rules) -> Draft {
   bold = indicators.choose(slots_of(letters, :bold), rules.policy(:bold))

@@ -248,8 +248,17 @@ fn add_symbol(
       is_punctuation,
     })
   } else if before.base is :consonant(_) {
-    proof joins_halant(table, letters, symbol)
-    letters[letters.size - 1].symbols.insert(0, symbol)
+    edit last = letters[letters.size - 1]
+    spec earlier = wording.of_letters(table, (old letters)[..(old letters).size - 1])
+    spec consonant = wording.print_of(last.symbols)
+    proof reads_in_two(
+      table,
+      wording.with_gap(earlier, last.gap),
+      consonant,
+      wording.print_of([symbol]),
+      emphasis,
+    )
+    last.symbols.insert(0, symbol)
   }
 }
 

@@ -106,32 +106,3 @@ proof fn reads_match(table: LetterTable, printed: [Printed], start: Int, found: 
     if entry is :ignored { skips_ignored(table, so_far, print, printed[start].emphasis) }
   }
 }
-
-proof fn joins_halant(table: LetterTable, letters: [Letter], halant: Frozen<Symbol>) {
-  claim if letters.last() is some(last) {
-    earlier = wording.with_gap(wording.of_letters(table, letters[..letters.size - 1]), last.gap)
-    wording.with_chars(
-      table,
-      earlier,
-      wording.print_of(last.symbols) + wording.print_of([halant]),
-      last.emphasis,
-    )
-      == wording.with_chars(
-        table,
-        wording.of_letters(table, letters),
-        wording.print_of([halant]),
-        last.emphasis,
-      )
-  }
-
-  if letters.last() is some(last) {
-    earlier = wording.with_gap(wording.of_letters(table, letters[..letters.size - 1]), last.gap)
-    reads_in_two(
-      table,
-      earlier,
-      wording.print_of(last.symbols),
-      wording.print_of([halant]),
-      last.emphasis,
-    )
-  }
-}
