@@ -186,8 +186,6 @@ fn centering(
 
   var size = 0
   for at in start..end {
-    invariant size == filled_cells(pieces, start, at).size
-
     size += blanks_before(pieces[at].gap, at == start) + pieces[at].cells.size
   }
 

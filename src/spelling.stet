@@ -75,10 +75,8 @@ pub fn spell(table: LetterTable, printed: [Printed]) -> Spelling {
   claim if result.problems.is_empty() { keeps_vowels_whole(result.letters) }
 
   var spelling = spell_entries(table, printed)
-  spec bare = spelling.letters
   add_helpers(table, edit spelling.letters)
   find_run_ons(Spellings(table), edit spelling.letters)
-  proof same_wording(table, bare, spelling.letters)
   spelling
 }
 

@@ -86,9 +86,7 @@ pub fn break_lines(draft: Draft, width: Int) -> List<Line> {
     writes_as_measured(draft, pieces, shape, line)
   }
 
-  prove every line in lines { pieces[line.end - 1].block == line.block } by {
-    has_one_block(pieces, line.start, line.end)
-  }
+  prove every line in lines { pieces[line.end - 1].block == line.block }
 
   lines
 }

@@ -49,13 +49,6 @@ spec fn say_the_same(a: [Letter], b: [Letter]) -> Bool {
   }
 }
 
-proof fn same_wording(table: LetterTable, a: [Letter], b: [Letter]) {
-  require say_the_same(a, b)
-  claim wording.of_letters(table, a) == wording.of_letters(table, b)
-
-  if a.size > 0 { same_wording(table, a[..a.size - 1], b[..b.size - 1]) }
-}
-
 // These characters stand at `start`, with no gap or change of emphasis among them.
 spec fn is_spelled_at(printed: [Printed], start: Int, print: [Char]) -> Bool {
   0 <= start <= printed.size - print.size and every i in 0..print.size {

@@ -38,15 +38,6 @@ spec fn keeps_blocks(pieces: [Piece]) -> Bool {
   }
 }
 
-proof fn has_one_block(pieces: [Piece], start: Int, end: Int) {
-  require keeps_blocks(pieces) and 0 <= start < end <= pieces.size
-  require every at in start + 1..end { pieces[at].gap != :paragraph }
-  claim pieces[end - 1].block == pieces[start].block
-  decreases end - start
-
-  if end - 1 > start { has_one_block(pieces, start, end - 1) }
-}
-
 proof fn writes_blanks(rules: Rules, count: Int) {
   claim token_cells(rules, cells.repeated(count, Token.blank)) == cells.repeated(count, cells.blank)
   decreases count
